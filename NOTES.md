@@ -1,0 +1,25 @@
+# Notes
+
+## Open questions
+The spec is a short brief, so these were decided without the owner.
+
+- **Is a replaced number still good?** It's taken to be. The listed number came out of the unit, so
+  it's used if it's on the shelf or still sold, and so is each number along the way to the newest.
+  If suppliers also replace numbers to recall them, the shop has to take those off its shelf count.
+- **What makes a fit uncertain?** The supplier says that it is, or the replacement is only for some
+  years and the unit's year isn't known.
+- **What does a shelf count include?** Only pieces that are free. Accepting a batch takes its pieces
+  off the count at once, so a recount has to leave out any that haven't gone to a bench yet.
+- **What does an order cost?** Its prices alone. Shipping, minimum orders, core charges and limits
+  on a supplier's own stock aren't counted.
+- **What happens to an unavailable part?** It's listed in its batch, and isn't carried over.
+
+## Rules that must always hold
+1. Every part that I listed comes from the shelf, is ordered, or is listed as unavailable.
+2. No piece is promised twice, whether it's on the shelf or in a kit, in one batch or in two.
+3. I only get a replacement that fits my unit's model and year, and never an uncertain one that the
+   owner hasn't approved.
+4. We don't buy what the shelf could have covered.
+5. The order never costs more than buying the same needs loose, where they're all sold loose.
+6. What's ordered is exactly what the owner saw and accepted, and no job is ordered for twice.
+7. Nobody outside my shop sees or changes its data.
