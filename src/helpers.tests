@@ -1,0 +1,21 @@
+// The people in the scenes, which run the real server on a simulated network, disk and clock.
+import server/scenarios { TestClient, anonymous, as_user }
+import ./main
+
+pub fn with_server(scene: fn()) { scenarios.run(main.main, scene) }
+
+pub fn sign_up(name: Str) -> TestClient {
+  as_user(name).with_login(anonymous().post("/join", "name={name}&password={name}+password", :form))
+}
+
+pub fn log_in(name: Str) -> TestClient {
+  as_user(name)
+    .with_login(anonymous().post("/login", "name={name}&password={name}+password", :form))
+}
+
+// Returns the owner of a new shop.
+pub fn open_shop(name: Str) -> TestClient {
+  owner = sign_up(name)
+  expect owner.post("/shop", `{"name":"NAME's shop"}`.replace("NAME", name)).status() == 201
+  owner
+}

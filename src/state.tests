@@ -1,0 +1,29 @@
+// These tests break each rule in `State.rules` on purpose. The routes never do, so nothing else
+// would notice if a rule were weakened or removed.
+
+// Ann and Cy each own a shop.
+fn two_shops() -> State {
+  var state = State {}
+  for owner in ["ann", "cy"] { state.shops.put(owner, Private(owner, Shop { name: owner })) }
+  state
+}
+
+// Returns whether the rules let `member` make this edit to the two shops.
+fn is_allowed(member: Str, make_edit: fn(edit State)) -> Bool {
+  before = two_shops()
+  var after = copy before, tx = saved_state.fake_tx(member, Moment.epoch())
+  make_edit(edit after)
+  saved_state.run_rules(before, after, edit tx)
+  tx.broken_rule is none
+}
+
+test "a member changes only their own shop" {
+  expect is_allowed("ann", state => state.shops.remove("ann"))
+  expect not is_allowed("cy", state => state.shops.remove("ann"))
+}
+
+test "an owner who leaves takes their shop, and nobody else's" {
+  var state = two_shops(), tx = saved_state.fake_tx("ann", Moment.epoch())
+  state.remove_member(edit tx, "ann")
+  expect state.shops.all().keys() == ["cy"]
+}
