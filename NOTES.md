@@ -23,3 +23,9 @@ The spec is a short brief, so these were decided without the owner.
 5. The order never costs more than buying the same needs loose, where they're all sold loose.
 6. What's ordered is exactly what the owner saw and accepted, and no job is ordered for twice.
 7. Nobody outside my shop sees or changes its data.
+
+## Other rules
+- A person owns or works in one shop at a time. When an owner deletes their account, the shop and
+  all its data go too.
+- An invitation works once, within a week. When a rebuilder leaves or is dismissed, the shop's open
+  invitations are withdrawn.

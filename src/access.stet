@@ -3,23 +3,49 @@
 import error
 import server/http
 import server/private_rows { Private, Reader }
-import ./state { State }
+import ./state { Rebuilder, State }
+
+pub type Role = owner | rebuilder
 
 // Someone who works in a shop, as of one read or change.
-pub check Viewer { reader: Reader }
+pub check Viewer { reader: Reader, member: Text }
 
-pub fn viewer_for(state: State, caller: http.SignedIn<Text>) -> Viewer {
+// Admits the owner or a rebuilder.
+pub fn staff(state: State, caller: http.SignedIn<Text>) -> Viewer {
+  claim if succeeds { state.shop_of(caller.id) == result.reader.owner }
+  claim if succeeds { result.member == caller.id }
+
+  shop = state.shop_of(caller.id)
+    else fail error.forbidden("open a shop or join one first", code: "no_shop")
+  Viewer { reader: private_rows.read_as(shop), member: caller.id }
+}
+
+// Admits only the owner.
+pub fn owner(state: State, caller: http.SignedIn<Text>) -> Viewer {
   claim if succeeds { result.reader.owner == caller.id }
 
-  if not state.shops.has(caller.id) { fail error.forbidden("open a shop first", code: "no_shop") }
-  Viewer { reader: private_rows.read_as(caller.id) }
+  viewer = staff(state, caller)
+  if viewer.role() is not :owner {
+    fail error.forbidden("only the shop's owner may do that", code: "owner_only")
+  }
+
+  viewer
 }
 
 pub fn Viewer.shop(self) -> Str { @reader.owner }
+
+pub fn Viewer.role(self) -> Role {
+  if @member == @shop() { :owner } else { :rebuilder }
+}
 
 // Looks inside one of the shop's rows.
 pub fn Viewer.open<T>(self, row: Private<T>) -> read T {
   from row
 
   row.read(@reader) else panic("a shop's keys lead only to its own rows")
+}
+
+// The owner may dismiss any rebuilder of theirs, and a rebuilder may leave.
+pub fn Viewer.may_dismiss(self, member: Str, row: Private<Rebuilder>) -> Bool {
+  row.owner == @shop() and (@role() is :owner or member == @member)
 }

@@ -16,8 +16,8 @@ import ./shops
 import ./state { database }
 
 // A shop's rows can only be read for someone who works there. That takes this claim and the one on
-// `viewer_for`. It trusts sign-in, and doesn't hide keys or counts.
-claim never uses private_rows.read_as except [access.viewer_for]
+// `access.staff`. It trusts sign-in, and doesn't hide keys or counts.
+claim never uses private_rows.read_as except [access.staff]
 
 fn add_routes(edit router: http.Router<Text>) {
   accounts.add_routes(edit router)

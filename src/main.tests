@@ -2,12 +2,18 @@
 import server/access_test { Customer }
 import server/request_search
 import server/scenarios { day, wait }
-import ./helpers { log_in, open_shop, sign_up, with_server }
+import ./helpers { hire, open_shop, sign_up, with_server }
 
 // Creates one shop, for the next two tests, which find each route by themselves.
 fn set_up_customer(name: Str) -> Customer {
-  (owner, spare) = (open_shop(name), log_in(name))
-  Customer { people: [owner], leavers: [(spare, spare.new_request("POST", "/logout", ""))] }
+  owner = open_shop(name)
+  spare = hire(owner, "{name}-spare")
+  dismissal = "/rebuilders/{owner.get("/shop").text_at("rebuilders.0.id")}"
+  rebuilder = hire(owner, "{name}-rebuilder")
+  Customer {
+    people: [owner, rebuilder],
+    leavers: [(spare, owner.new_request("DELETE", dismissal, ""))],
+  }
 }
 
 test "each route keeps shops apart" with scenarios {

@@ -6,26 +6,82 @@ import server/store
 pub type ShopName = Text where 1 <= it.size <= 200
 
 pub data Shop { name: ShopName }
+pub data Rebuilder { name: Text }
+pub data Invitation { shop: Text, expires: Moment }
 
-// A shop's id is its owner's member id. A `Private` row belongs to a shop.
-pub type State { pub shops: store.Table<Text, Private<Shop>> = store.Table() }
+pub data ByShop { shop: store.Index<Text> }
+
+pub ByShop is store.Indexes<Text, Private<Rebuilder>> {
+  fn add_keys(edit self, _member: Text, row: Private<Rebuilder>) { @shop.add(row.owner) }
+}
+
+pub data ByInviter { shop: store.Index<Text> }
+
+pub ByInviter is store.Indexes<Text, Invitation> {
+  fn add_keys(edit self, _hash: Text, invitation: Invitation) { @shop.add(invitation.shop) }
+}
+
+// A shop's id is its owner's member id. A `Private` row belongs to a shop, and can only be read
+// through access.stet.
+pub type State {
+  pub shops: store.Table<Text, Private<Shop>> = store.Table(),
+  // By member id.
+  pub rebuilders: store.Table<Text, Private<Rebuilder>, store.InMemory, ByShop> = store.Table(),
+  // By the hash of the code.
+  pub invitations: store.Table<Text, Invitation, store.InMemory, ByInviter> = store.Table(),
+}
+
 pub State is store.Tables
 
 pub const database = saved_state.Database<State>.new()
 
+// Returns the shop that this member owns or works in.
+pub fn State.shop_of(self, member: Str) -> Text? {
+  if @shops.has(member) { return member }
+  (try @rebuilders.get(member)).owner
+}
+
+pub fn State.withdraw_invitations(edit self, shop: Str) {
+  _ = @invitations.remove_range_by(it => it.shop, :exactly(shop))
+}
+
 // When an owner deletes their account, their shop goes too. The library calls this as that member.
 pub fn State.remove_member(edit self, edit tx: Tx, _member_id: Str) {
-  State { shops: _ } = self  // A new table won't compile until it's listed here.
-  @shops.remove(tx.user_id)
+  // A new table won't compile until it's listed here.
+  State { shops: _, rebuilders: _, invitations: _ } = self
+
+  member = tx.user_id
+  @rebuilders.remove(member)
+  @shops.remove(member)
+  _ = @rebuilders.remove_range_by(it => it.shop, :exactly(member))
+  @withdraw_invitations(member)
 }
 
 pub State is saved_state.Stored {
   keeps_members = true
 
   fn rules(before: State, after: State, edit tx: Tx) {
-    State { shops } = after  // A new table won't compile until it's listed here.
+    // A new table won't compile until it's listed here.
+    State { shops, rebuilders, invitations } = after
+    member = tx.user_id
 
-    own_shop = shops.all_changes(before.shops, (shop, _, _) => shop == tx.user_id)
+    own_shop = shops.all_changes(before.shops, (shop, _, _) => shop == member)
     tx.guard_rule("a member changes only their own shop", own_shop)
+
+    only_owner_invites =
+      invitations.all_new_values(before.invitations, it => it.shop, shop => shop == member)
+    tx.guard_rule("only its owner invites people to a shop", only_owner_invites)
+
+    joined_or_left = rebuilders.all_changes(before.rebuilders, (id, was, now) => match (was, now) {
+      (none, some(row)) => id == member and uses_invitation(before, after, row.owner)
+      (some(row), none) => id == member or row.owner == member
+      else => false
+    })
+
+    tx.guard_rule("a rebuilder joins by invitation, and leaves or is dismissed", joined_or_left)
   }
+}
+
+fn uses_invitation(before: State, after: State, shop: Str) -> Bool {
+  after.invitations.count_by(it => it.shop, shop) < before.invitations.count_by(it => it.shop, shop)
 }

@@ -1,12 +1,16 @@
 // These tests break each rule in `State.rules` on purpose. The routes never do, so nothing else
 // would notice if a rule were weakened or removed.
 
-// Ann and Cy each own a shop.
+// Ann and Cy each own a shop. Bo works for Ann, who has one invitation open.
 fn two_shops() -> State {
   var state = State {}
   for owner in ["ann", "cy"] { state.shops.put(owner, Private(owner, Shop { name: owner })) }
+  state.rebuilders.put("bo", Private("ann", Rebuilder { name: "bo" }))
+  state.invitations.put("hash", invitation_to("ann"))
   state
 }
+
+fn invitation_to(shop: Str) -> Invitation { Invitation { shop, expires: Moment.epoch() } }
 
 // Returns whether the rules let `member` make this edit to the two shops.
 fn is_allowed(member: Str, make_edit: fn(edit State)) -> Bool {
@@ -22,8 +26,26 @@ test "a member changes only their own shop" {
   expect not is_allowed("cy", state => state.shops.remove("ann"))
 }
 
+test "only its owner invites people to a shop" {
+  expect is_allowed("ann", state => state.invitations.put("new", invitation_to("ann")))
+  expect not is_allowed("bo", state => state.invitations.put("new", invitation_to("ann")))
+}
+
+test "a rebuilder joins by invitation, and leaves or is dismissed" {
+  di = Private("ann", Rebuilder { name: "di" })
+  expect not is_allowed("di", state => state.rebuilders.put("di", di))
+  expect is_allowed("di", state => {
+    state.invitations.remove("hash")
+    state.rebuilders.put("di", di)
+  })
+
+  member = each("ann", "bo", "cy")
+  expect is_allowed(member, state => state.rebuilders.remove("bo")) == (member != "cy")
+}
+
 test "an owner who leaves takes their shop, and nobody else's" {
   var state = two_shops(), tx = saved_state.fake_tx("ann", Moment.epoch())
   state.remove_member(edit tx, "ann")
   expect state.shops.all().keys() == ["cy"]
+  expect state.rebuilders.size() == 0 and state.invitations.size() == 0
 }
