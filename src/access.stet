@@ -38,6 +38,12 @@ pub fn Viewer.role(self) -> Role {
   if @member == @shop() { :owner } else { :rebuilder }
 }
 
+// The key of one of the shop's rows.
+pub fn Viewer.key(self, id: Str) -> (Text, Text) { (@shop(), id) }
+
+// Makes a row that belongs to the shop.
+pub fn Viewer.seal<T>(self, take row: T) -> Private<T> { Private(@shop(), row) }
+
 // Looks inside one of the shop's rows.
 pub fn Viewer.open<T>(self, row: Private<T>) -> read T {
   from row

@@ -14,6 +14,7 @@ import ./access
 import ./accounts
 import ./shops
 import ./state { database }
+import ./stock
 
 // A shop's rows can only be read for someone who works there. That takes this claim and the one on
 // `access.staff`. It trusts sign-in, and doesn't hide keys or counts.
@@ -22,6 +23,7 @@ claim never uses private_rows.read_as except [access.staff]
 fn add_routes(edit router: http.Router<Text>) {
   accounts.add_routes(edit router)
   shops.add_routes(edit router)
+  stock.add_routes(edit router)
   router.health("/healthz", () => true)
 }
 

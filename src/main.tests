@@ -10,6 +10,7 @@ fn set_up_customer(name: Str) -> Customer {
   spare = hire(owner, "{name}-spare")
   dismissal = "/rebuilders/{owner.get("/shop").text_at("rebuilders.0.id")}"
   rebuilder = hire(owner, "{name}-rebuilder")
+  _ = owner.patch("/stock", `{"stock":[{"part":"NAME-seal","count":2}]}`.replace("NAME", name))
   Customer {
     people: [owner, rebuilder],
     leavers: [(spare, owner.new_request("DELETE", dismissal, ""))],

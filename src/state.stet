@@ -21,6 +21,9 @@ pub ByInviter is store.Indexes<Text, Invitation> {
   fn add_keys(edit self, _hash: Text, invitation: Invitation) { @shop.add(invitation.shop) }
 }
 
+// Each key begins with the id of the shop that owns the row.
+pub type ShopTable<T: Copy + Owned> = store.Table<(Text, Text), Private<T>>
+
 // A shop's id is its owner's member id. A `Private` row belongs to a shop, and can only be read
 // through access.stet.
 pub type State {
@@ -29,6 +32,8 @@ pub type State {
   pub rebuilders: store.Table<Text, Private<Rebuilder>, store.InMemory, ByShop> = store.Table(),
   // By the hash of the code.
   pub invitations: store.Table<Text, Invitation, store.InMemory, ByInviter> = store.Table(),
+  // Free pieces, by shop and part number.
+  pub stock: ShopTable<Size> = store.Table(),
 }
 
 pub State is store.Tables
@@ -48,13 +53,14 @@ pub fn State.withdraw_invitations(edit self, shop: Str) {
 // When an owner deletes their account, their shop goes too. The library calls this as that member.
 pub fn State.remove_member(edit self, edit tx: Tx, _member_id: Str) {
   // A new table won't compile until it's listed here.
-  State { shops: _, rebuilders: _, invitations: _ } = self
+  State { shops: _, rebuilders: _, invitations: _, stock: _ } = self
 
   member = tx.user_id
   @rebuilders.remove(member)
   @shops.remove(member)
   _ = @rebuilders.remove_range_by(it => it.shop, :exactly(member))
   @withdraw_invitations(member)
+  _ = @stock.remove_range(:under(member))
 }
 
 pub State is saved_state.Stored {
@@ -62,7 +68,7 @@ pub State is saved_state.Stored {
 
   fn rules(before: State, after: State, edit tx: Tx) {
     // A new table won't compile until it's listed here.
-    State { shops, rebuilders, invitations } = after
+    State { shops, rebuilders, invitations, stock } = after
     member = tx.user_id
 
     own_shop = shops.all_changes(before.shops, (shop, _, _) => shop == member)
@@ -79,7 +85,25 @@ pub State is saved_state.Stored {
     })
 
     tx.guard_rule("a rebuilder joins by invitation, and leaves or is dismissed", joined_or_left)
+
+    tx.guard_rule("only the owner changes the stock", changes_only(stock, before.stock, member))
+    tx.guard_rule(
+      "a shop's stock is within its quota",
+      stock.count_under(member) <= 100_000,
+      message: "a shop stocks at most 100,000 different parts",
+    )
   }
+}
+
+// Returns whether every row that changed is this shop's.
+fn changes_only<T: Copy + Owned + Equal>(
+  rows: ShopTable<T>,
+  before: ShopTable<T>,
+  shop: Str,
+) -> Bool {
+  rows.all_changes(before, ((owner, _), _, row) => {
+    owner == shop and (row is none or row?.owner == shop)
+  })
 }
 
 fn uses_invitation(before: State, after: State, shop: Str) -> Bool {

@@ -7,6 +7,7 @@ fn two_shops() -> State {
   for owner in ["ann", "cy"] { state.shops.put(owner, Private(owner, Shop { name: owner })) }
   state.rebuilders.put("bo", Private("ann", Rebuilder { name: "bo" }))
   state.invitations.put("hash", invitation_to("ann"))
+  state.stock.put(("ann", "SEAL"), Private("ann", 2))
   state
 }
 
@@ -43,9 +44,22 @@ test "a rebuilder joins by invitation, and leaves or is dismissed" {
   expect is_allowed(member, state => state.rebuilders.remove("bo")) == (member != "cy")
 }
 
+test "only the owner changes the stock" {
+  member = each("ann", "bo", "cy")
+  expect is_allowed(member, state => state.stock.remove(("ann", "SEAL"))) == (member == "ann")
+  expect not is_allowed("ann", state => state.stock.put(("ann", "SEAL"), Private("cy", 2)))
+}
+
+test "a shop stocks at most 100,000 different parts" {
+  more = each(99_999, 100_000)
+  expect (more < 100_000) == is_allowed("ann", state => {
+    for part in 0..more { state.stock.put(("ann", "{part}"), Private("ann", 1)) }
+  })
+}
+
 test "an owner who leaves takes their shop, and nobody else's" {
   var state = two_shops(), tx = saved_state.fake_tx("ann", Moment.epoch())
   state.remove_member(edit tx, "ann")
   expect state.shops.all().keys() == ["cy"]
-  expect state.rebuilders.size() == 0 and state.invitations.size() == 0
+  expect state.rebuilders.size() == 0 and state.invitations.size() == 0 and state.stock.size() == 0
 }

@@ -1,0 +1,53 @@
+// The count of free pieces on the shop's shelf.
+import error
+import json { Json }
+import server/http { Request, Response, SignedIn }
+import server/verbs { Verbs }
+import ./access { Viewer }
+import ./paging
+import ./parts { Code }
+import ./state { database, State }
+
+pub fn add_routes(edit router: http.Router<Text>) {
+  router.read("GET /stock", list)
+  router.with(http.Options { max_body: 1 << 20 }, group => group.write("PATCH /stock", recount))
+}
+
+// The table has no row for a part that has run out.
+fn set_count(edit state: State, viewer: Viewer, part: Code, count: Size) {
+  key = viewer.key(Text(part))
+  if count == 0 { state.stock.remove(key) } else { state.stock.put(key, viewer.seal(count)) }
+}
+
+data StockLine { part: Text, count: Int }
+data StockPage is Json { stock: List<StockLine>, next: Text? }
+
+fn list(caller: SignedIn<Text>, request: Request, wanted: paging.Wanted) -> StockPage {
+  database.read(request, state => {
+    viewer = access.staff(state, caller)
+    rows = state.stock.all().under(viewer.shop())
+    page = rows.page(wanted.from, wanted.limit, ((_, part), row) => {
+      StockLine { part, count: viewer.open(row) }
+    })
+
+    StockPage { stock: page.items, next: page.next }
+  })
+}
+
+type Counted = Int where 0 <= it <= 1_000_000
+data Count { part: Code, count: Counted }
+type Counts = List<Count> where it.size <= 10_000
+data Recount is Json { stock: Counts }
+
+// Parts that the request leaves out keep their counts.
+fn recount(caller: SignedIn<Text>, request: Request, new: Recount) -> Response {
+  if parts.find_repeat(new.stock, it => it.part) is some(at) {
+    fail error.bad_request("stock[{at}] repeats a part")
+  }
+
+  database.write(request, caller, (state, _) => {
+    viewer = access.owner(state, caller)
+    for line in new.stock { set_count(edit state, viewer, line.part, line.count) }
+    http.empty(204)
+  })
+}
