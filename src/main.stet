@@ -15,6 +15,7 @@ import ./accounts
 import ./shops
 import ./state { database }
 import ./stock
+import ./suppliers
 
 // A shop's rows can only be read for someone who works there. That takes this claim and the one on
 // `access.staff`. It trusts sign-in, and doesn't hide keys or counts.
@@ -24,6 +25,7 @@ fn add_routes(edit router: http.Router<Text>) {
   accounts.add_routes(edit router)
   shops.add_routes(edit router)
   stock.add_routes(edit router)
+  suppliers.add_routes(edit router)
   router.health("/healthz", () => true)
 }
 

@@ -4,6 +4,16 @@ import server/request_search
 import server/scenarios { day, wait }
 import ./helpers { hire, open_shop, sign_up, with_server }
 
+const sample_catalog = `
+  {
+    "items": [
+      {"sku": "NAME-band", "price": 20},
+      {"sku": "NAME-kit", "price": 25, "contents": [{"part": "NAME-seal", "quantity": 2}]}
+    ],
+    "replacements": [{"old_part": "NAME-old", "new_part": "NAME-band", "is_uncertain": true}]
+  }
+  `
+
 // Creates one shop, for the next two tests, which find each route by themselves.
 fn set_up_customer(name: Str) -> Customer {
   owner = open_shop(name)
@@ -11,6 +21,7 @@ fn set_up_customer(name: Str) -> Customer {
   dismissal = "/rebuilders/{owner.get("/shop").text_at("rebuilders.0.id")}"
   rebuilder = hire(owner, "{name}-rebuilder")
   _ = owner.patch("/stock", `{"stock":[{"part":"NAME-seal","count":2}]}`.replace("NAME", name))
+  _ = owner.put("/suppliers/{name}-parts", sample_catalog.replace("NAME", name))
   Customer {
     people: [owner, rebuilder],
     leavers: [(spare, owner.new_request("DELETE", dismissal, ""))],

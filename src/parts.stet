@@ -1,5 +1,10 @@
 // The names and numbers that the rest of the program is written in.
 
+pub type Money = Decimal(2)
+pub type Price = Money where 0 <= it <= 1_000_000
+pub type Quantity = Int where 1 <= it <= 999
+pub type Year = Int where 1900 <= it <= 2200
+
 // A part number, a supplier's item number or a transmission model. Each has one spelling, in
 // capitals. Punctuation counts, since 12-345 and 123-45 may be different parts.
 pub type Code = distinct Text where is_code(it)

@@ -2,6 +2,7 @@
 import server/private_rows { Private }
 import server/saved_state { Tx }
 import server/store
+import ./catalog { Catalog }
 
 pub type ShopName = Text where 1 <= it.size <= 200
 
@@ -34,6 +35,8 @@ pub type State {
   pub invitations: store.Table<Text, Invitation, store.InMemory, ByInviter> = store.Table(),
   // Free pieces, by shop and part number.
   pub stock: ShopTable<Size> = store.Table(),
+  // By shop and supplier.
+  pub catalogs: ShopTable<Catalog> = store.Table(),
 }
 
 pub State is store.Tables
@@ -53,7 +56,7 @@ pub fn State.withdraw_invitations(edit self, shop: Str) {
 // When an owner deletes their account, their shop goes too. The library calls this as that member.
 pub fn State.remove_member(edit self, edit tx: Tx, _member_id: Str) {
   // A new table won't compile until it's listed here.
-  State { shops: _, rebuilders: _, invitations: _, stock: _ } = self
+  State { shops: _, rebuilders: _, invitations: _, stock: _, catalogs: _ } = self
 
   member = tx.user_id
   @rebuilders.remove(member)
@@ -61,6 +64,7 @@ pub fn State.remove_member(edit self, edit tx: Tx, _member_id: Str) {
   _ = @rebuilders.remove_range_by(it => it.shop, :exactly(member))
   @withdraw_invitations(member)
   _ = @stock.remove_range(:under(member))
+  _ = @catalogs.remove_range(:under(member))
 }
 
 pub State is saved_state.Stored {
@@ -68,7 +72,7 @@ pub State is saved_state.Stored {
 
   fn rules(before: State, after: State, edit tx: Tx) {
     // A new table won't compile until it's listed here.
-    State { shops, rebuilders, invitations, stock } = after
+    State { shops, rebuilders, invitations, stock, catalogs } = after
     member = tx.user_id
 
     own_shop = shops.all_changes(before.shops, (shop, _, _) => shop == member)
@@ -87,6 +91,10 @@ pub State is saved_state.Stored {
     tx.guard_rule("a rebuilder joins by invitation, and leaves or is dismissed", joined_or_left)
 
     tx.guard_rule("only the owner changes the stock", changes_only(stock, before.stock, member))
+    tx.guard_rule(
+      "only the owner changes a catalog",
+      changes_only(catalogs, before.catalogs, member),
+    )
     tx.guard_rule(
       "a shop's stock is within its quota",
       stock.count_under(member) <= 100_000,

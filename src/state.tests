@@ -8,6 +8,7 @@ fn two_shops() -> State {
   state.rebuilders.put("bo", Private("ann", Rebuilder { name: "bo" }))
   state.invitations.put("hash", invitation_to("ann"))
   state.stock.put(("ann", "SEAL"), Private("ann", 2))
+  state.catalogs.put(("ann", "ACME"), Private("ann", Catalog { items: [], replacements: [] }))
   state
 }
 
@@ -44,9 +45,10 @@ test "a rebuilder joins by invitation, and leaves or is dismissed" {
   expect is_allowed(member, state => state.rebuilders.remove("bo")) == (member != "cy")
 }
 
-test "only the owner changes the stock" {
+test "only the owner changes the stock or a catalog" {
   member = each("ann", "bo", "cy")
   expect is_allowed(member, state => state.stock.remove(("ann", "SEAL"))) == (member == "ann")
+  expect is_allowed(member, state => state.catalogs.remove(("ann", "ACME"))) == (member == "ann")
   expect not is_allowed("ann", state => state.stock.put(("ann", "SEAL"), Private("cy", 2)))
 }
 
@@ -62,4 +64,5 @@ test "an owner who leaves takes their shop, and nobody else's" {
   state.remove_member(edit tx, "ann")
   expect state.shops.all().keys() == ["cy"]
   expect state.rebuilders.size() == 0 and state.invitations.size() == 0 and state.stock.size() == 0
+  expect state.catalogs.size() == 0
 }
