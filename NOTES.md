@@ -29,3 +29,5 @@ The spec is a short brief, so these were decided without the owner.
   all its data go too.
 - An invitation works once, within a week. When a rebuilder leaves or is dismissed, the shop's open
   invitations are withdrawn.
+- Everyone in a shop sees its lists, but only a list's author or the owner can replace or withdraw it.
+- A part that's on a list twice is added up.

@@ -3,12 +3,12 @@
 import error
 import server/http
 import server/private_rows { Private, Reader }
-import ./state { Rebuilder, State }
+import ./state { OpenJob, Rebuilder, State }
 
 pub type Role = owner | rebuilder
 
 // Someone who works in a shop, as of one read or change.
-pub check Viewer { reader: Reader, member: Text }
+pub check Viewer { reader: Reader, pub readonly member: Text }
 
 // Admits the owner or a rebuilder.
 pub fn staff(state: State, caller: http.SignedIn<Text>) -> Viewer {
@@ -55,3 +55,5 @@ pub fn Viewer.open<T>(self, row: Private<T>) -> read T {
 pub fn Viewer.may_dismiss(self, member: Str, row: Private<Rebuilder>) -> Bool {
   row.owner == @shop() and (@role() is :owner or member == @member)
 }
+
+pub fn Viewer.may_change(self, job: OpenJob) -> Bool { @role() is :owner or job.author == @member }

@@ -12,6 +12,8 @@ import server/private_rows
 import server/saved_state
 import ./access
 import ./accounts
+import ./lists
+import ./refusals
 import ./shops
 import ./state { database }
 import ./stock
@@ -26,6 +28,7 @@ fn add_routes(edit router: http.Router<Text>) {
   shops.add_routes(edit router)
   stock.add_routes(edit router)
   suppliers.add_routes(edit router)
+  lists.add_routes(edit router)
   router.health("/healthz", () => true)
 }
 
@@ -55,7 +58,7 @@ fn main() {
         port,
         http_config,
         sign_in,
-        http.coded_errors,
+        refusals.respond,
         add_routes,
         store: database.upkeep(),
       )

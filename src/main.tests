@@ -14,6 +14,10 @@ const sample_catalog = `
   }
   `
 
+const sample_list = `
+  {"bench": "NAME", "model": "4L60E", "lines": [{"part": "NAME-old"}, {"part": "NAME-seal"}]}
+  `
+
 // Creates one shop, for the next two tests, which find each route by themselves.
 fn set_up_customer(name: Str) -> Customer {
   owner = open_shop(name)
@@ -22,6 +26,7 @@ fn set_up_customer(name: Str) -> Customer {
   rebuilder = hire(owner, "{name}-rebuilder")
   _ = owner.patch("/stock", `{"stock":[{"part":"NAME-seal","count":2}]}`.replace("NAME", name))
   _ = owner.put("/suppliers/{name}-parts", sample_catalog.replace("NAME", name))
+  _ = rebuilder.put("/lists/{name}-1", sample_list.replace("NAME", name))
   Customer {
     people: [owner, rebuilder],
     leavers: [(spare, owner.new_request("DELETE", dismissal, ""))],

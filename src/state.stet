@@ -3,12 +3,14 @@ import server/private_rows { Private }
 import server/saved_state { Tx }
 import server/store
 import ./catalog { Catalog }
+import ./teardown { Teardown }
 
 pub type ShopName = Text where 1 <= it.size <= 200
 
 pub data Shop { name: ShopName }
 pub data Rebuilder { name: Text }
 pub data Invitation { shop: Text, expires: Moment }
+pub data OpenJob { author: Text, teardown: Teardown }
 
 pub data ByShop { shop: store.Index<Text> }
 
@@ -37,6 +39,8 @@ pub type State {
   pub stock: ShopTable<Size> = store.Table(),
   // By shop and supplier.
   pub catalogs: ShopTable<Catalog> = store.Table(),
+  // By shop and job number.
+  pub open_jobs: ShopTable<OpenJob> = store.Table(),
 }
 
 pub State is store.Tables
@@ -56,7 +60,7 @@ pub fn State.withdraw_invitations(edit self, shop: Str) {
 // When an owner deletes their account, their shop goes too. The library calls this as that member.
 pub fn State.remove_member(edit self, edit tx: Tx, _member_id: Str) {
   // A new table won't compile until it's listed here.
-  State { shops: _, rebuilders: _, invitations: _, stock: _, catalogs: _ } = self
+  State { shops: _, rebuilders: _, invitations: _, stock: _, catalogs: _, open_jobs: _ } = self
 
   member = tx.user_id
   @rebuilders.remove(member)
@@ -65,6 +69,7 @@ pub fn State.remove_member(edit self, edit tx: Tx, _member_id: Str) {
   @withdraw_invitations(member)
   _ = @stock.remove_range(:under(member))
   _ = @catalogs.remove_range(:under(member))
+  _ = @open_jobs.remove_range(:under(member))
 }
 
 pub State is saved_state.Stored {
@@ -72,7 +77,7 @@ pub State is saved_state.Stored {
 
   fn rules(before: State, after: State, edit tx: Tx) {
     // A new table won't compile until it's listed here.
-    State { shops, rebuilders, invitations, stock, catalogs } = after
+    State { shops, rebuilders, invitations, stock, catalogs, open_jobs } = after
     member = tx.user_id
 
     own_shop = shops.all_changes(before.shops, (shop, _, _) => shop == member)
@@ -100,6 +105,10 @@ pub State is saved_state.Stored {
       stock.count_under(member) <= 100_000,
       message: "a shop stocks at most 100,000 different parts",
     )
+
+    workplace = before.shop_of(member) else member
+    own_jobs = changes_only(open_jobs, before.open_jobs, workplace)
+    tx.guard_rule("only its staff change a shop's lists", own_jobs)
   }
 }
 

@@ -9,6 +9,8 @@ fn two_shops() -> State {
   state.invitations.put("hash", invitation_to("ann"))
   state.stock.put(("ann", "SEAL"), Private("ann", 2))
   state.catalogs.put(("ann", "ACME"), Private("ann", Catalog { items: [], replacements: [] }))
+  list = Teardown { bench: "1", unit: teardown.Unit { model: "4L60E", year: none }, lines: [] }
+  state.open_jobs.put(("ann", "1"), Private("ann", OpenJob { author: "bo", teardown: list }))
   state
 }
 
@@ -59,10 +61,15 @@ test "a shop stocks at most 100,000 different parts" {
   })
 }
 
+test "only its staff change a shop's lists" {
+  member = each("ann", "bo", "cy")
+  expect is_allowed(member, state => state.open_jobs.remove(("ann", "1"))) == (member != "cy")
+}
+
 test "an owner who leaves takes their shop, and nobody else's" {
   var state = two_shops(), tx = saved_state.fake_tx("ann", Moment.epoch())
   state.remove_member(edit tx, "ann")
   expect state.shops.all().keys() == ["cy"]
   expect state.rebuilders.size() == 0 and state.invitations.size() == 0 and state.stock.size() == 0
-  expect state.catalogs.size() == 0
+  expect state.catalogs.size() == 0 and state.open_jobs.size() == 0
 }

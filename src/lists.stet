@@ -1,0 +1,112 @@
+// The teardown lists that are waiting for the next batch.
+import error
+import json { Json }
+import server/http { Request, Response, SignedIn }
+import server/verbs { Verbs }
+import ./access { Viewer }
+import ./catalog { Piece }
+import ./parts { Code, Label, Quantity, Year }
+import ./refusals { about_job }
+import ./state { database, OpenJob, State }
+import ./teardown { Bench, max_lines, Teardown, Unit }
+
+const max_open_jobs = 200
+
+pub fn add_routes(edit router: http.Router<Text>) {
+  router.read("GET /lists", list)
+  router.read("GET /lists/:job", show)
+  router.write("PUT /lists/:job", upload)
+  router.write("DELETE /lists/:job", withdraw)
+}
+
+data Summary { job: Text, bench: Text, model: Code, year: Year?, lines: Int }
+data Summaries is Json { lists: List<Summary> }
+
+fn list(caller: SignedIn<Text>, request: Request) -> Summaries {
+  database.read(request, state => {
+    viewer = access.staff(state, caller)
+    var lists = List<Summary>()
+    for row in state.open_jobs.all().under(viewer.shop()) {
+      stored = row.value()
+      Teardown { bench, unit, lines } = viewer.open(stored).teardown
+      lists.push(Summary {
+        job: row.key().1,
+        bench,
+        model: unit.model,
+        year: unit.year,
+        lines: lines.size,
+      })
+    }
+
+    Summaries { lists }
+  })
+}
+
+// A list as it's uploaded and shown.
+data Upload is Json { bench: Bench, model: Code, year: Year?, lines: List<Piece> }
+
+fn show(caller: SignedIn<Text>, request: Request, job: Label) -> Upload {
+  database.read(request, state => {
+    viewer = access.staff(state, caller)
+    stored = error.found(state.open_jobs.get(viewer.key(Text(job))))
+    Teardown { bench, unit, lines } = viewer.open(stored).teardown
+    Upload { bench, model: unit.model, year: unit.year, lines }
+  })
+}
+
+// A part that's used in two places is often listed twice, so its lines are added up.
+fn Upload.to_teardown(self, job: Label) -> Teardown {
+  var totals = Map<Code, Int>()
+  for line in @lines { totals.get_or_insert(line.part, 0) += line.quantity }
+  if not (1 <= totals.size <= max_lines) {
+    fail about_job(job, error.bad_request("a list has 1 to {max_lines} different parts"))
+  }
+
+  var lines = List<Piece>()
+  for part, total in totals {
+    quantity = Quantity.of(total)
+      else fail about_job(job, error.bad_request("a list has at most 999 of one part"))
+    lines.push(Piece { part, quantity })
+  }
+
+  Teardown { bench: @bench, unit: Unit { model: @model, year: @year }, lines }
+}
+
+fn check_may_change(viewer: Viewer, job: Label, open: OpenJob) {
+  if not viewer.may_change(open) {
+    fail about_job(job, error.forbidden("someone else uploaded that list", code: "not_yours"))
+  }
+}
+
+// Adds a list, or replaces the one that the job has.
+fn save(edit state: State, viewer: Viewer, job: Label, take new: Teardown) {
+  key = viewer.key(Text(job))
+  var open = OpenJob { author: viewer.member, teardown: new }
+  if state.open_jobs.get(key) is some(stored) {
+    earlier = viewer.open(stored)
+    check_may_change(viewer, job, earlier)
+    open.author = earlier.author
+  } else if state.open_jobs.count_under(viewer.shop()) >= max_open_jobs {
+    fail error.conflict("a shop has at most {max_open_jobs} open lists", code: "quota")
+  }
+
+  state.open_jobs.put(key, viewer.seal(open))
+}
+
+fn upload(caller: SignedIn<Text>, request: Request, job: Label, sent: Upload) -> Response {
+  new = sent.to_teardown(job)
+  database.write(request, caller, (state, _) => {
+    save(edit state, access.staff(state, caller), job, new)
+    http.empty(204)
+  })
+}
+
+fn withdraw(caller: SignedIn<Text>, request: Request, job: Label) -> Response {
+  database.write(request, caller, (state, _) => {
+    viewer = access.staff(state, caller)
+    key = viewer.key(Text(job))
+    check_may_change(viewer, job, viewer.open(error.found(state.open_jobs.get(key))))
+    state.open_jobs.remove(key)
+    http.empty(204)
+  })
+}

@@ -1,0 +1,45 @@
+import server/scenarios
+import ./helpers { hire, open_shop, with_server }
+
+const one_band = `{"bench":"1","model":"4l60e","year":1998,"lines":[{"part":"band"}]}`
+
+test "a part that's listed twice is added up" with scenarios {
+  with_server(() => {
+    bo = hire(open_shop("ann"), "bo")
+    twice = one_band.replace(`}]`, `},{"part":"seal"},{"part":"BAND","quantity":2}]`)
+    expect bo.put("/lists/ro-1", twice).status() == 204
+    expect bo.get("/lists/RO-1").json_at("lines")
+      == `[{"part":"BAND","quantity":3},{"part":"SEAL","quantity":1}]`
+    expect bo.get("/lists").json_at("lists")
+      == `[{"job":"RO-1","bench":"1","model":"4L60E","year":1998,"lines":2}]`
+
+    too_many = bo.put("/lists/ro-2", twice.replace(":2}", ":999}"))
+    expect too_many.status() == 400 and too_many.text_at("job") == "RO-2"
+    expect bo.put("/lists/ro-2", one_band.replace(`{"part":"band"}`, "")).status() == 400
+  })
+}
+
+test "only its author or the owner changes a list" with scenarios {
+  with_server(() => {
+    ann = open_shop("ann")
+    (bo, cy) = (hire(ann, "bo"), hire(ann, "cy"))
+    expect bo.put("/lists/1", one_band).status() == 204
+    expect cy.put("/lists/1", one_band).body
+      == `{"error":"not_yours","message":"someone else uploaded that list","job":"1"}`
+    expect cy.delete("/lists/1").status() == 403
+
+    expect ann.put("/lists/1", one_band.replace("1998", "1999")).status() == 204
+    expect cy.get("/lists/1").int_at("year") == 1999
+    expect bo.delete("/lists/1").status() == 204
+    expect bo.get("/lists/1").status() == 404
+  })
+}
+
+test "a shop has at most 200 open lists" with scenarios {
+  with_server(() => {
+    ann = open_shop("ann")
+    for job in 0..200 { expect ann.put("/lists/{job}", one_band).status() == 204 }
+    expect ann.put("/lists/another", one_band).text_at("error") == "quota"
+    expect ann.put("/lists/0", one_band).status() == 204
+  })
+}
