@@ -1,4 +1,5 @@
 // The teardown lists that are waiting for the next batch.
+import csv
 import error
 import json { Json }
 import server/http { Request, Response, SignedIn }
@@ -17,6 +18,9 @@ pub fn add_routes(edit router: http.Router<Text>) {
   router.read("GET /lists/:job", show)
   router.write("PUT /lists/:job", upload)
   router.write("DELETE /lists/:job", withdraw)
+  router.with(http.Options { max_body: 8 << 20, cpu: 2s }, group => {
+    group.write("POST /lists", upload_spreadsheet)
+  })
 }
 
 data Summary { job: Text, bench: Text, model: Code, year: Year?, lines: Int }
@@ -108,5 +112,60 @@ fn withdraw(caller: SignedIn<Text>, request: Request, job: Label) -> Response {
     check_may_change(viewer, job, viewer.open(error.found(state.open_jobs.get(key))))
     state.open_jobs.remove(key)
     http.empty(204)
+  })
+}
+
+// One line of a spreadsheet. Any other columns, such as a description, are ignored.
+data Row is csv.Csv {
+  job: Label,
+  bench: Bench,
+  model: Code,
+  year: Year?,
+  part: Code,
+  quantity: Quantity,
+}
+
+fn read_rows(bytes: [u8]) -> List<Row> {
+  text = bytes.utf8() else fail error.bad_request("the file isn't UTF-8")
+  csv.decode_with<Row>(
+    text,
+    csv.Options { separator: csv.guess_separator(text) },
+    skip_empty_rows: true,
+    records: csv.RecordOptions { trim_cells: true },
+  ) catch e {
+    match e {
+      csv.ParseError(failure) => fail failure.error()
+      csv.RecordError(failure) => fail failure.error()
+    }
+  }
+}
+
+// Returns a list for each job in the file, whose rows may come in any order.
+fn read_spreadsheet(bytes: [u8]) -> Map<Label, Teardown> {
+  var uploads = Map<Label, Upload>()
+  for Row { job, bench, model, year, part, quantity } in read_rows(bytes) {
+    edit sent = uploads.get_or_insert(job, Upload { bench, model, year, lines: [] })
+    if sent.bench != bench or sent.model != model or sent.year != year {
+      fail about_job(job, error.bad_request("the job's rows differ in bench, model or year"))
+    }
+
+    sent.lines.push(Piece { part, quantity })
+  }
+
+  error.check(not uploads.is_empty(), "the file has no rows")
+  var teardowns = Map<Label, Teardown>()
+  for job, sent in uploads { teardowns[job] = sent.to_teardown(job) }
+  teardowns
+}
+
+data Uploaded is Json { jobs: List<Label> }
+
+// Saves all of the file's lists, or none.
+fn upload_spreadsheet(caller: SignedIn<Text>, request: Request, file: http.Body) -> Response {
+  teardowns = read_spreadsheet(file.bytes)
+  database.write(request, caller, (state, _) => {
+    viewer = access.staff(state, caller)
+    for job, new in teardowns { save(edit state, viewer, job, new) }
+    http.json_of(200, Uploaded { jobs: teardowns.keys() })
   })
 }

@@ -43,3 +43,36 @@ test "a shop has at most 200 open lists" with scenarios {
     expect ann.put("/lists/0", one_band).status() == 204
   })
 }
+
+const header = "job,bench,model,year,part,quantity\n"
+
+test "a spreadsheet's rows are grouped by job" with scenarios {
+  with_server(() => {
+    ann = open_shop("ann")
+    file = "\u{feff}part,quantity,remark,job,bench,model,year\r\n"
+      + "band, 1,\"burnt, cracked\",7,Left,4l60e,1998\r\n"
+      + "seal,2,,8,Right,48re,\r\n"
+      + ",,,,,,\r\n"
+      + "seal,3,,7,Left,4L60E,1998\r\n"
+    expect ann.post("/lists", file, :text).json_at("jobs") == `["7","8"]`
+    expect ann.get("/lists/7").json_at("lines")
+      == `[{"part":"BAND","quantity":1},{"part":"SEAL","quantity":3}]`
+    expect ann.get("/lists/8").body
+      == `{"bench":"Right","model":"48RE","lines":[{"part":"SEAL","quantity":2}]}`
+  })
+}
+
+test "a spreadsheet with one fault saves nothing" with scenarios {
+  with_server(() => {
+    ann = open_shop("ann")
+    bo = hire(ann, "bo")
+    _ = ann.put("/lists/9", one_band)
+    good = header + "7,1,4L60E,1998,band,1\n"
+    expect bo.post("/lists", good + "7,1,4L60E,1999,seal,1\n", :text).text_at("job") == "7"
+    expect bo.post("/lists", good + "8,1,4L60E,98,seal,1\n", :text).contains("line 3")
+    expect bo.post("/lists", good + "9,1,4L60E,1998,seal,1\n", :text).status() == 403
+    expect bo.post("/lists", good.replace("quantity", "qty"), :text).status() == 400
+    expect bo.post("/lists", header, :text).status() == 400
+    expect bo.get("/lists").int_at("lists.size") == 1
+  })
+}

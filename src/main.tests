@@ -27,6 +27,8 @@ fn set_up_customer(name: Str) -> Customer {
   _ = owner.patch("/stock", `{"stock":[{"part":"NAME-seal","count":2}]}`.replace("NAME", name))
   _ = owner.put("/suppliers/{name}-parts", sample_catalog.replace("NAME", name))
   _ = rebuilder.put("/lists/{name}-1", sample_list.replace("NAME", name))
+  spreadsheet = "job,bench,model,year,part,quantity\n{name}-2,{name},48RE,2004,{name}-seal,3\n"
+  _ = rebuilder.post("/lists", spreadsheet, :text)
   Customer {
     people: [owner, rebuilder],
     leavers: [(spare, owner.new_request("DELETE", dismissal, ""))],
