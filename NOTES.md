@@ -31,3 +31,5 @@ The spec is a short brief, so these were decided without the owner.
   invitations are withdrawn.
 - Everyone in a shop sees its lists, but only a list's author or the owner can replace or withdraw it.
 - A part that's on a list twice is added up.
+- A replacement that any one supplier is sure of counts as certain. The owner's rejection outranks
+  that, but their approval never outranks a limit on the model or the year.
