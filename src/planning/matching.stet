@@ -1,0 +1,154 @@
+// Shares out supplies of parts among wants, each of which accepts only some of them.
+
+// Says that a want accepts a supply, and how many pieces it gets from there. Wants and supplies are
+// known by their positions.
+pub data Link { want: Size, supply: Size, count: Int = 0 }
+
+pub type Network {
+  links: List<Link>,
+  links_of_want: List<List<Size>>,
+  links_of_supply: List<List<Size>>,
+}
+  claim every link in @links { link.count == 0 }
+
+// Each want lists the supplies that it accepts, with the one that it prefers first.
+pub fn Network.new(accepted: [List<Size>], supply_count: Size) -> Network {
+  var links = List<Link>()
+  var links_of_want = List.filled(accepted.size, List<Size>())
+  var links_of_supply = List.filled(supply_count, List<Size>())
+  for want, supplies in accepted {
+    for supply in supplies {
+      links_of_want[want].push(links.size)
+      links_of_supply[supply].push(links.size)
+      links.push(Link { want, supply })
+    }
+  }
+
+  Network { links, links_of_want, links_of_supply }
+}
+
+pub fn Network.link_count(self) -> Size { @links.size }
+
+pub type Sharing {
+  pub readonly wanted: [Size],
+  pub readonly held: [Size],
+  pub readonly links: List<Link>,
+  pub readonly unmet: List<Int>,  // By want.
+  pub readonly left: List<Int>,   // By supply.
+}
+  claim @unmet.size == @wanted.size and @left.size == @held.size
+  claim every link in @links { link.count >= 0 }
+
+  // Every piece that's wanted is given or unmet.
+  claim every want in 0..@wanted.size {
+    @unmet[want] >= 0 and @unmet[want] + given_to(@links, want) == @wanted[want]
+  }
+
+  // Every piece that's held is given once or left.
+  claim every supply in 0..@held.size {
+    @left[supply] >= 0 and @left[supply] + given_from(@links, supply) == @held[supply]
+  }
+
+spec fn given_to(links: [Link], want: Int) -> Int {
+  links.sum(link => if link.want == want { link.count } else { 0 })
+}
+
+spec fn given_from(links: [Link], supply: Int) -> Int {
+  links.sum(link => if link.supply == supply { link.count } else { 0 })
+}
+
+// Gives each want in turn as much as it can have without taking anything from those before it,
+// though they may be moved to another supply. So as many pieces are given as can be, and if the
+// wants are in order of their value, so is as much value.
+pub fn Network.share(self, wanted: [Size], held: [Size]) -> Sharing {
+  from wanted, held
+  claim result.wanted == wanted and result.held == held
+
+  var sharing = Sharing {
+    wanted,
+    held,
+    links: @links,
+    unmet: wanted.map(count => Int(count)),
+    left: held.map(count => Int(count)),
+  }
+
+  var search = Search { came_by: List.filled(held.size, none) }
+  for want in 0..wanted.size {
+    while sharing.unmet[want] > 0 {
+      var count = sharing.unmet[want]
+      for step in search.find_path(self, sharing, want) else break {
+        count = sharing.take_step(step, count)
+      }
+    }
+  }
+
+  sharing
+}
+
+// Moves as many pieces as the step can carry, up to `most`, and returns how many that was.
+fn Sharing.take_step(edit self, step: Step, most: Size) -> Size {
+  claim @wanted == old @wanted and @held == old @held
+
+  (want, supply) = (@links[step.link].want, @links[step.link].supply)
+  var count = min(most, @left[supply])
+  if step.instead_of is some(earlier) {
+    count = min(count, @links[earlier].count)
+    @links[earlier].count -= count
+    @left[@links[earlier].supply] += count
+    @unmet[@links[earlier].want] += count
+  }
+
+  count = min(count, @unmet[want])
+  @links[step.link].count += count
+  @left[supply] -= count
+  @unmet[want] -= count
+  count
+}
+
+// A want takes pieces along `link`. Unless it's the want that's being served, it gives up as many
+// along `instead_of`, for the next step to take.
+data Step { link: Size, instead_of: Size? }
+
+// How each supply was reached. After a search that fails, nothing that it reached can ever be
+// freed, so those marks stay and later searches skip them.
+type Search { came_by: List<Step?>, reached: List<Size> = [] }
+
+fn Search.visit(edit self, network: Network, want: Size, instead_of: Size?) {
+  for link in network.links_of_want[want] {
+    supply = network.links[link].supply
+    if @came_by[supply] is none {
+      @came_by[supply] = Step { link, instead_of }
+      @reached.push(supply)
+    }
+  }
+}
+
+// Returns the fewest steps that bring `want` a piece, starting at a supply that has some left.
+fn Search.find_path(edit self, network: Network, sharing: Sharing, want: Size) -> List<Step>? {
+  @reached.clear()
+  @visit(network, want, none)
+  var done = 0
+  while done < @reached.size {
+    supply = @reached[done]
+    if sharing.left[supply] > 0 { return @take_path(network, supply) }
+    for link in network.links_of_supply[supply] {
+      if sharing.links[link].count > 0 { @visit(network, network.links[link].want, link) }
+    }
+
+    done += 1
+  }
+
+  none
+}
+
+fn Search.take_path(edit self, network: Network, start: Size) -> List<Step> {
+  var path = List<Step>(), supply = start
+  loop {
+    step = @came_by[supply] else panic("the search reached this supply")
+    path.push(step)
+    supply = network.links[step.instead_of else break].supply
+  }
+
+  for each_reached in @reached { @came_by[each_reached] = none }
+  path
+}
