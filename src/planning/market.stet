@@ -1,0 +1,78 @@
+// Everything that the shop's suppliers sell, and the cheapest way to get one piece of each part.
+import ../catalog { Contents }
+import ../parts { Code, Label, Price }
+
+pub data Offer { supplier: Label, sku: Code, price: Price, contents: Contents }
+
+// Anything else is a kit, even if it's just a pack of one part.
+pub fn Offer.is_loose(self) -> Bool { @contents.size == 1 and @contents[0].quantity == 1 }
+
+pub spec fn Offer.sells_loose(self, part: Code) -> Bool {
+  @contents.size == 1 and @contents[0].quantity == 1 and @contents[0].part == part
+}
+
+// The maps hold positions in `offers`. Of two offers at one price, they have the first.
+pub type Market {
+  pub readonly offers: List<Offer> = [],
+  cheapest_loose: Map<Code, Size> = Map(),
+  cheapest_kit: Map<Code, Size> = Map(),
+}
+  claim every part, at in @cheapest_loose { at < @offers.size and @offers[at].sells_loose(part) }
+  claim every offer in @offers {
+    if offer.is_loose() {
+      @cheapest_loose.get(offer.contents[0].part) is some(at) and @offers[at].price <= offer.price
+    }
+  }
+
+pub fn Market.new() -> Market { Market {} }
+
+pub fn Market.add(edit self, offer: Offer) {
+  if offer.is_loose() {
+    part = offer.contents[0].part
+    if undercuts(offer, @offers, @cheapest_loose.get(part)) { @cheapest_loose[part] = @offers.size }
+  } else {
+    for piece in offer.contents {
+      if undercuts(offer, @offers, @cheapest_kit.get(piece.part)) {
+        @cheapest_kit[piece.part] = @offers.size
+      }
+    }
+  }
+
+  @offers.push(offer)
+}
+
+fn undercuts(offer: Offer, offers: [Offer], best: Size?) -> Bool {
+  offer.price < offers[best else return true].price
+}
+
+pub fn Market.sells(self, part: Code) -> Bool {
+  @cheapest_loose.has(part) or @cheapest_kit.has(part)
+}
+
+// Returns the position of the cheapest loose offer of any of these parts.
+pub fn Market.find_loose(self, fits: [Code]) -> Size? {
+  claim if result is some(at) {
+    at < @offers.size and any part in fits { @offers[at].sells_loose(part) }
+  }
+
+  claim every offer in @offers {
+    every part in fits {
+      if offer.sells_loose(part) { result is some(at) and @offers[at].price <= offer.price }
+    }
+  }
+
+  find_cheapest(@offers, @cheapest_loose, fits)
+}
+
+// Returns the position of the cheapest kit that has any of these parts.
+pub fn Market.find_kit(self, fits: [Code]) -> Size? { find_cheapest(@offers, @cheapest_kit, fits) }
+
+fn find_cheapest(offers: [Offer], by_part: Map<Code, Size>, fits: [Code]) -> Size? {
+  var best: Size? = none
+  for part in fits {
+    at = by_part.get(part) else continue
+    if undercuts(offers[at], offers, best) { best = at }
+  }
+
+  best
+}
