@@ -33,3 +33,6 @@ The spec is a short brief, so these were decided without the owner.
 - A part that's on a list twice is added up.
 - A replacement that any one supplier is sure of counts as certain. The owner's rejection outranks
   that, but their approval never outranks a limit on the model or the year.
+- A piece on the shelf that fits several needs goes first to one that nobody sells, then to one
+  that's only sold in kits, and then to the one that costs most loose.
+- One line may get a mix of the numbers that fit it.

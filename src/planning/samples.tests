@@ -1,7 +1,8 @@
 // Short ways to write the planner's inputs. Each letter is one piece of the part with that number.
 import ../catalog { Contents, Piece }
-import ../parts { Code, Price, Quantity }
+import ../parts { Code, Label, Price, Quantity }
 import ./market { Market, Offer }
+import ./plan { Need }
 
 pub fn codes(letters: Str) -> List<Code> { letters.char_list().map(letter => Code("{letter}")) }
 
@@ -20,4 +21,12 @@ pub fn market_of(prices: [(Text, Price)]) -> Market {
   }
 
   all
+}
+
+// Each need is for a job of its own, and lists the first of the numbers that fit it.
+pub fn needs_of(wanted: [(Text, Quantity)]) -> List<Need> {
+  List.filled_by(wanted.size, at => {
+    (fits, quantity) = (codes(wanted[at].0), wanted[at].1)
+    Need { job: Label("{at}"), bench: "1", listed: fits[0], quantity, fits }
+  })
 }

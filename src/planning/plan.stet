@@ -1,0 +1,32 @@
+// Where every piece of a batch comes from, and what has to be bought.
+import ../parts { Code, Label, Money, Quantity }
+import ../teardown { Bench }
+import ./market { Offer }
+
+// One line of one job's list. `fits` has the numbers that may be used for it.
+pub data Need { job: Label, bench: Bench, listed: Code, quantity: Quantity, fits: List<Code> }
+
+// A purchase is known by its position in the plan.
+pub type Source = shelf | purchase(Size)
+
+// Pieces that are promised to one need.
+pub data Pick { source: Source, part: Code, count: Size }
+
+pub data Line { need: Need, picks: List<Pick> = [], unavailable: Size = 0 }
+
+pub data Purchase { offer: Offer, count: Size }
+
+pub data Plan {
+  lines: List<Line>,
+  purchases: List<Purchase>,
+  // What the ordered pieces would cost loose, or none if some are only sold in kits.
+  loose_total: Money?,
+}
+
+pub fn Purchase.cost(self) -> Money { @offer.price * @count }
+
+pub fn Plan.total(self) -> Money { @purchases.sum(purchase => purchase.cost()) }
+
+pub fn Line.ordered(self) -> Int {
+  @picks.sum(pick => if pick.source is :shelf { 0 } else { pick.count })
+}
