@@ -11,6 +11,10 @@ pub spec fn Offer.sells_loose(self, part: Code) -> Bool {
   @contents.size == 1 and @contents[0].quantity == 1 and @contents[0].part == part
 }
 
+pub spec fn Offer.holds(self, part: Code) -> Bool {
+  any piece in @contents { piece.part == part }
+}
+
 // The maps hold positions in `offers`. Of two offers at one price, they have the first.
 pub type Market {
   pub readonly offers: List<Offer> = [],
@@ -22,6 +26,9 @@ pub type Market {
     if offer.is_loose() {
       @cheapest_loose.get(offer.contents[0].part) is some(at) and @offers[at].price <= offer.price
     }
+  }
+  claim every part: Code {
+    @cheapest_kit.has(part) == any offer in @offers { not offer.is_loose() and offer.holds(part) }
   }
 
 pub fn Market.new() -> Market { Market {} }
@@ -46,6 +53,8 @@ fn undercuts(offer: Offer, offers: [Offer], best: Size?) -> Bool {
 }
 
 pub fn Market.sells(self, part: Code) -> Bool {
+  claim result == any offer in @offers { offer.holds(part) }
+
   @cheapest_loose.has(part) or @cheapest_kit.has(part)
 }
 

@@ -25,7 +25,11 @@ pub data Plan {
 
 pub fn Purchase.cost(self) -> Money { @offer.price * @count }
 
-pub fn Plan.total(self) -> Money { @purchases.sum(purchase => purchase.cost()) }
+pub fn Plan.total(self) -> Money {
+  claim result.units == @purchases.sum(purchase => purchase.offer.price.units * purchase.count)
+
+  @purchases.sum(purchase => purchase.cost())
+}
 
 pub fn Line.ordered(self) -> Int {
   @picks.sum(pick => if pick.source is :shelf { 0 } else { pick.count })

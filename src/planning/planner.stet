@@ -1,11 +1,20 @@
 // Plans a batch: the shelf first, and then purchases for whatever is still missing.
 import ../parts { Code, Money }
+import ./audit
 import ./market { Market }
 import ./plan { Line, Need, Pick, Plan, Purchase }
 import ./purchasing
 import ./wants { share_out, Want }
 
 pub fn make_plan(needs: [Need], shelf: Map<Code, Size>, market: Market) -> Plan {
+  claim audit.keeps_rules(result, needs, shelf, market)
+
+  made = draft(needs, shelf, market)
+  if not audit.passes(made, needs, shelf, market) { panic("the plan breaks a rule") }
+  made
+}
+
+fn draft(needs: [Need], shelf: Map<Code, Size>, market: Market) -> Plan {
   var lines = needs.map(need => Line { need })
   var buyers = List<Size>(), to_buy = List<Want>()
 

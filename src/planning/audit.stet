@@ -1,0 +1,171 @@
+// Checks a finished plan against the rules, with none of the planner's reasoning. The spec
+// functions say what the rules are, and the checks are faster ways to tell.
+import ../parts { Code }
+import ./market { Market }
+import ./plan { Line, Need, Pick, Plan, Purchase, Source }
+
+pub fn passes(made: Plan, needs: [Need], shelf: Map<Code, Size>, market: Market) -> Bool {
+  claim if result { keeps_rules(made, needs, shelf, market) }
+
+  promises = tally(made.lines)
+  covers(made.lines, needs, market)
+    and has_every_piece(promises, shelf, made.purchases)
+    and made.lines.all(line => tried_shelf(line, promises, shelf))
+    and is_worth_it(made, market)
+}
+
+pub spec fn keeps_rules(made: Plan, needs: [Need], shelf: Map<Code, Size>, market: Market) -> Bool {
+  every_need_is_covered(made.lines, needs, market)
+    and nothing_is_promised_twice(made, shelf)
+    and shelf_comes_first(made.lines, shelf)
+    and loose_is_no_cheaper(made, market)
+}
+
+// Each need gets just its quantity, in parts that fit, apart from pieces that nobody sells.
+spec fn every_need_is_covered(lines: [Line], needs: [Need], market: Market) -> Bool {
+  lines.size == needs.size and every at, line in lines {
+    line.need == needs[at]
+      and line.picks.sum(pick => pick.count) + line.unavailable == line.need.quantity
+      and (every pick in line.picks { line.need.fits.has(pick.part) })
+      and (line.unavailable == 0 or every part in line.need.fits { not market.sells(part) })
+  }
+}
+
+spec fn nothing_is_promised_twice(made: Plan, shelf: Map<Code, Size>) -> Bool {
+  every source: Source, part: Code {
+    promised(made.lines, source, part) <= provided(shelf, made.purchases, source, part)
+  }
+}
+
+// No need is ordered or goes without while a piece that fits it is left on the shelf.
+spec fn shelf_comes_first(lines: [Line], shelf: Map<Code, Size>) -> Bool {
+  every line in lines {
+    if line.unavailable > 0 or any pick in line.picks { pick.source is not :shelf } {
+      every part in line.need.fits { promised(lines, :shelf, part) >= (shelf.get(part) else 0) }
+    }
+  }
+}
+
+spec fn loose_is_no_cheaper(made: Plan, market: Market) -> Bool {
+  if every line in made.lines {
+    bought(line) == 0 or market.find_loose(line.need.fits) is not none
+  } {
+    made.purchases.sum(purchase => purchase.offer.price.units * purchase.count)
+      <= made.lines.sum(line => bought(line) * loose_price(line, market))
+  }
+}
+
+spec fn promised(lines: [Line], source: Source, part: Code) -> Int {
+  lines.sum(line => promised_to(line.picks, source, part))
+}
+
+spec fn promised_to(picks: [Pick], source: Source, part: Code) -> Int {
+  picks.sum(pick => if pick.source == source and pick.part == part { pick.count } else { 0 })
+}
+
+spec fn provided(shelf: Map<Code, Size>, purchases: [Purchase], source: Source, part: Code) -> Int {
+  :purchase(at) = source else return shelf.get(part) else 0
+  purchase = purchases.get(at) else return 0
+  purchase.count
+    * purchase.offer.contents.sum(piece => if piece.part == part { piece.quantity } else { 0 })
+}
+
+spec fn bought(line: Line) -> Int {
+  line.picks.sum(pick => if pick.source is :purchase(_) { pick.count } else { 0 })
+}
+
+spec fn loose_price(line: Line, market: Market) -> Int {
+  at = market.find_loose(line.need.fits) else return 0
+  market.offers[at].price.units
+}
+
+fn covers(lines: [Line], needs: [Need], market: Market) -> Bool {
+  claim result == every_need_is_covered(lines, needs, market)
+
+  if lines.size != needs.size { return false }
+  for at, Line { need, picks, unavailable } in lines {
+    if need != needs[at] or picks.sum(pick => pick.count) + unavailable != need.quantity {
+      return false
+    }
+
+    if picks.any(pick => not need.fits.has(pick.part)) { return false }
+    if unavailable > 0 and need.fits.any(part => market.sells(part)) { return false }
+  }
+
+  true
+}
+
+type Promises = Map<(Source, Code), Int>
+
+fn tally(lines: [Line]) -> Promises {
+  claim every source: Source, part: Code {
+    (result.get((source, part)) else 0) == promised(lines, source, part)
+  }
+
+  var promises = Promises()
+  for at, line in lines {
+    invariant every source: Source, part: Code {
+      (promises.get((source, part)) else 0) == promised(lines[..at], source, part)
+    }
+
+    for done, pick in line.picks {
+      invariant every source: Source, part: Code {
+        (promises.get((source, part)) else 0)
+          == promised(lines[..at], source, part) + promised_to(line.picks[..done], source, part)
+      }
+
+      promises.get_or_insert((pick.source, pick.part), 0) += pick.count
+    }
+  }
+
+  promises
+}
+
+fn has_every_piece(promises: Promises, shelf: Map<Code, Size>, purchases: [Purchase]) -> Bool {
+  claim if result {
+    every source: Source, part: Code {
+      (promises.get((source, part)) else 0) <= provided(shelf, purchases, source, part)
+    }
+  }
+
+  for (source, part), count in promises {
+    held = match source {
+      :shelf => shelf.get(part) else 0
+      :purchase(at) => {
+        purchase = purchases.get(at) else return false
+        purchase.count * purchase.offer.contents.sum(piece => if piece.part == part {
+          piece.quantity
+        } else {
+          0
+        })
+      }
+    }
+
+    if count > held { return false }
+  }
+
+  true
+}
+
+fn tried_shelf(line: Line, promises: Promises, shelf: Map<Code, Size>) -> Bool {
+  (line.unavailable == 0 and line.picks.all(pick => pick.source is :shelf))
+    or line.need.fits.all(part => (promises.get((:shelf, part)) else 0) >= (shelf.get(part) else 0))
+}
+
+fn is_worth_it(made: Plan, market: Market) -> Bool {
+  claim result == loose_is_no_cheaper(made, market)
+
+  var loose_cents = 0
+  for done, line in made.lines {
+    invariant loose_cents == made.lines[..done].sum(it => bought(it) * loose_price(it, market))
+    invariant every it in made.lines[..done] {
+      bought(it) == 0 or market.find_loose(it.need.fits) is not none
+    }
+
+    if line.ordered() == 0 { continue }
+    at = market.find_loose(line.need.fits) else return true
+    loose_cents += line.ordered() * market.offers[at].price.units
+  }
+
+  made.total().units <= loose_cents
+}
