@@ -6,9 +6,8 @@ import ./samples { counts, market_of, needs_of }
 fn passes_after(spoil: fn(edit Plan)) -> Bool {
   wanted: List<(Text, Quantity)> = [("A", 1), ("A", 1), ("B", 1), ("B", 1), ("U", 1)]
   (needs, shelf) = (needs_of(wanted), counts("A"))
-  offers = market_of([("A", 5), ("B", 4), ("BBC", 8)])
+  offers = market_of([("A", 5), ("B", 4), ("BBC", 7)])
   var made = planner.make_plan(needs, shelf, offers)
-  made.purchases[1] = Purchase { offer: offers.offers[2], count: 1 }
   spoil(edit made)
   passes(made, needs, shelf, offers)
 }

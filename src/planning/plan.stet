@@ -21,6 +21,8 @@ pub data Plan {
   purchases: List<Purchase>,
   // What the ordered pieces would cost loose, or none if some are only sold in kits.
   loose_total: Money?,
+  // Whether every other way to buy those pieces was ruled out.
+  is_cheapest: Bool,
 }
 
 pub fn Purchase.cost(self) -> Money { @offer.price * @count }

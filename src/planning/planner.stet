@@ -6,15 +6,23 @@ import ./plan { Line, Need, Pick, Plan, Purchase }
 import ./purchasing
 import ./wants { share_out, Want }
 
-pub fn make_plan(needs: [Need], shelf: Map<Code, Size>, market: Market) -> Plan {
+// The budget of the search for kits, which comes to a second or two.
+const full_effort = 200_000_000
+
+pub fn make_plan(
+  needs: [Need],
+  shelf: Map<Code, Size>,
+  market: Market,
+  effort: Int = full_effort,
+) -> Plan {
   claim audit.keeps_rules(result, needs, shelf, market)
 
-  made = draft(needs, shelf, market)
+  made = draft(needs, shelf, market, effort)
   if not audit.passes(made, needs, shelf, market) { panic("the plan breaks a rule") }
   made
 }
 
-fn draft(needs: [Need], shelf: Map<Code, Size>, market: Market) -> Plan {
+fn draft(needs: [Need], shelf: Map<Code, Size>, market: Market, effort: Int) -> Plan {
   var lines = needs.map(need => Line { need })
   var buyers = List<Size>(), to_buy = List<Want>()
 
@@ -33,9 +41,9 @@ fn draft(needs: [Need], shelf: Map<Code, Size>, market: Market) -> Plan {
     }
   }
 
-  purchases = purchasing.choose(to_buy, market)
+  purchasing.Choice { purchases, is_cheapest } = purchasing.choose(to_buy, market, effort)
   for rank, picks in divide(purchases, to_buy) { lines[buyers[rank]].picks.extend(picks) }
-  Plan { lines, purchases, loose_total: loose_total(to_buy, market) }
+  Plan { lines, purchases, loose_total: loose_total(to_buy, market), is_cheapest }
 }
 
 // Ranks the needs for a piece on the shelf that fits several. It goes first to one that nobody

@@ -34,4 +34,121 @@ test "a part that's only sold in a kit is bought in one, which jobs share" {
   expect made.lines.map(line => line.ordered()) == [1, 2, 1]
 }
 
-expect plan_for([], "A", [("A", 1)]) == Plan { lines: [], purchases: [], loose_total: 0 }
+expect plan_for([], "A", [("A", 1)]).total() == 0
+
+test "a kit that no one job would pay for is split between two" {
+  prices: List<(Text, Price)> = [("A", 10), ("B", 10), ("ABC", 15)]
+  expect plan_for([("A", 1)], "", prices).order() == "1 A"
+  made = plan_for([("A", 1), ("B", 2)], "", prices)
+  expect made.order() == "1 B, 1 ABC" and made.total() == 25 and made.loose_total == 30
+}
+
+test "what's on the shelf doesn't count toward a kit" {
+  expect plan_for([("A", 1), ("B", 1)], "A", [("A", 10), ("B", 10), ("AB", 15)]).order() == "1 B"
+}
+
+test "a kit's new number serves only the unit that it fits" {
+  made = plan_for([("A", 1), ("AN", 1)], "", [("A", 10), ("NN", 5)])
+  expect made.lines.map(line => line.picks[0].part) == ["A", "N"] and made.total() == 15
+}
+
+expect plan_for([("A", 1), ("B", 1)], "", [("A", 5), ("B", 5), ("AB", 10)]).order() == "1 A, 1 B"
+expect plan_for([("A", 23)], "", [("A", 2), ("AAAAAAAAAA", 9)]).order() == "3 A, 2 AAAAAAAAAA"
+
+// The rest of this file compares the planner with a model that tries everything, in small shops.
+type Part = a | b | c | d
+type Parts = List<Part> where 1 <= it.size <= 3
+type Dollars = Int where 0 <= it <= 20
+type Pair = Int where 1 <= it <= 2
+type Wanted = List<(Parts, Pair)> where it.size <= 4
+type Shelf = List<Part> where it.size <= 3
+type Prices = List<(Parts, Dollars)> where it.size <= 6
+
+fn letters(list: [Part]) -> Text { list.map(part => part.name.upper_ascii()).join("") }
+
+fn small_plan(wanted: Wanted, shelf: Shelf, prices: Prices, effort: Int) -> Plan {
+  needs =
+    needs_of(wanted.map(((fits, quantity)) => (letters(Set.of(fits).keys()), Quantity(quantity))))
+  offers =
+    market_of(prices.map(((contents, dollars)) => (letters(contents), Price.units(dollars * 100))))
+  make_plan(needs, counts(letters(shelf)), offers, effort)
+}
+
+// The most of these pieces, each given as the parts that fit it, that `held` can cover.
+fn most_covered(pieces: [Parts], held: [Part]) -> Int {
+  if pieces.is_empty() { return 0 }
+  var most = most_covered(pieces[1..], held)
+  for at, part in held {
+    if pieces[0].has(part) {
+      most = max(most, 1 + most_covered(pieces[1..], held[..at] + held[at + 1..]))
+    }
+  }
+
+  most
+}
+
+// The least that covers these pieces. Each is a spare from an earlier purchase, or opens a new one.
+fn least_cost(pieces: [Parts], spare: [Part], prices: Prices, edit known: Map<Text, Int>) -> Int {
+  if pieces.is_empty() { return 0 }
+  key = "{pieces.size} {letters(spare.sorted_by(part => Int(part)))}"
+  if known.get(key) is some(cost) { return cost }
+
+  var least = 1_000_000, options: List<(List<Part>, Int)> = [([], 0)]
+  for (contents, dollars) in prices { options.push((contents, dollars)) }
+  for (contents, dollars) in options {
+    held = spare + contents
+    for part in pieces[0] {
+      at = held.find(part) else continue
+      least = min(
+        least,
+        dollars + least_cost(pieces[1..], held[..at] + held[at + 1..], prices, edit known),
+      )
+    }
+  }
+
+  known[key] = least
+  least
+}
+
+fn pieces_of(wanted: Wanted, count_of: fn(Size) -> Int) -> List<Parts> {
+  List.filled_by(wanted.size, at => List.filled(count_of(at), wanted[at].0)).join([])
+}
+
+test "the shelf covers all that it can, and nothing is cheaper than the order" (
+  wanted: Wanted,
+  shelf: Shelf,
+  prices: Prices,
+) {
+  made = small_plan(wanted, shelf, prices, full_effort)
+  from_shelf = made.lines.sum(line => line.need.quantity - line.ordered() - line.unavailable)
+  expect from_shelf == most_covered(pieces_of(wanted, at => wanted[at].1), shelf)
+
+  unsold = pieces_of(wanted, at => wanted[at].1)
+    .filter(fits => not prices.any(((contents, _)) => contents.any(part => fits.has(part))))
+  expect made.lines.sum(line => line.unavailable) == unsold.size - most_covered(unsold, shelf)
+
+  var known = Map<Text, Int>()
+  ordered = pieces_of(wanted, at => made.lines[at].ordered())
+  expect made.is_cheapest
+    and made.total().units == 100 * least_cost(ordered, [], prices, edit known)
+
+  loose: Prices = prices.filter(((contents, _)) => contents.size == 1)
+  known.clear()
+  loose_cost = least_cost(ordered, [], loose, edit known)
+  expect made.loose_total?.units
+    == if loose_cost < 1_000_000 { some(100 * loose_cost) } else { none }
+}
+
+type Effort = Int where 0 <= it <= 1_000
+
+test "a plan passes its audit however early the search stops" (
+  wanted: Wanted,
+  shelf: Shelf,
+  prices: Prices,
+  effort: Effort,
+) {
+  hurried = small_plan(wanted, shelf, prices, effort)
+  best = small_plan(wanted, shelf, prices, full_effort)
+  expect hurried.total() >= best.total()
+  if hurried.is_cheapest { expect hurried.total() == best.total() }
+}

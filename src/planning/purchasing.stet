@@ -1,20 +1,82 @@
 // Decides what to buy, for wants that some supplier can meet.
 import ../parts { Code }
+import ./basket { Basket, Demand, Kit }
+import ./kit_search
 import ./market { Market, Offer }
 import ./plan { Purchase }
 import ./wants { Want }
 
+// `is_cheapest` is true if the search ruled out every other way to cover the wants.
+pub data Choice { purchases: List<Purchase>, is_cheapest: Bool }
+
 // Returns purchases that cover every want, in the order of the market's offers.
-pub fn choose(wanted: [Want], market: Market) -> List<Purchase> {
+pub fn choose(wanted: [Want], market: Market, effort: Int) -> Choice {
+  dearest_first = wanted.sorted_by(want => -piece_price(market, want.fits))
   var bought = List.filled(market.offers.size, Size(0))
-  buy_rest(wanted, market, edit bought)
+  is_cheapest = buy_kits(dearest_first, market, effort, edit bought)
+
+  var pieces = Map<Code, Size>()
+  for at, count in bought {
+    if count > 0 { add_pieces(edit pieces, market.offers[at], count) }
+  }
+
+  shares = wants.share_out(dearest_first, pieces)
+  rest = List.filled_by(shares.size, at => Want { ..dearest_first[at], count: shares[at].unmet })
+  buy_rest(rest, market, edit bought)
 
   var purchases = List<Purchase>()
   for at, count in bought {
     if count > 0 { purchases.push(Purchase { offer: market.offers[at], count }) }
   }
 
-  purchases
+  Choice { purchases, is_cheapest }
+}
+
+// What the search pays, in cents, for a piece that its kits don't cover. If the piece isn't sold
+// loose, that's just over the price of a kit that has it, so buying the kit is always better.
+fn piece_price(market: Market, fits: [Code]) -> Int {
+  offer = market.offers[fallback_offer(market, fits)]
+  offer.price.units + if offer.is_loose() { 0 } else { 1 }
+}
+
+// Compares kits with loose parts, over all the wants together. Returns whether it finished.
+fn buy_kits(wanted: [Want], market: Market, effort: Int, edit bought: List<Size>) -> Bool {
+  var positions = Map<Code, Size>()            // Of the parts that are wanted, and are in some kit.
+  var totals = Map<(List<Size>, Int), Size>()  // Wants with the same parts and price are added up.
+  for want in wanted {
+    var parts = List<Size>()
+    for part in want.fits {
+      if market.find_kit([part]) is none { continue }
+      next = positions.size
+      parts.push(positions.get_or_insert(part, next))
+    }
+
+    if parts.is_empty() { continue }
+    totals.get_or_insert((parts.sorted(), piece_price(market, want.fits)), 0) += want.count
+  }
+
+  offers = useful_kits(market, positions)
+  demands = totals.map(((parts, price), count) => Demand { parts, count, price })
+  kits = offers.map((contents, at) => Kit { price: market.offers[at].price.units, contents })
+  var cart = Basket(demands, kits, positions.size)
+  is_complete = kit_search.fill(edit cart, effort)
+  for kit, at in offers.values() { bought[at] = cart.counts[kit] }
+  is_complete
+}
+
+// Returns the cheapest kit for each set of wanted pieces that some kit holds.
+fn useful_kits(market: Market, positions: Map<Code, Size>) -> Map<List<(Size, Size)>, Size> {
+  var cheapest = Map<List<(Size, Size)>, Size>()
+  for at, offer in market.offers {
+    if offer.is_loose() { continue }
+    contents =
+      offer.contents.filter_map(piece => (try positions.get(piece.part), Size(piece.quantity)))
+    if contents.is_empty() { continue }
+    edit best = cheapest.get_or_insert(contents.sorted(), at)
+    if offer.price < market.offers[best].price { best = at }
+  }
+
+  cheapest
 }
 
 // The offer that a want falls back on, which is a kit only if it isn't sold loose.
@@ -22,7 +84,8 @@ fn fallback_offer(market: Market, fits: [Code]) -> Size {
   market.find_loose(fits) else market.find_kit(fits) else panic("someone sells what's wanted")
 }
 
-// Covers each want in the plainest way, without comparing kits with loose parts.
+// Buys loose what the chosen kits don't cover. If the search was cut short, that may include parts
+// that are only sold in kits.
 fn buy_rest(wanted: [Want], market: Market, edit bought: List<Size>) {
   var spare = Map<Code, Size>()
   for want in wanted {
