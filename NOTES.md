@@ -36,3 +36,5 @@ The spec is a short brief, so these were decided without the owner.
 - A piece on the shelf that fits several needs goes first to one that nobody sells, then to one
   that's only sold in kits, and then to the one that costs most loose.
 - One line may get a mix of the numbers that fit it.
+- The owner isn't asked about a line's uncertain fits if none of the numbers that they lead to is on
+  the shelf or sold.

@@ -1,0 +1,71 @@
+// Works out which numbers may be used for each line, and which fits the owner has to decide.
+import ../catalog { Note }
+import ../parts { Code, Label }
+import ../teardown { Teardown, Unit }
+import ./fitting { Answers, Fit, Replacements }
+import ./plan { Need }
+
+const max_numbers = 200_000  // For all the lines of a batch together.
+const max_questions = 10_000
+
+// Asks whether `new_part` fits a job's unit, in place of the part that was listed.
+pub data Question {
+  job: Label,
+  unit: Unit,
+  listed: Code,
+  old_part: Code,  // What `new_part` replaces, which is `listed` or a replacement for it.
+  new_part: Code,
+  reason: Fit,
+  note: Note,
+  answer: Bool?,
+}
+
+// The questions include those that have been answered, so that the owner can change their mind.
+pub type Findings {
+  pub readonly needs: List<Need> = [],
+  pub readonly questions: List<Question> = [],
+  numbers: Int = 0,
+}
+
+pub fn Findings.new() -> Findings { Findings {} }
+
+pub data BatchTooLarge {}
+
+// Adds a job's lines. `answers` is by listed part, and `is_supplied` says whether a part is on the
+// shelf or sold.
+pub fn Findings.add_job(
+  edit self,
+  job: Label,
+  list: Teardown,
+  answers: Map<Code, Answers>,
+  replacements: Replacements,
+  is_supplied: fn(Code) -> Bool,
+) {
+  for line in list.lines {
+    (listed, unit) = (line.part, list.unit)
+    given = answers.get(listed) else Answers()
+    fits = replacements.fitting(listed, unit, given)
+    possible = replacements.fitting(listed, unit, given, approves_rest: true)
+
+    // There's no point in asking about numbers that can't be had.
+    is_worth_asking = possible.any(part => is_supplied(part) and not fits.has(part))
+    var asked = Set<Code>()
+    for old_part in possible {
+      for replacement in replacements.of(old_part) {
+        reason = fitting.fit_of(replacement, unit)
+        if reason is :wrong_unit { continue }
+
+        (new_part, note) = (replacement.new_part, replacement.note)
+        answer = given.get(new_part)
+        is_open = is_worth_asking and reason is not :certain and not fits.has(new_part)
+        if (is_open or answer is not none) and asked.add(new_part) {
+          @questions.push(Question { job, unit, listed, old_part, new_part, reason, note, answer })
+        }
+      }
+    }
+
+    @needs.push(Need { job, bench: list.bench, listed, quantity: line.quantity, fits })
+    @numbers += possible.size
+    if @numbers > max_numbers or @questions.size > max_questions { fail BatchTooLarge {} }
+  }
+}

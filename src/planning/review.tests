@@ -1,0 +1,50 @@
+import ../catalog { Piece, Replacement }
+import ./samples { codes }
+
+// Each pair of letters is a replacement, which is uncertain if it ends in a question mark. The job
+// lists A.
+fn findings_for(chain: Str, supplied: Str, answers: [(Code, Bool)] = []) -> Findings {
+  var replacements = Replacements()
+  for word in chain.words() {
+    numbers = codes(word)
+    replacements.add(Replacement {
+      old_part: numbers[0],
+      new_part: numbers[1],
+      model: none,
+      first_year: none,
+      last_year: none,
+      is_uncertain: word.ends_with("?"),
+    })
+  }
+
+  list = Teardown {
+    bench: "1",
+    unit: Unit { model: "48RE", year: 2004 },
+    lines: [Piece { part: "A" }],
+  }
+
+  given = Map.of_pairs([(Code("A"), Map.of_pairs(answers))])
+  var found = Findings()
+  found.add_job("7", list, given, replacements, part => codes(supplied).has(part))
+  found
+}
+
+fn Findings.asks_about(self) -> List<Code> { @questions.map(question => question.new_part) }
+
+test "all the uncertain steps of a chain are asked about at once, and none is used meanwhile" {
+  found = findings_for("AB BC? CD DE?", "E")
+  expect found.asks_about() == codes("CE") and found.needs[0].fits == codes("AB")
+  expect found.questions[0].old_part == "B" and found.questions[0].reason == :supplier_unsure
+}
+
+test "an answer is still shown, and a rejection drops the questions beyond it" {
+  approved = findings_for("AB? BC?", "C", [("B", true)])
+  expect approved.questions.map(it => it.answer) == [true, none]
+    and approved.needs[0].fits == codes("AB")
+  rejected = findings_for("AB? BC?", "C", [("B", false)])
+  expect rejected.questions.map(it => it.answer) == [false] and rejected.needs[0].fits == codes("A")
+}
+
+expect findings_for("AB?", "A").questions.is_empty()        // Nobody has B.
+expect findings_for("AB? AC CB", "B").questions.is_empty()  // B is certain by another way.
+expect findings_for("AB? AB? BA?", "AB").asks_about() == codes("B")
