@@ -38,3 +38,4 @@ The spec is a short brief, so these were decided without the owner.
 - One line may get a mix of the numbers that fit it.
 - The owner isn't asked about a line's uncertain fits if none of the numbers that they lead to is on
   the shelf or sold.
+- Any change to a shop's lists, stock or catalogs makes its proposal stale, even a new list.

@@ -28,3 +28,41 @@ pub fn hire(owner: TestClient, name: Str) -> TestClient {
   expect redeem(rebuilder, new_invitation(owner)).status() == 204
   rebuilder
 }
+
+// The old solenoid became SOL-2 in units from 1997 on, and SOL-3 may fit too.
+pub const acme_catalog = `
+  {
+    "items": [
+      {"sku": "BAND", "price": 30},
+      {"sku": "SEAL", "price": 4.50},
+      {"sku": "SOL-2", "price": 60},
+      {"sku": "SOL-3", "price": 40}
+    ],
+    "replacements": [
+      {"old_part": "SOL-1", "new_part": "SOL-2", "model": "4L60E", "first_year": 1997},
+      {"old_part": "SOL-2", "new_part": "SOL-3", "is_uncertain": true, "note": "Check the plug"}
+    ]
+  }
+  `
+
+const kitco_catalog = `
+  {"items": [{"sku": "KIT", "price": 33, "contents": [{"part": "BAND"}, {"part": "SEAL", "quantity": 3}]}]}
+  `
+
+pub const week = """
+  job,bench,model,year,part,quantity
+  101,Left,4L60E,1999,SOL-1,1
+  101,Left,4L60E,1999,BAND,1
+  102,Right,4L60E,1995,SOL-1,1
+  102,Right,4L60E,1995,SEAL,3
+  """
+
+// Returns the owner of a shop with those catalogs and that week's lists, and one seal on its shelf.
+pub fn busy_shop(name: Str) -> TestClient {
+  owner = open_shop(name)
+  expect owner.put("/suppliers/acme", acme_catalog).status() == 204
+  expect owner.put("/suppliers/kitco", kitco_catalog).status() == 204
+  expect owner.patch("/stock", `{"stock":[{"part":"SEAL","count":1}]}`).status() == 204
+  expect owner.post("/lists", week, :text).status() == 200
+  owner
+}

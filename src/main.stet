@@ -13,6 +13,7 @@ import server/saved_state
 import ./access
 import ./accounts
 import ./lists
+import ./proposals
 import ./refusals
 import ./shops
 import ./state { database }
@@ -29,6 +30,7 @@ fn add_routes(edit router: http.Router<Text>) {
   stock.add_routes(edit router)
   suppliers.add_routes(edit router)
   lists.add_routes(edit router)
+  proposals.add_routes(edit router)
   router.health("/healthz", () => true)
 }
 

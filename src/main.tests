@@ -29,6 +29,7 @@ fn set_up_customer(name: Str) -> Customer {
   _ = rebuilder.put("/lists/{name}-1", sample_list.replace("NAME", name))
   spreadsheet = "job,bench,model,year,part,quantity\n{name}-2,{name},48RE,2004,{name}-seal,3\n"
   _ = rebuilder.post("/lists", spreadsheet, :text)
+  _ = owner.post("/proposal", "")
   Customer {
     people: [owner, rebuilder],
     leavers: [(spare, owner.new_request("DELETE", dismissal, ""))],

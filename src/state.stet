@@ -3,6 +3,10 @@ import server/private_rows { Private }
 import server/saved_state { Tx }
 import server/store
 import ./catalog { Catalog }
+import ./parts { Code }
+import ./planning/fitting { Answers }
+import ./planning/plan { Plan }
+import ./planning/review { Question }
 import ./teardown { Teardown }
 
 pub type ShopName = Text where 1 <= it.size <= 200
@@ -10,7 +14,12 @@ pub type ShopName = Text where 1 <= it.size <= 200
 pub data Shop { name: ShopName }
 pub data Rebuilder { name: Text }
 pub data Invitation { shop: Text, expires: Moment }
-pub data OpenJob { author: Text, teardown: Teardown }
+
+// `answers` are the owner's, by listed part.
+pub data OpenJob { author: Text, teardown: Teardown, answers: Map<Code, Answers> = Map() }
+
+// `revision` is the shop's, when the plan was made.
+pub data Proposal { revision: Int, plan: Plan, questions: List<Question> }
 
 pub data ByShop { shop: store.Index<Text> }
 
@@ -41,6 +50,10 @@ pub type State {
   pub catalogs: ShopTable<Catalog> = store.Table(),
   // By shop and job number.
   pub open_jobs: ShopTable<OpenJob> = store.Table(),
+  // By shop and id.
+  pub proposals: ShopTable<Proposal> = store.Table(),
+  // How often each shop's stock, catalogs or open jobs have changed.
+  revisions: store.Table<Text, Int> = store.Table(),
 }
 
 pub State is store.Tables
@@ -53,6 +66,13 @@ pub fn State.shop_of(self, member: Str) -> Text? {
   (try @rebuilders.get(member)).owner
 }
 
+pub fn State.revision(self, shop: Str) -> Int { @revisions.get(shop) else 0 }
+
+// Returns whether everything that the proposal was worked out from is still as it was.
+pub fn State.is_current(self, shop: Str, proposal: Proposal) -> Bool {
+  proposal.revision == @revision(shop)
+}
+
 pub fn State.withdraw_invitations(edit self, shop: Str) {
   _ = @invitations.remove_range_by(it => it.shop, :exactly(shop))
 }
@@ -60,7 +80,16 @@ pub fn State.withdraw_invitations(edit self, shop: Str) {
 // When an owner deletes their account, their shop goes too. The library calls this as that member.
 pub fn State.remove_member(edit self, edit tx: Tx, _member_id: Str) {
   // A new table won't compile until it's listed here.
-  State { shops: _, rebuilders: _, invitations: _, stock: _, catalogs: _, open_jobs: _ } = self
+  State {
+    shops: _,
+    rebuilders: _,
+    invitations: _,
+    stock: _,
+    catalogs: _,
+    open_jobs: _,
+    proposals: _,
+    revisions: _,
+  } = self
 
   member = tx.user_id
   @rebuilders.remove(member)
@@ -70,14 +99,26 @@ pub fn State.remove_member(edit self, edit tx: Tx, _member_id: Str) {
   _ = @stock.remove_range(:under(member))
   _ = @catalogs.remove_range(:under(member))
   _ = @open_jobs.remove_range(:under(member))
+  _ = @proposals.remove_range(:under(member))
+  @revisions.remove(member)
 }
 
 pub State is saved_state.Stored {
   keeps_members = true
 
+  // This follows every change, so no route can forget to make a proposal stale.
+  fn add_to_change(before: State, edit after: State, edit tx: Tx) {
+    shop = after.shop_of(tx.user_id) else return
+    is_same = after.stock.all_changes(before.stock, (_, _, _) => false)
+      and after.catalogs.all_changes(before.catalogs, (_, _, _) => false)
+      and after.open_jobs.all_changes(before.open_jobs, (_, _, _) => false)
+    if not is_same { after.revisions.put(shop, before.revision(shop) + 1) }
+  }
+
   fn rules(before: State, after: State, edit tx: Tx) {
     // A new table won't compile until it's listed here.
-    State { shops, rebuilders, invitations, stock, catalogs, open_jobs } = after
+    State { shops, rebuilders, invitations, stock, catalogs, open_jobs, proposals, revisions: _ } =
+      after
     member = tx.user_id
 
     own_shop = shops.all_changes(before.shops, (shop, _, _) => shop == member)
@@ -109,6 +150,7 @@ pub State is saved_state.Stored {
     workplace = before.shop_of(member) else member
     own_jobs = changes_only(open_jobs, before.open_jobs, workplace)
     tx.guard_rule("only its staff change a shop's lists", own_jobs)
+    tx.guard_rule("only the owner proposes", changes_only(proposals, before.proposals, member))
   }
 }
 

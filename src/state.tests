@@ -11,7 +11,17 @@ fn two_shops() -> State {
   state.catalogs.put(("ann", "ACME"), Private("ann", Catalog { items: [], replacements: [] }))
   list = Teardown { bench: "1", unit: teardown.Unit { model: "4L60E", year: none }, lines: [] }
   state.open_jobs.put(("ann", "1"), Private("ann", OpenJob { author: "bo", teardown: list }))
+  state.proposals.put(("ann", "p"), Private("ann", Proposal {
+    revision: 0,
+    plan: empty_plan(),
+    questions: [],
+  }))
+
   state
+}
+
+fn empty_plan() -> Plan {
+  Plan { lines: [], purchases: [], loose_total: 0, is_cheapest: true }
 }
 
 fn invitation_to(shop: Str) -> Invitation { Invitation { shop, expires: Moment.epoch() } }
@@ -47,10 +57,11 @@ test "a rebuilder joins by invitation, and leaves or is dismissed" {
   expect is_allowed(member, state => state.rebuilders.remove("bo")) == (member != "cy")
 }
 
-test "only the owner changes the stock or a catalog" {
+test "only the owner changes the stock, a catalog or a proposal" {
   member = each("ann", "bo", "cy")
   expect is_allowed(member, state => state.stock.remove(("ann", "SEAL"))) == (member == "ann")
   expect is_allowed(member, state => state.catalogs.remove(("ann", "ACME"))) == (member == "ann")
+  expect is_allowed(member, state => state.proposals.remove(("ann", "p"))) == (member == "ann")
   expect not is_allowed("ann", state => state.stock.put(("ann", "SEAL"), Private("cy", 2)))
 }
 
@@ -72,4 +83,5 @@ test "an owner who leaves takes their shop, and nobody else's" {
   expect state.shops.all().keys() == ["cy"]
   expect state.rebuilders.size() == 0 and state.invitations.size() == 0 and state.stock.size() == 0
   expect state.catalogs.size() == 0 and state.open_jobs.size() == 0
+  expect state.proposals.size() == 0
 }

@@ -19,6 +19,15 @@ fn set_count(edit state: State, viewer: Viewer, part: Code, count: Size) {
   if count == 0 { state.stock.remove(key) } else { state.stock.put(key, viewer.seal(count)) }
 }
 
+pub fn read_shelf(state: State, viewer: Viewer) -> Map<Code, Size> {
+  var shelf = Map<Code, Size>()
+  for row in state.stock.all().under(viewer.shop()) {
+    shelf[Code(row.key().1)] = viewer.open(row.value())
+  }
+
+  shelf
+}
+
 data StockLine { part: Text, count: Int }
 data StockPage is Json { stock: List<StockLine>, next: Text? }
 

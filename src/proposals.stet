@@ -1,0 +1,139 @@
+// The proposed order for all of a shop's open lists. A shop has one proposal at a time.
+import error
+import json { Json }
+import server/http { Created, Reply, Request, Response, SignedIn }
+import server/verbs { Verbs }
+import ./access { Viewer }
+import ./parts { Code, Label, Year }
+import ./plan_view { PlanView }
+import ./planning/fitting { Fit, Replacements }
+import ./planning/market { Market, Offer }
+import ./planning/planner
+import ./planning/review { Findings, Question }
+import ./refusals { about_job }
+import ./state { database, Proposal, State }
+import ./stock
+
+pub fn add_routes(edit router: http.Router<Text>) {
+  router.with(http.Options { time_limit: 60s, cpu: 2s }, group => {
+    group.write("POST /proposal", propose)
+    group.read("GET /proposal", show)
+  })
+}
+
+fn read_catalogs(state: State, viewer: Viewer) -> (Market, Replacements) {
+  var offers = Market(), replacements = Replacements()
+  for row in state.catalogs.all().under(viewer.shop()) {
+    (supplier, stored) = (Label(row.key().1), row.value())
+    for item in viewer.open(stored).items {
+      offers.add(Offer { supplier, sku: item.sku, price: item.price, contents: item.contents })
+    }
+
+    for replacement in viewer.open(stored).replacements { replacements.add(replacement) }
+  }
+
+  (offers, replacements)
+}
+
+fn work_out(state: State, viewer: Viewer) -> Proposal {
+  shelf = stock.read_shelf(state, viewer)
+  (offers, replacements) = read_catalogs(state, viewer)
+  var found = Findings()
+  for row in state.open_jobs.all().under(viewer.shop()) {
+    (job, stored) = (Label(row.key().1), row.value())
+    open = viewer.open(stored)
+    found.add_job(job, open.teardown, open.answers, replacements, part => {
+      shelf.has(part) or offers.sells(part)
+    }) catch e {
+      fail about_job(job, match e {
+        fitting.TooManyNumbers(_) => error.new(
+          422,
+          "a part leads to over {fitting.max_numbers_per_line} numbers",
+          code: "too_large",
+        )
+        review.BatchTooLarge(_) =>
+          error.new(422, "the lists up to this one are too much for one batch", code: "too_large")
+      })
+    }
+  }
+
+  if found.needs.is_empty() {
+    fail error.conflict("there are no open lists", code: "no_lists")
+  }
+
+  made = planner.make_plan(found.needs, shelf, offers)
+  Proposal { revision: state.revision(viewer.shop()), plan: made, questions: found.questions }
+}
+
+// Planning can take seconds, so it's done before the change, which only checks that it still holds.
+fn propose(caller: SignedIn<Text>, request: Request) -> Response {
+  proposal = database.read(request, state => work_out(state, access.owner(state, caller)))
+  database.write(request, caller, (state, tx) => {
+    viewer = access.owner(state, caller)
+    if not state.is_current(viewer.shop(), proposal) {
+      fail error.conflict("the shop's data changed meanwhile, so ask again", code: "stale")
+    }
+
+    id = tx.new_id()
+    _ = state.proposals.remove_range(:under(viewer.shop()))
+    state.proposals.insert(viewer.key(id), viewer.seal(proposal))
+    Created(view_of(id, proposal, true)).respond()
+  })
+}
+
+fn show(caller: SignedIn<Text>, request: Request) -> ProposalView {
+  database.read(request, state => {
+    viewer = access.owner(state, caller)
+    for row in state.proposals.all().under(viewer.shop()) {
+      stored = row.value()
+      proposal = viewer.open(stored)
+      return view_of(row.key().1, proposal, state.is_current(viewer.shop(), proposal))
+    }
+
+    fail error.not_found()
+  })
+}
+
+data QuestionView {
+  number: Int,
+  job: Label,
+  model: Code,
+  year: Year?,
+  listed: Code,
+  old_part: Code,
+  new_part: Code,
+  reason: Fit,
+  note: Text,
+  is_approved: Bool?,
+}
+
+QuestionView is Json { writes_null = true }
+
+data ProposalView is Json {
+  id: Text,
+  is_current: Bool,
+  uncertain_fits: List<QuestionView>,
+  plan: PlanView,
+}
+
+fn view_of(id: Str, proposal: Proposal, is_current: Bool) -> ProposalView {
+  uncertain_fits = List.filled_by(proposal.questions.size, number => {
+    Question { job, unit, listed, old_part, new_part, reason, note, answer } =
+      proposal.questions[number]
+    (model, year) = (unit.model, unit.year)
+    QuestionView {
+      number,
+      job,
+      model,
+      year,
+      listed,
+      old_part,
+      new_part,
+      reason,
+      note,
+      is_approved: answer,
+    }
+  })
+
+  ProposalView { id, is_current, uncertain_fits, plan: plan_view.view_of(proposal.plan) }
+}

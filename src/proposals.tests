@@ -1,0 +1,65 @@
+import server/scenarios
+import ./helpers { busy_shop, hire, open_shop, with_server }
+
+test "a proposal follows replacements, uses the shelf and shares a kit" with scenarios {
+  with_server(() => {
+    ann = busy_shop("ann")
+    proposal = ann.post("/proposal", "")
+    expect proposal.status() == 201 and ann.get("/proposal").body == proposal.body
+    expect proposal.body.contains(`"total":93.00,"loose_total":99.00,"is_cheapest":true`)
+    expect proposal.json_at("plan.orders.0")
+      == `{"supplier":"ACME","total":60.00,"lines":[{"sku":"SOL-2","count":1,"price":60.00,"cost":60.00}]}`
+    expect proposal.text_at("plan.orders.1.lines.0.sku") == "KIT"
+    expect proposal.json_at("plan.needs.3.from_shelf") == `[{"part":"SEAL","count":1}]`
+    expect proposal.json_at("plan.needs.3.ordered")
+      == `[{"part":"SEAL","count":2,"supplier":"KITCO","sku":"KIT"}]`
+    expect proposal.json_at("plan.unavailable")
+      == `[{"job":"102","bench":"Right","listed":"SOL-1","count":1,"numbers":["SOL-1"]}]`
+
+    expect proposal.int_at("uncertain_fits.size") == 1
+    expect proposal.text_at("uncertain_fits.0.new_part") == "SOL-3"
+    expect proposal.text_at("uncertain_fits.0.note") == "Check the plug"
+    expect ann.get("/stock").int_at("stock.0.count") == 1  // Nothing is promised yet.
+  })
+}
+
+test "a change to the lists, the stock or a catalog makes a proposal stale" with scenarios {
+  with_server(() => {
+    ann = busy_shop("ann")
+    _ = ann.post("/proposal", "")
+    bo = hire(ann, "bo")
+    _ = busy_shop("cy")
+    expect ann.get("/proposal").json_at("is_current") == "true"
+
+    _ = match each(0..4) {
+      0 => bo.put("/lists/103", `{"bench":"Left","model":"48RE","lines":[{"part":"SEAL"}]}`)
+      1 => ann.delete("/lists/101")
+      2 => ann.patch("/stock", `{"stock":[{"part":"SEAL","count":0}]}`)
+      else => ann.delete("/suppliers/kitco")
+    }
+
+    expect ann.get("/proposal").json_at("is_current") == "false"
+  })
+}
+
+test "a proposal needs the owner, and some lists" with scenarios {
+  with_server(() => {
+    ann = open_shop("ann")
+    expect ann.post("/proposal", "").text_at("error") == "no_lists"
+    expect ann.get("/proposal").status() == 404
+    expect hire(ann, "bo").post("/proposal", "").status() == 403
+  })
+}
+
+test "a chain of replacements that's too long is reported with its job" with scenarios {
+  with_server(() => {
+    ann = busy_shop("ann")
+    links = List.filled_by(
+      100,
+      n => json.object().put("old_part", "SEAL").put("new_part", "S{n}").finish(),
+    )
+    _ = ann.put("/suppliers/long", `{"replacements":[LINKS]}`.replace("LINKS", links.join(",")))
+    refusal = ann.post("/proposal", "")
+    expect refusal.status() == 422 and refusal.text_at("job") == "102"
+  })
+}
