@@ -39,3 +39,5 @@ The spec is a short brief, so these were decided without the owner.
 - The owner isn't asked about a line's uncertain fits if none of the numbers that they lead to is on
   the shelf or sold.
 - Any change to a shop's lists, stock or catalogs makes its proposal stale, even a new list.
+- An answer is about one listed part of one job. It's kept when the list is uploaded again, unless
+  the model or the year changes, or the part is no longer listed.

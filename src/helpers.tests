@@ -66,3 +66,16 @@ pub fn busy_shop(name: Str) -> TestClient {
   expect owner.post("/lists", week, :text).status() == 200
   owner
 }
+
+pub fn answer(
+  owner: TestClient,
+  proposal: Reply,
+  approve: List<Int> = [],
+  reject: List<Int> = [],
+) -> Reply {
+  body = json.object()
+    .put("proposal", proposal.text_at("id"))
+    .put("approve", approve)
+    .put("reject", reject)
+  owner.post("/proposal/answers", body.finish())
+}

@@ -90,6 +90,13 @@ fn save(edit state: State, viewer: Viewer, job: Label, take new: Teardown) {
     earlier = viewer.open(stored)
     check_may_change(viewer, job, earlier)
     open.author = earlier.author
+
+    // What fits one model or year says nothing about another.
+    if open.teardown.unit == earlier.teardown.unit {
+      for listed, given in earlier.answers {
+        if open.teardown.lists(listed) { open.answers[listed] = given }
+      }
+    }
   } else if state.open_jobs.count_under(viewer.shop()) >= max_open_jobs {
     fail error.conflict("a shop has at most {max_open_jobs} open lists", code: "quota")
   }

@@ -2,7 +2,7 @@
 import server/access_test { Customer }
 import server/request_search
 import server/scenarios { day, wait }
-import ./helpers { hire, open_shop, sign_up, with_server }
+import ./helpers { answer, hire, open_shop, sign_up, with_server }
 
 const sample_catalog = `
   {
@@ -29,6 +29,7 @@ fn set_up_customer(name: Str) -> Customer {
   _ = rebuilder.put("/lists/{name}-1", sample_list.replace("NAME", name))
   spreadsheet = "job,bench,model,year,part,quantity\n{name}-2,{name},48RE,2004,{name}-seal,3\n"
   _ = rebuilder.post("/lists", spreadsheet, :text)
+  _ = answer(owner, owner.post("/proposal", ""), approve: [0])
   _ = owner.post("/proposal", "")
   Customer {
     people: [owner, rebuilder],

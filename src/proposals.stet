@@ -15,9 +15,10 @@ import ./state { database, Proposal, State }
 import ./stock
 
 pub fn add_routes(edit router: http.Router<Text>) {
-  router.with(http.Options { time_limit: 60s, cpu: 2s }, group => {
+  router.with(http.Options { max_body: 1 << 20, time_limit: 60s, cpu: 2s }, group => {
     group.write("POST /proposal", propose)
     group.read("GET /proposal", show)
+    group.write("POST /proposal/answers", answer_fits)
   })
 }
 
@@ -92,6 +93,49 @@ fn show(caller: SignedIn<Text>, request: Request) -> ProposalView {
 
     fail error.not_found()
   })
+}
+
+// Returns a copy of the proposal with this id, which may be stale.
+pub fn find(state: State, viewer: Viewer, id: Str) -> Proposal {
+  stored = state.proposals.get(viewer.key(id))
+    else fail error.not_found("that isn't the shop's latest proposal")
+  copy viewer.open(stored)
+}
+
+// The numbers are those of the proposal's uncertain fits.
+data Review is Json { proposal: Text, approve: List<Size> = [], reject: List<Size> = [] }
+
+// Answers take effect in the next proposal. They may come in several requests, so this accepts them
+// for a stale one, as long as each question still applies.
+fn answer_fits(caller: SignedIn<Text>, request: Request, sent: Review) -> Response {
+  answers = sent.approve.map(number => (number, true)) + sent.reject.map(number => (number, false))
+  error.check(parts.find_repeat(answers, it => it.0) is none, "a fit is answered twice")
+  database.write(request, caller, (state, _) => {
+    viewer = access.owner(state, caller)
+    questions = find(state, viewer, sent.proposal).questions
+    for (number, is_approved) in answers {
+      question = questions.get(number) else fail error.bad_request("there's no fit number {number}")
+      save_answer(edit state, viewer, question, is_approved)
+    }
+
+    http.empty(204)
+  })
+}
+
+fn save_answer(edit state: State, viewer: Viewer, question: Question, is_approved: Bool) {
+  key = viewer.key(Text(question.job))
+  stored = state.open_jobs.get(key) else fail list_changed(question.job)
+  var open = copy viewer.open(stored)
+  if open.teardown.unit != question.unit or not open.teardown.lists(question.listed) {
+    fail list_changed(question.job)
+  }
+
+  open.answers.get_or_insert(question.listed, Map()).put(question.new_part, is_approved)
+  state.open_jobs.put(key, viewer.seal(open))
+}
+
+fn list_changed(job: Label) -> error.Error {
+  about_job(job, error.conflict("the job's list has changed, so propose again", code: "stale"))
 }
 
 data QuestionView {

@@ -11,3 +11,5 @@ pub data Unit { model: Code, year: Year? }
 
 // Each part is on just one line.
 pub data Teardown { bench: Bench, unit: Unit, lines: List<Piece> }
+
+pub fn Teardown.lists(self, part: Code) -> Bool { @lines.any(line => line.part == part) }
