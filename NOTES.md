@@ -41,3 +41,6 @@ The spec is a short brief, so these were decided without the owner.
 - Any change to a shop's lists, stock or catalogs makes its proposal stale, even a new list.
 - An answer is about one listed part of one job. It's kept when the list is uploaded again, unless
   the model or the year changes, or the part is no longer listed.
+- A proposal can't be accepted until each of its uncertain fits is answered.
+- A batch can't be undone, and its job numbers can't be used again. Parts that turn up later go on a
+  list with a new number, such as 1042-B.

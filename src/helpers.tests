@@ -79,3 +79,13 @@ pub fn answer(
     .put("reject", reject)
   owner.post("/proposal/answers", body.finish())
 }
+
+pub fn accept_proposal(owner: TestClient, proposal: Reply) -> Reply {
+  owner.post("/batches", json.object().put("proposal", proposal.text_at("id")).finish())
+}
+
+// Rejects the busy shop's uncertain fit, and returns a proposal that's ready to accept.
+pub fn reviewed_proposal(owner: TestClient) -> Reply {
+  expect answer(owner, owner.post("/proposal", ""), reject: [0]).status() == 204
+  owner.post("/proposal", "")
+}

@@ -85,6 +85,10 @@ fn check_may_change(viewer: Viewer, job: Label, open: OpenJob) {
 // Adds a list, or replaces the one that the job has.
 fn save(edit state: State, viewer: Viewer, job: Label, take new: Teardown) {
   key = viewer.key(Text(job))
+  if state.ordered_jobs.has(key) {
+    fail about_job(job, error.conflict("that job has been ordered for", code: "already_ordered"))
+  }
+
   var open = OpenJob { author: viewer.member, teardown: new }
   if state.open_jobs.get(key) is some(stored) {
     earlier = viewer.open(stored)

@@ -12,6 +12,7 @@ import server/private_rows
 import server/saved_state
 import ./access
 import ./accounts
+import ./batches
 import ./lists
 import ./proposals
 import ./refusals
@@ -31,6 +32,7 @@ fn add_routes(edit router: http.Router<Text>) {
   suppliers.add_routes(edit router)
   lists.add_routes(edit router)
   proposals.add_routes(edit router)
+  batches.add_routes(edit router)
   router.health("/healthz", () => true)
 }
 

@@ -2,7 +2,7 @@
 import server/access_test { Customer }
 import server/request_search
 import server/scenarios { day, wait }
-import ./helpers { answer, hire, open_shop, sign_up, with_server }
+import ./helpers { accept_proposal, answer, hire, open_shop, sign_up, with_server }
 
 const sample_catalog = `
   {
@@ -30,6 +30,9 @@ fn set_up_customer(name: Str) -> Customer {
   spreadsheet = "job,bench,model,year,part,quantity\n{name}-2,{name},48RE,2004,{name}-seal,3\n"
   _ = rebuilder.post("/lists", spreadsheet, :text)
   _ = answer(owner, owner.post("/proposal", ""), approve: [0])
+  _ = accept_proposal(owner, owner.post("/proposal", ""))
+  _ = rebuilder.put("/lists/{name}-3", sample_list.replace("NAME", name))
+  _ = answer(owner, owner.post("/proposal", ""), reject: [0])
   _ = owner.post("/proposal", "")
   Customer {
     people: [owner, rebuilder],
@@ -39,7 +42,9 @@ fn set_up_customer(name: Str) -> Customer {
 
 test "each route keeps shops apart" with scenarios {
   set_time_limit(5m)
-  access_test.run(with_server, set_up_customer)
+
+  // Only someone with no shop may redeem an invitation, and shops.tests covers that.
+  access_test.run(with_server, set_up_customer, [:untested("POST /rebuilders")])
 }
 
 // This fails if a generated request breaks a rule in state.stet, causes a panic or gets a 500.

@@ -3,7 +3,7 @@ import server/private_rows { Private }
 import server/saved_state { Tx }
 import server/store
 import ./catalog { Catalog }
-import ./parts { Code }
+import ./parts { Code, Label }
 import ./planning/fitting { Answers }
 import ./planning/plan { Plan }
 import ./planning/review { Question }
@@ -20,6 +20,8 @@ pub data OpenJob { author: Text, teardown: Teardown, answers: Map<Code, Answers>
 
 // `revision` is the shop's, when the plan was made.
 pub data Proposal { revision: Int, plan: Plan, questions: List<Question> }
+
+pub data Batch { accepted_at: Moment, jobs: List<Label>, plan: Plan }
 
 pub data ByShop { shop: store.Index<Text> }
 
@@ -52,6 +54,10 @@ pub type State {
   pub open_jobs: ShopTable<OpenJob> = store.Table(),
   // By shop and id.
   pub proposals: ShopTable<Proposal> = store.Table(),
+  // By shop and id.
+  pub batches: ShopTable<Batch> = store.Table(),
+  // The id of each job's batch, by shop and job number.
+  pub ordered_jobs: ShopTable<Text> = store.Table(),
   // How often each shop's stock, catalogs or open jobs have changed.
   revisions: store.Table<Text, Int> = store.Table(),
 }
@@ -88,6 +94,8 @@ pub fn State.remove_member(edit self, edit tx: Tx, _member_id: Str) {
     catalogs: _,
     open_jobs: _,
     proposals: _,
+    batches: _,
+    ordered_jobs: _,
     revisions: _,
   } = self
 
@@ -100,6 +108,8 @@ pub fn State.remove_member(edit self, edit tx: Tx, _member_id: Str) {
   _ = @catalogs.remove_range(:under(member))
   _ = @open_jobs.remove_range(:under(member))
   _ = @proposals.remove_range(:under(member))
+  _ = @batches.remove_range(:under(member))
+  _ = @ordered_jobs.remove_range(:under(member))
   @revisions.remove(member)
 }
 
@@ -117,8 +127,19 @@ pub State is saved_state.Stored {
 
   fn rules(before: State, after: State, edit tx: Tx) {
     // A new table won't compile until it's listed here.
-    State { shops, rebuilders, invitations, stock, catalogs, open_jobs, proposals, revisions: _ } =
-      after
+    State {
+      shops,
+      rebuilders,
+      invitations,
+      stock,
+      catalogs,
+      open_jobs,
+      proposals,
+      batches,
+      ordered_jobs,
+      revisions: _,
+    } = after
+
     member = tx.user_id
 
     own_shop = shops.all_changes(before.shops, (shop, _, _) => shop == member)
@@ -151,6 +172,24 @@ pub State is saved_state.Stored {
     own_jobs = changes_only(open_jobs, before.open_jobs, workplace)
     tx.guard_rule("only its staff change a shop's lists", own_jobs)
     tx.guard_rule("only the owner proposes", changes_only(proposals, before.proposals, member))
+
+    only_owner_accepts = changes_only(batches, before.batches, member)
+      and changes_only(ordered_jobs, before.ordered_jobs, member)
+    tx.guard_rule("only the owner accepts a batch", only_owner_accepts)
+
+    is_final = batches.all_old_rows(before.batches, row => not shops.has(row.owner))
+      and ordered_jobs.all_old_rows(before.ordered_jobs, row => not shops.has(row.owner))
+    tx.guard_rule("a batch stays as it was accepted, while its shop lasts", is_final)
+
+    ordered_once = open_jobs.all_changes(
+      before.open_jobs,
+      (key, _, row) => row is none or not ordered_jobs.has(key),
+    )
+      and ordered_jobs.all_changes(
+        before.ordered_jobs,
+        (key, _, row) => row is none or not open_jobs.has(key),
+      )
+    tx.guard_rule("a job that's been ordered for isn't open", ordered_once)
   }
 }
 

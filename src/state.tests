@@ -17,7 +17,13 @@ fn two_shops() -> State {
     questions: [],
   }))
 
+  state.batches.put(("ann", "b"), Private("ann", empty_batch()))
+  state.ordered_jobs.put(("ann", "0"), Private("ann", "b"))
   state
+}
+
+fn empty_batch() -> Batch {
+  Batch { accepted_at: Moment.epoch(), jobs: [], plan: empty_plan() }
 }
 
 fn empty_plan() -> Plan {
@@ -77,11 +83,25 @@ test "only its staff change a shop's lists" {
   expect is_allowed(member, state => state.open_jobs.remove(("ann", "1"))) == (member != "cy")
 }
 
+test "only the owner accepts a batch, and then it stays as it is" {
+  (member, batch) = (each("ann", "bo", "cy"), Private("ann", empty_batch()))
+  expect is_allowed(member, state => state.batches.put(("ann", "c"), batch)) == (member == "ann")
+  expect not is_allowed("ann", state => state.batches.remove(("ann", "b")))
+  expect not is_allowed("ann", state => state.ordered_jobs.remove(("ann", "0")))
+}
+
+test "a job that's been ordered for isn't open" {
+  open = try two_shops().open_jobs.get(("ann", "1"))
+  expect not is_allowed("ann", state => state.open_jobs.put(("ann", "0"), open))
+  expect not is_allowed("ann", state => state.ordered_jobs.put(("ann", "1"), Private("ann", "b")))
+}
+
 test "an owner who leaves takes their shop, and nobody else's" {
   var state = two_shops(), tx = saved_state.fake_tx("ann", Moment.epoch())
   state.remove_member(edit tx, "ann")
   expect state.shops.all().keys() == ["cy"]
   expect state.rebuilders.size() == 0 and state.invitations.size() == 0 and state.stock.size() == 0
   expect state.catalogs.size() == 0 and state.open_jobs.size() == 0
-  expect state.proposals.size() == 0
+  expect state.proposals.size() == 0 and state.batches.size() == 0
+  expect state.ordered_jobs.size() == 0
 }

@@ -19,6 +19,13 @@ fn set_count(edit state: State, viewer: Viewer, part: Code, count: Size) {
   if count == 0 { state.stock.remove(key) } else { state.stock.put(key, viewer.seal(count)) }
 }
 
+// Adds pieces to the shelf, or takes them off if `change` is negative.
+pub fn adjust(edit state: State, viewer: Viewer, part: Code, change: Int) {
+  free = state.stock.read(viewer.key(Text(part)), row => Int(viewer.open(row))) else 0
+  count = Size.of(free + change) else panic("a current plan takes only pieces that are free")
+  set_count(edit state, viewer, part, count)
+}
+
 pub fn read_shelf(state: State, viewer: Viewer) -> Map<Code, Size> {
   var shelf = Map<Code, Size>()
   for row in state.stock.all().under(viewer.shop()) {

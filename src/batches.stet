@@ -1,0 +1,111 @@
+// Proposals that the owner has accepted.
+import error
+import json { Json }
+import server/http { Created, Reply, Request, Response, SignedIn }
+import server/verbs { Verbs }
+import ./access { Viewer }
+import ./paging
+import ./parts { Label }
+import ./plan_view { PlanView }
+import ./proposals
+import ./state { Batch, database, Proposal, State }
+import ./stock
+
+const max_batches = 5_000
+
+pub fn add_routes(edit router: http.Router<Text>) {
+  router.read("GET /batches", list)
+  router.with(http.Options { cpu: 2s }, group => {
+    group.write("POST /batches", accept)
+    group.read("GET /batches/:id", show)
+  })
+}
+
+pub fn find(state: State, viewer: Viewer, id: Str) -> Batch {
+  copy viewer.open(error.found(state.batches.get(viewer.key(id))))
+}
+
+data BatchView is Json { id: Text, accepted_at: Moment, plan: PlanView }
+
+fn view_of(id: Str, batch: Batch) -> BatchView {
+  BatchView { id, accepted_at: batch.accepted_at, plan: plan_view.view_of(batch.plan) }
+}
+
+fn check_acceptable(state: State, shop: Str, proposal: Proposal) {
+  claim succeeds
+    == (state.is_current(shop, proposal)
+      and every question in proposal.questions { question.answer is not none })
+
+  if not state.is_current(shop, proposal) {
+    fail error.conflict(
+      "the lists, stock or catalogs have changed, so propose again",
+      code: "stale",
+    )
+  }
+
+  if proposal.questions.any(question => question.answer is none) {
+    fail error.conflict("approve or reject each uncertain fit first", code: "unreviewed")
+  }
+}
+
+// Promises the plan's shelf pieces and closes its jobs, in the same change that saves it.
+fn save(edit state: State, viewer: Viewer, id: Str, take proposal: Proposal, now: Moment) -> Batch {
+  check_acceptable(state, viewer.shop(), proposal)
+  for line in proposal.plan.lines {
+    for pick in line.picks {
+      if pick.source is :shelf { stock.adjust(edit state, viewer, pick.part, -pick.count) }
+    }
+  }
+
+  jobs = Set.of(proposal.plan.lines.map(line => line.need.job)).keys()
+  for job in jobs {
+    state.open_jobs.remove(viewer.key(Text(job)))
+    state.ordered_jobs.insert(viewer.key(Text(job)), viewer.seal(Text(id)))
+  }
+
+  batch = Batch { accepted_at: now, jobs, plan: proposal.plan }
+  state.proposals.remove(viewer.key(id))
+  state.batches.insert(viewer.key(id), viewer.seal(batch))
+  batch
+}
+
+data Acceptance is Json { proposal: Text }
+
+// A batch keeps its proposal's id, so an owner who gets no reply can look for it.
+fn accept(caller: SignedIn<Text>, request: Request, sent: Acceptance) -> Response {
+  database.write(request, caller, (state, tx) => {
+    (viewer, id) = (access.owner(state, caller), sent.proposal)
+    if state.batches.has(viewer.key(id)) {
+      fail error.conflict("that proposal has been accepted already", code: "accepted")
+    }
+
+    if state.batches.count_under(viewer.shop()) >= max_batches {
+      fail error.conflict("a shop has at most {max_batches} batches", code: "quota")
+    }
+
+    proposal = proposals.find(state, viewer, id)
+    batch = save(edit state, viewer, id, proposal, tx.now)
+    Created(view_of(id, batch)).respond()
+  })
+}
+
+fn show(caller: SignedIn<Text>, request: Request, id: Str) -> BatchView {
+  database.read(request, state => view_of(id, find(state, access.owner(state, caller), id)))
+}
+
+data Summary { id: Text, accepted_at: Moment, jobs: List<Label> }
+data BatchPage is Json { batches: List<Summary>, next: Text? }
+
+// Newest first.
+fn list(caller: SignedIn<Text>, request: Request, wanted: paging.Wanted) -> BatchPage {
+  database.read(request, state => {
+    viewer = access.staff(state, caller)
+    rows = state.batches.all().under(viewer.shop()).reversed()
+    page = rows.page(wanted.from, wanted.limit, ((_, id), stored) => {
+      batch = viewer.open(stored)
+      Summary { id, accepted_at: batch.accepted_at, jobs: batch.jobs }
+    })
+
+    BatchPage { batches: page.items, next: page.next }
+  })
+}
