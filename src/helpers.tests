@@ -89,3 +89,8 @@ pub fn reviewed_proposal(owner: TestClient) -> Reply {
   expect answer(owner, owner.post("/proposal", ""), reject: [0]).status() == 204
   owner.post("/proposal", "")
 }
+
+// Accepts the busy shop's week, and returns the batch's path.
+pub fn accept_week(owner: TestClient) -> Text {
+  "/batches/{accept_proposal(owner, reviewed_proposal(owner)).text_at("id")}"
+}

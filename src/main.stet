@@ -14,6 +14,7 @@ import ./access
 import ./accounts
 import ./batches
 import ./lists
+import ./paperwork
 import ./proposals
 import ./refusals
 import ./shops
@@ -33,6 +34,7 @@ fn add_routes(edit router: http.Router<Text>) {
   lists.add_routes(edit router)
   proposals.add_routes(edit router)
   batches.add_routes(edit router)
+  paperwork.add_routes(edit router)
   router.health("/healthz", () => true)
 }
 

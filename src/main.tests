@@ -30,7 +30,8 @@ fn set_up_customer(name: Str) -> Customer {
   spreadsheet = "job,bench,model,year,part,quantity\n{name}-2,{name},48RE,2004,{name}-seal,3\n"
   _ = rebuilder.post("/lists", spreadsheet, :text)
   _ = answer(owner, owner.post("/proposal", ""), approve: [0])
-  _ = accept_proposal(owner, owner.post("/proposal", ""))
+  batch = accept_proposal(owner, owner.post("/proposal", "")).text_at("id")
+  _ = owner.get("/batches/{batch}/orders/{name}-parts")
   _ = rebuilder.put("/lists/{name}-3", sample_list.replace("NAME", name))
   _ = answer(owner, owner.post("/proposal", ""), reject: [0])
   _ = owner.post("/proposal", "")

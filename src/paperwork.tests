@@ -1,0 +1,31 @@
+import server/scenarios
+import ./helpers { accept_week, busy_shop, hire, with_server }
+
+test "each supplier's order has only its own items, and is for the owner" with scenarios {
+  with_server(() => {
+    ann = busy_shop("ann")
+    batch = accept_week(ann)
+    header = "\u{feff}sku,quantity,price,cost\r\n"
+    expect ann.get("{batch}/orders/acme").body == header + "SOL-2,1,60.00,60.00\r\n"
+    expect ann.get("{batch}/orders/kitco").body == header + "KIT,1,33.00,33.00\r\n"
+    expect ann.get("{batch}/orders/other").status() == 404
+
+    bo = hire(ann, "bo")
+    expect bo.get("{batch}/orders/acme").status() == 403 and bo.get(batch).status() == 403
+  })
+}
+
+test "a rebuilder's sheet divides the kit between the benches" with scenarios {
+  with_server(() => {
+    ann = busy_shop("ann")
+    page = hire(ann, "bo").get("{accept_week(ann)}/sheet")
+    expect page.json_at("shelf")
+      == `[{"part":"SEAL","portions":[{"bench":"Right","job":"102","listed":"SEAL","count":1}]}]`
+    expect page.json_at("kits.0.parts.0")
+      == `{"part":"BAND","pieces":1,"portions":[{"bench":"Left","job":"101","listed":"BAND","count":1}],"spare":0}`
+    expect page.json_at("kits.0.parts.1")
+      == `{"part":"SEAL","pieces":3,"portions":[{"bench":"Right","job":"102","listed":"SEAL","count":2}],"spare":1}`
+    expect page.text_at("loose.0.parts.0.portions.0.listed") == "SOL-1"
+    expect page.text_at("unavailable.0.job") == "102"
+  })
+}
