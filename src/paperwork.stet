@@ -2,6 +2,7 @@
 import csv
 import error
 import server/http { Request, Response, SignedIn }
+import server/page
 import server/sheets
 import server/verbs { Verbs }
 import ./access
@@ -9,12 +10,14 @@ import ./batches
 import ./parts { Label }
 import ./plan_view { Order }
 import ./sheet { Sheet }
+import ./sheet_page
 import ./state { database }
 
 pub fn add_routes(edit router: http.Router<Text>) {
   router.with(http.Options { cpu: 2s }, group => {
     group.read("GET /batches/:id/orders/:supplier", download_order)
     group.read("GET /batches/:id/sheet", show_sheet)
+    group.read("GET /batches/:id/sheet.html", print_sheet)
   })
 }
 
@@ -39,5 +42,12 @@ fn download_order(caller: SignedIn<Text>, request: Request, id: Str, supplier: L
 fn show_sheet(caller: SignedIn<Text>, request: Request, id: Str) -> Sheet {
   database.read(request, state => {
     sheet.sheet_of(batches.find(state, access.staff(state, caller), id).plan)
+  })
+}
+
+fn print_sheet(caller: SignedIn<Text>, request: Request, id: Str) -> Response {
+  database.read(request, state => {
+    divided = sheet.sheet_of(batches.find(state, access.staff(state, caller), id).plan)
+    page.html(200, sheet_page.page_of(divided, id))
   })
 }

@@ -1,5 +1,5 @@
 import server/scenarios
-import ./helpers { accept_week, busy_shop, hire, with_server }
+import ./helpers { accept_week, busy_shop, hire, week, with_server }
 
 test "each supplier's order has only its own items, and is for the owner" with scenarios {
   with_server(() => {
@@ -18,14 +18,28 @@ test "each supplier's order has only its own items, and is for the owner" with s
 test "a rebuilder's sheet divides the kit between the benches" with scenarios {
   with_server(() => {
     ann = busy_shop("ann")
-    page = hire(ann, "bo").get("{accept_week(ann)}/sheet")
-    expect page.json_at("shelf")
+    divided = hire(ann, "bo").get("{accept_week(ann)}/sheet")
+    expect divided.json_at("shelf")
       == `[{"part":"SEAL","portions":[{"bench":"Right","job":"102","listed":"SEAL","count":1}]}]`
-    expect page.json_at("kits.0.parts.0")
+    expect divided.json_at("kits.0.parts.0")
       == `{"part":"BAND","pieces":1,"portions":[{"bench":"Left","job":"101","listed":"BAND","count":1}],"spare":0}`
-    expect page.json_at("kits.0.parts.1")
+    expect divided.json_at("kits.0.parts.1")
       == `{"part":"SEAL","pieces":3,"portions":[{"bench":"Right","job":"102","listed":"SEAL","count":2}],"spare":1}`
-    expect page.text_at("loose.0.parts.0.portions.0.listed") == "SOL-1"
-    expect page.text_at("unavailable.0.job") == "102"
+    expect divided.text_at("loose.0.parts.0.portions.0.listed") == "SOL-1"
+    expect divided.text_at("unavailable.0.job") == "102"
+  })
+}
+
+test "the printed sheet has every piece, and escapes what people typed" with scenarios {
+  with_server(() => {
+    ann = busy_shop("ann")
+    _ = ann.post("/lists", week.replace("Left", "<Left>"), :text)
+    printed = ann.get("{accept_week(ann)}/sheet.html").body
+    expect printed.contains("<h2>1 × kit KIT, from KITCO</h2>")
+    expect printed.contains(
+      "<td>SOL-2</td><td>1</td><td>&lt;Left&gt;</td><td>101</td><td>SOL-1</td>"
+    )
+    expect printed.contains("<td>SEAL</td><td>1</td><td>Spare, to the shelf</td>")
+    expect printed.count("☐") == 6
   })
 }
