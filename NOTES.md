@@ -44,3 +44,4 @@ The spec is a short brief, so these were decided without the owner.
 - A proposal can't be accepted until each of its uncertain fits is answered.
 - A batch can't be undone, and its job numbers can't be used again. Parts that turn up later go on a
   list with a new number, such as 1042-B.
+- A supplier's order is delivered whole. If it comes short, the owner corrects the stock by a recount.

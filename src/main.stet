@@ -13,6 +13,7 @@ import server/saved_state
 import ./access
 import ./accounts
 import ./batches
+import ./deliveries
 import ./lists
 import ./paperwork
 import ./proposals
@@ -35,6 +36,7 @@ fn add_routes(edit router: http.Router<Text>) {
   proposals.add_routes(edit router)
   batches.add_routes(edit router)
   paperwork.add_routes(edit router)
+  deliveries.add_routes(edit router)
   router.health("/healthz", () => true)
 }
 

@@ -32,6 +32,7 @@ fn set_up_customer(name: Str) -> Customer {
   _ = answer(owner, owner.post("/proposal", ""), approve: [0])
   batch = accept_proposal(owner, owner.post("/proposal", "")).text_at("id")
   _ = owner.get("/batches/{batch}/orders/{name}-parts")
+  _ = owner.post("/batches/{batch}/deliveries", `{"supplier":"NAME-parts"}`.replace("NAME", name))
   _ = rebuilder.put("/lists/{name}-3", sample_list.replace("NAME", name))
   _ = answer(owner, owner.post("/proposal", ""), reject: [0])
   _ = owner.post("/proposal", "")

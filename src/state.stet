@@ -58,6 +58,8 @@ pub type State {
   pub batches: ShopTable<Batch> = store.Table(),
   // The id of each job's batch, by shop and job number.
   pub ordered_jobs: ShopTable<Text> = store.Table(),
+  // The suppliers who have delivered, by shop and batch.
+  pub deliveries: ShopTable<List<Label>> = store.Table(),
   // How often each shop's stock, catalogs or open jobs have changed.
   revisions: store.Table<Text, Int> = store.Table(),
 }
@@ -96,6 +98,7 @@ pub fn State.remove_member(edit self, edit tx: Tx, _member_id: Str) {
     proposals: _,
     batches: _,
     ordered_jobs: _,
+    deliveries: _,
     revisions: _,
   } = self
 
@@ -110,6 +113,7 @@ pub fn State.remove_member(edit self, edit tx: Tx, _member_id: Str) {
   _ = @proposals.remove_range(:under(member))
   _ = @batches.remove_range(:under(member))
   _ = @ordered_jobs.remove_range(:under(member))
+  _ = @deliveries.remove_range(:under(member))
   @revisions.remove(member)
 }
 
@@ -137,6 +141,7 @@ pub State is saved_state.Stored {
       proposals,
       batches,
       ordered_jobs,
+      deliveries,
       revisions: _,
     } = after
 
@@ -176,6 +181,10 @@ pub State is saved_state.Stored {
     only_owner_accepts = changes_only(batches, before.batches, member)
       and changes_only(ordered_jobs, before.ordered_jobs, member)
     tx.guard_rule("only the owner accepts a batch", only_owner_accepts)
+    tx.guard_rule(
+      "only the owner records a delivery",
+      changes_only(deliveries, before.deliveries, member),
+    )
 
     is_final = batches.all_old_rows(before.batches, row => not shops.has(row.owner))
       and ordered_jobs.all_old_rows(before.ordered_jobs, row => not shops.has(row.owner))

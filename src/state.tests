@@ -19,6 +19,7 @@ fn two_shops() -> State {
 
   state.batches.put(("ann", "b"), Private("ann", empty_batch()))
   state.ordered_jobs.put(("ann", "0"), Private("ann", "b"))
+  state.deliveries.put(("ann", "b"), Private("ann", []))
   state
 }
 
@@ -63,11 +64,12 @@ test "a rebuilder joins by invitation, and leaves or is dismissed" {
   expect is_allowed(member, state => state.rebuilders.remove("bo")) == (member != "cy")
 }
 
-test "only the owner changes the stock, a catalog or a proposal" {
+test "only the owner changes the stock, a catalog, a proposal or a delivery" {
   member = each("ann", "bo", "cy")
   expect is_allowed(member, state => state.stock.remove(("ann", "SEAL"))) == (member == "ann")
   expect is_allowed(member, state => state.catalogs.remove(("ann", "ACME"))) == (member == "ann")
   expect is_allowed(member, state => state.proposals.remove(("ann", "p"))) == (member == "ann")
+  expect is_allowed(member, state => state.deliveries.remove(("ann", "b"))) == (member == "ann")
   expect not is_allowed("ann", state => state.stock.put(("ann", "SEAL"), Private("cy", 2)))
 }
 
@@ -103,5 +105,5 @@ test "an owner who leaves takes their shop, and nobody else's" {
   expect state.rebuilders.size() == 0 and state.invitations.size() == 0 and state.stock.size() == 0
   expect state.catalogs.size() == 0 and state.open_jobs.size() == 0
   expect state.proposals.size() == 0 and state.batches.size() == 0
-  expect state.ordered_jobs.size() == 0
+  expect state.ordered_jobs.size() == 0 and state.deliveries.size() == 0
 }
