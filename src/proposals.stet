@@ -25,6 +25,7 @@ pub fn add_routes(edit router: http.Router<Text>) {
 fn read_catalogs(state: State, viewer: Viewer) -> (Market, Replacements) {
   var offers = Market(), replacements = Replacements()
   for row in state.catalogs.all().under(viewer.shop()) {
+    // allow(slow-guard): a key is at most 40 bytes.
     (supplier, stored) = (Label(row.key().1), row.value())
     for item in viewer.open(stored).items {
       offers.add(Offer { supplier, sku: item.sku, price: item.price, contents: item.contents })
@@ -41,6 +42,7 @@ fn work_out(state: State, viewer: Viewer) -> Proposal {
   (offers, replacements) = read_catalogs(state, viewer)
   var found = Findings()
   for row in state.open_jobs.all().under(viewer.shop()) {
+    // allow(slow-guard): a key is at most 40 bytes.
     (job, stored) = (Label(row.key().1), row.value())
     open = viewer.open(stored)
     found.add_job(job, open.teardown, open.answers, replacements, part => {

@@ -29,6 +29,7 @@ pub fn adjust(edit state: State, viewer: Viewer, part: Code, change: Int) {
 pub fn read_shelf(state: State, viewer: Viewer) -> Map<Code, Size> {
   var shelf = Map<Code, Size>()
   for row in state.stock.all().under(viewer.shop()) {
+    // allow(slow-guard): a key is at most 40 bytes.
     shelf[Code(row.key().1)] = viewer.open(row.value())
   }
 

@@ -79,7 +79,6 @@ fn descend(edit cart: Basket, kits: [Size], limit: Int) {
 // Forces each kit up or down and lets its rivals adjust, keeping whatever comes out cheaper. That
 // finds swaps, such as one large kit for two small ones, which no single move would.
 fn improve(edit cart: Basket, group: [Size], kits_in_pool: [List<Size>], limit: Int) {
-  descend(edit cart, group, limit)
   loop {
     cost = cart.cost
     for kit in group {

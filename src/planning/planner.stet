@@ -7,7 +7,7 @@ import ./purchasing
 import ./wants { share_out, Want }
 
 // The budget of the search for kits, which comes to a second or two.
-const full_effort = 200_000_000
+const full_effort = 100_000_000
 
 pub fn make_plan(
   needs: [Need],

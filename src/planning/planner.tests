@@ -55,6 +55,12 @@ test "a kit's new number serves only the unit that it fits" {
 expect plan_for([("A", 1), ("B", 1)], "", [("A", 5), ("B", 5), ("AB", 10)]).order() == "1 A, 1 B"
 expect plan_for([("A", 23)], "", [("A", 2), ("AAAAAAAAAA", 9)]).order() == "3 A, 2 AAAAAAAAAA"
 
+test "with no time to search, a part that's only in kits still comes in the cheapest way" {
+  offers = market_of([("AB", 10), ("AAAAAAAAAA", 12)])
+  expect make_plan(needs_of([("A", 20)]), Map(), offers, effort: -4).order() == "2 AAAAAAAAAA"
+  expect make_plan(needs_of([("A", 1)]), Map(), offers, effort: -4).order() == "1 AB"
+}
+
 // The rest of this file compares the planner with a model that tries everything, in small shops.
 type Part = a | b | c | d
 type Parts = List<Part> where 1 <= it.size <= 3

@@ -35,8 +35,8 @@ pub fn choose(wanted: [Want], market: Market, effort: Int) -> Choice {
 // What the search pays, in cents, for a piece that its kits don't cover. If the piece isn't sold
 // loose, that's just over the price of a kit that has it, so buying the kit is always better.
 fn piece_price(market: Market, fits: [Code]) -> Int {
-  offer = market.offers[fallback_offer(market, fits)]
-  offer.price.units + if offer.is_loose() { 0 } else { 1 }
+  if market.find_loose(fits) is some(at) { return market.offers[at].price.units }
+  market.offers[market.find_kit(fits) else panic("someone sells what's wanted")].price.units + 1
 }
 
 // Compares kits with loose parts, over all the wants together. Returns whether it finished.
@@ -79,27 +79,39 @@ fn useful_kits(market: Market, positions: Map<Code, Size>) -> Map<List<(Size, Si
   cheapest
 }
 
-// The offer that a want falls back on, which is a kit only if it isn't sold loose.
-fn fallback_offer(market: Market, fits: [Code]) -> Size {
-  market.find_loose(fits) else market.find_kit(fits) else panic("someone sells what's wanted")
-}
-
 // Buys loose what the chosen kits don't cover. If the search was cut short, that may include parts
 // that are only sold in kits.
 fn buy_rest(wanted: [Want], market: Market, edit bought: List<Size>) {
+  packs = packs_by_part(market)
   var spare = Map<Code, Size>()
   for want in wanted {
     missing = use_spares(edit spare, want.fits, want.count)
     if missing == 0 { continue }
 
-    at = fallback_offer(market, want.fits)
-    offer = market.offers[at]
-    useful = offer.contents.sum(piece => if want.fits.has(piece.part) { piece.quantity } else { 0 })
-    copies = missing.ceil_div(useful)
-    bought[at] += copies
-    add_pieces(edit spare, offer, copies)
+    pack = market.find_loose(want.fits).map(offer => Pack { offer, quantity: 1 })
+      else want.fits
+        .flat_map(part => packs.get(part) else [])
+        .min_by(it => market.offers[it.offer].price * missing.ceil_div(it.quantity))
+      else panic("someone sells what's wanted")
+    copies = missing.ceil_div(pack.quantity)
+    bought[pack.offer] += copies
+    add_pieces(edit spare, market.offers[pack.offer], copies)
     _ = use_spares(edit spare, want.fits, missing)
   }
+}
+
+// An offer's position, and how many pieces of some part it has.
+data Pack { offer: Size, quantity: Size }
+
+fn packs_by_part(market: Market) -> Map<Code, List<Pack>> {
+  var packs = Map<Code, List<Pack>>()
+  for at, offer in market.offers {
+    for piece in offer.contents {
+      packs.get_or_insert(piece.part, []).push(Pack { offer: at, quantity: piece.quantity })
+    }
+  }
+
+  packs
 }
 
 // Returns how many of the `count` pieces are still missing.
