@@ -33,8 +33,8 @@ The spec is a short brief, so these were decided without the owner.
 - A part that's on a list twice is added up.
 - A replacement that any one supplier is sure of counts as certain. The owner's rejection outranks
   that, but their approval never outranks a limit on the model or the year.
-- A piece on the shelf that fits several needs goes first to one that nobody sells, then to one
-  that's only sold in kits, and then to the one that costs most loose.
+- The shelf always covers as many pieces as it can. A piece that fits several needs goes first to
+  one that nobody sells, and otherwise to wherever it makes the order cheapest.
 - One line may get a mix of the numbers that fit it.
 - The owner isn't asked about a line's uncertain fits if none of the numbers that they lead to is on
   the shelf or sold.

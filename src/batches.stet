@@ -15,7 +15,7 @@ const max_batches = 5_000
 
 pub fn add_routes(edit router: http.Router<Text>) {
   router.read("GET /batches", list)
-  router.with(http.Options { cpu: 2s }, group => {
+  router.with(http.Options { cpu: 5s }, group => {
     group.write("POST /batches", accept)
     group.read("GET /batches/:id", show)
   })

@@ -13,7 +13,7 @@ import ./stock
 pub fn add_routes(edit router: http.Router<Text>) {
   router.read("GET /batches/:id/deliveries", list)
   router.with(
-    http.Options { cpu: 2s },
+    http.Options { cpu: 5s },
     group => group.write("POST /batches/:id/deliveries", receive),
   )
 }

@@ -1,7 +1,10 @@
 // The names and numbers that the rest of the program is written in.
 
 pub type Money = Decimal(2)
-pub type Price = Money where 0 <= it <= 1_000_000
+
+pub const max_price: Money = 1_000_000
+
+pub type Price = Money where 0 <= it <= max_price
 pub type Quantity = Int where 1 <= it <= 999
 pub type Year = Int where 1900 <= it <= 2200
 

@@ -15,7 +15,7 @@ import ./state { database, Proposal, State }
 import ./stock
 
 pub fn add_routes(edit router: http.Router<Text>) {
-  router.with(http.Options { max_body: 1 << 20, time_limit: 60s, cpu: 2s }, group => {
+  router.with(http.Options { max_body: 1 << 20, time_limit: 120s, cpu: 5s }, group => {
     group.write("POST /proposal", propose)
     group.read("GET /proposal", show)
     group.write("POST /proposal/answers", answer_fits)

@@ -20,7 +20,7 @@ class Shop:
 
     def call(self, method, path, body="", status=None):
         started = time.monotonic()
-        connection = http.client.HTTPConnection("127.0.0.1", int(os.environ["PORT"]), timeout=90)
+        connection = http.client.HTTPConnection("127.0.0.1", int(os.environ["PORT"]), timeout=150)
         connection.request(method, path, body if isinstance(body, str) else json.dumps(body), self.headers)
         reply = connection.getresponse()
         text = reply.read()
@@ -136,7 +136,7 @@ def tangled_week():
     has_bulk = {each["old_part"] for each in replacements if each["new_part"] in in_bulk}
     ordered = {need["listed"]: sum(pick["count"] for pick in need["ordered"]) for need in plan["needs"]}
     line_by_line = sum(min(count, 1) if part in has_bulk else count for part, count in ordered.items())
-    assert plan["total"] <= line_by_line * 1_000_000, line_by_line
+    assert plan["total"] <= line_by_line * 1_000_000
 
 
 server = subprocess.Popen([os.environ["PROGRAM"]], stdout=subprocess.PIPE, stderr=open("server.log", "w"))

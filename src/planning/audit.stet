@@ -12,6 +12,7 @@ pub fn passes(made: Plan, needs: [Need], shelf: Map<Code, Size>, market: Market)
     and has_every_piece(promises, shelf, made.purchases)
     and made.lines.all(line => tried_shelf(line, promises, shelf))
     and is_worth_it(made, market)
+    and made.total() <= (made.loose_total else made.total())
 }
 
 pub spec fn keeps_rules(made: Plan, needs: [Need], shelf: Map<Code, Size>, market: Market) -> Bool {

@@ -35,3 +35,4 @@ test "a piece can't be bought while it's on the shelf" {
 }
 
 expect not passes_after(made => made.purchases[1].offer.price = 8.01)  // It's 8.00 loose.
+expect not passes_after(made => made.loose_total = 11.99)              // The order costs 12.00.

@@ -1,9 +1,10 @@
-// Keeps the cost of a batch up to date as kits are put in and taken out. Whatever the kits don't
-// cover is paid for by the piece. Parts and kits are known by their positions, and costs are cents.
+// Keeps the cost of a batch up to date as kits are put in and taken out. Whatever the kits and the
+// shelf don't cover is paid for by the piece. Parts and kits are known by their positions, and
+// costs are cents.
 import graph { Graph }
 import ./matching { Network }
 
-// Pieces that may be any of `parts`, which isn't empty. Each costs `price` if no kit covers it.
+// Pieces that may be any of `parts`, which isn't empty. Each costs `price` if nothing covers it.
 pub data Demand { parts: List<Size>, count: Size, price: Int }
 
 pub data Kit { price: Int, contents: List<(Size, Size)> }  // Each part, and its quantity.
@@ -18,12 +19,13 @@ type Pool {
   cost: Int = 0,
 }
 
-fn Pool.new(take demands: List<Demand>, part_count: Size) -> Pool {
+fn Pool.new(take demands: List<Demand>, take held: List<Size>) -> Pool {
   demands.sort_by_int(demand => -demand.price)
   wanted = demands.map(demand => demand.count)
-  network = Network(demands.map(demand => demand.parts), part_count)
-  cost = demands.sum(demand => demand.count * demand.price)
-  Pool { demands, wanted, network, held: List.filled(part_count, 0), cost }
+  network = Network(demands.map(demand => demand.parts), held.size)
+  var pool = Pool { demands, wanted, network, held }, work = 0
+  pool.cost = pool.price_rest(edit work)
+  pool
 }
 
 // What it costs to buy the pieces that `held` doesn't cover.
@@ -33,9 +35,10 @@ fn Pool.price_rest(self, edit work: Int) -> Int {
     return max(only.count - @held.sum(), 0) * only.price
   }
 
-  work += 50 + 4 * @network.link_count()
+  sharing = @network.share(@wanted, @held)
+  work += 50 + 2 * (sharing.links.size + sharing.work)
   var cost = 0
-  for at, unmet in @network.share(@wanted, @held).unmet { cost += unmet * @demands[at].price }
+  for at, unmet in sharing.unmet { cost += unmet * @demands[at].price }
   cost
 }
 
@@ -61,10 +64,10 @@ pub fn connect(node_count: Size, ties: [List<Size>]) -> List<List<Int>> {
   network.connected_components().to_lists()
 }
 
-// Returns a basket with no kits in it.
-pub fn Basket.new(demands: [Demand], kits: [Kit], part_count: Size) -> Basket {
-  families = connect(part_count, demands.map(demand => demand.parts))
-  var place = List.filled(part_count, (Size(0), Size(0)))
+// Returns a basket with no kits in it. `shelf` has the free pieces of each part.
+pub fn Basket.new(demands: [Demand], kits: [Kit], shelf: [Size]) -> Basket {
+  families = connect(shelf.size, demands.map(demand => demand.parts))
+  var place = List.filled(shelf.size, (Size(0), Size(0)))
   for pool, family in families {
     for slot, part in family { place[part] = (pool, slot) }
   }
@@ -75,7 +78,8 @@ pub fn Basket.new(demands: [Demand], kits: [Kit], part_count: Size) -> Basket {
     by_pool[place[demand.parts[0]].0].push(Demand { ..demand, parts: slots })
   }
 
-  pools = List.filled_by(families.size, at => Pool(by_pool[at], families[at].size))
+  pools =
+    List.filled_by(families.size, at => Pool(by_pool[at], families[at].map(part => shelf[part])))
   totals = pools.map(pool => pool.wanted.sum())
   entries = kits.map(kit => {
     lots = kit.contents.map(((part, quantity)) => Lot {
@@ -133,10 +137,13 @@ fn Basket.cost_with(edit self, kit: Size, count: Size) -> Int {
 pub data Move { kit: Size, count: Size, saving: Int }
 
 // Returns the smallest count of this kit that costs least, with the others left as they are. No
-// copy covers more than the one before it did, so the cost falls and then rises.
-pub fn Basket.best_move(edit self, kit: Size) -> Move {
+// copy covers more than the one before it did, so the cost falls and then rises. Returns none once
+// `work` passes `limit`.
+pub fn Basket.best_move(edit self, kit: Size, limit: Int) -> Move? {
   var low: Size = 0, high = @kits[kit].most
   while low < high {
+    if @work > limit { return none }
+
     // Most kits are worth few copies or none, so this looks at small counts first.
     middle = min(2 * low, (low + high) / 2)
     if @cost_with(kit, middle + 1) < @cost_with(kit, middle) {

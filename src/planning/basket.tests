@@ -7,7 +7,7 @@ fn sample() -> Basket {
   ]
 
   kits = [Kit { price: 15, contents: [(0, 2), (1, 1)] }, Kit { price: 3, contents: [(2, 1)] }]
-  Basket(demands, kits, 3)
+  Basket(demands, kits, [0, 0, 0])
 }
 
 test "a kit's pieces go to the dearest demands, and the rest are paid for loose" {
@@ -28,7 +28,7 @@ test "the best move is the cheapest of all the counts" (first: Few, second: Few)
 
   kit = each(0..2)
   cost = basket.cost
-  best = basket.best_move(kit)
+  best = try basket.best_move(kit, 1_000_000)
   var costs = List<Int>()
   for count in 0..10 {
     basket.set_count(kit, count)

@@ -12,12 +12,11 @@ const max_explored_kits = 200
 pub fn fill(edit cart: Basket, effort: Int) -> Bool {
   var promising = List<Move>(), is_complete = true
   for kit in 0..cart.counts.size {
-    if cart.work > effort / 4 {
+    alone = cart.best_move(kit, effort / 4) else {
       is_complete = false
       break
     }
 
-    alone = cart.best_move(kit)
     if alone.saving > 0 { promising.push(alone) }
   }
 
@@ -25,8 +24,7 @@ pub fn fill(edit cart: Basket, effort: Int) -> Bool {
   promising.sort_by_int(move => -move.saving)
   kits = promising.map(move => move.kit)
   for kit in kits {
-    if cart.work > effort / 2 { break }
-    best = cart.best_move(kit)
+    best = cart.best_move(kit, effort / 2) else break
     cart.set_count(kit, best.count)
   }
 
@@ -66,8 +64,7 @@ fn descend(edit cart: Basket, kits: [Size], limit: Int) {
   loop {
     var best: Move? = none
     for kit in kits {
-      if cart.work > limit { break }
-      move = cart.best_move(kit)
+      move = cart.best_move(kit, limit) else break
       if move.saving > (best?.saving else 0) { best = move }
     }
 
@@ -110,7 +107,7 @@ type Best { group: [Size], cost: Int, counts: Counts }
 // Leaves the group at the cheapest counts that it finds, and returns whether it ruled out all
 // others.
 fn try_all(edit cart: Basket, group: [Size], limit: Int) -> Bool {
-  if group.size > max_explored_kits { return false }
+  if group.size > max_explored_kits or cart.work > limit { return false }
 
   var best = Best { group, cost: cart.cost, counts: counts_of(cart, group) }
   for kit in group { cart.set_count(kit, 0) }
@@ -120,6 +117,7 @@ fn try_all(edit cart: Basket, group: [Size], limit: Int) -> Bool {
 }
 
 // Tries every way of adding these kits that could beat `best`. Returns false if the budget ran out.
+// allow(may-not-terminate): each level has fewer kits, and the first has at most 200.
 fn explore(edit cart: Basket, kits: [Size], edit best: Best, limit: Int) -> Bool {
   if cart.cost < best.cost {
     best.cost = cart.cost
@@ -128,8 +126,7 @@ fn explore(edit cart: Basket, kits: [Size], edit best: Best, limit: Int) -> Bool
 
   var moves = List<Move>()
   for kit in kits {
-    if cart.work > limit { return false }
-    move = cart.best_move(kit)
+    move = cart.best_move(kit, limit) else return false
     if move.saving > 0 { moves.push(move) }
   }
 

@@ -9,7 +9,7 @@ fn trap() -> Basket {
     Kit { price: 13, contents: [(2, 1), (3, 1)] },
   ]
 
-  Basket(demands, kits, 4)
+  Basket(demands, kits, [0, 0, 0, 0])
 }
 
 test "the search gives up the best single kit for a better pair" {

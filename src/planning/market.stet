@@ -58,6 +58,8 @@ pub fn Market.sells(self, part: Code) -> Bool {
   @cheapest_loose.has(part) or @cheapest_kit.has(part)
 }
 
+pub fn Market.sells_any(self, fits: [Code]) -> Bool { fits.any(part => @sells(part)) }
+
 // Returns the position of the cheapest loose offer of any of these parts.
 pub fn Market.find_loose(self, fits: [Code]) -> Size? {
   claim if result is some(at) {

@@ -27,14 +27,13 @@ pub fn Network.new(accepted: [List<Size>], supply_count: Size) -> Network {
   Network { links, links_of_want, links_of_supply }
 }
 
-pub fn Network.link_count(self) -> Size { @links.size }
-
 pub type Sharing {
   pub readonly wanted: [Size],
   pub readonly held: [Size],
   pub readonly links: List<Link>,
   pub readonly unmet: List<Int>,  // By want.
   pub readonly left: List<Int>,   // By supply.
+  pub readonly work: Int = 0,     // How many times a link was looked at.
 }
   claim @unmet.size == @wanted.size and @left.size == @held.size
   claim every link in @links { link.count >= 0 }
@@ -60,7 +59,10 @@ spec fn given_from(links: [Link], supply: Int) -> Int {
 // Gives each want in turn as much as it can have without taking anything from those before it,
 // though they may be moved to another supply. So as many pieces are given as can be, and if the
 // wants are in order of their value, so is as much value.
-pub fn Network.share(self, wanted: [Size], held: [Size]) -> Sharing {
+//
+// The last `reserves` supplies are held back for a second round. Moving a want never frees a piece,
+// so the other supplies end up giving as much as they could alone.
+pub fn Network.share(self, wanted: [Size], held: [Size], reserves: Size = 0) -> Sharing {
   from wanted, held
   claim result.wanted == wanted and result.held == held
 
@@ -72,17 +74,26 @@ pub fn Network.share(self, wanted: [Size], held: [Size]) -> Sharing {
     left: held.map(count => Int(count)),
   }
 
-  var search = Search { came_by: List.filled(held.size, none) }
-  for want in 0..wanted.size {
-    while sharing.unmet[want] > 0 {
-      var count = sharing.unmet[want]
-      for step in search.find_path(self, sharing, want) else break {
-        count = sharing.take_step(step, count)
+  if reserves > 0 { sharing.serve(self, held.size - reserves) }
+  sharing.serve(self, held.size)
+  sharing
+}
+
+// Gives out what it can of the first `supply_count` supplies.
+fn Sharing.serve(edit self, network: Network, supply_count: Size) {
+  claim @wanted == old @wanted and @held == old @held
+
+  var search = Search { came_by: List.filled(supply_count, none) }
+  for want in 0..@wanted.size {
+    while @unmet[want] > 0 {
+      var count = @unmet[want]
+      for step in search.find_path(network, self, want) else break {
+        count = @take_step(step, count)
       }
     }
   }
 
-  sharing
+  @work += search.work
 }
 
 // Moves as many pieces as the step can carry, up to `most`, and returns how many that was.
@@ -109,30 +120,38 @@ fn Sharing.take_step(edit self, step: Step, most: Size) -> Size {
 // along `instead_of`, for the next step to take.
 data Step { link: Size, instead_of: Size? }
 
-// How each supply was reached. After a search that fails, nothing that it reached can ever be
-// freed, so those marks stay and later searches skip them.
-type Search { came_by: List<Step?>, reached: List<Size> = [] }
+// How each supply on offer was reached. After a search that fails, nothing that it reached can ever
+// be freed, so those marks stay and later searches skip them.
+type Search { came_by: List<Step?>, reached: List<Size> = [], work: Int = 0 }
 
-fn Search.visit(edit self, network: Network, want: Size, instead_of: Size?) {
+// Marks the supplies that this want accepts, up to the first that has pieces left, and returns
+// that.
+fn Search.visit(edit self, network: Network, left: [Int], want: Size, instead_of: Size?) -> Size? {
   for link in network.links_of_want[want] {
+    @work += 1
     supply = network.links[link].supply
-    if @came_by[supply] is none {
+    if supply < @came_by.size and @came_by[supply] is none {
       @came_by[supply] = Step { link, instead_of }
       @reached.push(supply)
+      if left[supply] > 0 { return supply }
     }
   }
+
+  none
 }
 
 // Returns the fewest steps that bring `want` a piece, starting at a supply that has some left.
 fn Search.find_path(edit self, network: Network, sharing: Sharing, want: Size) -> List<Step>? {
   @reached.clear()
-  @visit(network, want, none)
+  if @visit(network, sharing.left, want, none) is some(free) { return @take_path(network, free) }
+
   var done = 0
   while done < @reached.size {
-    supply = @reached[done]
-    if sharing.left[supply] > 0 { return @take_path(network, supply) }
-    for link in network.links_of_supply[supply] {
-      if sharing.links[link].count > 0 { @visit(network, network.links[link].want, link) }
+    for link in network.links_of_supply[@reached[done]] {
+      @work += 1
+      if sharing.links[link].count == 0 { continue }
+      free = @visit(network, sharing.left, network.links[link].want, link) else continue
+      return @take_path(network, free)
     }
 
     done += 1

@@ -12,6 +12,10 @@ type Few = Int where 0 <= it <= 4
 data Want { count: Few, accepts: [Bool; 4] }
 type Wants = List<Want> where it.size <= 6
 
+fn network_of(wants: [Want]) -> Network {
+  Network(wants.map(want => List.filled_by(4, at => Size(at)).filter(at => want.accepts[at])), 4)
+}
+
 // The most that these wants can be given, by the max-flow min-cut theorem: each piece comes from
 // one of any set of supplies, or else goes to a want that accepts one outside that set.
 fn most_possible(wants: [Want], held: [Size]) -> Int {
@@ -33,11 +37,18 @@ test "the first wants always get as much as they could have alone" (
 ) {
   held = counts.map(count => Size(count))
   wanted = wants.map(want => Size(want.count))
-  accepted = wants.map(want => List.filled_by(4, at => Size(at)).filter(at => want.accepts[at]))
-  sharing = Network(accepted, 4).share(wanted, held)
+  sharing = network_of(wants).share(wanted, held)
   expect sharing.links.all(link => wants[link.want].accepts[link.supply])
   for first in 0..=wants.size {
     expect wanted[..first].sum() - sharing.unmet[..first].sum()
       == most_possible(wants[..first], held)
   }
+}
+
+test "reserves give only what the other supplies can't" (wants: Wants, counts: [Few; 4]) {
+  held = counts.map(count => Size(count))
+  wanted = wants.map(want => Size(want.count))
+  sharing = network_of(wants).share(wanted, held, reserves: 2)
+  expect held.sum() - sharing.left.sum() == most_possible(wants, held)
+  expect held[..2].sum() - sharing.left[..2].sum() == most_possible(wants, [held[0], held[1], 0, 0])
 }

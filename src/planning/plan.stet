@@ -19,9 +19,9 @@ pub data Purchase { offer: Offer, count: Size }
 pub data Plan {
   lines: List<Line>,
   purchases: List<Purchase>,
-  // What the ordered pieces would cost loose, or none if some are only sold in kits.
+  // What the order would cost with no kits, or none if some pieces are only sold in kits.
   loose_total: Money?,
-  // Whether every other way to buy those pieces was ruled out.
+  // Whether every other way to cover the same needs was ruled out.
   is_cheapest: Bool,
 }
 

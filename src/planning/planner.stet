@@ -23,56 +23,46 @@ pub fn make_plan(
 }
 
 fn draft(needs: [Need], shelf: Map<Code, Size>, market: Market, effort: Int) -> Plan {
-  var lines = needs.map(need => Line { need })
-  var buyers = List<Size>(), to_buy = List<Want>()
-
   order =
     List.filled_by(needs.size, at => Size(at)).sorted_by(at => claim_on_shelf(needs[at], market))
-  shares =
-    share_out(order.map(at => Want { fits: needs[at].fits, count: needs[at].quantity }), shelf)
-  for rank, share in shares {
-    at = order[rank]
-    for (part, count) in share.got { lines[at].picks.push(Pick { source: :shelf, part, count }) }
-    if not needs[at].fits.any(part => market.sells(part)) {
-      lines[at].unavailable = share.unmet
-    } else if share.unmet > 0 {
-      buyers.push(at)
-      to_buy.push(Want { fits: needs[at].fits, count: share.unmet })
-    }
+  wanted = order.map(at => Want { fits: needs[at].fits, count: needs[at].quantity })
+  purchasing.Choice { purchases, is_cheapest } = purchasing.choose(wanted, shelf, market, effort)
+
+  var pieces = Map<Code, Size>()
+  for purchase in purchases {
+    purchasing.add_pieces(edit pieces, purchase.offer, purchase.count)
   }
 
-  purchasing.Choice { purchases, is_cheapest } = purchasing.choose(to_buy, market, effort)
-  for rank, picks in divide(purchases, to_buy) { lines[buyers[rank]].picks.extend(picks) }
-  Plan { lines, purchases, loose_total: loose_total(to_buy, market), is_cheapest }
+  var lines = needs.map(need => Line { need }), lots = lots_by_part(purchases)
+  for rank, share in share_out(wanted, shelf, reserve: pieces) {
+    edit line = lines[order[rank]]
+    for (part, count) in share.got { line.picks.push(Pick { source: :shelf, part, count }) }
+    for (part, count) in share.from_reserve { deal(edit lots[part], count, edit line.picks) }
+    line.unavailable = share.unmet
+  }
+
+  Plan { lines, purchases, loose_total: loose_total(wanted, shelf, market), is_cheapest }
 }
 
-// Ranks the needs for a piece on the shelf that fits several. It goes first to one that nobody
-// sells, then to one that's only sold in kits, and then to the one that costs most.
+// Ranks the needs for a piece on the shelf that fits several, as a shop that bought no kits would.
+// It goes first to one that nobody sells, then to one that isn't sold loose, and then to the one
+// that costs most.
 fn claim_on_shelf(need: Need, market: Market) -> (Int, Int) {
   if market.find_loose(need.fits) is some(at) { return (2, -market.offers[at].price.units) }
-  if market.find_kit(need.fits) is some(at) { return (1, -market.offers[at].price.units) }
-  (0, 0)
+  if market.sells_any(need.fits) { (1, 0) } else { (0, 0) }
 }
 
-// Returns the pieces of the purchases that go to each want.
-fn divide(purchases: [Purchase], wanted: [Want]) -> List<List<Pick>> {
-  var pieces = Map<Code, Size>(), lots = Map<Code, Deque<Pick>>()
+// Each lot is all of one purchase's pieces of a part.
+fn lots_by_part(purchases: [Purchase]) -> Map<Code, Deque<Pick>> {
+  var lots = Map<Code, Deque<Pick>>()
   for at, purchase in purchases {
-    purchasing.add_pieces(edit pieces, purchase.offer, purchase.count)
     for piece in purchase.offer.contents {
       lot = Pick { source: :purchase(at), part: piece.part, count: piece.quantity * purchase.count }
       lots.get_or_insert(piece.part, Deque()).push_back(lot)
     }
   }
 
-  var divided = List<List<Pick>>()
-  for share in share_out(wanted, pieces) {
-    var picks = List<Pick>()
-    for (part, count) in share.got { deal(edit lots[part], count, edit picks) }
-    divided.push(picks)
-  }
-
-  divided
+  lots
 }
 
 // Moves `count` pieces from the first of these lots to `picks`.
@@ -87,10 +77,13 @@ fn deal(edit lots: Deque<Pick>, count: Size, edit picks: List<Pick>) {
   }
 }
 
-fn loose_total(wanted: [Want], market: Market) -> Money? {
+// What the order would cost with no kits, or none if it can't do without them.
+fn loose_total(wanted: [Want], shelf: Map<Code, Size>, market: Market) -> Money? {
   var total: Money = 0
-  for want in wanted {
-    total += market.offers[try market.find_loose(want.fits)].price * want.count
+  for at, share in share_out(wanted, shelf) {
+    if share.unmet > 0 and market.sells_any(wanted[at].fits) {
+      total += market.offers[try market.find_loose(wanted[at].fits)].price * share.unmet
+    }
   }
 
   total

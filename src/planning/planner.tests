@@ -20,11 +20,11 @@ test "the shelf is used first, then the cheapest number that fits, and the rest 
   expect made.order() == "2 B" and made.total() == 14 and made.loose_total == 14
 }
 
-test "a piece on the shelf goes where it's hardest to replace" {
+test "a piece on the shelf goes to what nobody sells, and then where it saves most" {
   wanted: List<(Text, Quantity)> = [("AS", 1), ("BS", 1), ("KS", 1), ("US", 1)]
   prices: List<(Text, Price)> = [("A", 1), ("B", 50), ("KK", 5)]
   expect plan_for(wanted, "S", prices).order() == "1 A, 1 B, 1 KK"
-  expect plan_for(wanted, "SS", prices).order() == "1 A, 1 B"
+  expect plan_for(wanted, "SS", prices).order() == "1 A, 1 KK"
   expect plan_for(wanted, "SSS", prices).order() == "1 A"
 }
 
@@ -45,6 +45,12 @@ test "a kit that no one job would pay for is split between two" {
 
 test "what's on the shelf doesn't count toward a kit" {
   expect plan_for([("A", 1), ("B", 1)], "A", [("A", 10), ("B", 10), ("AB", 15)]).order() == "1 B"
+}
+
+test "an old number on the shelf goes to the unit that the kit's new one doesn't fit" {
+  made = plan_for([("AN", 1), ("A", 1), ("B", 1)], "A", [("A", 10), ("B", 10), ("BN", 12)])
+  expect made.order() == "1 BN" and made.loose_total == 20
+  expect made.lines[1].picks == [Pick { source: :shelf, part: "A", count: 1 }]
 }
 
 test "a kit's new number serves only the unit that it fits" {
@@ -93,7 +99,8 @@ fn most_covered(pieces: [Parts], held: [Part]) -> Int {
   most
 }
 
-// The least that covers these pieces. Each is a spare from an earlier purchase, or opens a new one.
+// The least that covers these pieces. Each is a spare, from the shelf or a purchase, or opens a new
+// one.
 fn least_cost(pieces: [Parts], spare: [Part], prices: Prices, edit known: Map<Text, Int>) -> Int {
   if pieces.is_empty() { return 0 }
   key = "{pieces.size} {letters(spare.sorted_by(part => Int(part)))}"
@@ -134,13 +141,13 @@ test "the shelf covers all that it can, and nothing is cheaper than the order" (
   expect made.lines.sum(line => line.unavailable) == unsold.size - most_covered(unsold, shelf)
 
   var known = Map<Text, Int>()
-  ordered = pieces_of(wanted, at => made.lines[at].ordered())
+  covered = pieces_of(wanted, at => wanted[at].1 - made.lines[at].unavailable)
   expect made.is_cheapest
-    and made.total().units == 100 * least_cost(ordered, [], prices, edit known)
+    and made.total().units == 100 * least_cost(covered, shelf, prices, edit known)
 
   loose: Prices = prices.filter(((contents, _)) => contents.size == 1)
   known.clear()
-  loose_cost = least_cost(ordered, [], loose, edit known)
+  loose_cost = least_cost(covered, shelf, loose, edit known)
   expect made.loose_total?.units
     == if loose_cost < 1_000_000 { some(100 * loose_cost) } else { none }
 }

@@ -1,5 +1,6 @@
-// Decides what to buy, for wants that some supplier can meet.
-import ../parts { Code }
+// Decides what to buy. The shelf's pieces count as free, and aren't tied to any want yet, so one
+// that fits several goes where the kits would leave a gap.
+import ../parts { Code, max_price }
 import ./basket { Basket, Demand, Kit }
 import ./kit_search
 import ./market { Market, Offer }
@@ -9,20 +10,21 @@ import ./wants { Want }
 // `is_cheapest` is true if the search ruled out every other way to cover the wants.
 pub data Choice { purchases: List<Purchase>, is_cheapest: Bool }
 
-// Returns purchases that cover every want, in the order of the market's offers.
-pub fn choose(wanted: [Want], market: Market, effort: Int) -> Choice {
+// Returns purchases that cover all that the shelf can't and someone sells, in the order of the
+// market's offers.
+pub fn choose(wanted: [Want], shelf: Map<Code, Size>, market: Market, effort: Int) -> Choice {
   dearest_first = wanted.sorted_by(want => -piece_price(market, want.fits))
   var bought = List.filled(market.offers.size, Size(0))
-  is_cheapest = buy_kits(dearest_first, market, effort, edit bought)
+  is_cheapest = buy_kits(dearest_first, shelf, market, effort, edit bought)
 
-  var pieces = Map<Code, Size>()
+  var pieces = copy shelf
   for at, count in bought {
     if count > 0 { add_pieces(edit pieces, market.offers[at], count) }
   }
 
   shares = wants.share_out(dearest_first, pieces)
   rest = List.filled_by(shares.size, at => Want { ..dearest_first[at], count: shares[at].unmet })
-  buy_rest(rest, market, edit bought)
+  buy_rest(rest.filter(want => market.sells_any(want.fits)), market, edit bought)
 
   var purchases = List<Purchase>()
   for at, count in bought {
@@ -33,20 +35,28 @@ pub fn choose(wanted: [Want], market: Market, effort: Int) -> Choice {
 }
 
 // What the search pays, in cents, for a piece that its kits don't cover. If the piece isn't sold
-// loose, that's just over the price of a kit that has it, so buying the kit is always better.
+// loose, that's just over the price of a kit that has it, so buying the kit is always better. If
+// it isn't sold at all, it's more than any of those, so it has the first claim on the shelf.
 fn piece_price(market: Market, fits: [Code]) -> Int {
   if market.find_loose(fits) is some(at) { return market.offers[at].price.units }
-  market.offers[market.find_kit(fits) else panic("someone sells what's wanted")].price.units + 1
+  if market.find_kit(fits) is some(at) { return market.offers[at].price.units + 1 }
+  max_price.units + 2
 }
 
 // Compares kits with loose parts, over all the wants together. Returns whether it finished.
-fn buy_kits(wanted: [Want], market: Market, effort: Int, edit bought: List<Size>) -> Bool {
-  var positions = Map<Code, Size>()            // Of the parts that are wanted, and are in some kit.
+fn buy_kits(
+  wanted: [Want],
+  shelf: Map<Code, Size>,
+  market: Market,
+  effort: Int,
+  edit bought: List<Size>,
+) -> Bool {
+  var positions = Map<Code, Size>()            // Of the wanted parts in a kit or on the shelf.
   var totals = Map<(List<Size>, Int), Size>()  // Wants with the same parts and price are added up.
   for want in wanted {
     var parts = List<Size>()
     for part in want.fits {
-      if market.find_kit([part]) is none { continue }
+      if not shelf.has(part) and market.find_kit([part]) is none { continue }
       next = positions.size
       parts.push(positions.get_or_insert(part, next))
     }
@@ -58,7 +68,7 @@ fn buy_kits(wanted: [Want], market: Market, effort: Int, edit bought: List<Size>
   offers = useful_kits(market, positions)
   demands = totals.map(((parts, price), count) => Demand { parts, count, price })
   kits = offers.map((contents, at) => Kit { price: market.offers[at].price.units, contents })
-  var cart = Basket(demands, kits, positions.size)
+  var cart = Basket(demands, kits, positions.keys().map(part => shelf.get(part) else 0))
   is_complete = kit_search.fill(edit cart, effort)
   for kit, at in offers.values() { bought[at] = cart.counts[kit] }
   is_complete

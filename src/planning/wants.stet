@@ -5,21 +5,29 @@ import ./matching { Network }
 // Some pieces, each of which can be any of the numbers in `fits`. Earlier numbers are preferred.
 pub data Want { fits: [Code], count: Size }
 
-pub data Share { got: List<(Code, Size)> = [], unmet: Size }
+pub data Share { got: List<(Code, Size)> = [], from_reserve: List<(Code, Size)> = [], unmet: Size }
 
-// Returns each want's share. Where there's too little to go round, earlier wants come first.
-pub fn share_out(wants: [Want], held: Map<Code, Size>) -> List<Share> {
-  numbers = held.keys()
-  position = Map.of_pairs(List.filled_by(numbers.size, at => (numbers[at], Size(at))))
-  accepted = wants.map(want => want.fits.filter_map(part => position.get(part)))
-  (wanted, supplies) = (wants.map(want => want.count), held.values())
-  sharing = Network(accepted, numbers.size).share(wanted, supplies)
+// Returns each want's share, which uses as much of `held` as it can before any of `reserve`. Where
+// there's too little to go round, earlier wants come first.
+pub fn share_out(
+  wants: [Want],
+  held: Map<Code, Size>,
+  reserve: Map<Code, Size> = Map(),
+) -> List<Share> {
+  numbers = held.keys() + reserve.keys()
+  var positions = Map<Code, List<Size>>()
+  for at, part in numbers { positions.get_or_insert(part, []).push(at) }
+
+  accepted = wants.map(want => want.fits.flat_map(part => positions.get(part) else []))
+  (wanted, supplies) = (wants.map(want => want.count), held.values() + reserve.values())
+  sharing = Network(accepted, numbers.size).share(wanted, supplies, reserves: reserve.size)
 
   var shares = sharing.unmet.map(unmet => Share { unmet })
   for link in sharing.links {
-    if link.count > 0 {
-      shares[link.want].got.push((numbers[link.supply], link.count))
-    }
+    if link.count == 0 { continue }
+    edit share = shares[link.want]
+    edit pieces = if link.supply < held.size { share.got } else { share.from_reserve }
+    pieces.push((numbers[link.supply], link.count))
   }
 
   shares
