@@ -1,3 +1,4 @@
+import random
 import ../parts { Price, Quantity }
 import ./samples { counts, market_of, needs_of }
 
@@ -127,11 +128,8 @@ fn pieces_of(wanted: Wanted, count_of: fn(Size) -> Int) -> List<Parts> {
   List.filled_by(wanted.size, at => List.filled(count_of(at), wanted[at].0)).join([])
 }
 
-test "the shelf covers all that it can, and nothing is cheaper than the order" (
-  wanted: Wanted,
-  shelf: Shelf,
-  prices: Prices,
-) {
+// The shelf covers all that it can, and nothing is cheaper than the order.
+fn expect_best_plan(wanted: Wanted, shelf: Shelf, prices: Prices) {
   made = small_plan(wanted, shelf, prices, full_effort)
   from_shelf = made.lines.sum(line => line.need.quantity - line.ordered() - line.unavailable)
   expect from_shelf == most_covered(pieces_of(wanted, at => wanted[at].1), shelf)
@@ -150,6 +148,26 @@ test "the shelf covers all that it can, and nothing is cheaper than the order" (
   loose_cost = least_cost(covered, shelf, loose, edit known)
   expect made.loose_total?.units
     == if loose_cost < 1_000_000 { some(100 * loose_cost) } else { none }
+}
+
+test "a plan is as good as the model's" (wanted: Wanted, shelf: Shelf, prices: Prices) {
+  expect_best_plan(wanted, shelf, prices)
+}
+
+fn some_parts(edit rng: random.Rng, count: Size) -> Parts {
+  Parts(List.filled_by(count, _ => Part.all[rng.below(4)]))
+}
+
+// Generated shops seldom have several kits that are nearly worth the same, so these all do.
+test "a plan is as good as the model's when kits compete" {
+  var rng = random.new(each(0..200))
+  wanted = List.filled_by(4, _ => (some_parts(edit rng, 1 + rng.below(2)), Pair(1 + rng.below(2))))
+  prices = List.filled_by(6, at => {
+    size = 1 + at / 2
+    (some_parts(edit rng, size), Dollars(2 + 3 * size + rng.below(4)))
+  })
+
+  expect_best_plan(Wanted(wanted), Shelf(some_parts(edit rng, 1)), Prices(prices))
 }
 
 type Effort = Int where 0 <= it <= 1_000
