@@ -103,10 +103,10 @@ pub fn State.remove_member(edit self, edit tx: Tx, _member_id: Str) {
   } = self
 
   member = tx.user_id
+  if @shop_of(member) is some(shop) { @withdraw_invitations(shop) }
   @rebuilders.remove(member)
   @shops.remove(member)
   _ = @rebuilders.remove_range_by(it => it.shop, :exactly(member))
-  @withdraw_invitations(member)
   _ = @stock.remove_range(:under(member))
   _ = @catalogs.remove_range(:under(member))
   _ = @open_jobs.remove_range(:under(member))

@@ -107,3 +107,10 @@ test "an owner who leaves takes their shop, and nobody else's" {
   expect state.proposals.size() == 0 and state.batches.size() == 0
   expect state.ordered_jobs.size() == 0 and state.deliveries.size() == 0
 }
+
+test "a rebuilder who deletes their account leaves their lists, but no spare invitation" {
+  var state = two_shops(), tx = saved_state.fake_tx("bo", Moment.epoch())
+  state.remove_member(edit tx, "bo")
+  expect state.rebuilders.size() == 0 and state.invitations.size() == 0
+  expect state.open_jobs.size() == 1
+}
