@@ -50,6 +50,11 @@ fn check_acceptable(state: State, shop: Str, proposal: Proposal) {
 
 // Promises the plan's shelf pieces and closes its jobs, in the same change that saves it.
 fn save(edit state: State, viewer: Viewer, id: Str, take proposal: Proposal, now: Moment) -> Batch {
+  claim if succeeds {
+    (old proposal).revision == (old state).revision(viewer.shop())
+      and every question in (old proposal).questions { question.answer is not none }
+  }
+
   check_acceptable(state, viewer.shop(), proposal)
   for line in proposal.plan.lines {
     for pick in line.picks {
