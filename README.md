@@ -1,3 +1,129 @@
 # Teardown Lists Into Orders
 
-An HTTP service that turns a week's transmission teardown lists into purchase orders.
+An HTTP service that turns a week's transmission teardown lists into purchase orders. It follows
+replaced part numbers for each unit's model and year, uses the shelf first, and compares kits with
+loose parts across all the jobs together. The owner reviews uncertain fits and accepts the batch,
+which gives an order for each supplier and a sheet for dividing each kit among the benches.
+
+## Running it
+
+    stet build
+    tmp/main
+
+It listens on 127.0.0.1:8080 and keeps its data in data/. `HOST`, `PORT` and `DATA` change those.
+
+## A week in a shop
+
+```sh
+field() { python3 -c "import json, sys; print(json.load(sys.stdin)['$1'])"; }
+TOKEN=$(curl -s 127.0.0.1:8080/join --json '{"name": "ann", "password": "a long password"}' | field token)
+api() { curl -s -H "Authorization: Bearer $TOKEN" "127.0.0.1:8080$@"; }
+api /shop --json '{"name": "Main Street Transmissions"}'
+
+# An item with no contents is one loose piece, whose part number is its sku.
+api /suppliers/acme -X PUT --json '{
+  "items": [
+    {"sku": "BAND", "price": 30}, {"sku": "SEAL", "price": 4.50},
+    {"sku": "SOL-2", "price": 60}, {"sku": "SOL-3", "price": 40},
+    {"sku": "KIT", "price": 33, "contents": [{"part": "BAND"}, {"part": "SEAL", "quantity": 3}]}
+  ],
+  "replacements": [
+    {"old_part": "SOL-1", "new_part": "SOL-2", "model": "4L60E", "first_year": 1997, "last_year": 2005},
+    {"old_part": "SOL-2", "new_part": "SOL-3", "is_uncertain": true, "note": "Check the plug"}
+  ]
+}'
+api /stock -X PATCH --json '{"stock": [{"part": "SEAL", "count": 1}]}'
+api /lists -H 'Content-Type: text/csv' --data-binary 'job,bench,model,year,part,quantity
+101,Left,4L60E,1999,SOL-1,1
+101,Left,4L60E,1999,BAND,1
+102,Right,4L60E,1995,SOL-1,1
+102,Right,4L60E,1995,SEAL,3'
+
+# The first proposal asks whether SOL-3 fits job 101. Approve that, and propose again.
+ID=$(api /proposal -X POST | field id)
+api /proposal/answers --json '{"proposal": "'$ID'", "approve": [0], "reject": []}'
+ID=$(api /proposal -X POST | field id)
+
+api /batches --json '{"proposal": "'$ID'"}'
+api /batches/$ID/orders/acme
+api /batches/$ID/sheet.html > sheet.html
+api /batches/$ID/deliveries --json '{"supplier": "acme"}'
+```
+
+That orders one SOL-3 and one kit, for 73.00 against 79.00 loose. The kit's band goes to the left
+bench, two of its seals to the right, and its last seal to the shelf. Job 102's solenoid is listed
+as unavailable, since the replacement isn't for a 1995 unit.
+
+## Routes
+
+| Route | Who | What it does |
+|-|-|-|
+| `POST /join`, `/login` | anyone | Takes `name` and `password`, and returns a `token` |
+| `POST /logout`, `DELETE /me` | member | Ends the session, or deletes the account |
+| `POST /shop` | member | Opens a shop, with the caller as its owner |
+| `POST /invitations` | owner | Returns a `code` for one rebuilder |
+| `POST /rebuilders` | member | Joins the shop whose `code` is sent |
+| `GET /shop` | staff | Shows the shop and its rebuilders |
+| `DELETE /rebuilders/:id` | owner, or that rebuilder | Removes a rebuilder |
+| `PUT`, `GET`, `DELETE /suppliers/:name`; `GET /suppliers` | owner | A supplier's whole catalog |
+| `PATCH /stock` | owner | Sets the counts of the parts that it names |
+| `GET /stock` | staff | The free pieces on the shelf |
+| `POST /lists` | staff | Adds or replaces the lists in a CSV file, all or none |
+| `PUT`, `GET`, `DELETE /lists/:job`; `GET /lists` | staff | One open list: `bench`, `model`, `year`, and `lines` of `part` and `quantity` |
+| `POST`, `GET /proposal` | owner | Plans all the open lists, or shows the latest plan |
+| `POST /proposal/answers` | owner | Approves or rejects uncertain fits, by their numbers |
+| `POST /batches`; `GET /batches/:id` | owner | Accepts a proposal, or shows an accepted one |
+| `GET /batches` | staff | Each batch's id and jobs, newest first |
+| `GET /batches/:id/orders/:supplier` | owner | An order, as CSV for a spreadsheet |
+| `GET /batches/:id/sheet`, `sheet.html` | staff | The bench sheet, as JSON or to print |
+| `POST /batches/:id/deliveries` | owner | Puts a delivered order's spare pieces on the shelf |
+| `GET /batches/:id/deliveries` | staff | The suppliers who have delivered |
+
+Staff are the owner and the rebuilders. A year may be left out if it isn't known. Part numbers,
+models, jobs and suppliers ignore case, but not punctuation. `GET /stock` and `GET /batches` come in
+pages, with `?limit=` and `?from=`, which takes the last page's `next`. An error has an `error` code
+and a `message`. A write that repeats an `Idempotency-Key` header isn't done again. In an order's
+CSV, a sku that a spreadsheet would change, such as 007, starts with an apostrophe.
+
+The search for kits has a budget. A plan's `is_cheapest` is true if it ruled out every other order.
+Otherwise the plan is the best that it found, which is still no dearer than buying loose. An
+ordinary week takes under a second, and the worst that we've tried about 13 seconds.
+
+A shop may have 200 open lists of 150 different parts, 100 suppliers with 200,000 parts and
+replacements between them, 100,000 parts in stock and 5,000 batches. One listed part may lead to 100
+numbers, and one batch to 200,000 numbers and 10,000 uncertain fits.
+
+## What's proved, checked and tested
+
+**Proved**
+- A listed number leads only to replacements that apply to the unit's model and year, and to all of
+  those. An uncertain one needs the owner's approval, and a rejected one is never among them. Handing
+  that search the right unit, catalogs and answers is only tested.
+- Sharing pieces out never gives away more than there are, or more than was wanted.
+- The loose price that a part is compared with is the lowest of any number that fits.
+- Accepting a proposal succeeds only if it has the shop's latest revision and no unanswered fit. That
+  every change to the lists, stock or catalogs raises the revision is only tested.
+- A shop's stock, catalogs, lists and batches can only be read for someone whom the stored data
+  lists as working there. That trusts sign-in, and doesn't hide keys or counts.
+
+**Checked on every proposal,** which fails with 500 if it's wrong. It's proved that a plan which
+passes keeps these rules, but only tested that the planner's plans pass.
+- Each listed piece comes from the shelf or an order, under a number that was found to fit, or else
+  nobody sells it and it's listed as unavailable.
+- No piece on the shelf or in a kit is promised twice within the plan.
+- Nothing is ordered or unavailable while a piece that fits it is left on the shelf.
+- The order costs no more than its pieces would loose, if they're all sold loose.
+
+**Checked on every change,** which saves nothing if it's wrong: only a shop's staff change its data,
+only its owner changes stock and catalogs or accepts a batch, a batch never changes, an ordered job
+is never open again, and the shelf never goes below zero.
+
+**Only tested**
+- That the shelf covers all it can and that `is_cheapest` is right, against a model that tries
+  everything in small shops.
+- That a batch takes its pieces off the shelf just once, even with races, crashes and retries.
+- Which fits the owner is asked about, reading spreadsheets, the orders and sheets that are made from
+  a plan, deliveries, and what a rebuilder may see.
+
+The planning is in src/planning, which uses no storage or HTTP. The routes are in src, and
+src/state.stet has the stored data. NOTES.md has the rules and the open questions.
