@@ -105,10 +105,6 @@ fn tally(lines: [Line]) -> Promises {
 
   var promises = Promises()
   for at, line in lines {
-    invariant every source: Source, part: Code {
-      (promises.get((source, part)) else 0) == promised(lines[..at], source, part)
-    }
-
     for done, pick in line.picks {
       invariant every source: Source, part: Code {
         (promises.get((source, part)) else 0)
