@@ -99,7 +99,8 @@ numbers, and one batch to 200,000 numbers and 10,000 uncertain fits.
 - A listed number leads only to replacements that apply to the unit's model and year, and to all of
   those. An uncertain one needs the owner's approval, and a rejected one is never among them. Handing
   that search the right unit, catalogs and answers is only tested.
-- Sharing pieces out never gives away more than there are, or more than was wanted.
+- Sharing pieces out never loses or invents one. That each move has the pieces for it is checked as
+  it runs.
 - The loose price that a part is compared with is the lowest of any number that fits.
 - Accepting a proposal succeeds only if it has the shop's latest revision and no unanswered fit. That
   every change to the lists, stock or catalogs raises the revision is only tested.

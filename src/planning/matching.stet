@@ -86,9 +86,17 @@ fn Sharing.serve(edit self, network: Network, supply_count: Size) {
   var search = Search { came_by: List.filled(supply_count, none) }
   for want in 0..@wanted.size {
     while @unmet[want] > 0 {
-      var count = @unmet[want]
-      for step in search.find_path(network, self, want) else break {
-        count = @take_step(step, count)
+      path = search.find_path(network, self, want) else break
+
+      // Every step moves as many pieces as the narrowest one can, so that none is stranded midway.
+      var count = min(@unmet[want], @left[@links[path[0].link].supply])
+      for step in path {
+        if step.instead_of is some(earlier) { count = min(count, @links[earlier].count) }
+      }
+
+      for step in path {
+        if step.instead_of is some(earlier) { @give(earlier, -count) }
+        @give(step.link, count)
       }
     }
   }
@@ -96,24 +104,14 @@ fn Sharing.serve(edit self, network: Network, supply_count: Size) {
   @work += search.work
 }
 
-// Moves as many pieces as the step can carry, up to `most`, and returns how many that was.
-fn Sharing.take_step(edit self, step: Step, most: Size) -> Size {
+// Gives more pieces along a link, or takes them back if `count` is negative.
+fn Sharing.give(edit self, link: Size, count: Int) {
+  require -@links[link].count <= count <= min(@left[@links[link].supply], @unmet[@links[link].want])
   claim @wanted == old @wanted and @held == old @held
 
-  (want, supply) = (@links[step.link].want, @links[step.link].supply)
-  var count = min(most, @left[supply])
-  if step.instead_of is some(earlier) {
-    count = min(count, @links[earlier].count)
-    @links[earlier].count -= count
-    @left[@links[earlier].supply] += count
-    @unmet[@links[earlier].want] += count
-  }
-
-  count = min(count, @unmet[want])
-  @links[step.link].count += count
-  @left[supply] -= count
-  @unmet[want] -= count
-  count
+  @links[link].count += count
+  @left[@links[link].supply] -= count
+  @unmet[@links[link].want] -= count
 }
 
 // A want takes pieces along `link`. Unless it's the want that's being served, it gives up as many

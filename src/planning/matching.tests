@@ -8,6 +8,11 @@ test "a want gets the supply that it prefers" {
   expect Network([[1, 0]], 2).share([1], [5, 5]).left == [5, 4]
 }
 
+test "making room doesn't move more pieces to a reserve than it has to" {
+  sharing = Network([[0, 2], [0, 1], [1]], 3).share([2, 2, 2], [3, 1, 2], reserves: 2)
+  expect sharing.left[0] == 0
+}
+
 type Few = Int where 0 <= it <= 4
 data Want { count: Few, accepts: [Bool; 4] }
 type Wants = List<Want> where it.size <= 6
