@@ -76,3 +76,20 @@ test "a spreadsheet with one fault saves nothing" with scenarios {
     expect bo.get("/lists").int_at("lists.size") == 1
   })
 }
+
+test "a refusal that names a job has a code, like any other" with scenarios {
+  with_server(() => {
+    ann = open_shop("ann")
+    expect ann.post("/lists", header, :text).text_at("error") == "bad_request"
+
+    good = header + "7,Left,4L60E,1998,band,1\n"
+    expect ann.post("/lists", good + "7,Right,4L60E,1998,seal,1\n", :text).body
+      == `{"error":"bad_request","message":"the job's rows differ in bench, model or year","job":"7"}`
+    expect ann.post("/lists", good + "7,Left,4L60E,1998,band,999\n", :text).body
+      == `{"error":"bad_request","message":"a list has at most 999 of one part","job":"7"}`
+    more = List.filled_by(150, part => "7,Left,4L60E,1998,{part},1\n").join("")
+    expect ann.post("/lists", good + more, :text).body
+      == `{"error":"bad_request","message":"a list has 1 to 150 different parts","job":"7"}`
+    expect ann.post("/lists", header + more, :text).status() == 200
+  })
+}

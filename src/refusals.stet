@@ -14,6 +14,7 @@ data JobError is Json { error: Text, message: Text, job: Text }
 pub fn respond(request: http.Request, failure: error.Error) -> http.Response {
   (_, values) = failure.sentence() else return http.coded_errors(request, failure)
   [("job", job)] = values else return http.coded_errors(request, failure)
-  body = JobError { error: failure.client_code(), message: failure.public_message(), job }
+  code = http.error_code(request, failure)
+  body = JobError { error: code, message: failure.public_message(), job }
   http.json(failure.status, json.encode(body))
 }
