@@ -66,9 +66,17 @@ pub type Replacements { by_old_part: Map<Code, List<Replacement>> = Map() }
     every replacement in list { replacement.old_part == part }
   }
 
-pub fn Replacements.new() -> Replacements { Replacements {} }
+pub fn Replacements.new() -> Replacements {
+  claim every replacement: Replacement { not result.has(replacement) }
+
+  Replacements {}
+}
 
 pub fn Replacements.add(edit self, replacement: Replacement) {
+  claim every other: Replacement {
+    @has(other) == ((old self).has(other) or other == replacement)
+  }
+
   @by_old_part.get_or_insert(replacement.old_part, []).push(replacement)
 }
 
@@ -78,6 +86,41 @@ pub fn Replacements.of(self, part: Code) -> [Replacement] {
   claim every replacement in result { replacement.old_part == part }
 
   @by_old_part.get(part) else return []
+}
+
+pub spec fn Replacements.has(self, replacement: Replacement) -> Bool {
+  @of(replacement.old_part).has(replacement)
+}
+
+// `fits` has the listed number and all that good replacements lead to from it, and no others.
+pub spec fn Replacements.lead_to_just(
+  self,
+  fits: [Code],
+  listed: Code,
+  unit: Unit,
+  answers: Answers,
+) -> Bool {
+  fits.size > 0
+    and fits[0] == listed
+    and (every at in 1..fits.size {
+      any earlier in 0..at {
+        any replacement in @of(fits[earlier]) {
+          replacement.new_part == fits[at] and is_good(replacement, unit, answers)
+        }
+      }
+    })
+    and (every part in fits {
+      every replacement in @of(part) {
+        if is_good(replacement, unit, answers) { fits.has(replacement.new_part) }
+      }
+    })
+}
+
+// It isn't for another unit, and the owner has approved it, or has left it to a supplier who's
+// sure.
+spec fn is_good(replacement: Replacement, unit: Unit, answers: Answers) -> Bool {
+  not excludes(replacement, unit)
+    and (answers.get(replacement.new_part) else vouches_for(replacement, unit))
 }
 
 // Returns the numbers that may be used for a line: the listed one, and all that it leads to,
@@ -111,6 +154,8 @@ pub fn Replacements.fitting(
       }
     }
   }
+
+  claim if succeeds and not approves_rest { @lead_to_just(result, listed, unit, answers) }
 
   var found: List<Code> = [listed], done = 0
   while done < found.size {

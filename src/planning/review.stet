@@ -1,5 +1,5 @@
 // Works out which numbers may be used for each line, and which fits the owner has to decide.
-import ../catalog { Note }
+import ../catalog { Note, Piece }
 import ../parts { Code, Label }
 import ../teardown { Teardown, Unit }
 import ./fitting { Answers, Fit, Replacements }
@@ -31,6 +31,39 @@ pub fn Findings.new() -> Findings { Findings {} }
 
 pub data BatchTooLarge {}
 
+// There's one need for each of the list's lines, in the same order.
+pub spec fn are_needs_of(
+  needs: [Need],
+  job: Label,
+  list: Teardown,
+  answers: Map<Code, Answers>,
+  replacements: Replacements,
+) -> Bool {
+  needs.size == list.lines.size and every at, line in list.lines {
+    is_need_for(needs[at], line, job, list, answers, replacements)
+  }
+}
+
+spec fn is_need_for(
+  need: Need,
+  line: Piece,
+  job: Label,
+  list: Teardown,
+  answers: Map<Code, Answers>,
+  replacements: Replacements,
+) -> Bool {
+  need.job == job
+    and need.bench == list.bench
+    and need.listed == line.part
+    and need.quantity == line.quantity
+    and replacements.lead_to_just(
+      need.fits,
+      line.part,
+      list.unit,
+      answers.get(line.part) else Answers(),
+    )
+}
+
 // Adds a job's lines. `answers` is by listed part, and `is_supplied` says whether a part is on the
 // shelf or sold.
 pub fn Findings.add_job(
@@ -41,7 +74,17 @@ pub fn Findings.add_job(
   replacements: Replacements,
   is_supplied: fn(Code) -> Bool,
 ) {
-  for line in list.lines {
+  claim (old @needs).is_prefix_of(@needs)
+  claim if succeeds {
+    are_needs_of(@needs[old @needs.size..], job, list, answers, replacements)
+  }
+
+  for done, line in list.lines {
+    invariant (old @needs).is_prefix_of(@needs) and @needs.size == old @needs.size + done
+    invariant every at in 0..done {
+      is_need_for(@needs[old @needs.size + at], list.lines[at], job, list, answers, replacements)
+    }
+
     (listed, unit) = (line.part, list.unit)
     given = answers.get(listed) else Answers()
     fits = replacements.fitting(listed, unit, given)

@@ -1,9 +1,8 @@
 import ../catalog { Piece, Replacement }
 import ./samples { codes }
 
-// Each pair of letters is a replacement, which is uncertain if it ends in a question mark. The job
-// lists A.
-fn findings_for(chain: Str, supplied: Str, answers: [(Code, Bool)] = []) -> Findings {
+// Each pair of letters is a replacement, which is uncertain if it ends in a question mark.
+fn replacements_of(chain: Str) -> Replacements {
   var replacements = Replacements()
   for word in chain.words() {
     numbers = codes(word)
@@ -17,6 +16,11 @@ fn findings_for(chain: Str, supplied: Str, answers: [(Code, Bool)] = []) -> Find
     })
   }
 
+  replacements
+}
+
+// The job lists A.
+fn findings_for(chain: Str, supplied: Str, answers: [(Code, Bool)] = []) -> Findings {
   list = Teardown {
     bench: "1",
     unit: Unit { model: "48RE", year: 2004 },
@@ -25,7 +29,7 @@ fn findings_for(chain: Str, supplied: Str, answers: [(Code, Bool)] = []) -> Find
 
   given = Map.of_pairs([(Code("A"), Map.of_pairs(answers))])
   var found = Findings()
-  found.add_job("7", list, given, replacements, part => codes(supplied).has(part))
+  found.add_job("7", list, given, replacements_of(chain), part => codes(supplied).has(part))
   found
 }
 
@@ -48,3 +52,16 @@ test "an answer is still shown, and a rejection drops the questions beyond it" {
 expect findings_for("AB?", "A").questions.is_empty()        // Nobody has B.
 expect findings_for("AB? AC CB", "B").questions.is_empty()  // B is certain by another way.
 expect findings_for("AB? AB? BA?", "AB").asks_about() == codes("B")
+
+test "each line is a need, and an answer about one line isn't used for another" {
+  lines: List<Piece> = [Piece { part: "A", quantity: 2 }, Piece { part: "B", quantity: 999 }]
+  list = Teardown { bench: "Left", unit: Unit { model: "48RE", year: none }, lines }
+  given = Map.of_pairs([(Code("B"), Map.of_pairs([(Code("C"), true)]))])
+  var found = Findings()
+  found.add_job("7", list, given, replacements_of("AB BC?"), _ => true)
+  expect found.needs == [
+    Need { job: "7", bench: "Left", listed: "A", quantity: 2, fits: codes("AB") },
+    Need { job: "7", bench: "Left", listed: "B", quantity: 999, fits: codes("BC") },
+  ]
+  expect found.questions.map(it => it.answer) == [none, true]
+}
