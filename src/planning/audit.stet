@@ -9,6 +9,7 @@ pub fn passes(made: Plan, needs: [Need], shelf: Map<Code, Size>, market: Market)
 
   promises = tally(made.lines)
   covers(made.lines, needs, market)
+    and are_on_offer(made.purchases, market)
     and has_every_piece(promises, shelf, made.purchases)
     and made.lines.all(line => tried_shelf(line, promises, shelf))
     and is_worth_it(made, market)
@@ -17,6 +18,7 @@ pub fn passes(made: Plan, needs: [Need], shelf: Map<Code, Size>, market: Market)
 
 pub spec fn keeps_rules(made: Plan, needs: [Need], shelf: Map<Code, Size>, market: Market) -> Bool {
   every_need_is_covered(made.lines, needs, market)
+    and every_purchase_is_on_offer(made.purchases, market)
     and nothing_is_promised_twice(made, shelf)
     and shelf_comes_first(made.lines, shelf)
     and loose_is_no_cheaper(made, market)
@@ -30,6 +32,11 @@ spec fn every_need_is_covered(lines: [Line], needs: [Need], market: Market) -> B
       and (every pick in line.picks { line.need.fits.has(pick.part) })
       and (line.unavailable == 0 or every part in line.need.fits { not market.sells(part) })
   }
+}
+
+// Its supplier, item number, price and contents are all as some offer has them.
+spec fn every_purchase_is_on_offer(purchases: [Purchase], market: Market) -> Bool {
+  every purchase in purchases { purchase.count > 0 and market.offers.has(purchase.offer) }
 }
 
 spec fn nothing_is_promised_twice(made: Plan, shelf: Map<Code, Size>) -> Bool {
@@ -94,6 +101,13 @@ fn covers(lines: [Line], needs: [Need], market: Market) -> Bool {
   }
 
   true
+}
+
+fn are_on_offer(purchases: [Purchase], market: Market) -> Bool {
+  claim result == every_purchase_is_on_offer(purchases, market)
+
+  offered = Set.of(market.offers)
+  purchases.all(purchase => purchase.count > 0 and offered.has(purchase.offer))
 }
 
 type Promises = Map<(Source, Code), Int>

@@ -2,11 +2,16 @@ import ../parts { Quantity }
 import ./planner
 import ./samples { counts, market_of, needs_of }
 
+// The plan buys the first and the third of these.
+fn sample_market() -> Market {
+  market_of([("A", 5), ("B", 4), ("BBC", 7), ("BC", 7), ("BBD", 8.01), ("BBE", 8)])
+}
+
 // A is both on the shelf and sold, B comes in a kit with C, and nobody has U.
 fn passes_after(spoil: fn(edit Plan)) -> Bool {
   wanted: List<(Text, Quantity)> = [("A", 1), ("A", 1), ("B", 1), ("B", 1), ("U", 1)]
   (needs, shelf) = (needs_of(wanted), counts("A"))
-  offers = market_of([("A", 5), ("B", 4), ("BBC", 7)])
+  offers = sample_market()
   var made = planner.make_plan(needs, shelf, offers)
   spoil(edit made)
   passes(made, needs, shelf, offers)
@@ -23,7 +28,7 @@ test "a need can't be dropped, cut short, given the wrong part or wrongly called
 
 test "a piece can't be promised twice, or come from nowhere" {
   expect not passes_after(made => made.lines[1].picks[0].source = :shelf)
-  expect not passes_after(made => made.purchases[1].offer.contents[0].quantity = 1)
+  expect not passes_after(made => made.purchases[1].offer = sample_market().offers[3])
   expect not passes_after(made => made.lines[1].picks[0].source = :purchase(each(1, 2)))
 }
 
@@ -34,5 +39,18 @@ test "a piece can't be bought while it's on the shelf" {
   })
 }
 
-expect not passes_after(made => made.purchases[1].offer.price = 8.01)  // It's 8.00 loose.
-expect not passes_after(made => made.loose_total = 11.99)              // The order costs 12.00.
+test "a purchase has to be just what a supplier offers" {
+  expect not passes_after(made => made.purchases[1].offer.price = 6.99)
+  expect not passes_after(made => made.purchases[1].offer.contents[0].quantity = 3)
+  expect not passes_after(made => made.purchases[1].offer.contents[1].part = "D")
+  expect not passes_after(made => made.purchases[1].offer.supplier = "OTHER")
+  expect not passes_after(made => made.purchases[1].offer.sku = "BC")
+  expect not passes_after(made => made.purchases.push(Purchase { ..made.purchases[0], count: 0 }))
+}
+
+test "a kit can cost as much as its pieces would loose, but no more" {
+  expect passes_after(made => made.purchases[1].offer = sample_market().offers[5])
+  expect not passes_after(made => made.purchases[1].offer = sample_market().offers[4])
+}
+
+expect not passes_after(made => made.loose_total = 11.99)  // The order costs 12.00.
