@@ -3,7 +3,7 @@
 import error
 import server/http
 import server/private_rows { Private, Reader }
-import ./state { OpenJob, Rebuilder, State }
+import ./state { OpenJob, Rebuilder, ShopTable, State }
 
 pub type Role = owner | rebuilder
 
@@ -49,6 +49,11 @@ pub fn Viewer.open<T>(self, row: Private<T>) -> read T {
   from row
 
   row.read(@reader) else panic("a shop's keys lead only to its own rows")
+}
+
+// What's in the shop's row with this id, for claims.
+pub spec fn Viewer.row_of<T: Copy + Owned>(self, rows: ShopTable<T>, id: Str) -> T? {
+  (try rows.row((@reader.owner, id))).read(@reader)
 }
 
 // The owner may dismiss any rebuilder of theirs, and a rebuilder may leave.

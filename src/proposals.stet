@@ -5,14 +5,14 @@ import server/http { Created, Reply, Request, Response, SignedIn }
 import server/verbs { Verbs }
 import ./access { Viewer }
 import ./parts { Code, Label, Year }
+import ./plan_inputs { Inputs }
+import ./planning/audit
 import ./plan_view { PlanView }
 import ./planning/fitting { Fit, Replacements }
-import ./planning/market { Market, Offer }
 import ./planning/planner
 import ./planning/review { Findings, Question }
 import ./refusals { about_job }
 import ./state { database, Proposal, State }
-import ./stock
 
 pub fn add_routes(edit router: http.Router<Text>) {
   router.with(http.Options { max_body: 1 << 20, time_limit: 120s, cpu: 5s }, group => {
@@ -22,49 +22,23 @@ pub fn add_routes(edit router: http.Router<Text>) {
   })
 }
 
-fn read_catalogs(state: State, viewer: Viewer) -> (Market, Replacements) {
-  var offers = Market(), replacements = Replacements()
-  for row in state.catalogs.all().under(viewer.shop()) {
-    // allow(slow-guard): a key is at most 40 bytes.
-    (supplier, stored) = (Label(row.key().1), row.value())
-    for item in viewer.open(stored).items {
-      offers.add(Offer { supplier, sku: item.sku, price: item.price, contents: item.contents })
-    }
-
-    for replacement in viewer.open(stored).replacements { replacements.add(replacement) }
-  }
-
-  (offers, replacements)
-}
-
 fn work_out(state: State, viewer: Viewer) -> Proposal {
-  shelf = stock.read_shelf(state, viewer)
-  (offers, replacements) = read_catalogs(state, viewer)
-  var found = Findings()
-  for row in state.open_jobs.all().under(viewer.shop()) {
-    // allow(slow-guard): a key is at most 40 bytes.
-    (job, stored) = (Label(row.key().1), row.value())
-    open = viewer.open(stored)
-    found.add_job(job, open.teardown, open.answers, replacements, part => {
-      shelf.has(part) or offers.sells(part)
-    }) catch e {
-      fail about_job(job, match e {
-        fitting.TooManyNumbers(_) => error.new(
-          422,
-          "a part leads to over {fitting.max_numbers_per_line} numbers",
-          code: "too_large",
-        )
-        review.BatchTooLarge(_) =>
-          error.new(422, "the lists up to this one are too much for one batch", code: "too_large")
-      })
+  // The plan keeps the rules for the shop's own lists, stock and catalogs, as they are now.
+  claim if succeeds {
+    state.is_current(viewer.shop(), result) and any stored: Inputs {
+      stored.are_as_stored(state, viewer)
+        and audit.keeps_rules(result.plan, stored.found.needs, stored.shelf, stored.market)
+        and result.questions == stored.found.questions
     }
   }
 
+  inputs = plan_inputs.read_inputs(state, viewer)
+  found = inputs.found
   if found.needs.is_empty() {
     fail error.conflict("there are no open lists", code: "no_lists")
   }
 
-  made = planner.make_plan(found.needs, shelf, offers)
+  made = planner.make_plan(found.needs, inputs.shelf, inputs.market)
   Proposal { revision: state.revision(viewer.shop()), plan: made, questions: found.questions }
 }
 

@@ -13,6 +13,10 @@ pub fn add_routes(edit router: http.Router<Text>) {
   router.with(http.Options { max_body: 1 << 20 }, group => group.write("PATCH /stock", recount))
 }
 
+pub spec fn free(state: State, viewer: Viewer, part: Code) -> Int {
+  viewer.row_of(state.stock, Text(part)) else 0
+}
+
 // The table has no row for a part that has run out.
 fn set_count(edit state: State, viewer: Viewer, part: Code, count: Size) {
   key = viewer.key(Text(part))
@@ -27,8 +31,15 @@ pub fn adjust(edit state: State, viewer: Viewer, part: Code, change: Int) {
 }
 
 pub fn read_shelf(state: State, viewer: Viewer) -> Map<Code, Size> {
+  claim every part: Code { (result.get(part) else 0) == free(state, viewer, part) }
+
   var shelf = Map<Code, Size>()
   for row in state.stock.all().under(viewer.shop()) {
+    invariant every part: Code {
+      (shelf.get(part) else 0)
+        == if _rest.rows_left().has(viewer.key(Text(part))) { 0 } else { free(state, viewer, part) }
+    }
+
     // allow(slow-guard): a key is at most 40 bytes.
     shelf[Code(row.key().1)] = viewer.open(row.value())
   }

@@ -80,6 +80,12 @@ pub fn Replacements.add(edit self, replacement: Replacement) {
   @by_old_part.get_or_insert(replacement.old_part, []).push(replacement)
 }
 
+pub fn Replacements.add_all(edit self, more: [Replacement]) {
+  claim every other: Replacement { @has(other) == ((old self).has(other) or more.has(other)) }
+
+  for replacement in more { @add(replacement) }
+}
+
 // Returns the replacements for this number.
 pub fn Replacements.of(self, part: Code) -> [Replacement] {
   from self

@@ -1,5 +1,5 @@
 // Everything that the shop's suppliers sell, and the cheapest way to get one piece of each part.
-import ../catalog { Contents }
+import ../catalog { Contents, Item }
 import ../parts { Code, Label, Price }
 
 pub data Offer { supplier: Label, sku: Code, price: Price, contents: Contents }
@@ -13,6 +13,12 @@ pub spec fn Offer.sells_loose(self, part: Code) -> Bool {
 
 pub spec fn Offer.holds(self, part: Code) -> Bool {
   any piece in @contents { piece.part == part }
+}
+
+pub spec fn Offer.is_among(self, items: [Item]) -> Bool {
+  any item in items {
+    @sku == item.sku and @price == item.price and @contents == item.contents
+  }
 }
 
 // The maps hold positions in `offers`. Of two offers at one price, they have the first.
@@ -34,6 +40,8 @@ pub type Market {
 pub fn Market.new() -> Market { Market {} }
 
 pub fn Market.add(edit self, offer: Offer) {
+  claim @offers == old @offers + [offer]
+
   if offer.is_loose() {
     part = offer.contents[0].part
     if undercuts(offer, @offers, @cheapest_loose.get(part)) { @cheapest_loose[part] = @offers.size }
@@ -46,6 +54,15 @@ pub fn Market.add(edit self, offer: Offer) {
   }
 
   @offers.push(offer)
+}
+
+pub fn Market.add_items(edit self, supplier: Label, items: [Item]) {
+  claim every offer: Offer {
+    @offers.has(offer)
+      == ((old @offers).has(offer) or (offer.supplier == supplier and offer.is_among(items)))
+  }
+
+  for Item { sku, price, contents } in items { @add(Offer { supplier, sku, price, contents }) }
 }
 
 fn undercuts(offer: Offer, offers: [Offer], best: Size?) -> Bool {
