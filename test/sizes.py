@@ -56,6 +56,11 @@ class Shop:
         sheet = self.call("GET", f"{path}/sheet")
         divisions = [part for package in sheet["kits"] + sheet["loose"] for part in package["parts"]]
         assert all(division["spare"] >= 0 for division in divisions)
+        unused = [
+            package["sku"] for package in sheet["kits"] + sheet["loose"]
+            if all(part["spare"] * package["count"] >= part["pieces"] for part in package["parts"])
+        ]
+        assert not unused, f"{self.name}: {len(unused)} items have a whole copy to spare"
         handed_out = collections.Counter()
         for portion in [p for d in divisions + sheet["shelf"] for p in d["portions"]] + sheet["unavailable"]:
             handed_out[portion["job"], portion["listed"]] += portion["count"]

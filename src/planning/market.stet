@@ -1,11 +1,16 @@
 // Everything that the shop's suppliers sell, and the cheapest way to get one piece of each part.
 import ../catalog { Contents, Item }
-import ../parts { Code, Label, Price }
+import ../parts { Code, Label, max_price, Price }
 
 pub data Offer { supplier: Label, sku: Code, price: Price, contents: Contents }
 
 // Anything else is a kit, even if it's just a pack of one part.
 pub fn Offer.is_loose(self) -> Bool { @contents.size == 1 and @contents[0].quantity == 1 }
+
+// The pieces of each part in this many copies.
+pub fn Offer.pieces(self, copies: Size) -> Map<Code, Size> {
+  Map.of(@contents, piece => (piece.part, Size(piece.quantity * copies)))
+}
 
 pub spec fn Offer.sells_loose(self, part: Code) -> Bool {
   @contents.size == 1 and @contents[0].quantity == 1 and @contents[0].part == part
@@ -94,6 +99,15 @@ pub fn Market.find_loose(self, fits: [Code]) -> Size? {
 
 // Returns the position of the cheapest kit that has any of these parts.
 pub fn Market.find_kit(self, fits: [Code]) -> Size? { find_cheapest(@offers, @cheapest_kit, fits) }
+
+// A piece that's bought singly comes loose, or if it can't, in the cheapest kit that has it.
+pub fn Market.find_single(self, fits: [Code]) -> Size? { @find_loose(fits) else @find_kit(fits) }
+
+// What one piece costs singly, in cents. If nobody sells it, that's more than any price, so it has
+// the first claim on the shelf.
+pub fn Market.piece_price(self, fits: [Code]) -> Int {
+  @offers[@find_single(fits) else return max_price.units + 1].price.units
+}
 
 fn find_cheapest(offers: [Offer], by_part: Map<Code, Size>, fits: [Code]) -> Size? {
   var best: Size? = none

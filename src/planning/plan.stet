@@ -36,3 +36,15 @@ pub fn Plan.total(self) -> Money {
 pub fn Line.ordered(self) -> Int {
   @picks.sum(pick => if pick.source is :shelf { 0 } else { pick.count })
 }
+
+// The pieces that are neither promised nor known to be unavailable.
+pub fn Line.missing(self) -> Size {
+  @need.quantity - @unavailable - @picks.sum(pick => pick.count)
+}
+
+// A line has one pick for each source and part.
+pub fn Line.add(edit self, pick: Pick) {
+  edit same = @picks.first_where(it => it.source == pick.source and it.part == pick.part)
+    else return @picks.push(pick)
+  same.count += pick.count
+}

@@ -1,9 +1,11 @@
 // Plans a batch: the shelf first, and then purchases for whatever is still missing.
 import ../parts { Code, Money }
 import ./audit
+import ./lots { Lots }
 import ./market { Market }
 import ./plan { Line, Need, Pick, Plan, Purchase }
 import ./purchasing
+import ./trimming
 import ./wants { share_out, Want }
 
 // The budget of the search for kits, which comes to a second or two.
@@ -26,21 +28,26 @@ fn draft(needs: [Need], shelf: Map<Code, Size>, market: Market, effort: Int) -> 
   order =
     List.filled_by(needs.size, at => Size(at)).sorted_by(at => claim_on_shelf(needs[at], market))
   wanted = order.map(at => Want { fits: needs[at].fits, count: needs[at].quantity })
-  purchasing.Choice { purchases, is_cheapest } = purchasing.choose(wanted, shelf, market, effort)
+  choice = purchasing.choose(wanted, shelf, market, effort)
 
-  var pieces = Map<Code, Size>()
-  for purchase in purchases {
-    purchasing.add_pieces(edit pieces, purchase.offer, purchase.count)
+  var pieces = Map<Code, Size>(), ordered = Lots()
+  for at, copies in choice.bought {
+    if copies == 0 { continue }
+    purchasing.add_pieces(edit pieces, market.offers[at], copies)
+    ordered.add(at, market.offers[at].pieces(copies))
   }
 
-  var lines = needs.map(need => Line { need }), lots = lots_by_part(purchases)
+  var lines = needs.map(need => Line { need })
   for rank, share in share_out(wanted, shelf, reserve: pieces) {
     edit line = lines[order[rank]]
     for (part, count) in share.got { line.picks.push(Pick { source: :shelf, part, count }) }
-    for (part, count) in share.from_reserve { deal(edit lots[part], count, edit line.picks) }
+    for (part, count) in share.from_reserve { ordered.deal(part, count, edit line) }
     line.unavailable = share.unmet
   }
 
+  var bought = copy choice.bought
+  trimming.trim(edit lines, edit bought, market)
+  (purchases, is_cheapest) = (list_purchases(edit lines, bought, market), choice.is_cheapest)
   Plan { lines, purchases, loose_total: loose_total(wanted, shelf, market), is_cheapest }
 }
 
@@ -52,29 +59,21 @@ fn claim_on_shelf(need: Need, market: Market) -> (Int, Int) {
   if market.sells_any(need.fits) { (1, 0) } else { (0, 0) }
 }
 
-// Each lot is all of one purchase's pieces of a part.
-fn lots_by_part(purchases: [Purchase]) -> Map<Code, Deque<Pick>> {
-  var lots = Map<Code, Deque<Pick>>()
-  for at, purchase in purchases {
-    for piece in purchase.offer.contents {
-      lot = Pick { source: :purchase(at), part: piece.part, count: piece.quantity * purchase.count }
-      lots.get_or_insert(piece.part, Deque()).push_back(lot)
+// Returns the offers that are bought, and has the picks name them by their positions in that list.
+fn list_purchases(edit lines: List<Line>, bought: [Size], market: Market) -> List<Purchase> {
+  var purchases = List<Purchase>(), positions = List<Size>()
+  for at, count in bought {
+    positions.push(purchases.size)
+    if count > 0 { purchases.push(Purchase { offer: market.offers[at], count }) }
+  }
+
+  for edit line in lines {
+    for edit pick in line.picks {
+      if pick.source is :purchase(at) { pick.source = :purchase(positions[at]) }
     }
   }
 
-  lots
-}
-
-// Moves `count` pieces from the first of these lots to `picks`.
-fn deal(edit lots: Deque<Pick>, count: Size, edit picks: List<Pick>) {
-  var missing = count
-  while missing > 0 {
-    dealt = min(missing, lots[0].count)
-    picks.push(Pick { ..lots[0], count: dealt })
-    lots[0].count -= dealt
-    missing -= dealt
-    if lots[0].count == 0 { _ = lots.pop_front() }
-  }
+  purchases
 }
 
 // What the order would cost with no kits, or none if it can't do without them.

@@ -68,6 +68,11 @@ test "with no time to search, a part that's only in kits still comes in the chea
   expect make_plan(needs_of([("A", 1)]), Map(), offers, effort: -4).order() == "1 AB"
 }
 
+test "with no time to search, nothing is bought loose that a kit has to spare" {
+  offers = market_of([("AB", 9), ("A", 50)])
+  expect make_plan(needs_of([("A", 1), ("B", 1)]), Map(), offers, effort: -4).order() == "1 AB"
+}
+
 // The rest of this file compares the planner with a model that tries everything, in small shops.
 type Part = a | b | c | d
 type Parts = List<Part> where 1 <= it.size <= 3

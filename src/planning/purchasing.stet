@@ -1,19 +1,18 @@
 // Decides what to buy. The shelf's pieces count as free, and aren't tied to any want yet, so one
 // that fits several goes where the kits would leave a gap.
-import ../parts { Code, max_price }
+import ../parts { Code }
 import ./basket { Basket, Demand, Kit }
 import ./kit_search
 import ./market { Market, Offer }
-import ./plan { Purchase }
 import ./wants { Want }
 
-// `is_cheapest` is true if the search ruled out every other way to cover the wants.
-pub data Choice { purchases: List<Purchase>, is_cheapest: Bool }
+// `bought` has the copies of each of the market's offers. `is_cheapest` is true if the search ruled
+// out every other way to cover the wants.
+pub data Choice { bought: List<Size>, is_cheapest: Bool }
 
-// Returns purchases that cover all that the shelf can't and someone sells, in the order of the
-// market's offers.
+// Buys enough to cover all that the shelf can't and someone sells.
 pub fn choose(wanted: [Want], shelf: Map<Code, Size>, market: Market, effort: Int) -> Choice {
-  dearest_first = wanted.sorted_by(want => -piece_price(market, want.fits))
+  dearest_first = wanted.sorted_by(want => -market.piece_price(want.fits))
   var bought = List.filled(market.offers.size, Size(0))
   is_cheapest = buy_kits(dearest_first, shelf, market, effort, edit bought)
 
@@ -26,21 +25,7 @@ pub fn choose(wanted: [Want], shelf: Map<Code, Size>, market: Market, effort: In
   rest = List.filled_by(shares.size, at => Want { ..dearest_first[at], count: shares[at].unmet })
   buy_rest(rest.filter(want => market.sells_any(want.fits)), market, edit bought)
 
-  var purchases = List<Purchase>()
-  for at, count in bought {
-    if count > 0 { purchases.push(Purchase { offer: market.offers[at], count }) }
-  }
-
-  Choice { purchases, is_cheapest }
-}
-
-// What the search pays, in cents, for a piece that its kits don't cover. If the piece isn't sold
-// loose, that's just over the price of a kit that has it, so buying the kit is always better. If
-// it isn't sold at all, it's more than any of those, so it has the first claim on the shelf.
-fn piece_price(market: Market, fits: [Code]) -> Int {
-  if market.find_loose(fits) is some(at) { return market.offers[at].price.units }
-  if market.find_kit(fits) is some(at) { return market.offers[at].price.units + 1 }
-  max_price.units + 2
+  Choice { bought, is_cheapest }
 }
 
 // Compares kits with loose parts, over all the wants together. Returns whether it finished.
@@ -62,7 +47,7 @@ fn buy_kits(
     }
 
     if parts.is_empty() { continue }
-    totals.get_or_insert((parts.sorted(), piece_price(market, want.fits)), 0) += want.count
+    totals.get_or_insert((parts.sorted(), market.piece_price(want.fits)), 0) += want.count
   }
 
   offers = useful_kits(market, positions)
@@ -89,8 +74,7 @@ fn useful_kits(market: Market, positions: Map<Code, Size>) -> Map<List<(Size, Si
   cheapest
 }
 
-// Buys loose what the chosen kits don't cover. If the search was cut short, that may include parts
-// that are only sold in kits.
+// Buys loose what the chosen kits don't cover, or in a kit if it isn't sold loose.
 fn buy_rest(wanted: [Want], market: Market, edit bought: List<Size>) {
   packs = packs_by_part(market)
   var spare = Map<Code, Size>()
