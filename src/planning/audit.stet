@@ -2,16 +2,20 @@
 // functions say what the rules are, and the checks are faster ways to tell.
 import ../parts { Code }
 import ./market { Market }
-import ./plan { Line, Need, Pick, Plan, Purchase, Source }
+import ./plan { Line, Need, Plan, Purchase, Source }
+import ./promises { promised, Promises }
+import ./waste
 
 pub fn passes(made: Plan, needs: [Need], shelf: Map<Code, Size>, market: Market) -> Bool {
   claim if result { keeps_rules(made, needs, shelf, market) }
 
-  promises = tally(made.lines)
+  counts = promises.tally(made.lines)
   covers(made.lines, needs, market)
     and are_on_offer(made.purchases, market)
-    and has_every_piece(promises, shelf, made.purchases)
-    and made.lines.all(line => tried_shelf(line, promises, shelf))
+    and has_every_piece(counts, shelf, made.purchases)
+    and made.lines.all(line => tried_shelf(line, counts, shelf))
+    and waste.copies_pay(made, counts, market)
+    and waste.spares_are_used(made, counts)
     and is_worth_it(made, market)
     and made.total() <= (made.loose_total else made.total())
 }
@@ -21,6 +25,8 @@ pub spec fn keeps_rules(made: Plan, needs: [Need], shelf: Map<Code, Size>, marke
     and every_purchase_is_on_offer(made.purchases, market)
     and nothing_is_promised_twice(made, shelf)
     and shelf_comes_first(made.lines, shelf)
+    and waste.every_copy_pays(made, market)
+    and waste.spares_come_first(made)
     and loose_is_no_cheaper(made, market)
 }
 
@@ -63,14 +69,6 @@ spec fn loose_is_no_cheaper(made: Plan, market: Market) -> Bool {
   }
 }
 
-spec fn promised(lines: [Line], source: Source, part: Code) -> Int {
-  lines.sum(line => promised_to(line.picks, source, part))
-}
-
-spec fn promised_to(picks: [Pick], source: Source, part: Code) -> Int {
-  picks.sum(pick => if pick.source == source and pick.part == part { pick.count } else { 0 })
-}
-
 spec fn provided(shelf: Map<Code, Size>, purchases: [Purchase], source: Source, part: Code) -> Int {
   :purchase(at) = source else return shelf.get(part) else 0
   purchase = purchases.get(at) else return 0
@@ -110,36 +108,14 @@ fn are_on_offer(purchases: [Purchase], market: Market) -> Bool {
   purchases.all(purchase => purchase.count > 0 and offered.has(purchase.offer))
 }
 
-type Promises = Map<(Source, Code), Int>
-
-fn tally(lines: [Line]) -> Promises {
-  claim every source: Source, part: Code {
-    (result.get((source, part)) else 0) == promised(lines, source, part)
-  }
-
-  var promises = Promises()
-  for at, line in lines {
-    for done, pick in line.picks {
-      invariant every source: Source, part: Code {
-        (promises.get((source, part)) else 0)
-          == promised(lines[..at], source, part) + promised_to(line.picks[..done], source, part)
-      }
-
-      promises.get_or_insert((pick.source, pick.part), 0) += pick.count
-    }
-  }
-
-  promises
-}
-
-fn has_every_piece(promises: Promises, shelf: Map<Code, Size>, purchases: [Purchase]) -> Bool {
+fn has_every_piece(counts: Promises, shelf: Map<Code, Size>, purchases: [Purchase]) -> Bool {
   claim if result {
     every source: Source, part: Code {
-      (promises.get((source, part)) else 0) <= provided(shelf, purchases, source, part)
+      (counts.get((source, part)) else 0) <= provided(shelf, purchases, source, part)
     }
   }
 
-  for (source, part), count in promises {
+  for (source, part), count in counts {
     held = match source {
       :shelf => shelf.get(part) else 0
       :purchase(at) => {
@@ -158,9 +134,9 @@ fn has_every_piece(promises: Promises, shelf: Map<Code, Size>, purchases: [Purch
   true
 }
 
-fn tried_shelf(line: Line, promises: Promises, shelf: Map<Code, Size>) -> Bool {
+fn tried_shelf(line: Line, counts: Promises, shelf: Map<Code, Size>) -> Bool {
   (line.unavailable == 0 and line.picks.all(pick => pick.source is :shelf))
-    or line.need.fits.all(part => (promises.get((:shelf, part)) else 0) >= (shelf.get(part) else 0))
+    or line.need.fits.all(part => (counts.get((:shelf, part)) else 0) >= (shelf.get(part) else 0))
 }
 
 fn is_worth_it(made: Plan, market: Market) -> Bool {

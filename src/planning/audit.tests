@@ -1,4 +1,5 @@
-import ../parts { Quantity }
+import ../parts { Price, Quantity }
+import ./plan { Pick }
 import ./planner
 import ./samples { counts, market_of, needs_of }
 
@@ -54,3 +55,47 @@ test "a kit can cost as much as its pieces would loose, but no more" {
 }
 
 expect not passes_after(made => made.loose_total = 11.99)  // The order costs 12.00.
+
+// Each need gets all its pieces of the number that it lists, from the offer at that position in
+// `sources`. The plan buys the first offers, with these copies.
+fn passes_with(
+  wanted: [(Text, Quantity)],
+  prices: [(Text, Price)],
+  copies: [Size],
+  sources: [Size],
+) -> Bool {
+  (needs, offers) = (needs_of(wanted), market_of(prices))
+  lines = List.filled_by(needs.size, at => Line {
+    need: needs[at],
+    picks: [
+      Pick { source: :purchase(sources[at]), part: needs[at].listed, count: needs[at].quantity },
+    ],
+  })
+
+  purchases =
+    List.filled_by(copies.size, at => Purchase { offer: offers.offers[at], count: copies[at] })
+  passes(Plan { lines, purchases, loose_total: none, is_cheapest: false }, needs, Map(), offers)
+}
+
+// In the rest of these, K is only sold in kits.
+test "a part that's only in kits doesn't excuse a dear kit for another part" {
+  price: Price = each(8, 8.01)
+  expect passes_with(
+    [("K", 9), ("B", 2)],
+    [("KKKKKKKKK", 50), ("BB", price), ("B", 4)],
+    [1, 1],
+    [0, 1],
+  ) == (price == 8)
+}
+
+test "nor does it excuse a spare copy, or a dear kit for one piece of it" {
+  copies: Size = each(2, 3)
+  expect passes_with([("K", 4)], [("KK", 5)], [copies], [0]) == (copies == 2)
+  expect not passes_with([("K", 1)], [("KB", 6), ("KC", 5)], [1], [0])
+}
+
+test "a piece isn't bought loose while a kit has one to spare" {
+  prices: List<(Text, Price)> = [("KA", 9), ("A", 50)]
+  expect passes_with([("K", 1), ("A", 1), ("A", 1)], prices, [1, 1], [0, 0, 1])
+  expect not passes_with([("K", 1), ("A", 1)], prices, [1, 1], [0, 1])
+}

@@ -38,8 +38,15 @@ pub type Market {
       @cheapest_loose.get(offer.contents[0].part) is some(at) and @offers[at].price <= offer.price
     }
   }
-  claim every part: Code {
-    @cheapest_kit.has(part) == any offer in @offers { not offer.is_loose() and offer.holds(part) }
+  claim every part, at in @cheapest_kit {
+    at < @offers.size and not @offers[at].is_loose() and @offers[at].holds(part)
+  }
+  claim every offer in @offers {
+    if not offer.is_loose() {
+      every piece in offer.contents {
+        @cheapest_kit.get(piece.part) is some(at) and @offers[at].price <= offer.price
+      }
+    }
   }
 
 pub fn Market.new() -> Market { Market {} }
@@ -48,17 +55,39 @@ pub fn Market.add(edit self, offer: Offer) {
   claim @offers == old @offers + [offer]
 
   if offer.is_loose() {
-    part = offer.contents[0].part
-    if undercuts(offer, @offers, @cheapest_loose.get(part)) { @cheapest_loose[part] = @offers.size }
+    index(edit @cheapest_loose, offer, @offers)
   } else {
-    for piece in offer.contents {
-      if undercuts(offer, @offers, @cheapest_kit.get(piece.part)) {
-        @cheapest_kit[piece.part] = @offers.size
-      }
-    }
+    index(edit @cheapest_kit, offer, @offers)
   }
 
   @offers.push(offer)
+}
+
+// Points each of the offer's parts at it, unless an earlier offer is as cheap.
+fn index(edit cheapest: Map<Code, Size>, offer: Offer, earlier: [Offer]) {
+  proved require every _, at in cheapest { at < earlier.size }
+  claim every part: Code {
+    cheapest.get(part)
+      == if offer.holds(part) and undercuts(offer, earlier, (old cheapest).get(part)) {
+        some(earlier.size)
+      } else {
+        (old cheapest).get(part)
+      }
+  }
+
+  for done, piece in offer.contents {
+    invariant every part: Code {
+      cheapest.get(part)
+        == if offer.contents[..done].any(it => it.part == part)
+            and undercuts(offer, earlier, (old cheapest).get(part)) {
+              some(earlier.size)
+            } else {
+              (old cheapest).get(part)
+            }
+    }
+
+    if undercuts(offer, earlier, cheapest.get(piece.part)) { cheapest[piece.part] = earlier.size }
+  }
 }
 
 pub fn Market.add_items(edit self, supplier: Label, items: [Item]) {
@@ -106,10 +135,37 @@ pub fn Market.find_single(self, fits: [Code]) -> Size? { @find_loose(fits) else 
 // What one piece costs singly, in cents. If nobody sells it, that's more than any price, so it has
 // the first claim on the shelf.
 pub fn Market.piece_price(self, fits: [Code]) -> Int {
+  claim 0 <= result <= max_price.units + 1
+  claim if @find_loose(fits) is some(at) { result == @offers[at].price.units }
+  claim if @sells_any(fits) {
+    any offer in @offers {
+      offer.price.units == result and any part in fits { offer.holds(part) }
+    }
+  }
+
+  claim if @find_loose(fits) is none {
+    every offer in @offers {
+      every part in fits {
+        if offer.holds(part) { result <= offer.price.units }
+      }
+    }
+  }
+
   @offers[@find_single(fits) else return max_price.units + 1].price.units
 }
 
 fn find_cheapest(offers: [Offer], by_part: Map<Code, Size>, fits: [Code]) -> Size? {
+  proved require every _, at in by_part { at < offers.size }
+  claim if result is some(best) {
+    any part in fits { by_part.get(part) == best }
+  }
+
+  claim every part in fits {
+    if by_part.get(part) is some(at) {
+      result is some(best) and offers[best].price <= offers[at].price
+    }
+  }
+
   var best: Size? = none
   for part in fits {
     at = by_part.get(part) else continue
