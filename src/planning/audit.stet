@@ -1,9 +1,11 @@
 // Checks a finished plan against the rules, with none of the planner's reasoning. The spec
 // functions say what the rules are, and the checks are faster ways to tell.
 import ../parts { Code }
+import ./floor { is_another_way }
 import ./market { Market }
 import ./plan { Line, Need, Plan, Purchase, Source }
 import ./promises { promised, Promises }
+import ./wants { Want }
 import ./waste
 
 pub fn passes(made: Plan, needs: [Need], shelf: Map<Code, Size>, market: Market) -> Bool {
@@ -16,7 +18,7 @@ pub fn passes(made: Plan, needs: [Need], shelf: Map<Code, Size>, market: Market)
     and made.lines.all(line => tried_shelf(line, counts, shelf))
     and waste.copies_pay(made, counts, market)
     and waste.spares_are_used(made, counts)
-    and is_worth_it(made, market)
+    and is_worth_it(made, shelf, market)
     and made.total() <= (made.loose_total else made.total())
 }
 
@@ -27,15 +29,15 @@ pub spec fn keeps_rules(made: Plan, needs: [Need], shelf: Map<Code, Size>, marke
     and shelf_comes_first(made.lines, shelf)
     and waste.every_copy_pays(made, market)
     and waste.spares_come_first(made)
-    and loose_is_no_cheaper(made, market)
+    and loose_is_no_cheaper(made, shelf, market)
+    and (if made.loose_total is some(shown) { cost(made) <= shown.units })
 }
 
 // Each need gets just its quantity, in parts that fit, apart from pieces that nobody sells.
 spec fn every_need_is_covered(lines: [Line], needs: [Need], market: Market) -> Bool {
   lines.size == needs.size and every at, line in lines {
     line.need == needs[at]
-      and line.picks.sum(pick => pick.count) + line.unavailable == line.need.quantity
-      and (every pick in line.picks { line.need.fits.has(pick.part) })
+      and line.is_covered()
       and (line.unavailable == 0 or every part in line.need.fits { not market.sells(part) })
   }
 }
@@ -60,13 +62,18 @@ spec fn shelf_comes_first(lines: [Line], shelf: Map<Code, Size>) -> Bool {
   }
 }
 
-spec fn loose_is_no_cheaper(made: Plan, market: Market) -> Bool {
-  if every line in made.lines {
-    bought(line) == 0 or market.find_loose(line.need.fits) is not none
-  } {
-    made.purchases.sum(purchase => purchase.offer.price.units * purchase.count)
-      <= made.lines.sum(line => bought(line) * loose_price(line, market))
+// However the shelf is shared out, buying the rest piece by piece costs at least as much. A piece
+// that isn't sold loose counts as the cheapest kit that has it.
+spec fn loose_is_no_cheaper(made: Plan, shelf: Map<Code, Size>, market: Market) -> Bool {
+  every other: List<Line> {
+    if is_another_way(other, made.lines, shelf) {
+      cost(made) <= floor.cost_of(other, need => market.piece_price(need.fits))
+    }
   }
+}
+
+spec fn cost(made: Plan) -> Int {
+  made.purchases.sum(purchase => purchase.offer.price.units * purchase.count)
 }
 
 spec fn provided(shelf: Map<Code, Size>, purchases: [Purchase], source: Source, part: Code) -> Int {
@@ -74,15 +81,6 @@ spec fn provided(shelf: Map<Code, Size>, purchases: [Purchase], source: Source, 
   purchase = purchases.get(at) else return 0
   purchase.count
     * purchase.offer.contents.sum(piece => if piece.part == part { piece.quantity } else { 0 })
-}
-
-spec fn bought(line: Line) -> Int {
-  line.picks.sum(pick => if pick.source is :purchase(_) { pick.count } else { 0 })
-}
-
-spec fn loose_price(line: Line, market: Market) -> Int {
-  at = market.find_loose(line.need.fits) else return 0
-  market.offers[at].price.units
 }
 
 fn covers(lines: [Line], needs: [Need], market: Market) -> Bool {
@@ -139,20 +137,14 @@ fn tried_shelf(line: Line, counts: Promises, shelf: Map<Code, Size>) -> Bool {
     or line.need.fits.all(part => (counts.get((:shelf, part)) else 0) >= (shelf.get(part) else 0))
 }
 
-fn is_worth_it(made: Plan, market: Market) -> Bool {
-  claim result == loose_is_no_cheaper(made, market)
+fn is_worth_it(made: Plan, shelf: Map<Code, Size>, market: Market) -> Bool {
+  claim if result { loose_is_no_cheaper(made, shelf, market) }
 
-  var loose_cents = 0
-  for done, line in made.lines {
-    invariant loose_cents == made.lines[..done].sum(it => bought(it) * loose_price(it, market))
-    invariant every it in made.lines[..done] {
-      bought(it) == 0 or market.find_loose(it.need.fits) is not none
-    }
-
-    if line.ordered() == 0 { continue }
-    at = market.find_loose(line.need.fits) else return true
-    loose_cents += line.ordered() * market.offers[at].price.units
-  }
-
-  made.total().units <= loose_cents
+  wanted = made.lines
+    .map(line => Want { fits: line.need.fits, count: line.need.quantity - line.unavailable })
+    .sorted_by(want => -market.piece_price(want.fits))
+  values =
+    wants.values_of(wanted, wants.share_out(wanted, shelf), want => market.piece_price(want.fits))
+  made.total().units
+    <= floor.least_cost(made.lines, shelf, values, need => market.piece_price(need.fits))
 }

@@ -56,6 +56,32 @@ test "a kit can cost as much as its pieces would loose, but no more" {
 
 expect not passes_after(made => made.loose_total = 11.99)  // The order costs 12.00.
 
+// The first need gets the only S on the shelf, and the second is bought from the first offer.
+fn passes_sharing(wanted: [(Text, Quantity)], prices: [(Text, Price)], shelf: Str) -> Bool {
+  (needs, offers) = (needs_of(wanted), market_of(prices))
+  lines: List<Line> = [
+    Line { need: needs[0], picks: [Pick { source: :shelf, part: "S", count: 1 }] },
+    Line {
+      need: needs[1],
+      picks: [Pick { source: :purchase(0), part: needs[1].listed, count: 1 }],
+    },
+  ]
+
+  purchases: List<Purchase> = [Purchase { offer: offers.offers[0], count: 1 }]
+  passes(
+    Plan { lines, purchases, loose_total: none, is_cheapest: false },
+    needs,
+    counts(shelf),
+    offers,
+  )
+}
+
+test "the shelf's piece can't go to the cheaper need, whether or not the other is sold loose" {
+  price: Price = each(5, 5.01)
+  prices: List<(Text, Price)> = [(each("B", "BC"), price), ("A", 5)]
+  expect passes_sharing([("AS", 1), ("BS", 1)], prices, "S") == (price == 5)
+}
+
 // Each need gets all its pieces of the number that it lists, from the offer at that position in
 // `sources`. The plan buys the first offers, with these copies.
 fn passes_with(

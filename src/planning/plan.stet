@@ -33,6 +33,12 @@ pub fn Plan.total(self) -> Money {
   @purchases.sum(purchase => purchase.cost())
 }
 
+// It gets just its quantity, in parts that fit, apart from the pieces that are unavailable.
+pub spec fn Line.is_covered(self) -> Bool {
+  @picks.sum(pick => pick.count) + @unavailable == @need.quantity
+    and every pick in @picks { @need.fits.has(pick.part) }
+}
+
 pub fn Line.ordered(self) -> Int {
   @picks.sum(pick => if pick.source is :shelf { 0 } else { pick.count })
 }

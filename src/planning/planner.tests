@@ -188,3 +188,29 @@ test "a plan passes its audit however early the search stops" (
   expect hurried.total() >= best.total()
   if hurried.is_cheapest { expect hurried.total() == best.total() }
 }
+
+fn some_letters(edit rng: random.Rng, most: Size) -> Text {
+  List.filled_by(1 + rng.below(most), _ => "{Char(u8('A' + rng.below(12)))}").join("")
+}
+
+// The audit fails a proposal with 500, so it mustn't ask for more than a hurried planner gives. Few
+// prices make many ties, and few offers leave parts that are only in kits, or not sold at all.
+test "larger shops pass the audit too, at any budget" (seed: u32) {
+  var rng = random.new(seed)
+  wanted = List.filled_by(1 + rng.below(14), _ => {
+    fits = counts(some_letters(edit rng, 3)).keys().map(part => Text(part)).join("")
+    (fits, Quantity(1 + rng.below(5)))
+  })
+
+  prices = List.filled_by(rng.below(20), _ => {
+    contents = some_letters(edit rng, if rng.below(3) == 0 { 1 } else { 8 })
+    (contents, Price.units(rng.below(3 + 2 * contents.size)))
+  })
+
+  (needs, shelf, offers) = (needs_of(wanted), counts(some_letters(edit rng, 16)), market_of(prices))
+  plans = [-4, 300, 3_000, 30_000].map(effort => draft(needs, shelf, offers, effort))
+  for made in plans {
+    expect audit.passes(made, needs, shelf, offers)
+    if made.is_cheapest { expect plans.all(other => made.total() <= other.total()) }
+  }
+}

@@ -32,3 +32,28 @@ pub fn share_out(
 
   shares
 }
+
+// Returns what one more piece of each part would save, which is the price of the dearest unmet want
+// that it could reach as others move over. The wants come dearest first, each with its share.
+pub fn values_of(wants: [Want], shares: [Share], price: fn(Want) -> Size) -> Map<Code, Size> {
+  var holders = Map<Code, List<Size>>()
+  for at, share in shares {
+    for (part, _) in share.got { holders.get_or_insert(part, []).push(at) }
+  }
+
+  var values = Map<Code, Size>()
+  for start, share in shares {
+    if share.unmet == 0 { continue }
+    saving = price(wants[start])
+    var reached: List<Size> = [start]
+    while reached.pop() is some(at) {
+      for part in wants[at].fits {
+        if values.has(part) { continue }
+        values[part] = saving
+        reached.extend(holders.get(part) else continue)
+      }
+    }
+  }
+
+  values
+}
