@@ -5,7 +5,7 @@ import ./floor { is_another_way }
 import ./market { Market }
 import ./plan { Line, Need, Plan, Purchase, Source }
 import ./promises { promised, Promises }
-import ./wants { Want }
+import ./wants { Share, Want }
 import ./waste
 
 pub fn passes(made: Plan, needs: [Need], shelf: Map<Code, Size>, market: Market) -> Bool {
@@ -16,6 +16,7 @@ pub fn passes(made: Plan, needs: [Need], shelf: Map<Code, Size>, market: Market)
     and are_on_offer(made.purchases, market)
     and has_every_piece(counts, shelf, made.purchases)
     and made.lines.all(line => tried_shelf(line, counts, shelf))
+    and buys_fewest(made.lines, shelf)
     and waste.copies_pay(made, counts, market)
     and waste.spares_are_used(made, counts)
     and is_worth_it(made, shelf, market)
@@ -27,6 +28,7 @@ pub spec fn keeps_rules(made: Plan, needs: [Need], shelf: Map<Code, Size>, marke
     and every_purchase_is_on_offer(made.purchases, market)
     and nothing_is_promised_twice(made, shelf)
     and shelf_comes_first(made.lines, shelf)
+    and shelf_covers_all_it_can(made.lines, shelf)
     and waste.every_copy_pays(made, market)
     and waste.spares_come_first(made)
     and loose_is_no_cheaper(made, shelf, market)
@@ -58,6 +60,15 @@ spec fn shelf_comes_first(lines: [Line], shelf: Map<Code, Size>) -> Bool {
   every line in lines {
     if line.unavailable > 0 or any pick in line.picks { pick.source is not :shelf } {
       every part in line.need.fits { promised(lines, :shelf, part) >= (shelf.get(part) else 0) }
+    }
+  }
+}
+
+// Nor would moving the shelf's pieces between lines leave fewer to buy.
+spec fn shelf_covers_all_it_can(lines: [Line], shelf: Map<Code, Size>) -> Bool {
+  every other: List<Line> {
+    if is_another_way(other, lines, shelf) {
+      floor.cost_of(lines, _ => 1) <= floor.cost_of(other, _ => 1)
     }
   }
 }
@@ -135,6 +146,19 @@ fn has_every_piece(counts: Promises, shelf: Map<Code, Size>, purchases: [Purchas
 fn tried_shelf(line: Line, counts: Promises, shelf: Map<Code, Size>) -> Bool {
   (line.unavailable == 0 and line.picks.all(pick => pick.source is :shelf))
     or line.need.fits.all(part => (counts.get((:shelf, part)) else 0) >= (shelf.get(part) else 0))
+}
+
+fn buys_fewest(lines: [Line], shelf: Map<Code, Size>) -> Bool {
+  claim if result { shelf_covers_all_it_can(lines, shelf) }
+
+  wanted = lines.map(line => Want { fits: line.need.fits, count: line.need.quantity })
+  shares = lines.map(line => Share {
+    got: line.picks.filter(pick => pick.source is :shelf).map(pick => (pick.part, pick.count)),
+    unmet: line.ordered(),
+  })
+
+  values = wants.values_of(wanted, shares, _ => 1)
+  lines.sum(line => line.ordered()) <= floor.least_cost(lines, shelf, values, _ => 1)
 }
 
 fn is_worth_it(made: Plan, shelf: Map<Code, Size>, market: Market) -> Bool {

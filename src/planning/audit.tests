@@ -82,6 +82,11 @@ test "the shelf's piece can't go to the cheaper need, whether or not the other i
   expect passes_sharing([("AS", 1), ("BS", 1)], prices, "S") == (price == 5)
 }
 
+test "a piece isn't bought if moving another need would free one on the shelf" {
+  shelf = each("S", "ST")
+  expect passes_sharing([("ST", 1), ("S", 1)], [("S", 0)], shelf) == (shelf == "S")
+}
+
 // Each need gets all its pieces of the number that it lists, from the offer at that position in
 // `sources`. The plan buys the first offers, with these copies.
 fn passes_with(
