@@ -1,7 +1,7 @@
 // Checks a finished plan against the rules, with none of the planner's reasoning. The spec
 // functions say what the rules are, and the checks are faster ways to tell.
 import ../parts { Code }
-import ./floor { is_another_way }
+import ./floor { is_another_way, Values }
 import ./market { Market }
 import ./plan { Line, Need, Plan, Purchase, Source }
 import ./promises { promised, Promises }
@@ -148,27 +148,47 @@ fn tried_shelf(line: Line, counts: Promises, shelf: Map<Code, Size>) -> Bool {
     or line.need.fits.all(part => (counts.get((:shelf, part)) else 0) >= (shelf.get(part) else 0))
 }
 
-fn buys_fewest(lines: [Line], shelf: Map<Code, Size>) -> Bool {
-  claim if result { shelf_covers_all_it_can(lines, shelf) }
-
-  wanted = lines.map(line => Want { fits: line.need.fits, count: line.need.quantity })
+// The parts' values, with the shelf shared out as these lines have it.
+fn own_values(lines: [Line], price: fn(Want) -> Size) -> Values {
   shares = lines.map(line => Share {
     got: line.picks.filter(pick => pick.source is :shelf).map(pick => (pick.part, pick.count)),
     unmet: line.ordered(),
   })
 
-  values = wants.values_of(wanted, shares, _ => 1)
-  lines.sum(line => line.ordered()) <= floor.least_cost(lines, shelf, values, _ => 1)
+  wants.values_of(wants_of(lines), shares, price)
 }
 
+// The parts' values, with the shelf's pieces where they save most.
+fn best_values(lines: [Line], shelf: Map<Code, Size>, price: fn(Want) -> Size) -> Values {
+  wanted = wants_of(lines).sorted_by(want => -price(want))
+  wants.values_of(wanted, wants.share_out(wanted, shelf), price)
+}
+
+fn wants_of(lines: [Line]) -> List<Want> {
+  lines.map(line => Want { fits: line.need.fits, count: line.need.quantity - line.unavailable })
+}
+
+fn buys_fewest(lines: [Line], shelf: Map<Code, Size>) -> Bool {
+  claim if result { shelf_covers_all_it_can(lines, shelf) }
+
+  lines.sum(line => line.ordered())
+    <= floor.least_cost(lines, shelf, own_values(lines, _ => 1), _ => 1)
+}
+
+// Sharing out a tangled shelf again can take seconds, and the plan's own values usually do.
 fn is_worth_it(made: Plan, shelf: Map<Code, Size>, market: Market) -> Bool {
+  is_under_floor(made, shelf, market, own_values(made.lines, it => market.piece_price(it.fits)))
+    or is_under_floor(
+      made,
+      shelf,
+      market,
+      best_values(made.lines, shelf, it => market.piece_price(it.fits)),
+    )
+}
+
+fn is_under_floor(made: Plan, shelf: Map<Code, Size>, market: Market, values: Values) -> Bool {
   claim if result { loose_is_no_cheaper(made, shelf, market) }
 
-  wanted = made.lines
-    .map(line => Want { fits: line.need.fits, count: line.need.quantity - line.unavailable })
-    .sorted_by(want => -market.piece_price(want.fits))
-  values =
-    wants.values_of(wanted, wants.share_out(wanted, shelf), want => market.piece_price(want.fits))
   made.total().units
     <= floor.least_cost(made.lines, shelf, values, need => market.piece_price(need.fits))
 }

@@ -34,7 +34,7 @@ pub fn share_out(
 }
 
 // Returns what one more piece of each part would save, which is the price of the dearest unmet want
-// that it could reach as others move over. The wants come dearest first, each with its share.
+// that it could reach as others move over.
 pub fn values_of(wants: [Want], shares: [Share], price: fn(Want) -> Size) -> Map<Code, Size> {
   var holders = Map<Code, List<Size>>()
   for at, share in shares {
@@ -42,9 +42,9 @@ pub fn values_of(wants: [Want], shares: [Share], price: fn(Want) -> Size) -> Map
   }
 
   var values = Map<Code, Size>()
-  for start, share in shares {
-    if share.unmet == 0 { continue }
-    saving = price(wants[start])
+  by_price = List.filled_by(wants.size, at => (price(wants[at]), Size(at))).sorted()
+  for (saving, start) in reverse by_price {
+    if shares[start].unmet == 0 { continue }
     var reached: List<Size> = [start]
     while reached.pop() is some(at) {
       for part in wants[at].fits {
