@@ -15,6 +15,17 @@ test "each supplier's order has only its own items, and is for the owner" with s
   })
 }
 
+test "an order has each item's copies, at the price that was accepted" with scenarios {
+  with_server(() => {
+    ann = busy_shop("ann")
+    _ = ann.delete("/suppliers/kitco")
+    batch = accept_week(ann)
+    expect ann.put("/suppliers/acme", `{"items":[{"sku":"SEAL","price":9}]}`).status() == 204
+    expect ann.get("{batch}/orders/acme").body.lines()[1..]
+      == ["BAND,1,30.00,30.00", "SEAL,2,4.50,9.00", "SOL-2,1,60.00,60.00"]
+  })
+}
+
 test "a rebuilder's sheet divides the kit between the benches" with scenarios {
   with_server(() => {
     ann = busy_shop("ann")

@@ -1,7 +1,7 @@
 // A plan as the owner sees it: an order for each supplier, and where each listed part comes from.
 import json { Json }
 import ./parts { Code, Label, Money }
-import ./planning/plan { Line, Need, Pick, Plan }
+import ./planning/plan { Line, Need, Pick, Plan, Purchase }
 
 pub data OrderLine { sku: Code, count: Int, price: Money, cost: Money }
 pub data Order { supplier: Label, total: Money, lines: List<OrderLine> }
@@ -33,6 +33,10 @@ pub data PlanView {
 pub PlanView is Json { writes_null = true }
 
 pub fn view_of(made: Plan) -> PlanView {
+  claim are_orders_of(result.orders, made) and are_shortages_of(result.unavailable, made)
+  claim result.total.units == result.orders.sum(order => order.total.units)
+  claim result.loose_total == made.loose_total
+
   PlanView {
     total: made.total(),
     loose_total: made.loose_total,
@@ -43,20 +47,74 @@ pub fn view_of(made: Plan) -> PlanView {
   }
 }
 
-pub fn orders_of(made: Plan) -> List<Order> {
-  made.purchases.group_by(purchase => purchase.offer.supplier).map((supplier, purchases) => {
-    lines = purchases.map(it => OrderLine {
-      sku: it.offer.sku,
-      count: it.count,
-      price: it.offer.price,
-      cost: it.cost(),
+// Each supplier in the plan has one order, which has just its own purchases.
+spec fn are_orders_of(orders: [Order], made: Plan) -> Bool {
+  orders.all_distinct(order => order.supplier)
+    and (every purchase in made.purchases {
+      any order in orders { order.supplier == purchase.offer.supplier }
     })
+    and every order in orders {
+      is_order_for(
+        order,
+        made.purchases.filter(purchase => purchase.offer.supplier == order.supplier),
+      )
+    }
+}
 
-    Order { supplier, total: lines.sum(line => line.cost), lines }
+spec fn is_order_for(order: Order, purchases: [Purchase]) -> Bool {
+  0 < order.lines.size
+    and order.lines.size == purchases.size
+    and order.total.units == purchases.sum(it => it.offer.price.units * it.count)
+    and every at, line in order.lines {
+      line.sku == purchases[at].offer.sku
+        and line.count == purchases[at].count
+        and line.price == purchases[at].offer.price
+        and line.cost.units == line.price.units * line.count
+    }
+}
+
+pub fn orders_of(made: Plan) -> List<Order> {
+  claim are_orders_of(result, made)
+  claim result.sum(order => order.total.units)
+    == made.purchases.sum(it => it.offer.price.units * it.count)
+
+  groups = made.purchases.group_by(purchase => purchase.offer.supplier)
+  proof sum_by_groups(
+    made.purchases,
+    purchase => purchase.offer.supplier,
+    groups,
+    it => it.offer.price.units * it.count,
+  )
+  groups.map((supplier, purchases) => order_for(supplier, purchases))
+}
+
+fn order_for(supplier: Label, purchases: [Purchase]) -> Order {
+  claim result.supplier == supplier and (purchases.is_empty() or is_order_for(result, purchases))
+
+  lines = purchases.map(it => OrderLine {
+    sku: it.offer.sku,
+    count: it.count,
+    price: it.offer.price,
+    cost: it.cost(),
   })
+
+  Order { supplier, total: purchases.sum(it => it.cost()), lines }
+}
+
+pub spec fn are_shortages_of(shortages: [Shortage], made: Plan) -> Bool {
+  short = made.lines.filter(line => line.unavailable > 0)
+  shortages.size == short.size and every at, shown in shortages {
+    shown.count == short[at].unavailable
+      and shown.job == short[at].need.job
+      and shown.bench == short[at].need.bench
+      and shown.listed == short[at].need.listed
+      and shown.numbers == short[at].need.fits
+  }
 }
 
 pub fn shortages_of(made: Plan) -> List<Shortage> {
+  claim are_shortages_of(result, made)
+
   made.lines.filter(line => line.unavailable > 0).map(line => {
     Need { job, bench, listed, fits, .. } = line.need
     Shortage { job, bench, listed, count: line.unavailable, numbers: fits }
