@@ -45,8 +45,15 @@ pub Label is FromText {
 
 // Returns the position of the first item whose key an earlier item has too.
 pub fn find_repeat<T, K: Key + Copy + Owned>(items: [T], key: fn(T) -> K) -> Size? {
+  claim (result is none) == items.all_distinct(key)
+
   var seen = Set<K>()
   for at, item in items {
+    invariant items[..at].all_distinct(key)
+    invariant every earlier: K {
+      seen.has(earlier) == any it in items[..at] { key(it) == earlier }
+    }
+
     if not seen.add(key(item)) { return at }
   }
 

@@ -19,3 +19,10 @@ test "the sheet gives each job all that it listed, and no more than there is" (w
     expect given + missing == need.quantity
   }
 }
+
+test "a pack of one part is divided as a kit, and several loose pieces aren't" {
+  made = planner.make_plan(needs_of([("A", 3), ("B", 2)]), Map(), market_of([("AA", 5), ("B", 6)]))
+  sheet = sheet_of(made)
+  expect sheet.kits.map(it => "{it.count} {it.sku}") == ["2 AA"]
+  expect sheet.loose.map(it => "{it.count} {it.sku}") == ["2 B"]
+}

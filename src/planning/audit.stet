@@ -44,9 +44,14 @@ spec fn every_need_is_covered(lines: [Line], needs: [Need], market: Market) -> B
   }
 }
 
-// Its supplier, item number, price and contents are all as some offer has them.
+// Its supplier, item number, price and contents are all as some offer has them. The sheet
+// relies on each part being listed once.
 spec fn every_purchase_is_on_offer(purchases: [Purchase], market: Market) -> Bool {
-  every purchase in purchases { purchase.count > 0 and market.offers.has(purchase.offer) }
+  every purchase in purchases {
+    purchase.count > 0
+      and market.offers.has(purchase.offer)
+      and purchase.offer.contents.all_distinct(piece => piece.part)
+  }
 }
 
 spec fn nothing_is_promised_twice(made: Plan, shelf: Map<Code, Size>) -> Bool {
@@ -114,7 +119,11 @@ fn are_on_offer(purchases: [Purchase], market: Market) -> Bool {
   claim result == every_purchase_is_on_offer(purchases, market)
 
   offered = Set.of(market.offers)
-  purchases.all(purchase => purchase.count > 0 and offered.has(purchase.offer))
+  purchases.all(
+    purchase => purchase.count > 0
+      and offered.has(purchase.offer)
+      and parts.find_repeat(purchase.offer.contents, piece => piece.part) is none
+  )
 }
 
 fn has_every_piece(counts: Promises, shelf: Map<Code, Size>, purchases: [Purchase]) -> Bool {
