@@ -5,8 +5,10 @@ import server/http { Created, Reply, Request, Response, SignedIn }
 import server/verbs { Verbs }
 import ./access { Viewer }
 import ./paging
-import ./parts { Label }
+import ./parts { Code, Label }
 import ./plan_view { PlanView }
+import ./planning/plan { Line }
+import ./planning/promises { promised, promised_to }
 import ./proposals
 import ./state { Batch, database, Proposal, State }
 import ./stock
@@ -48,6 +50,31 @@ fn check_acceptable(state: State, shop: Str, proposal: Proposal) {
   }
 }
 
+fn take_off_shelf(edit state: State, viewer: Viewer, lines: [Line]) {
+  claim every part: Code {
+    stock.free(state, viewer, part)
+      == stock.free(old state, viewer, part) - promised(lines, :shelf, part)
+  }
+
+  for at, line in lines {
+    invariant every part: Code {
+      stock.free(state, viewer, part)
+        == stock.free(old state, viewer, part) - promised(lines[..at], :shelf, part)
+    }
+
+    for done, pick in line.picks {
+      invariant every part: Code {
+        stock.free(state, viewer, part)
+          == stock.free(old state, viewer, part)
+            - promised(lines[..at], :shelf, part)
+            - promised_to(line.picks[..done], :shelf, part)
+      }
+
+      if pick.source is :shelf { stock.adjust(edit state, viewer, pick.part, -pick.count) }
+    }
+  }
+}
+
 // Promises the plan's shelf pieces and closes its jobs, in the same change that saves it.
 fn save(edit state: State, viewer: Viewer, id: Str, take proposal: Proposal, now: Moment) -> Batch {
   claim if succeeds {
@@ -55,13 +82,20 @@ fn save(edit state: State, viewer: Viewer, id: Str, take proposal: Proposal, now
       and every question in (old proposal).questions { question.answer is not none }
   }
 
-  check_acceptable(state, viewer.shop(), proposal)
-  for line in proposal.plan.lines {
-    for pick in line.picks {
-      if pick.source is :shelf { stock.adjust(edit state, viewer, pick.part, -pick.count) }
+  // Just the plan's shelf pieces leave the stock.
+  claim if succeeds {
+    every part: Code {
+      stock.free(state, viewer, part)
+        == stock.free(old state, viewer, part) - promised((old proposal).plan.lines, :shelf, part)
     }
   }
 
+  claim if succeeds {
+    result.plan == (old proposal).plan and viewer.row_of(state.batches, id) == result
+  }
+
+  check_acceptable(state, viewer.shop(), proposal)
+  take_off_shelf(edit state, viewer, proposal.plan.lines)
   jobs = Set.of(proposal.plan.lines.map(line => line.need.job)).keys()
   for job in jobs {
     state.open_jobs.remove(viewer.key(Text(job)))

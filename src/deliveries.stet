@@ -5,8 +5,10 @@ import server/http { Request, Response, SignedIn }
 import server/verbs { Verbs }
 import ./access { Viewer }
 import ./batches
-import ./parts { Label }
-import ./sheet
+import ./parts { Code, Label }
+import ./planning/plan { Plan }
+import ./planning/promises { spares, spares_in }
+import ./sheet { Division }
 import ./state { database, State }
 import ./stock
 
@@ -32,30 +34,89 @@ fn list(caller: SignedIn<Text>, request: Request, id: Str) -> Deliveries {
   })
 }
 
+fn add_spares(edit state: State, viewer: Viewer, made: Plan, supplier: Label) {
+  claim every part: Code {
+    stock.free(state, viewer, part)
+      == stock.free(old state, viewer, part) + spares(made, supplier, part)
+  }
+
+  for at, bought in sheet.packages_of(made) {
+    invariant every part: Code {
+      stock.free(state, viewer, part)
+        == stock.free(old state, viewer, part)
+          + range_list(0, at).sum(it => spares_in(made, it, supplier, part))
+    }
+
+    if bought.supplier != supplier { continue }
+    prove every part: Code {
+      spare_of(bought.parts, part) == spares_in(made, at, supplier, part)
+    }
+
+    shelve(edit state, viewer, bought.parts)
+  }
+}
+
+spec fn spare_of(divisions: [Division], part: Code) -> Int {
+  divisions.sum(it => if it.part == part { it.spare } else { 0 })
+}
+
+fn shelve(edit state: State, viewer: Viewer, divisions: [Division]) {
+  claim every part: Code {
+    stock.free(state, viewer, part)
+      == stock.free(old state, viewer, part) + spare_of(divisions, part)
+  }
+
+  for done, division in divisions {
+    invariant every part: Code {
+      stock.free(state, viewer, part)
+        == stock.free(old state, viewer, part) + spare_of(divisions[..done], part)
+    }
+
+    if division.spare != 0 {
+      stock.adjust(edit state, viewer, division.part, division.spare)
+    }
+  }
+}
+
+fn record(edit state: State, viewer: Viewer, id: Str, supplier: Label) {
+  // Just the spares of that supplier's order in the stored batch join the stock.
+  claim if succeeds {
+    viewer.row_of((old state).batches, id) is some(batch) and every part: Code {
+      stock.free(state, viewer, part)
+        == stock.free(old state, viewer, part) + spares(batch.plan, supplier, part)
+    }
+  }
+
+  // Each of a batch's orders can be delivered, and only once.
+  claim succeeds
+    == (viewer.row_of((old state).batches, id) is some(batch)
+      and batch.plan.purchases.any(it => it.offer.supplier == supplier)
+      and not (viewer.row_of((old state).deliveries, id) else []).has(supplier))
+  claim if succeeds {
+    (viewer.row_of(state.deliveries, id) else [])
+      == (viewer.row_of((old state).deliveries, id) else []) + [supplier]
+  }
+
+  made = batches.find(state, viewer, id).plan
+  if not made.purchases.any(it => it.offer.supplier == supplier) {
+    fail error.not_found("the batch has no order for that supplier")
+  }
+
+  var suppliers = delivered(state, viewer, id)
+  if suppliers.has(supplier) {
+    fail error.conflict("that order has been delivered already", code: "delivered")
+  }
+
+  suppliers.push(supplier)
+  state.deliveries.put(viewer.key(id), viewer.seal(suppliers))
+  add_spares(edit state, viewer, made, supplier)
+}
+
 data Delivery is Json { supplier: Label }
 
 fn receive(caller: SignedIn<Text>, request: Request, id: Str, sent: Delivery) -> Response {
   database.write(request, caller, (state, _) => {
-    viewer = access.owner(state, caller)
-    divided = sheet.sheet_of(batches.find(state, viewer, id).plan)
-    packages = (divided.kits + divided.loose).filter(it => it.supplier == sent.supplier)
-    if packages.is_empty() {
-      fail error.not_found("the batch has no order for that supplier")
-    }
-
-    var suppliers = delivered(state, viewer, id)
-    if suppliers.has(sent.supplier) {
-      fail error.conflict("that order has been delivered already", code: "delivered")
-    }
-
-    suppliers.push(sent.supplier)
-    state.deliveries.put(viewer.key(id), viewer.seal(suppliers))
-    for division in packages.flat_map(it => it.parts) {
-      if division.spare > 0 {
-        stock.adjust(edit state, viewer, division.part, division.spare)
-      }
-    }
-
+    record(edit state, access.owner(state, caller), id, sent.supplier)
     http.empty(204)
   })
 }

@@ -185,6 +185,14 @@ pub fn sheet_of(made: Plan) -> Sheet {
   }
 }
 
+// The sheet's kits and loose parts together, in the order of the plan's purchases.
+pub fn packages_of(made: Plan) -> List<Package> {
+  claim are_packages_of(result, made)
+
+  by_source = portions_of(made)
+  List.filled_by(made.purchases.size, at => package_of(made, at, by_source))
+}
+
 fn shelf_of(by_source: Portions) -> List<ShelfPart> {
   claim result.all_distinct(it => it.part)
   claim every it in result { by_source.get((:shelf, it.part)) == it.portions }

@@ -25,8 +25,13 @@ fn set_count(edit state: State, viewer: Viewer, part: Code, count: Size) {
 
 // Adds pieces to the shelf, or takes them off if `change` is negative.
 pub fn adjust(edit state: State, viewer: Viewer, part: Code, change: Int) {
-  free = state.stock.read(viewer.key(Text(part)), row => Int(viewer.open(row))) else 0
-  count = Size.of(free + change) else panic("a current plan takes only pieces that are free")
+  claim every other: Code {
+    free(state, viewer, other)
+      == free(old state, viewer, other) + if other == part { change } else { 0 }
+  }
+
+  held = state.stock.read(viewer.key(Text(part)), row => Int(viewer.open(row))) else 0
+  count = Size.of(held + change) else panic("a current plan takes only pieces that are free")
   set_count(edit state, viewer, part, count)
 }
 

@@ -1,6 +1,6 @@
 // Adds up the pieces that a plan promises, by their source and part.
-import ../parts { Code }
-import ./plan { Line, Pick, Source }
+import ../parts { Code, Label }
+import ./plan { Line, Pick, Plan, Purchase, Source }
 
 pub spec fn promised(lines: [Line], source: Source, part: Code) -> Int {
   lines.sum(line => promised_to(line.picks, source, part))
@@ -34,4 +34,19 @@ pub fn tally(lines: [Line]) -> Promises {
   }
 
   counts
+}
+
+// The pieces of a part that come from this supplier, and aren't promised to any line.
+pub spec fn spares(made: Plan, supplier: Label, part: Code) -> Int {
+  range_list(0, made.purchases.size).sum(at => spares_in(made, at, supplier, part))
+}
+
+pub spec fn spares_in(made: Plan, at: Int, supplier: Label, part: Code) -> Int {
+  Purchase { offer, count } = made.purchases.get(at) else return 0
+  if offer.supplier != supplier { return 0 }
+  offer.contents.sum(piece => if piece.part == part {
+    piece.quantity * count - promised(made.lines, :purchase(at), part)
+  } else {
+    0
+  })
 }
