@@ -3,6 +3,7 @@
 import error
 import server/http
 import server/private_rows { Private, Reader }
+import server/saved_state { Tx }
 import ./state { OpenJob, Rebuilder, ShopTable, State }
 
 pub type Role = owner | rebuilder
@@ -15,16 +16,37 @@ pub fn staff(state: State, caller: http.SignedIn<Text>) -> Viewer {
   claim if succeeds { state.shop_of(caller.id) == result.reader.owner }
   claim if succeeds { result.member == caller.id }
 
-  shop = state.shop_of(caller.id)
-    else fail error.forbidden("open a shop or join one first", code: "no_shop")
+  shop = state.shop_of(caller.id) else fail no_shop()
   Viewer { reader: private_rows.read_as(shop), member: caller.id }
+}
+
+// The same for whoever a change is made for, which is who the rules on stored data judge.
+pub fn writing_staff(state: State, tx: Tx) -> Viewer {
+  claim if succeeds { state.shop_of(tx.user_id) == result.reader.owner }
+  claim if succeeds { result.member == tx.user_id }
+
+  shop = state.shop_of(tx.user_id) else fail no_shop()
+  Viewer { reader: private_rows.read_as(shop), member: tx.user_id }
+}
+
+fn no_shop() -> error.Error {
+  error.forbidden("open a shop or join one first", code: "no_shop")
 }
 
 // Admits only the owner.
 pub fn owner(state: State, caller: http.SignedIn<Text>) -> Viewer {
   claim if succeeds { result.reader.owner == caller.id }
 
-  viewer = staff(state, caller)
+  only_owner(staff(state, caller))
+}
+
+pub fn writing_owner(state: State, tx: Tx) -> Viewer {
+  claim if succeeds { result.reader.owner == tx.user_id }
+
+  only_owner(writing_staff(state, tx))
+}
+
+fn only_owner(take viewer: Viewer) -> Viewer {
   if viewer.role() is not :owner {
     fail error.forbidden("only the shop's owner may do that", code: "owner_only")
   }

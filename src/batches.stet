@@ -113,7 +113,7 @@ data Acceptance is Json { proposal: Text }
 // A batch keeps its proposal's id, so an owner who gets no reply can look for it.
 fn accept(caller: SignedIn<Text>, request: Request, sent: Acceptance) -> Response {
   database.write(request, caller, (state, tx) => {
-    (viewer, id) = (access.owner(state, caller), sent.proposal)
+    (viewer, id) = (access.writing_owner(state, tx), sent.proposal)
     if state.batches.has(viewer.key(id)) {
       fail error.conflict("that proposal has been accepted already", code: "accepted")
     }

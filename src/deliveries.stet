@@ -115,8 +115,8 @@ fn record(edit state: State, viewer: Viewer, id: Str, supplier: Label) {
 data Delivery is Json { supplier: Label }
 
 fn receive(caller: SignedIn<Text>, request: Request, id: Str, sent: Delivery) -> Response {
-  database.write(request, caller, (state, _) => {
-    record(edit state, access.owner(state, caller), id, sent.supplier)
+  database.write(request, caller, (state, tx) => {
+    record(edit state, access.writing_owner(state, tx), id, sent.supplier)
     http.empty(204)
   })
 }

@@ -110,15 +110,15 @@ fn save(edit state: State, viewer: Viewer, job: Label, take new: Teardown) {
 
 fn upload(caller: SignedIn<Text>, request: Request, job: Label, sent: Upload) -> Response {
   new = sent.to_teardown(job)
-  database.write(request, caller, (state, _) => {
-    save(edit state, access.staff(state, caller), job, new)
+  database.write(request, caller, (state, tx) => {
+    save(edit state, access.writing_staff(state, tx), job, new)
     http.empty(204)
   })
 }
 
 fn withdraw(caller: SignedIn<Text>, request: Request, job: Label) -> Response {
-  database.write(request, caller, (state, _) => {
-    viewer = access.staff(state, caller)
+  database.write(request, caller, (state, tx) => {
+    viewer = access.writing_staff(state, tx)
     key = viewer.key(Text(job))
     check_may_change(viewer, job, viewer.open(error.found(state.open_jobs.get(key))))
     state.open_jobs.remove(key)
@@ -174,8 +174,8 @@ data Uploaded is Json { jobs: List<Label> }
 // Saves all of the file's lists, or none.
 fn upload_spreadsheet(caller: SignedIn<Text>, request: Request, file: http.Body) -> Response {
   teardowns = read_spreadsheet(file.bytes)
-  database.write(request, caller, (state, _) => {
-    viewer = access.staff(state, caller)
+  database.write(request, caller, (state, tx) => {
+    viewer = access.writing_staff(state, tx)
     for job, new in teardowns { save(edit state, viewer, job, new) }
     http.json_of(200, Uploaded { jobs: teardowns.keys() })
   })

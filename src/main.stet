@@ -23,9 +23,9 @@ import ./state { database }
 import ./stock
 import ./suppliers
 
-// A shop's rows can only be read for someone who works there. That takes this claim and the one on
-// `access.staff`. It trusts sign-in, and doesn't hide keys or counts.
-claim never uses private_rows.read_as except [access.staff]
+// A shop's rows can only be read for someone who works there. That takes this claim and those on
+// the two functions that it lists. It trusts sign-in, and doesn't hide keys or counts.
+claim never uses private_rows.read_as except [access.staff, access.writing_staff]
 
 fn add_routes(edit router: http.Router<Text>) {
   accounts.add_routes(edit router)

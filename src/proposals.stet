@@ -46,7 +46,7 @@ fn work_out(state: State, viewer: Viewer) -> Proposal {
 fn propose(caller: SignedIn<Text>, request: Request) -> Response {
   proposal = database.read(request, state => work_out(state, access.owner(state, caller)))
   database.write(request, caller, (state, tx) => {
-    viewer = access.owner(state, caller)
+    viewer = access.writing_owner(state, tx)
     if not state.is_current(viewer.shop(), proposal) {
       fail error.conflict("the shop's data changed meanwhile, so ask again", code: "stale")
     }
@@ -86,8 +86,8 @@ data Review is Json { proposal: Text, approve: List<Size> = [], reject: List<Siz
 fn answer_fits(caller: SignedIn<Text>, request: Request, sent: Review) -> Response {
   answers = sent.approve.map(number => (number, true)) + sent.reject.map(number => (number, false))
   error.check(parts.find_repeat(answers, it => it.0) is none, "a fit is answered twice")
-  database.write(request, caller, (state, _) => {
-    viewer = access.owner(state, caller)
+  database.write(request, caller, (state, tx) => {
+    viewer = access.writing_owner(state, tx)
     questions = find(state, viewer, sent.proposal).questions
     for (number, is_approved) in answers {
       question = questions.get(number) else fail error.bad_request("there's no fit number {number}")

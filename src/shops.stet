@@ -58,7 +58,7 @@ data NewInvitation is Json { code: Text, expires: Moment }
 
 fn invite(caller: SignedIn<Text>, request: Request) -> Response {
   database.write(request, caller, (state, tx) => {
-    viewer = access.owner(state, caller)
+    viewer = access.writing_owner(state, tx)
     shop = viewer.shop()
     for (hash, invitation) in state.invitations.all_with_key(it => it.shop, shop).to_list() {
       if invitation.expires <= tx.now { state.invitations.remove(hash) }
@@ -98,7 +98,7 @@ fn join(caller: SignedIn<Text>, request: Request, joining: Joining) -> Response 
 
 fn dismiss(caller: SignedIn<Text>, request: Request, id: Str) -> Response {
   database.write(request, caller, (state, tx) => {
-    viewer = access.staff(state, caller)
+    viewer = access.writing_staff(state, tx)
     if not viewer.may_dismiss(id, error.found(state.rebuilders.get(id))) { fail error.not_found() }
     state.rebuilders.remove(id)
 

@@ -105,6 +105,8 @@ pub fn State.remove_member(edit self, edit tx: Tx, _member_id: Str) {
   member = tx.user_id
   if @shop_of(member) is some(shop) { @withdraw_invitations(shop) }
   @rebuilders.remove(member)
+  if not @shops.has(member) { return }
+
   @shops.remove(member)
   _ = @rebuilders.remove_range_by(it => it.shop, :exactly(member))
   _ = @stock.remove_range(:under(member))
@@ -142,17 +144,20 @@ pub State is saved_state.Stored {
       batches,
       ordered_jobs,
       deliveries,
-      revisions: _,
+      revisions,
     } = after
 
     member = tx.user_id
 
     own_shop = shops.all_changes(before.shops, (shop, _, _) => shop == member)
-    tx.guard_rule("a member changes only their own shop", own_shop)
+    kept_own_shop = tx.keeps_rule("a member changes only their own shop", own_shop)
+    proved require kept_own_shop
 
     only_owner_invites =
       invitations.all_new_values(before.invitations, it => it.shop, shop => shop == member)
-    tx.guard_rule("only its owner invites people to a shop", only_owner_invites)
+    kept_only_owner_invites =
+      tx.keeps_rule("only its owner invites people to a shop", only_owner_invites)
+    proved require kept_only_owner_invites
 
     joined_or_left = rebuilders.all_changes(before.rebuilders, (id, was, now) => match (was, now) {
       (none, some(row)) => id == member and uses_invitation(before, after, row.owner)
@@ -162,11 +167,14 @@ pub State is saved_state.Stored {
 
     tx.guard_rule("a rebuilder joins by invitation, and leaves or is dismissed", joined_or_left)
 
-    tx.guard_rule("only the owner changes the stock", changes_only(stock, before.stock, member))
-    tx.guard_rule(
-      "only the owner changes a catalog",
-      changes_only(catalogs, before.catalogs, member),
-    )
+    own_stock = changes_only(stock, before.stock, member)
+    kept_own_stock = tx.keeps_rule("only the owner changes the stock", own_stock)
+    proved require kept_own_stock
+
+    own_catalogs = changes_only(catalogs, before.catalogs, member)
+    kept_own_catalogs = tx.keeps_rule("only the owner changes a catalog", own_catalogs)
+    proved require kept_own_catalogs
+
     tx.guard_rule(
       "a shop's stock is within its quota",
       stock.count_under(member) <= 100_000,
@@ -175,20 +183,27 @@ pub State is saved_state.Stored {
 
     workplace = before.shop_of(member) else member
     own_jobs = changes_only(open_jobs, before.open_jobs, workplace)
-    tx.guard_rule("only its staff change a shop's lists", own_jobs)
-    tx.guard_rule("only the owner proposes", changes_only(proposals, before.proposals, member))
+    kept_own_jobs = tx.keeps_rule("only its staff change a shop's lists", own_jobs)
+    proved require kept_own_jobs
+
+    own_proposals = changes_only(proposals, before.proposals, member)
+    kept_own_proposals = tx.keeps_rule("only the owner proposes", own_proposals)
+    proved require kept_own_proposals
 
     only_owner_accepts = changes_only(batches, before.batches, member)
       and changes_only(ordered_jobs, before.ordered_jobs, member)
-    tx.guard_rule("only the owner accepts a batch", only_owner_accepts)
-    tx.guard_rule(
-      "only the owner records a delivery",
-      changes_only(deliveries, before.deliveries, member),
-    )
+    kept_only_owner_accepts = tx.keeps_rule("only the owner accepts a batch", only_owner_accepts)
+    proved require kept_only_owner_accepts
 
-    is_final = batches.all_old_rows(before.batches, row => not shops.has(row.owner))
-      and ordered_jobs.all_old_rows(before.ordered_jobs, row => not shops.has(row.owner))
-    tx.guard_rule("a batch stays as it was accepted, while its shop lasts", is_final)
+    own_deliveries = changes_only(deliveries, before.deliveries, member)
+    kept_own_deliveries = tx.keeps_rule("only the owner records a delivery", own_deliveries)
+    proved require kept_own_deliveries
+
+    is_final = only_grows(batches, before.batches, after)
+      and only_grows(ordered_jobs, before.ordered_jobs, after)
+    kept_is_final =
+      tx.keeps_rule("a batch stays as it was accepted, while its shop lasts", is_final)
+    proved require kept_is_final
 
     ordered_once = open_jobs.all_changes(
       before.open_jobs,
@@ -199,6 +214,12 @@ pub State is saved_state.Stored {
         (key, _, row) => row is none or not open_jobs.has(key),
       )
     tx.guard_rule("a job that's been ordered for isn't open", ordered_once)
+
+    goes_stale = all_changed_shops(stock, before.stock, shop => is_revised(before, after, shop))
+      and all_changed_shops(catalogs, before.catalogs, shop => is_revised(before, after, shop))
+      and all_changed_shops(open_jobs, before.open_jobs, shop => is_revised(before, after, shop))
+      and revisions.all_changes(before.revisions, (shop, _, _) => is_revised(before, after, shop))
+    tx.guard_rule("a change to what's planned from raises the revision", goes_stale)
   }
 }
 
@@ -211,6 +232,28 @@ fn changes_only<T: Copy + Owned + Equal>(
   rows.all_changes(before, ((owner, _), _, row) => {
     owner == shop and (row is none or row?.owner == shop)
   })
+}
+
+// Returns whether no row was changed or removed, unless its shop has gone.
+fn only_grows<T: Copy + Owned + Equal>(
+  rows: ShopTable<T>,
+  before: ShopTable<T>,
+  after: State,
+) -> Bool {
+  rows.all_changes(before, ((shop, _), was, _) => was is none or not after.shops.has(shop))
+}
+
+fn all_changed_shops<T: Copy + Owned + Equal>(
+  rows: ShopTable<T>,
+  before: ShopTable<T>,
+  rule: fn(Str) -> Bool,
+) -> Bool {
+  rows.all_changes(before, ((shop, _), _, _) => rule(shop))
+}
+
+// Returns whether the shop's revision has gone up, or the shop has gone.
+fn is_revised(before: State, after: State, shop: Str) -> Bool {
+  after.revision(shop) > before.revision(shop) or not after.shops.has(shop)
 }
 
 fn uses_invitation(before: State, after: State, shop: Str) -> Bool {

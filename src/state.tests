@@ -33,13 +33,17 @@ fn empty_plan() -> Plan {
 
 fn invitation_to(shop: Str) -> Invitation { Invitation { shop, expires: Moment.epoch() } }
 
-// Returns whether the rules let `member` make this edit to the two shops.
-fn is_allowed(member: Str, make_edit: fn(edit State)) -> Bool {
+// Returns the first rule that `member` breaks by making this edit to the two shops.
+fn broken_rule(member: Str, make_edit: fn(edit State)) -> Text? {
   before = two_shops()
   var after = copy before, tx = saved_state.fake_tx(member, Moment.epoch())
   make_edit(edit after)
   saved_state.run_rules(before, after, edit tx)
-  tx.broken_rule is none
+  (tx.broken_rule?.text()).map(line => copy Str(line))
+}
+
+fn is_allowed(member: Str, make_edit: fn(edit State)) -> Bool {
+  broken_rule(member, make_edit) is none
 }
 
 test "a member changes only their own shop" {
@@ -66,8 +70,10 @@ test "a rebuilder joins by invitation, and leaves or is dismissed" {
 
 test "only the owner changes the stock, a catalog, a proposal or a delivery" {
   member = each("ann", "bo", "cy")
-  expect is_allowed(member, state => state.stock.remove(("ann", "SEAL"))) == (member == "ann")
-  expect is_allowed(member, state => state.catalogs.remove(("ann", "ACME"))) == (member == "ann")
+  expect broken_rule(member, state => state.stock.remove(("ann", "SEAL")))
+    == if member == "ann" { none } else { "only the owner changes the stock" }
+  expect broken_rule(member, state => state.catalogs.remove(("ann", "ACME")))
+    == if member == "ann" { none } else { "only the owner changes a catalog" }
   expect is_allowed(member, state => state.proposals.remove(("ann", "p"))) == (member == "ann")
   expect is_allowed(member, state => state.deliveries.remove(("ann", "b"))) == (member == "ann")
   expect not is_allowed("ann", state => state.stock.put(("ann", "SEAL"), Private("cy", 2)))
@@ -82,7 +88,8 @@ test "a shop stocks at most 100,000 different parts" {
 
 test "only its staff change a shop's lists" {
   member = each("ann", "bo", "cy")
-  expect is_allowed(member, state => state.open_jobs.remove(("ann", "1"))) == (member != "cy")
+  expect broken_rule(member, state => state.open_jobs.remove(("ann", "1")))
+    == if member == "cy" { "only its staff change a shop's lists" } else { none }
 }
 
 test "only the owner accepts a batch, and then it stays as it is" {
@@ -96,6 +103,11 @@ test "a job that's been ordered for isn't open" {
   open = try two_shops().open_jobs.get(("ann", "1"))
   expect not is_allowed("ann", state => state.open_jobs.put(("ann", "0"), open))
   expect not is_allowed("ann", state => state.ordered_jobs.put(("ann", "1"), Private("ann", "b")))
+}
+
+test "a revision never goes back, which could make a stale proposal current" {
+  expect is_allowed("ann", state => state.revisions.put("ann", 1))
+  expect not is_allowed("ann", state => state.revisions.put("ann", -1))
 }
 
 test "an owner who leaves takes their shop, and nobody else's" {

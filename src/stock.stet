@@ -78,8 +78,8 @@ fn recount(caller: SignedIn<Text>, request: Request, new: Recount) -> Response {
     fail error.bad_request("stock[{at}] repeats a part")
   }
 
-  database.write(request, caller, (state, _) => {
-    viewer = access.owner(state, caller)
+  database.write(request, caller, (state, tx) => {
+    viewer = access.writing_owner(state, tx)
     for line in new.stock { set_count(edit state, viewer, line.part, line.count) }
     http.empty(204)
   })

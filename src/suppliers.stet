@@ -78,8 +78,8 @@ fn check_catalog(new: Catalog) {
 fn upload(caller: SignedIn<Text>, request: Request, supplier: Label, sent: NewCatalog) -> Response {
   new = Catalog { items: sent.items.map(it => it.to_item()), replacements: sent.replacements }
   check_catalog(new)
-  database.write(request, caller, (state, _) => {
-    viewer = access.owner(state, caller)
+  database.write(request, caller, (state, tx) => {
+    viewer = access.writing_owner(state, tx)
     state.catalogs.put(viewer.key(Text(supplier)), viewer.seal(new))
 
     var entries = 0
@@ -99,8 +99,8 @@ fn upload(caller: SignedIn<Text>, request: Request, supplier: Label, sent: NewCa
 }
 
 fn remove(caller: SignedIn<Text>, request: Request, supplier: Label) -> Response {
-  database.write(request, caller, (state, _) => {
-    key = access.owner(state, caller).key(Text(supplier))
+  database.write(request, caller, (state, tx) => {
+    key = access.writing_owner(state, tx).key(Text(supplier))
     if not state.catalogs.has(key) { fail error.not_found() }
     state.catalogs.remove(key)
     http.empty(204)
