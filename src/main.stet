@@ -27,6 +27,9 @@ import ./suppliers
 // the two functions that it lists. It trusts sign-in, and doesn't hide keys or counts.
 claim never uses private_rows.read_as except [access.staff, access.writing_staff]
 
+// The rules on stored data would take any other use of `adjust` for a recount.
+claim never uses stock.adjust except [batches.save, deliveries.record]
+
 fn add_routes(edit router: http.Router<Text>) {
   accounts.add_routes(edit router)
   shops.add_routes(edit router)

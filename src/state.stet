@@ -2,6 +2,7 @@
 import server/private_rows { Private }
 import server/saved_state { Tx }
 import server/store
+import ./batch_rules
 import ./catalog { Catalog }
 import ./parts { Code, Label }
 import ./planning/fitting { Answers }
@@ -67,6 +68,8 @@ pub type State {
 pub State is store.Tables
 
 pub const database = saved_state.Database<State>.new()
+
+pub fn State.new() -> State { State {} }
 
 // Returns the shop that this member owns or works in.
 pub fn State.shop_of(self, member: Str) -> Text? {
@@ -220,6 +223,10 @@ pub State is saved_state.Stored {
       and all_changed_shops(open_jobs, before.open_jobs, shop => is_revised(before, after, shop))
       and revisions.all_changes(before.revisions, (shop, _, _) => is_revised(before, after, shop))
     tx.guard_rule("a change to what's planned from raises the revision", goes_stale)
+
+    if own_stock and only_owner_accepts and own_deliveries {
+      batch_rules.guard(before, after, edit tx)
+    }
   }
 }
 

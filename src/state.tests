@@ -39,7 +39,7 @@ fn broken_rule(member: Str, make_edit: fn(edit State)) -> Text? {
   var after = copy before, tx = saved_state.fake_tx(member, Moment.epoch())
   make_edit(edit after)
   saved_state.run_rules(before, after, edit tx)
-  (tx.broken_rule?.text()).map(line => copy Str(line))
+  "{(try tx.broken_rule).text()}"
 }
 
 fn is_allowed(member: Str, make_edit: fn(edit State)) -> Bool {
@@ -94,7 +94,7 @@ test "only its staff change a shop's lists" {
 
 test "only the owner accepts a batch, and then it stays as it is" {
   (member, batch) = (each("ann", "bo", "cy"), Private("ann", empty_batch()))
-  expect is_allowed(member, state => state.batches.put(("ann", "c"), batch)) == (member == "ann")
+  expect is_allowed(member, state => state.batches.put(("ann", "p"), batch)) == (member == "ann")
   expect not is_allowed("ann", state => state.batches.remove(("ann", "b")))
   expect not is_allowed("ann", state => state.ordered_jobs.remove(("ann", "0")))
 }
