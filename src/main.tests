@@ -2,7 +2,11 @@
 import server/access_test { Customer }
 import server/request_search
 import server/scenarios { day, wait }
-import ./helpers { accept_proposal, answer, hire, open_shop, sign_up, with_server }
+import server/two_worlds
+import ./helpers {
+  accept_proposal, accept_week, acme_catalog, answer, busy_shop, hire, open_shop, redeem, sign_up,
+  with_server,
+}
 
 const sample_catalog = `
   {
@@ -52,6 +56,36 @@ test "each route keeps shops apart" with scenarios {
 // This fails if a generated request breaks a rule in state.stet, causes a panic or gets a 500.
 test "no sequence of requests breaks a rule" (seed: request_search.Seed) with scenarios {
   request_search.run(with_server, seed, set_up_customer)
+}
+
+test "a rebuilder can't tell what the shop pays" with scenarios {
+  set_time_limit(5m)
+  two_worlds.run(with_server, worlds => {
+    ann = busy_shop("ann")
+    bo = hire(ann, "bo")
+    _ = worlds.secretly_either(
+      owner: ann,
+      outsiders: [bo],
+      () => ann.put("/suppliers/acme", acme_catalog.replace("60}", "61}")),
+      () => ann.put("/suppliers/acme", acme_catalog.replace("60}", "62}")),
+    )
+
+    _ = bo.put("/lists/103", `{"bench":"Left","model":"48RE","lines":[{"part":"SEAL"}]}`)
+    _ = accept_week(ann)
+  })
+}
+
+test "another shop can't tell that the same jobs and parts were ordered for" with scenarios {
+  set_time_limit(5m)
+  two_worlds.run(with_server, worlds => {
+    (ann, cy) = (busy_shop("ann"), busy_shop("cy"))
+    _ = cy.post("/proposal", "")
+    _ = worlds.secretly(owner: ann, outsiders: [cy], () => {
+      ann.post("{accept_week(ann)}/deliveries", `{"supplier":"kitco"}`)
+    })
+
+    _ = redeem(cy, "a guess")
+  })
 }
 
 test "an old session needs the password to delete the account" with scenarios {
