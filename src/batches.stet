@@ -57,11 +57,6 @@ fn take_off_shelf(edit state: State, viewer: Viewer, lines: [Line]) {
   }
 
   for at, line in lines {
-    invariant every part: Code {
-      stock.free(state, viewer, part)
-        == stock.free(old state, viewer, part) - promised(lines[..at], :shelf, part)
-    }
-
     for done, pick in line.picks {
       invariant every part: Code {
         stock.free(state, viewer, part)

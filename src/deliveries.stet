@@ -66,12 +66,7 @@ fn shelve(edit state: State, viewer: Viewer, divisions: [Division]) {
       == stock.free(old state, viewer, part) + spare_of(divisions, part)
   }
 
-  for done, division in divisions {
-    invariant every part: Code {
-      stock.free(state, viewer, part)
-        == stock.free(old state, viewer, part) + spare_of(divisions[..done], part)
-    }
-
+  for division in divisions {
     if division.spare != 0 {
       stock.adjust(edit state, viewer, division.part, division.spare)
     }

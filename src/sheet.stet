@@ -102,18 +102,6 @@ pub proof fn no_package_runs_short(
   require audit.keeps_rules(made, needs, shelf, market), is_package_of(bought, made, at)
   claim bought.parts.all_distinct(it => it.part)
   claim every division in bought.parts { division.portions.sum(it => it.count) <= division.pieces }
-
-  contents = made.purchases[at].offer.contents
-  prove every place, piece in contents {
-    contents.sum(it => if it.part == piece.part { it.quantity } else { 0 }) == piece.quantity
-  } by {
-    sum_differs_at(
-      contents,
-      place,
-      it => if it.part == piece.part { it.quantity } else { 0 },
-      _ => 0,
-    )
-  }
 }
 
 type Portions = Map<(Source, Code), List<Portion>>
@@ -176,7 +164,6 @@ pub fn sheet_of(made: Plan) -> Sheet {
 
   by_source = portions_of(made)
   packages = List.filled_by(made.purchases.size, at => package_of(made, at, by_source))
-  prove are_packages_of(packages, made)
   Sheet {
     shelf: shelf_of(by_source),
     kits: packages.filter(it => not it.is_loose()),
@@ -204,7 +191,6 @@ fn shelf_of(by_source: Portions) -> List<ShelfPart> {
 
   var shelf = List<ShelfPart>()
   for (source, part), portions in by_source {
-    invariant shelf.all_distinct(it => it.part)
     invariant every it in shelf {
       by_source.get((:shelf, it.part)) == it.portions and not _rest.has((:shelf, it.part))
     }

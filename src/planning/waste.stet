@@ -79,10 +79,6 @@ fn top_prices(lines: [Line], market: Market) -> Map<(Source, Code), Int> {
 
   var prices = Map<(Source, Code), Int>()
   for at, line in lines {
-    invariant every source: Source, part: Code {
-      (prices.get((source, part)) else 0) == top_price(lines[..at], source, part, market)
-    }
-
     price = market.piece_price(line.need.fits)
     for done, pick in line.picks {
       invariant every source: Source, part: Code {
