@@ -58,16 +58,41 @@ fn show(caller: SignedIn<Text>, request: Request, job: Label) -> Upload {
   })
 }
 
+spec fn pieces_listed(lines: [Piece], part: Code) -> Int {
+  lines.sum(line => if line.part == part { line.quantity } else { 0 })
+}
+
 // A part that's used in two places is often listed twice, so its lines are added up.
 fn Upload.to_teardown(self, job: Label) -> Teardown {
+  claim if succeeds {
+    result.bench == @bench and result.unit.model == @model and result.unit.year == @year
+  }
+
+  claim if succeeds {
+    every part: Code {
+      pieces_listed(result.lines, part) == pieces_listed(@lines, part)
+    }
+  }
+
   var totals = Map<Code, Int>()
-  for line in @lines { totals.get_or_insert(line.part, 0) += line.quantity }
+  for at, line in @lines {
+    invariant every part: Code {
+      (totals.get(part) else 0) == pieces_listed(@lines[..at], part)
+    }
+
+    totals.get_or_insert(line.part, 0) += line.quantity
+  }
+
   if not (1 <= totals.size <= max_lines) {
     fail about_job(job, error.bad_request("a list has 1 to {max_lines} different parts"))
   }
 
   var lines = List<Piece>()
   for part, total in totals {
+    invariant every done: Code {
+      pieces_listed(lines, done) == if _rest.has(done) { 0 } else { totals.get(done) else 0 }
+    }
+
     quantity = Quantity.of(total)
       else fail about_job(job, error.bad_request("a list has at most 999 of one part"))
     lines.push(Piece { part, quantity })

@@ -6,8 +6,8 @@ import server/verbs { Verbs }
 import ./access { Viewer }
 import ./parts { Code, Label, Year }
 import ./plan_inputs { Inputs }
-import ./planning/audit
 import ./plan_view { PlanView }
+import ./planning/audit
 import ./planning/fitting { Fit, Replacements }
 import ./planning/planner
 import ./planning/review { Findings, Question }
