@@ -20,9 +20,16 @@ The spec is a short brief, so these were decided without the owner.
 3. I only get a replacement that fits my unit's model and year, and never an uncertain one that the
    owner hasn't approved.
 4. We don't buy what the shelf could have covered.
-5. The order never costs more than buying the same needs loose, where they're all sold loose.
-6. What's ordered is exactly what the owner saw and accepted, and no job is ordered for twice.
-7. Nobody outside my shop sees or changes its data.
+5. The order never costs more than buying the same needs loose, however the shelf is shared out. A
+   piece that isn't sold loose counts as the cheapest kit that has it.
+6. We don't pay for a copy of an item that isn't worth its price, or buy a piece loose that one of the
+   order's kits has to spare.
+7. What's ordered is in a supplier's catalog, at that price, and is exactly what the owner saw and
+   accepted. No job is ordered for twice.
+8. The sheet gives my bench just what the accepted plan promised it.
+9. Accepting a batch takes just its shelf pieces off the stock, and a delivery adds just its spares,
+   once.
+10. Nobody outside my shop sees or changes its data, and only its owner sees prices.
 
 ## Other rules
 - A person owns or works in one shop at a time. When an owner deletes their account, the shop and

@@ -96,35 +96,64 @@ numbers, and one batch to 200,000 numbers and 10,000 uncertain fits.
 ## What's proved, checked and tested
 
 **Proved**
-- A listed number leads only to replacements that apply to the unit's model and year, and to all of
-  those. An uncertain one needs the owner's approval, and a rejected one is never among them. Handing
-  that search the right unit, catalogs and answers is only tested.
+- A proposal is planned from the shop's stored stock and catalogs, with one need for each line of each
+  open list, and no others. A need has its line's quantity, job and bench, and adding up a list's
+  repeated parts loses no piece.
+- A need's numbers are the listed one and all that it leads to, by the catalogs' replacements for that
+  unit's model and year. An uncertain one needs the owner's stored approval, and a rejected one is
+  never among them. Storing each answer with the right line is only tested.
 - Sharing pieces out never loses or invents one. That each move has the pieces for it is checked as
   it runs.
-- The loose price that a part is compared with is the lowest of any number that fits.
-- Accepting a proposal succeeds only if it has the shop's latest revision and no unanswered fit. That
-  every change to the lists, stock or catalogs raises the revision is only tested.
+- The price that a piece is compared with is the lowest loose price of any number that fits. If none
+  is sold loose, it's that of the cheapest kit that has one. Below, that's called buying it *singly*.
+- Accepting a proposal succeeds only if it has the shop's latest revision and no unanswered fit. It
+  saves that proposal's plan, and takes just the plan's shelf pieces off the stock.
+- The owner can record a delivery just when the batch has an order from that supplier that isn't
+  recorded yet, and it adds just that order's spare pieces. The stock's quota may still refuse it.
+- Each supplier in a plan has one order, with just its purchases at the plan's counts and prices. The
+  orders add up to the total that the owner is shown.
+- The bench sheet has each purchase once, and every unavailable part. It gives each line's bench just
+  what the plan promises it from the shelf and from each purchase, and calls the rest spare. For a
+  plan that passed the checks below, no kit is divided into more than it holds. Writing the orders and
+  the sheet out as JSON, CSV or a page is only tested.
 - A shop's stock, catalogs, lists and batches can only be read for someone whom the stored data
   lists as working there. That trusts sign-in, and doesn't hide keys or counts.
+- No route lets anyone but a shop's staff change its lists, or anyone but its owner invite people or
+  change its stock, catalogs, proposals, batches or deliveries. None changes a batch while its shop
+  lasts.
+
+The proofs about stored data assume that Stet's store works as it says.
 
 **Checked on every proposal,** which fails with 500 if it's wrong. It's proved that a plan which
 passes keeps these rules, but only tested that the planner's plans pass.
-- Each listed piece comes from the shelf or an order, under a number that was found to fit, or else
-  nobody sells it and it's listed as unavailable.
+- Each listed piece comes from the shelf or an order, under a number that fits, or else nobody sells
+  it and it's listed as unavailable.
+- Each purchase is an item in its supplier's catalog, with the same price and contents.
 - No piece on the shelf or in a kit is promised twice within the plan.
-- Nothing is ordered or unavailable while a piece that fits it is left on the shelf.
-- The order costs no more than its pieces would loose, if they're all sold loose.
+- Nothing is ordered or unavailable while a piece that fits it is left on the shelf, and no other use
+  of the shelf would cover the same needs with fewer ordered pieces.
+- However the shelf is shared out among the same needs, buying the rest singly costs at least as much
+  as the order. Nor is the order over the `loose_total` that's shown.
+- That bound is generous for a part that's only in kits, so each item is checked too. Its last copy
+  costs no more than the pieces taken from it would singly, each priced for the dearest line that gets
+  that part from the item. And no piece is bought loose while the order has a spare that fits.
 
-**Checked on every change,** which saves nothing if it's wrong: only a shop's staff change its data,
-only its owner changes stock and catalogs or accepts a batch, a batch never changes, an ordered job
-is never open again, and the shelf never goes below zero.
+**Checked on every change,** which saves nothing if it's wrong.
+- A new batch is the shop's current, reviewed proposal. It closes its jobs, which never open again.
+- Each order is delivered at most once. A change that accepts a batch or records a delivery moves the
+  stock by just those shelf pieces or spares, and the stock never goes below zero.
+- Any change to the lists, stock or catalogs raises the shop's revision, which never goes back.
+- A rebuilder joins only by an invitation.
 
 **Only tested**
-- That the shelf covers all it can and that `is_cheapest` is right, against a model that tries
-  everything in small shops.
-- That a batch takes its pieces off the shelf just once, even with races, crashes and retries.
-- Which fits the owner is asked about, reading spreadsheets, the orders and sheets that are made from
-  a plan, deliveries, and what a rebuilder may see.
+- That `is_cheapest` and `loose_total` are right, and that as few pieces as possible are unavailable,
+  against a model that tries everything in small shops.
+- That a valid week is accepted, and the stock stays right from week to week, with races, crashes and
+  retries.
+- Which fits the owner is asked about, reading spreadsheets, saving an uploaded list, a plan's `needs`
+  as they're shown, and the errors' codes.
+- That no reply depends on another shop's batch, or a rebuilder's on a price. The sheet does show
+  which items the prices led to.
 
 The planning is in src/planning, which uses no storage or HTTP. The routes are in src, and
 src/state.stet has the stored data. NOTES.md has the rules and the open questions.
