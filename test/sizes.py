@@ -1,80 +1,10 @@
 #!/usr/bin/env python3
 """Takes an ordinary week, and the largest ones that the limits allow, through the built server."""
-import collections
-import http.client
-import json
-import os
 import random
-import subprocess
-import time
+
+from client import Shop, kit, server
 
 rng = random.Random(1)
-
-
-class Shop:
-    def __init__(self, name):
-        self.name, self.headers = name, {"content-type": "application/json"}
-        token = self.call("POST", "/join", {"name": name, "password": "a long password"})["token"]
-        self.headers["authorization"] = f"Bearer {token}"
-        self.call("POST", "/shop", {"name": name})
-
-    def call(self, method, path, body="", status=None):
-        started = time.monotonic()
-        connection = http.client.HTTPConnection("127.0.0.1", int(os.environ["PORT"]), timeout=150)
-        connection.request(method, path, body if isinstance(body, str) else json.dumps(body), self.headers)
-        reply = connection.getresponse()
-        text = reply.read()
-        assert reply.status == status if status else reply.status < 300, (self.name, path, text[:300])
-        if (seconds := time.monotonic() - started) > 0.3:
-            print(f"{self.name}: {method} {path} took {seconds:.1f} s, for {len(text):,} bytes")
-        return json.loads(text) if "json" in reply.getheader("content-type", "") else text
-
-    def upload(self, rows):
-        """Each row is a job, its model and year, a part and a quantity."""
-        lines = [f"{job},Bench {job % 9},{model},{year},{part},{n}" for job, model, year, part, n in rows]
-        self.call("POST", "/lists", "\n".join(["job,bench,model,year,part,quantity"] + lines))
-        self.listed = collections.Counter()
-        for job, _, _, part, n in rows:
-            self.listed[str(job), part] += n
-
-    def stock(self, parts, count):
-        for at in range(0, len(parts), 10_000):
-            self.call("PATCH", "/stock", {"stock": [{"part": p, "count": count} for p in parts[at:at + 10_000]]})
-
-    def finish_week(self):
-        """Approves every fit, accepts the batch, checks its sheet and returns its plan."""
-        proposal = self.call("POST", "/proposal")
-        if numbers := [fit["number"] for fit in proposal["uncertain_fits"]]:
-            self.call("POST", "/proposal/answers", {"proposal": proposal["id"], "approve": numbers})
-            proposal = self.call("POST", "/proposal")
-        assert self.call("GET", "/proposal") == proposal
-        self.call("POST", "/batches", {"proposal": proposal["id"]})
-        path, plan = f"/batches/{proposal['id']}", proposal["plan"]
-        assert self.call("GET", path)["plan"] == plan
-        print(f"{self.name}: {plan['total']}, or {plan['loose_total']} loose; cheapest: {plan['is_cheapest']}")
-
-        sheet = self.call("GET", f"{path}/sheet")
-        divisions = [part for package in sheet["kits"] + sheet["loose"] for part in package["parts"]]
-        assert all(division["spare"] >= 0 for division in divisions)
-        unused = [
-            package["sku"] for package in sheet["kits"] + sheet["loose"]
-            if all(part["spare"] * package["count"] >= part["pieces"] for part in package["parts"])
-        ]
-        assert not unused, f"{self.name}: {len(unused)} items have a whole copy to spare"
-        handed_out = collections.Counter()
-        for portion in [p for d in divisions + sheet["shelf"] for p in d["portions"]] + sheet["unavailable"]:
-            handed_out[portion["job"], portion["listed"]] += portion["count"]
-        assert handed_out == self.listed
-
-        self.call("GET", f"{path}/sheet.html")
-        for order in plan["orders"]:
-            self.call("GET", f"{path}/orders/{order['supplier']}")
-            self.call("POST", f"{path}/deliveries", {"supplier": order["supplier"]})
-        return plan
-
-
-def kit(sku, price, contents):
-    return {"sku": sku, "price": round(price, 2), "contents": [{"part": p, "quantity": n} for p, n in contents]}
 
 
 def ordinary_week():
@@ -144,12 +74,7 @@ def tangled_week():
     assert plan["total"] <= line_by_line * 1_000_000
 
 
-server = subprocess.Popen([os.environ["PROGRAM"]], stdout=subprocess.PIPE, stderr=open("server.log", "w"))
-try:
-    assert server.stdout.readline(), "the server didn't start"
+with server():
     ordinary_week()
     widest_week()
     tangled_week()
-finally:
-    server.terminate()
-    server.wait()
