@@ -20,11 +20,15 @@ def server():
 
 
 class Shop:
-    def __init__(self, name):
+    def __init__(self, name, invitation=None):
+        """Signs up a member, who opens a shop unless they're invited to one."""
         self.name, self.headers = name, {"content-type": "application/json"}
         token = self.call("POST", "/join", {"name": name, "password": "a long password"})["token"]
         self.headers["authorization"] = f"Bearer {token}"
-        self.call("POST", "/shop", {"name": name})
+        if invitation:
+            self.call("POST", "/rebuilders", {"code": invitation})
+        else:
+            self.call("POST", "/shop", {"name": name})
 
     def call(self, method, path, body="", status=None):
         started = time.monotonic()
