@@ -126,3 +126,51 @@ test "a rebuilder who deletes their account leaves their lists, but no spare inv
   expect state.rebuilders.size() == 0 and state.invitations.size() == 0
   expect state.open_jobs.size() == 1
 }
+
+// Ann's shop has this many more rows in each table that can grow large, and Cy's has one part.
+fn grown_shops(parts: Size, batches: Size, jobs: Size) -> State {
+  var state = two_shops()
+  state.stock.put(("cy", "SEAL"), Private("cy", 1))
+  for part in 0..parts { state.stock.put(("ann", "{part}"), Private("ann", 1)) }
+  for job in 0..jobs {
+    state.ordered_jobs.put(("ann", "J{job}"), Private("ann", "b"))
+  }
+
+  for id in 0..batches {
+    state.batches.put(("ann", "{id}"), Private("ann", empty_batch()))
+    state.deliveries.put(("ann", "{id}"), Private("ann", []))
+  }
+
+  state
+}
+
+fn State.row_count(self) -> Int {
+  @shops.size()
+    + @rebuilders.size()
+    + @invitations.size()
+    + @stock.size()
+    + @catalogs.size()
+    + @open_jobs.size()
+    + @proposals.size()
+    + @batches.size()
+    + @ordered_jobs.size()
+    + @deliveries.size()
+    + @revisions.size()
+}
+
+// The store refuses a change that's too large, and every other shop waits for one that's nearly so.
+test "a shop of any size goes in small changes, and its staff are out after the first" {
+  var state = grown_shops(each(0, 999, 12_000), each(0, 999, 4_999), each(0, 999, 12_000))
+  var has_more = true
+  while has_more {
+    before = copy state
+    var tx = saved_state.fake_tx("ann", Moment.epoch())
+    state.remove_member(edit tx, "ann")
+    has_more = false  // The library calls it just once.
+    saved_state.run_rules(before, state, edit tx)
+    expect tx.broken_rule is none and state.shop_of("bo") is none
+    expect before.row_count() - state.row_count() <= 10_000
+  }
+
+  expect state.row_count() == 2 and state.shops.has("cy") and state.stock.has(("cy", "SEAL"))
+}
