@@ -55,3 +55,15 @@ test "a dismissed rebuilder can't come back with a spare code" with scenarios {
     expect bo.get("/shop").text_at("error") == "no_shop"
   })
 }
+
+test "when an owner deletes their account, their rebuilders are free to open a shop"
+    with scenarios {
+  with_server(() => {
+    ann = open_shop("ann")
+    bo = hire(ann, "bo")
+    expect ann.delete("/me").status() == 204
+    wait(1m)
+    expect bo.get("/stock").text_at("error") == "no_shop"
+    expect bo.post("/shop", `{"name":"Mine"}`).status() == 201
+  })
+}

@@ -88,8 +88,9 @@ pub fn State.withdraw_invitations(edit self, shop: Str) {
   _ = @invitations.remove_range_by(it => it.shop, :exactly(shop))
 }
 
-// When an owner deletes their account, their shop goes too. The library calls this as that member.
-pub fn State.remove_member(edit self, edit tx: Tx, _member_id: Str) {
+// When an owner deletes their account, their shop goes too. The library calls this as that member,
+// in one change after another, for as long as it returns true.
+pub fn State.remove_member(edit self, edit tx: Tx, _member_id: Str) -> Bool {
   // A new table won't compile until it's listed here.
   State {
     shops: _,
@@ -106,20 +107,29 @@ pub fn State.remove_member(edit self, edit tx: Tx, _member_id: Str) {
   } = self
 
   member = tx.user_id
-  if @shop_of(member) is some(shop) { @withdraw_invitations(shop) }
-  @rebuilders.remove(member)
-  if not @shops.has(member) { return }
+  if @shop_of(member) is some(shop) {
+    @withdraw_invitations(shop)
+    @rebuilders.remove(member)
+    if shop != member { return false }
 
-  @shops.remove(member)
-  _ = @rebuilders.remove_range_by(it => it.shop, :exactly(member))
-  _ = @stock.remove_range(:under(member))
-  _ = @catalogs.remove_range(:under(member))
-  _ = @open_jobs.remove_range(:under(member))
-  _ = @proposals.remove_range(:under(member))
-  _ = @batches.remove_range(:under(member))
-  _ = @ordered_jobs.remove_range(:under(member))
-  _ = @deliveries.remove_range(:under(member))
-  @revisions.remove(member)
+    @shops.remove(member)
+    _ = @rebuilders.remove_range_by(it => it.shop, :exactly(member))
+    @revisions.remove(member)
+  }
+
+  // Nobody works in the shop now, so nobody sees its rows go bit by bit.
+  limit = 1_000
+  removed = [
+    @stock.remove_range(:under(member), limit).size,
+    @catalogs.remove_range(:under(member), limit).size,
+    @open_jobs.remove_range(:under(member), limit).size,
+    @proposals.remove_range(:under(member), limit).size,
+    @batches.remove_range(:under(member), limit).size,
+    @ordered_jobs.remove_range(:under(member), limit).size,
+    @deliveries.remove_range(:under(member), limit).size,
+  ]
+
+  removed.any(count => count == limit)
 }
 
 pub State is saved_state.Stored {

@@ -112,7 +112,7 @@ test "a revision never goes back, which could make a stale proposal current" {
 
 test "an owner who leaves takes their shop, and nobody else's" {
   var state = two_shops(), tx = saved_state.fake_tx("ann", Moment.epoch())
-  state.remove_member(edit tx, "ann")
+  expect not state.remove_member(edit tx, "ann")
   expect state.shops.all().keys() == ["cy"]
   expect state.rebuilders.size() == 0 and state.invitations.size() == 0 and state.stock.size() == 0
   expect state.catalogs.size() == 0 and state.open_jobs.size() == 0
@@ -122,7 +122,7 @@ test "an owner who leaves takes their shop, and nobody else's" {
 
 test "a rebuilder who deletes their account leaves their lists, but no spare invitation" {
   var state = two_shops(), tx = saved_state.fake_tx("bo", Moment.epoch())
-  state.remove_member(edit tx, "bo")
+  expect not state.remove_member(edit tx, "bo")
   expect state.rebuilders.size() == 0 and state.invitations.size() == 0
   expect state.open_jobs.size() == 1
 }
@@ -165,8 +165,7 @@ test "a shop of any size goes in small changes, and its staff are out after the 
   while has_more {
     before = copy state
     var tx = saved_state.fake_tx("ann", Moment.epoch())
-    state.remove_member(edit tx, "ann")
-    has_more = false  // The library calls it just once.
+    has_more = state.remove_member(edit tx, "ann")
     saved_state.run_rules(before, state, edit tx)
     expect tx.broken_rule is none and state.shop_of("bo") is none
     expect before.row_count() - state.row_count() <= 10_000
