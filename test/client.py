@@ -41,9 +41,9 @@ class Shop:
             print(f"{self.name}: {method} {path} took {seconds:.1f} s, for {len(text):,} bytes")
         return json.loads(text) if "json" in reply.getheader("content-type", "") else text
 
-    def upload(self, rows):
+    def upload(self, rows, bench="Bench "):
         """Each row is a job, its model and year, a part and a quantity."""
-        lines = [f"{job},Bench {job % 9},{model},{year},{part},{n}" for job, model, year, part, n in rows]
+        lines = [f"{job},{bench}{job % 9},{model},{year},{part},{n}" for job, model, year, part, n in rows]
         self.call("POST", "/lists", "\n".join(["job,bench,model,year,part,quantity"] + lines))
         self.listed = collections.Counter()
         for job, _, _, part, n in rows:
@@ -74,11 +74,13 @@ class Shop:
         ]
         assert not unused, f"{self.name}: {len(unused)} items have a whole copy to spare"
         handed_out = collections.Counter()
-        for portion in [p for d in divisions + sheet["shelf"] for p in d["portions"]] + sheet["unavailable"]:
+        portions = [p for d in divisions + sheet["shelf"] for p in d["portions"]] + sheet["unavailable"]
+        for portion in portions:
             handed_out[portion["job"], portion["listed"]] += portion["count"]
         assert handed_out == self.listed
 
-        self.call("GET", f"{path}/sheet.html")
+        rows = len(portions) + sum(division["spare"] > 0 for division in divisions)
+        assert self.call("GET", f"{path}/sheet.html").count("☐".encode()) == rows
         for order in plan["orders"]:
             self.call("GET", f"{path}/orders/{order['supplier']}")
             self.call("POST", f"{path}/deliveries", {"supplier": order["supplier"]})

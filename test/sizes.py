@@ -74,7 +74,18 @@ def tangled_week():
     assert plan["total"] <= line_by_line * 1_000_000
 
 
+def wordiest_week():
+    """130,000 rows on the sheet, with the longest names, in characters that a page has to escape."""
+    shop, listed = Shop("wordiest"), [f"{n:&>40}" for n in range(30_000)]
+    replacements = [{"old_part": listed[n % 30_000], "new_part": f"{n:&>39}N"} for n in range(100_000)]
+    shop.call("PUT", "/suppliers/a", {"replacements": replacements})
+    shop.stock([each["new_part"] for each in replacements], 1)
+    shop.upload([(10**39 + at // 150, "M", 2000, part, 5) for at, part in enumerate(listed)], bench="&" * 79)
+    shop.finish_week()
+
+
 with server():
     ordinary_week()
     widest_week()
     tangled_week()
+    wordiest_week()
