@@ -17,7 +17,7 @@ pub fn add_routes(edit router: http.Router<Text>) {
   router.with(http.Options { cpu: 5s }, group => {
     group.read("GET /batches/:id/orders/:supplier", download_order)
     group.read("GET /batches/:id/sheet", show_sheet)
-    group.read("GET /batches/:id/sheet.html", print_sheet)
+    group.stream("GET /batches/:id/sheet.html", print_sheet)
   })
 }
 
@@ -45,9 +45,7 @@ fn show_sheet(caller: SignedIn<Text>, request: Request, id: Str) -> Sheet {
   })
 }
 
-fn print_sheet(caller: SignedIn<Text>, request: Request, id: Str) -> Response {
-  database.read(request, state => {
-    divided = sheet.sheet_of(batches.find(state, access.staff(state, caller), id).plan)
-    page.html(200, sheet_page.page_of(divided, id))
-  })
+fn print_sheet(caller: SignedIn<Text>, edit out: http.Stream, request: Request, id: Str) {
+  divided = show_sheet(caller, request, id)
+  page.send_with(edit out, 200, [], to => sheet_page.write_page(edit to, divided, id))
 }

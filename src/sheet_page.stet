@@ -1,68 +1,69 @@
-// The sheet as a page to print, with a box to tick for each handful of parts.
+// The sheet as a page to print, with a box to tick for each handful of parts. The largest pages
+// don't fit in a request's memory, so they're sent a row at a time.
 import markup
+import server/page { BodyWriter }
 import ./parts { Code }
-import ./plan_view { Shortage }
 import ./sheet { Division, Package, Portion, Sheet }
 
 const style: Html = embed "sheet_style.html"
 
-pub fn page_of(sheet: Sheet, batch: Str) -> Html {
-  var sections: List<Html> = [
-    parts_table("From the shelf", sheet.shelf.flat_map(it => rows_of(it.part, it.portions))),
-  ]
+pub fn write_page(edit to: BodyWriter, sheet: Sheet, batch: Str) {
+  to.add("""
+    <!doctype html><html lang="en"><meta charset="utf-8"><title>Bench sheet</title>{style}
+    <h1>Bench sheet</h1><p>Batch {batch}</p>
+    """)
+
+  write_table(edit to, "From the shelf", sheet.shelf.flat_map(it => rows_of(it.part, it.portions)))
   for kit in sheet.kits {
-    title = "{kit.count} × kit {kit.sku}, from {kit.supplier}"
-    sections.push(parts_table(title, package_rows(kit)))
+    write_table(edit to, "{kit.count} × kit {kit.sku}, from {kit.supplier}", package_rows(kit))
   }
 
   for supplier, loose in sheet.loose.group_by(it => it.supplier) {
-    sections.push(parts_table("Loose parts from {supplier}", loose.flat_map(package_rows)))
+    write_table(edit to, "Loose parts from {supplier}", loose.flat_map(package_rows))
   }
 
-  sections.push(parts_table("Unavailable", sheet.unavailable.map(shortage_row)))
-  """
-    <!doctype html><html lang="en"><meta charset="utf-8"><title>Bench sheet</title>{style}
-    <h1>Bench sheet</h1><p>Batch {batch}</p>{sections}</html>
-    """
+  write_table(edit to, "Unavailable", sheet.unavailable.map(it => {
+    Row { part: it.listed, count: it.count, bench: it.bench, job: Text(it.job) }
+  }))
+
+  to.add("</html>")
 }
 
-fn parts_table(title: Str, rows: List<Html>) -> Html {
-  if rows.is_empty() { return "" }
-  """
+data Row { part: Code, count: Int, bench: Text, job: Text = "", replaces: Text = "" }
+
+fn write_table(edit to: BodyWriter, title: Str, rows: [Row]) {
+  if rows.is_empty() { return }
+  to.add("""
     <h2>{title}</h2>
     <table>
     <thead><tr><th></th><th>Part</th><th>Count</th><th>Bench</th><th>Job</th><th>In place of</th></tr></thead>
-    <tbody>{rows}</tbody>
-    </table>
-    """
-}
+    <tbody>
+    """)
 
-fn row(part: Code, count: Int, bench: Str, job: Str, replaces: Str) -> Html {
-  "<tr><td>☐</td><td>{part}</td><td>{count}</td><td>{bench}</td><td>{job}</td><td>{replaces}</td></tr>"
-}
-
-fn rows_of(part: Code, portions: [Portion]) -> List<Html> {
-  portions.map(it => {
-    row(
-      part,
-      it.count,
-      it.bench,
-      Text(it.job),
-      if it.listed == part { "" } else { Text(it.listed) },
+  for Row { part, count, bench, job, replaces } in rows {
+    to.add(
+      "<tr><td>☐</td><td>{part}</td><td>{count}</td><td>{bench}</td><td>{job}</td><td>{replaces}</td></tr>"
     )
+  }
+
+  to.add("</tbody></table>")
+}
+
+fn rows_of(part: Code, portions: [Portion]) -> List<Row> {
+  portions.map(it => {
+    replaces = if it.listed == part { "" } else { Text(it.listed) }
+    Row { part, count: it.count, bench: it.bench, job: Text(it.job), replaces }
   })
 }
 
-fn package_rows(bought: Package) -> List<Html> {
-  var rows = List<Html>()
+fn package_rows(bought: Package) -> List<Row> {
+  var rows = List<Row>()
   for Division { part, portions, spare, .. } in bought.parts {
     rows.append(rows_of(part, portions))
-    if spare > 0 { rows.push(row(part, spare, "Spare, to the shelf", "", "")) }
+    if spare > 0 {
+      rows.push(Row { part, count: spare, bench: "Spare, to the shelf" })
+    }
   }
 
   rows
-}
-
-fn shortage_row(missing: Shortage) -> Html {
-  row(missing.listed, missing.count, missing.bench, Text(missing.job), "")
 }
