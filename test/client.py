@@ -37,8 +37,9 @@ class Shop:
         reply = connection.getresponse()
         text = reply.read()
         assert reply.status == status if status else reply.status < 300, (self.name, path, text[:300])
-        if (seconds := time.monotonic() - started) > 0.3:
-            print(f"{self.name}: {method} {path} took {seconds:.1f} s, for {len(text):,} bytes")
+        self.seconds = time.monotonic() - started
+        if self.seconds > 0.3:
+            print(f"{self.name}: {method} {path} took {self.seconds:.1f} s, for {len(text):,} bytes")
         return json.loads(text) if "json" in reply.getheader("content-type", "") else text
 
     def upload(self, rows, bench="Bench "):
