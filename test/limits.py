@@ -1,29 +1,38 @@
 #!/usr/bin/env python3
 """Tries to make one shop cost the built server far more than it sends."""
-from client import Shop, server
+import collections
+
+from client import Shop, kit, server
 
 
-def ask_about(shop, jobs, prefix="N"):
-    """Gives the shop 9,900 uncertain fits, in 150 lines that these many jobs share out."""
-    replacements = [
-        {"old_part": f"P{n % 150}", "new_part": f"{prefix}{n:030}", "is_uncertain": True} for n in range(9_900)
-    ]
-    items = [{"sku": each["new_part"], "price": 1} for each in replacements]
-    shop.call("PUT", "/suppliers/a", {"items": items, "replacements": replacements})
-    shop.upload([(line % jobs, "M", 2000, f"P{line}", 1) for line in range(150)])
+def writes_are_quick(jobs):
+    """No write takes much longer than planning does, since every other shop's writes wait for it.
 
+    The week has 9,900 uncertain fits, in 150 lines that this many jobs share out.
+    """
+    shop, seconds = Shop(f"doubtful-{jobs}"), collections.defaultdict(list)
+    replacements = [{"old_part": f"P{n % 150}", "new_part": f"{n:040}", "is_uncertain": True} for n in range(9_900)]
+    items = [kit(each["new_part"], 1, [(each["new_part"], 2)]) for each in replacements]
 
-def answers_are_quick():
-    """Every other shop's writes wait for them. Planning is the yardstick, since machines differ."""
-    shop, planning, answering = Shop("doubtful"), [], []
-    ask_about(shop, jobs=1)
-    for verdict in ["approve", "reject", "approve"]:
-        proposal = shop.call("POST", "/proposal")["id"]
-        planning.append(shop.seconds)
-        shop.call("POST", "/proposal/answers", {"proposal": proposal, verdict: list(range(9_900))})
-        answering.append(shop.seconds)
-    assert min(answering) < 5 * max(planning), (answering, planning)
+    def timed(step, reply):
+        seconds[step].append(shop.seconds)
+        return reply
+
+    for week in range(3):
+        rows = [(1_000 * week + line % jobs, "M", 2000, f"P{line}", 4 + (week == 0)) for line in range(150)]
+        timed("catalog", shop.call("PUT", "/suppliers/a", {"items": items, "replacements": replacements}))
+        shop.upload(rows)
+        answers = {"proposal": shop.call("POST", "/proposal")["id"], "approve": list(range(9_900))}
+        timed("answer", shop.call("POST", "/proposal/answers", answers))
+        timed("list again", shop.upload(rows))
+        batch = timed("plan", shop.call("POST", "/proposal"))["id"]
+        timed("accept", shop.call("POST", "/batches", {"proposal": batch}))
+        timed("deliver", shop.call("POST", f"/batches/{batch}/deliveries", {"supplier": "a"}))
+
+    for step, taken in seconds.items():
+        assert min(taken) < 5 * max(seconds["plan"]), (jobs, step, taken, seconds["plan"])
 
 
 with server():
-    answers_are_quick()
+    for jobs in [1, 10, 150]:
+        writes_are_quick(jobs)
