@@ -89,24 +89,34 @@ fn answer_fits(caller: SignedIn<Text>, request: Request, sent: Review) -> Respon
   database.write(request, caller, (state, tx) => {
     viewer = access.writing_owner(state, tx)
     questions = find(state, viewer, sent.proposal).questions
-    for (number, is_approved) in answers {
+    answered = answers.map(((number, is_approved)) => {
       question = questions.get(number) else fail error.bad_request("there's no fit number {number}")
-      save_answer(edit state, viewer, question, is_approved)
+      Answered { question, is_approved }
+    })
+
+    for job, own in answered.group_by(it => it.question.job) {
+      save_answers(edit state, viewer, job, own)
     }
 
     http.empty(204)
   })
 }
 
-fn save_answer(edit state: State, viewer: Viewer, question: Question, is_approved: Bool) {
-  key = viewer.key(Text(question.job))
-  stored = state.open_jobs.get(key) else fail list_changed(question.job)
+data Answered { question: Question, is_approved: Bool }
+
+// A job's row may be large, so it's copied and saved once for all its answers.
+fn save_answers(edit state: State, viewer: Viewer, job: Label, answered: [Answered]) {
+  key = viewer.key(Text(job))
+  stored = state.open_jobs.get(key) else fail list_changed(job)
   var open = copy viewer.open(stored)
-  if open.teardown.unit != question.unit or not open.teardown.lists(question.listed) {
-    fail list_changed(question.job)
+  for Answered { question, is_approved } in answered {
+    if open.teardown.unit != question.unit or not open.teardown.lists(question.listed) {
+      fail list_changed(job)
+    }
+
+    open.answers.get_or_insert(question.listed, Map()).put(question.new_part, is_approved)
   }
 
-  open.answers.get_or_insert(question.listed, Map()).put(question.new_part, is_approved)
   state.open_jobs.put(key, viewer.seal(open))
 }
 

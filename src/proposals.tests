@@ -119,3 +119,14 @@ test "answers are refused whole if one is unclear, or they aren't the owner's" w
     expect proposed_solenoid(ann) == "SOL-2"
   })
 }
+
+test "answers for several jobs are each stored with their own" with scenarios {
+  with_server(() => {
+    ann = busy_shop("ann")
+    _ = ann.post("/lists", week.replace("1999", "").replace("1995", ""), :text)
+    expect answer(ann, ann.post("/proposal", ""), approve: [3, 0, 2], reject: [1]).status() == 204
+    proposal = ann.post("/proposal", "")
+    expect proposal.text_at("plan.needs.0.ordered.0.part") == "SOL-2"
+    expect proposal.text_at("plan.needs.2.ordered.0.part") == "SOL-3"
+  })
+}
