@@ -33,6 +33,22 @@ def writes_are_quick(jobs):
         assert min(taken) < 5 * max(seconds["plan"]), (jobs, step, taken, seconds["plan"])
 
 
+def propose_through_hub(shop, replacements, jobs, status):
+    """Each job's 150 lines lead to HUB, and from there through these replacements."""
+    to_hub = [{"old_part": f"P{line}", "new_part": "HUB"} for line in range(150)]
+    shop.call("PUT", "/suppliers/a", {"replacements": to_hub + replacements})
+    shop.upload([(job, "M", 2000, f"P{line}", 1) for job in range(jobs) for line in range(150)])
+    shop.call("POST", "/proposal", status=status)
+    assert shop.seconds < 20
+
+
+def following_replacements_is_bounded():
+    shop = Shop("replaced")
+    other_models = [{"old_part": "HUB", "new_part": "X", "model": f"M{n}"} for n in range(199_000)]
+    propose_through_hub(shop, other_models, jobs=200, status=422)
+
+
 with server():
     for jobs in [1, 10, 150]:
         writes_are_quick(jobs)
+    following_replacements_is_bounded()
