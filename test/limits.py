@@ -44,8 +44,18 @@ def propose_through_hub(shop, replacements, jobs, status):
 
 def following_replacements_is_bounded():
     shop = Shop("replaced")
-    other_models = [{"old_part": "HUB", "new_part": "X", "model": f"M{n}"} for n in range(199_000)]
-    propose_through_hub(shop, other_models, jobs=200, status=422)
+    family = ["HUB"] + [f"{n:040}" for n in range(98)]
+    repeats = [{"old_part": "HUB", "new_part": new} for new in family[1:]] * 1_500
+    web = [{"old_part": old, "new_part": new} for old in family for new in family if old != new] * 10
+    for tangle in [repeats, web, [{**each, "is_uncertain": True} for each in web]]:
+        propose_through_hub(shop, tangle, jobs=13, status=422)
+
+    for other_unit in [{"model": "OTHER"}, {"last_year": 1999}]:
+        propose_through_hub(shop, [{"old_part": "HUB", "new_part": "X", **other_unit}] * 199_000, jobs=200, status=422)
+
+    # The most lines still have room for the most suppliers, who all list one chain of numbers.
+    chain = [{"old_part": old, "new_part": new} for old, new in zip(family[:4], family[1:])]
+    propose_through_hub(shop, chain * 100, jobs=200, status=201)
 
 
 with server():
