@@ -8,6 +8,10 @@ import ./plan { Need }
 const max_numbers = 200_000  // For all the lines of a batch together.
 const max_questions = 10_000
 
+// The budget for following a batch's replacements, which comes to a second or two. Any number may
+// have thousands of them, so the other limits don't bound this.
+const max_work = 200_000_000
+
 // Asks whether `new_part` fits a job's unit, in place of the part that was listed.
 pub data Question {
   job: Label,
@@ -25,6 +29,7 @@ pub type Findings {
   pub readonly needs: List<Need> = [],
   pub readonly questions: List<Question> = [],
   numbers: Int = 0,
+  work: Int = 0,
 }
 
 pub fn Findings.new() -> Findings { Findings {} }
@@ -96,8 +101,10 @@ pub fn Findings.add_job(
     for old_part in possible {
       for replacement in replacements.of(old_part) {
         reason = fitting.fit_of(replacement, unit)
+        @work += 1
         if reason is :wrong_unit { continue }
 
+        @work += possible.size  // Its new number is looked for among the line's others.
         (new_part, note) = (replacement.new_part, replacement.note)
         answer = given.get(new_part)
         is_open = is_worth_asking and reason is not :certain and not fits.has(new_part)
@@ -109,6 +116,8 @@ pub fn Findings.add_job(
 
     @needs.push(Need { job, bench: list.bench, listed, quantity: line.quantity, fits })
     @numbers += possible.size
-    if @numbers > max_numbers or @questions.size > max_questions { fail BatchTooLarge {} }
+    if @numbers > max_numbers or @questions.size > max_questions or @work > max_work {
+      fail BatchTooLarge {}
+    }
   }
 }
