@@ -9,8 +9,10 @@ import time
 
 
 @contextlib.contextmanager
-def server():
-    process = subprocess.Popen([os.environ["PROGRAM"]], stdout=subprocess.PIPE, stderr=open("server.log", "w"))
+def server(**settings):
+    process = subprocess.Popen(
+        [os.environ["PROGRAM"]], env=os.environ | settings, stdout=subprocess.PIPE, stderr=open("server.log", "w")
+    )
     try:
         assert process.stdout.readline(), "the server didn't start"
         yield
@@ -31,16 +33,21 @@ class Shop:
             self.call("POST", "/shop", {"name": name})
 
     def call(self, method, path, body="", status=None):
+        """Returns the reply's body, and checks that it has this status, or else that it succeeded."""
+        got, reply = self.send(method, path, body)
+        assert got == status if status else got < 300, (self.name, path, got, str(reply)[:300])
+        return reply
+
+    def send(self, method, path, body=""):
         started = time.monotonic()
         connection = http.client.HTTPConnection("127.0.0.1", int(os.environ["PORT"]), timeout=150)
         connection.request(method, path, body if isinstance(body, str) else json.dumps(body), self.headers)
         reply = connection.getresponse()
         text = reply.read()
-        assert reply.status == status if status else reply.status < 300, (self.name, path, text[:300])
         self.seconds = time.monotonic() - started
         if self.seconds > 0.3:
             print(f"{self.name}: {method} {path} took {self.seconds:.1f} s, for {len(text):,} bytes")
-        return json.loads(text) if "json" in reply.getheader("content-type", "") else text
+        return reply.status, json.loads(text) if "json" in reply.getheader("content-type", "") else text
 
     def upload(self, rows, bench="Bench "):
         """Each row is a job, its model and year, a part and a quantity."""

@@ -58,7 +58,25 @@ def following_replacements_is_bounded():
     propose_through_hub(shop, chain * 100, jobs=200, status=201)
 
 
+def batches_leave_room_for_others():
+    """Each short list orders 140 kits of 1,000 parts, all of which its batch keeps."""
+    shop, neighbor = Shop("hoarder"), Shop("neighbor")
+    kits = [kit(f"K{n}", 5, [(f"{1_000 * n + at:040}", 1) for at in range(1_000)]) for n in range(140)]
+    shop.call("PUT", "/suppliers/a", {"items": kits})
+    for week in range(100):
+        shop.upload([(week, "M", 2000, each["contents"][0]["part"], 1) for each in kits])
+        _, reply = shop.send("POST", "/batches", {"proposal": shop.call("POST", "/proposal")["id"]})
+        if "error" in reply:
+            break
+
+    assert reply.get("error") == "quota", reply.get("error")
+    neighbor.call("PUT", "/suppliers/a", {"items": kits})
+
+
 with server():
     for jobs in [1, 10, 150]:
         writes_are_quick(jobs)
     following_replacements_is_bounded()
+
+with server(STET_MEMORY="1G", DATA="small"):
+    batches_leave_room_for_others()
