@@ -1,6 +1,9 @@
 import tasks
-import server/scenarios
-import ./helpers { accept_proposal, busy_shop, hire, reviewed_proposal, week, with_server }
+import server/scenarios { TestClient }
+import ./main
+import ./helpers {
+  accept_proposal, busy_shop, hire, open_shop, reviewed_proposal, week, with_server,
+}
 
 const one_seal = `{"bench":"Left","model":"48RE","lines":[{"part":"SEAL"}]}`
 
@@ -89,5 +92,56 @@ test "whatever fails, a batch is saved whole, and a retry doesn't save it twice"
 
     expect accept_proposal(retrying, proposal).status() == 201
     expect ann.get("/stock").int_at("stock.0.count") == 7
+  })
+}
+
+// The ways that a batch can be large.
+type Bulk = lines | numbers | shelf_picks | kit_contents
+
+// Readies a shop whose batches each keep 50 part numbers or more, and returns the parts to list.
+fn Bulk.set_up(self, owner: TestClient) -> List<Text> {
+  many = List.filled_by(50, n => "P{n}")
+  replacements = many.map(part => `{"old_part":"OLD","new_part":"#"}`.replace("#", part)).join(",")
+  contents = many.map(part => `{"part":"#"}`.replace("#", part)).join(",")
+  _ = owner.put("/suppliers/a", `{"replacements":[#]}`.replace("#", replacements))
+  match self {
+    :lines => many
+    :numbers => ["OLD"]
+    :shelf_picks => {
+      _ = owner.patch("/stock", `{"stock":[#]}`.replace("#", contents.replace("}", `,"count":1}`)))
+      ["OLD"]
+    }
+    :kit_contents => {
+      _ = owner.put(
+        "/suppliers/a",
+        `{"items":[{"sku":"K","price":1,"contents":[#]}]}`.replace("#", contents),
+      )
+      ["P0"]
+    }
+  }
+}
+
+// How often a batch stores a part number, other than as a line's listed one or an item's own.
+table entries_in(bulk: Bulk) -> Int {
+  :lines        => 50
+  :numbers      => 51
+  :shelf_picks  => 101
+  :kit_contents => 52
+}
+
+test "a shop's batches stop at their quota, whatever makes them large" with scenarios {
+  bulk = each(Bulk.all)
+  scenarios.run(main.main, settings: ["BATCH_ENTRIES={3 * entries_in(bulk) + each(0, 49)}"], () => {
+    ann = open_shop("ann")
+    for job in 0..4 {
+      rows = bulk.set_up(ann).map(part => "{job},Left,48RE,2004,{part},50\n")
+      _ = ann.post("/lists", "job,bench,model,year,part,quantity\n" + rows.join(""), :text)
+      reply = accept_proposal(ann, ann.post("/proposal", ""))
+      if job < 3 { expect reply.status() == 201 } else { expect reply.text_at("error") == "quota" }
+    }
+
+    expect ann.get("/lists").int_at("lists.size") == 1
+    cy = busy_shop("cy")
+    expect accept_proposal(cy, reviewed_proposal(cy)).status() == 201
   })
 }

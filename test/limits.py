@@ -73,10 +73,34 @@ def batches_leave_room_for_others():
     neighbor.call("PUT", "/suppliers/a", {"items": kits})
 
 
+def answers_dont_pile_up():
+    """Each new catalog asks 10,000 new questions, and the lists keep the old answers."""
+    shop = Shop("fickle")
+    rows = [(job, "M", 2000, "OLD", 1) for job in range(200)]
+    shop.upload(rows)
+
+    def answer_all(catalog, status):
+        numbers = [f"{catalog}-{n}" for n in range(50)]
+        replacements = [{"old_part": "OLD", "new_part": new, "is_uncertain": True} for new in numbers]
+        shop.call("PUT", "/suppliers/a", {"items": [{"sku": numbers[0], "price": 1}], "replacements": replacements})
+        answers = {"proposal": shop.call("POST", "/proposal")["id"], "approve": list(range(10_000))}
+        shop.call("POST", "/proposal/answers", answers, status)
+
+    for catalog in range(10):
+        answer_all(catalog, 204)
+    answer_all(10, 409)
+
+    for job in range(200):
+        shop.call("DELETE", f"/lists/{job}")
+    shop.upload(rows)
+    answer_all(10, 204)
+
+
 with server():
     for jobs in [1, 10, 150]:
         writes_are_quick(jobs)
     following_replacements_is_bounded()
+    answers_dont_pile_up()
 
 with server(STET_MEMORY="1G", DATA="small"):
     batches_leave_room_for_others()
