@@ -1,19 +1,23 @@
 // Proposals that the owner has accepted.
 import error
 import json { Json }
+import settings
 import server/http { Created, Reply, Request, Response, SignedIn }
 import server/verbs { Verbs }
 import ./access { Viewer }
 import ./paging
 import ./parts { Code, Label }
 import ./plan_view { PlanView }
-import ./planning/plan { Line }
+import ./planning/plan { Line, Plan }
 import ./planning/promises { promised, promised_to }
 import ./proposals
 import ./state { Batch, database, Proposal, State }
 import ./stock
 
 const max_batches = 5_000
+
+// How much a shop's batches may hold between them. They're kept in memory for good.
+pub data Quota { entries: Int }
 
 pub fn add_routes(edit router: http.Router<Text>) {
   router.read("GET /batches", list)
@@ -103,6 +107,22 @@ fn save(edit state: State, viewer: Viewer, id: Str, take proposal: Proposal, now
   batch
 }
 
+fn check_has_room(state: State, viewer: Viewer, made: Plan) {
+  if state.batches.count_under(viewer.shop()) >= max_batches {
+    fail error.conflict("a shop has at most {max_batches} batches", code: "quota")
+  }
+
+  var entries = made.entry_count()
+  for row in state.batches.all().under(viewer.shop()) {
+    entries += viewer.open(row.value()).plan.entry_count()
+  }
+
+  most = settings.Given<Quota>.get().entries
+  if entries > most {
+    fail error.conflict("a shop's batches hold at most {most} part numbers", code: "quota")
+  }
+}
+
 data Acceptance is Json { proposal: Text }
 
 // A batch keeps its proposal's id, so an owner who gets no reply can look for it.
@@ -113,11 +133,8 @@ fn accept(caller: SignedIn<Text>, request: Request, sent: Acceptance) -> Respons
       fail error.conflict("that proposal has been accepted already", code: "accepted")
     }
 
-    if state.batches.count_under(viewer.shop()) >= max_batches {
-      fail error.conflict("a shop has at most {max_batches} batches", code: "quota")
-    }
-
     proposal = proposals.find(state, viewer, id)
+    check_has_room(state, viewer, proposal.plan)
     batch = save(edit state, viewer, id, proposal, tx.now)
     Created(view_of(id, batch)).respond()
   })

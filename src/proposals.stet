@@ -14,6 +14,9 @@ import ./planning/review { Findings, Question }
 import ./refusals { about_job }
 import ./state { database, Proposal, State }
 
+// In all of a shop's open lists, which keep answers about numbers that the catalogs have dropped.
+const max_answers = 100_000
+
 pub fn add_routes(edit router: http.Router<Text>) {
   router.with(http.Options { max_body: 1 << 20, time_limit: 120s, cpu: 5s }, group => {
     group.write("POST /proposal", propose)
@@ -98,6 +101,7 @@ fn answer_fits(caller: SignedIn<Text>, request: Request, sent: Review) -> Respon
       save_answers(edit state, viewer, job, own)
     }
 
+    check_answer_quota(state, viewer)
     http.empty(204)
   })
 }
@@ -118,6 +122,21 @@ fn save_answers(edit state: State, viewer: Viewer, job: Label, answered: [Answer
   }
 
   state.open_jobs.put(key, viewer.seal(open))
+}
+
+fn check_answer_quota(state: State, viewer: Viewer) {
+  var count = 0
+  for row in state.open_jobs.all().under(viewer.shop()) {
+    stored = row.value()
+    for _, given in viewer.open(stored).answers { count += given.size }
+  }
+
+  if count > max_answers {
+    fail error.conflict(
+      "a shop's lists keep at most {max_answers} answers, so withdraw some and upload them again",
+      code: "quota",
+    )
+  }
 }
 
 fn list_changed(job: Label) -> error.Error {

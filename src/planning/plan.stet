@@ -33,6 +33,12 @@ pub fn Plan.total(self) -> Money {
   @purchases.sum(purchase => purchase.cost())
 }
 
+// What the plan counts for in its shop's quota, once it's accepted.
+pub fn Plan.entry_count(self) -> Int {
+  @lines.sum(line => line.need.fits.size + line.picks.size)
+    + @purchases.sum(purchase => purchase.offer.contents.size)
+}
+
 // It gets just its quantity, in parts that fit, apart from the pieces that are unavailable.
 pub spec fn Line.is_covered(self) -> Bool {
   @picks.sum(pick => pick.count) + @unavailable == @need.quantity
