@@ -1,5 +1,5 @@
 import server/scenarios { TestClient }
-import ./helpers { answer, busy_shop, hire, open_shop, week, with_server }
+import ./helpers { acme_catalog, answer, busy_shop, hire, open_shop, week, with_server }
 
 test "a proposal follows replacements, uses the shelf and shares a kit" with scenarios {
   with_server(() => {
@@ -128,5 +128,16 @@ test "answers for several jobs are each stored with their own" with scenarios {
     proposal = ann.post("/proposal", "")
     expect proposal.text_at("plan.needs.0.ordered.0.part") == "SOL-2"
     expect proposal.text_at("plan.needs.2.ordered.0.part") == "SOL-3"
+  })
+}
+
+test "the owner sees a replacement's years, even if its supplier has another doubt" with scenarios {
+  with_server(() => {
+    ann = busy_shop("ann")
+    _ = ann.put("/suppliers/acme", acme_catalog.replace("1997", `1997, "is_uncertain": true`))
+    _ = ann.post("/lists", week.replace("1999", ""), :text)
+    proposal = ann.post("/proposal", "")
+    expect proposal.text_at("uncertain_fits.0.reason") == "supplier_unsure"
+    expect proposal.json_at("uncertain_fits.0.first_year") == "1997"
   })
 }
