@@ -141,3 +141,24 @@ test "the owner sees a replacement's years, even if its supplier has another dou
     expect proposal.json_at("uncertain_fits.0.first_year") == "1997"
   })
 }
+
+test "a question shows its replacement's years and note, whatever the doubt is" with scenarios {
+  (first, last) = (each("null", "1997"), each("null", "2003"))
+  (is_uncertain, year) = (each(true, false), each("", "1999"))
+  replacement = `"first_year":` + first + `,"last_year":` + last + `,"note":"Long","is_uncertain":`
+  with_server(() => {
+    ann = busy_shop("ann")
+    catalog = acme_catalog.replace(`"first_year": 1997`, "{replacement}{is_uncertain}")
+    expect ann.put("/suppliers/acme", catalog).status() == 204
+    _ = ann.post("/lists", week.replace("1999", year), :text)
+
+    proposal = ann.post("/proposal", "")
+    is_in_doubt = is_uncertain or (year == "" and (first != "null" or last != "null"))
+    expect (proposal.text_at("uncertain_fits.0.new_part") == "SOL-2") == is_in_doubt
+    if is_in_doubt {
+      expect proposal.json_at("uncertain_fits.0.first_year") == first
+      expect proposal.json_at("uncertain_fits.0.last_year") == last
+      expect proposal.text_at("uncertain_fits.0.note") == "Long"
+    }
+  })
+}
