@@ -151,6 +151,8 @@ data QuestionView {
   listed: Code,
   old_part: Code,
   new_part: Code,
+  first_year: Year?,
+  last_year: Year?,
   reason: Fit,
   note: Text,
   is_approved: Bool?,
@@ -167,8 +169,19 @@ data ProposalView is Json {
 
 fn view_of(id: Str, proposal: Proposal, is_current: Bool) -> ProposalView {
   uncertain_fits = List.filled_by(proposal.questions.size, number => {
-    Question { job, unit, listed, old_part, new_part, reason, note, answer } =
-      proposal.questions[number]
+    Question {
+      job,
+      unit,
+      listed,
+      old_part,
+      new_part,
+      first_year,
+      last_year,
+      reason,
+      note,
+      answer,
+    } = proposal.questions[number]
+
     (model, year) = (unit.model, unit.year)
     QuestionView {
       number,
@@ -178,6 +191,8 @@ fn view_of(id: Str, proposal: Proposal, is_current: Bool) -> ProposalView {
       listed,
       old_part,
       new_part,
+      first_year,
+      last_year,
       reason,
       note,
       is_approved: answer,

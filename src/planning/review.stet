@@ -1,6 +1,6 @@
 // Works out which numbers may be used for each line, and which fits the owner has to decide.
-import ../catalog { Note, Piece }
-import ../parts { Code, Label }
+import ../catalog { Note, Piece, Replacement }
+import ../parts { Code, Label, Year }
 import ../teardown { Teardown, Unit }
 import ./fitting { Answers, Fit, Replacements }
 import ./plan { Need }
@@ -22,6 +22,9 @@ pub data Question {
   reason: Fit,
   note: Note,
   answer: Bool?,
+  // The replacement's years, which an approval vouches for if the unit's own isn't known.
+  first_year: Year? = none,
+  last_year: Year? = none,
 }
 
 // The questions include those that have been answered, so that the owner can change their mind.
@@ -105,11 +108,22 @@ pub fn Findings.add_job(
         if reason is :wrong_unit { continue }
 
         @work += possible.size  // Its new number is looked for among the line's others.
-        (new_part, note) = (replacement.new_part, replacement.note)
+        Replacement { new_part, note, first_year, last_year, .. } = replacement
         answer = given.get(new_part)
         is_open = is_worth_asking and reason is not :certain and not fits.has(new_part)
         if (is_open or answer is not none) and asked.add(new_part) {
-          @questions.push(Question { job, unit, listed, old_part, new_part, reason, note, answer })
+          @questions.push(Question {
+            job,
+            unit,
+            listed,
+            old_part,
+            new_part,
+            reason,
+            note,
+            answer,
+            first_year,
+            last_year,
+          })
         }
       }
     }
