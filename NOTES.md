@@ -13,6 +13,19 @@ The spec is a short brief, so these were decided without the owner.
 - **What does an order cost?** Its prices alone. Shipping, minimum orders, core charges and limits
   on a supplier's own stock aren't counted.
 - **What happens to an unavailable part?** It's listed in its batch, and isn't carried over.
+- **May approvals for a unit with no year contradict each other?** They may. Each question shows its
+  replacement's years, but the owner can approve one that's up to 1996 and another that's from 1997.
+  The alternative is to ask once for the unit's year.
+- **Should a question show every supplier's doubt?** If several replacements lead a line to one number,
+  it shows the years and note of the first, and the answer stands for them all, even after a new catalog.
+- **Who reads an order's CSV?** A person with a spreadsheet, so 007 is written '007, which a supplier's
+  program wouldn't know. A spreadsheet still takes a sku such as MAR1 for a date. Marking those would
+  mark SOL-2 as well. The batch's JSON has the exact skus, as an xlsx file could.
+- **Should a delivery go over the stock's quota?** It's refused until the owner makes room, so an order
+  with over 100,000 different spare parts can never be recorded.
+- **How long are batches kept?** For as long as the shop, so one that reaches its quota can't accept more.
+  The alternative is to remove old ones.
+- **Who may open a shop?** Anyone. Quotas are by shop, so several accounts can still fill the server.
 
 ## Rules that must always hold
 1. Every part that I listed comes from the shelf, is ordered, or is listed as unavailable.
@@ -30,10 +43,10 @@ The spec is a short brief, so these were decided without the owner.
 9. Accepting a batch takes just its shelf pieces off the stock, and a delivery adds just its spares,
    once.
 10. Nobody outside my shop sees or changes its data, and only its owner sees prices.
+11. What one shop can store is limited, and all of it goes when its owner deletes their account.
 
 ## Other rules
-- A person owns or works in one shop at a time. When an owner deletes their account, the shop and
-  all its data go too.
+- A person owns or works in one shop at a time.
 - An invitation works once, within a week. When a rebuilder leaves or is dismissed, the shop's open
   invitations are withdrawn.
 - Everyone in a shop sees its lists, but only a list's author or the owner can replace or withdraw it.

@@ -83,7 +83,8 @@ Staff are the owner and the rebuilders. A year may be left out if it isn't known
 models, jobs and suppliers ignore case, but not punctuation. `GET /stock` and `GET /batches` come in
 pages, with `?limit=` and `?from=`, which takes the last page's `next`. An error has an `error` code
 and a `message`. A write that repeats an `Idempotency-Key` header isn't done again. In an order's
-CSV, a sku that a spreadsheet would change, such as 007, starts with an apostrophe.
+CSV, a sku that a spreadsheet would take for a formula or change as a number, such as 007 or 12-345,
+starts with an apostrophe.
 
 The search for kits has a budget. A plan's `is_cheapest` is true if it ruled out every other order.
 Otherwise the plan is the best that it found, which is still no dearer than buying loose. An
@@ -91,7 +92,13 @@ ordinary week takes under a second, and the worst that we've tried about 13 seco
 
 A shop may have 200 open lists of 150 different parts, 100 suppliers with 200,000 parts and
 replacements between them, 100,000 parts in stock and 5,000 batches. One listed part may lead to 100
-numbers, and one batch to 200,000 numbers and 10,000 uncertain fits.
+numbers, and one batch to 200,000 numbers and 10,000 uncertain fits. Following the replacements has a
+budget too, with room for 100 suppliers to list a chain of five numbers for every line. A week that's
+over one of those four limits gets `too_large`. The open lists keep at most 100,000 answers.
+
+A shop's batches hold at most 5,000,000 part numbers between them, counting each number that fits a
+line, each that it gets, and each in an ordered item. That's about 30 years of 30 jobs a week, and
+800 MB of memory. The setting `BATCH_ENTRIES` changes it.
 
 ## What's proved, checked and tested
 
@@ -101,7 +108,8 @@ numbers, and one batch to 200,000 numbers and 10,000 uncertain fits.
   repeated parts loses no piece.
 - A need's numbers are the listed one and all that it leads to, by the catalogs' replacements for that
   unit's model and year. An uncertain one needs the owner's stored approval, and a rejected one is
-  never among them. Storing each answer with the right line is only tested.
+  never among them. It's only tested that each answer is the owner's, is stored with the right line,
+  and is dropped when the unit changes.
 - Sharing pieces out never loses or invents one. That each move has the pieces for it is checked as
   it runs.
 - The price that a piece is compared with is the lowest loose price of any number that fits. If none
@@ -143,13 +151,15 @@ passes keeps these rules, but only tested that the planner's plans pass.
 - Each order is delivered at most once. A change that accepts a batch or records a delivery moves the
   stock by just those shelf pieces or spares, and the stock never goes below zero.
 - Any change to the lists, stock or catalogs raises the shop's revision, which never goes back.
-- A rebuilder joins only by an invitation.
+- A rebuilder joins only by using up an invitation. That it's theirs, and in time, is only tested.
 
 **Only tested**
 - That `is_cheapest` and `loose_total` are right, and that as few pieces as possible are unavailable,
   against a model that tries everything in small shops.
 - That a valid week is accepted, and the stock stays right from week to week, with races, crashes and
   retries.
+- That a large shop can be deleted, a large sheet prints, and a shop stays within its limits.
+  slow/closing.py deletes a shop with a million jobs, and isn't run with the other tests.
 - Which fits the owner is asked about, reading spreadsheets, saving an uploaded list, a plan's `needs`
   as they're shown, and the errors' codes.
 - That no reply depends on another shop's batch, or a rebuilder's on a price. The sheet does show
