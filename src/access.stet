@@ -4,6 +4,7 @@ import error
 import server/http
 import server/private_rows { Private, Reader }
 import server/saved_state { Tx }
+import server/store
 import ./state { OpenJob, Rebuilder, ShopTable, State }
 
 pub type Role = owner | rebuilder
@@ -74,7 +75,11 @@ pub fn Viewer.open<T>(self, row: Private<T>) -> read T {
 }
 
 // What's in the shop's row with this id, for claims.
-pub spec fn Viewer.row_of<T: Copy + Owned>(self, rows: ShopTable<T>, id: Str) -> T? {
+pub spec fn Viewer.row_of<T: Copy + Owned, By: store.Indexes<(Text, Text), Private<T>>>(
+  self,
+  rows: ShopTable<T, By>,
+  id: Str,
+) -> T? {
   (try rows.row((@reader.owner, id))).read(@reader)
 }
 

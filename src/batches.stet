@@ -112,11 +112,7 @@ fn check_has_room(state: State, viewer: Viewer, made: Plan) {
     fail error.conflict("a shop has at most {max_batches} batches", code: "quota")
   }
 
-  var entries = made.entry_count()
-  for row in state.batches.all().under(viewer.shop()) {
-    entries += viewer.open(row.value()).plan.entry_count()
-  }
-
+  entries = state.batches.sum_by(it => it.entries, viewer.shop()) + made.entry_count()
   most = settings.Given<Quota>.get().entries
   if entries > most {
     fail error.conflict("a shop's batches hold at most {most} part numbers", code: "quota")

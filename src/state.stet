@@ -36,8 +36,19 @@ pub ByInviter is store.Indexes<Text, Invitation> {
   fn add_keys(edit self, _hash: Text, invitation: Invitation) { @shop.add(invitation.shop) }
 }
 
+// Adds up what each shop's batches hold, for its quota.
+pub data Held { entries: store.Index<Text> }
+
+pub Held is store.Indexes<(Text, Text), Private<Batch>> {
+  fn add_keys(edit self, _key: (Text, Text), row: Private<Batch>) {
+    count = row.read_for_index(@entries).plan.entry_count()
+    @entries.add_amount(row.owner, count)
+  }
+}
+
 // Each key begins with the id of the shop that owns the row.
-pub type ShopTable<T: Copy + Owned> = store.Table<(Text, Text), Private<T>>
+pub type ShopTable<T: Copy + Owned, By: store.Indexes<(Text, Text), Private<T>> = store.NoIndexes> =
+  store.Table<(Text, Text), Private<T>, store.InMemory, By>
 
 // A shop's id is its owner's member id. A `Private` row belongs to a shop, and can only be read
 // through access.stet.
@@ -56,7 +67,7 @@ pub type State {
   // By shop and id.
   pub proposals: ShopTable<Proposal> = store.Table(),
   // By shop and id.
-  pub batches: ShopTable<Batch> = store.Table(),
+  pub batches: ShopTable<Batch, Held> = store.Table(),
   // The id of each job's batch, by shop and job number.
   pub ordered_jobs: ShopTable<Text> = store.Table(),
   // The suppliers who have delivered, by shop and batch.
@@ -241,9 +252,9 @@ pub State is saved_state.Stored {
 }
 
 // Returns whether every row that changed is this shop's.
-fn changes_only<T: Copy + Owned + Equal>(
-  rows: ShopTable<T>,
-  before: ShopTable<T>,
+fn changes_only<T: Copy + Owned + Equal, By: store.Indexes<(Text, Text), Private<T>>>(
+  rows: ShopTable<T, By>,
+  before: ShopTable<T, By>,
   shop: Str,
 ) -> Bool {
   rows.all_changes(before, ((owner, _), _, row) => {
@@ -252,9 +263,9 @@ fn changes_only<T: Copy + Owned + Equal>(
 }
 
 // Returns whether no row was changed or removed, unless its shop has gone.
-fn only_grows<T: Copy + Owned + Equal>(
-  rows: ShopTable<T>,
-  before: ShopTable<T>,
+fn only_grows<T: Copy + Owned + Equal, By: store.Indexes<(Text, Text), Private<T>>>(
+  rows: ShopTable<T, By>,
+  before: ShopTable<T, By>,
   after: State,
 ) -> Bool {
   rows.all_changes(before, ((shop, _), was, _) => was is none or not after.shops.has(shop))
