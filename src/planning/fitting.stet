@@ -52,10 +52,9 @@ fn may_use(replacement: Replacement, unit: Unit, answers: Answers, approves_rest
     result == (vouches_for(replacement, unit) or answers.has(replacement.new_part) or approves_rest)
   }
 
-  answer = answers.get(replacement.new_part)
   match fit_of(replacement, unit) {
-    :certain => answer else true
-    :year_unknown | :supplier_unsure => answer else approves_rest
+    :certain => answers.get(replacement.new_part) else true
+    :year_unknown | :supplier_unsure => answers.get(replacement.new_part) else approves_rest
     :wrong_unit => false
   }
 }
