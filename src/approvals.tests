@@ -1,0 +1,70 @@
+// What an answer about an uncertain fit covers. approvals_model.tests draws more such cases.
+import server/scenarios { Reply, TestClient }
+import ./helpers { answer, open_shop, with_server }
+
+const plug = `{"old_part":"SOL","new_part":"SOL-L","is_uncertain":true,"note":"Check the plug"}`
+
+const acme_items = `
+  [{"sku":"PUMP-E","price":80},{"sku":"PUMP-F","price":70},{"sku":"SOL-L","price":40}]
+  `
+
+fn announce(owner: TestClient, supplier: Str, replacements: [Str], items: Str = "[]") {
+  catalog = `{"items":` + items + `,"replacements":[` + replacements.join(",") + "]}"
+  expect owner.put("/suppliers/{supplier}", catalog).status() == 204
+}
+
+fn upload(owner: TestClient, parts: Str, year: Str = "", model: Str = "4L60E", job: Str = "101") {
+  rows = parts.words().map(part => "{job},Left,{model},{year},{part},1\n")
+  expect owner.post("/lists", "job,bench,model,year,part,quantity\n" + rows.join(""), :text)
+      .status()
+    == 200
+}
+
+// Returns the owner of a shop whose job 101 lists these parts.
+fn shop_with(replacements: [Str], parts: Str, year: Str = "") -> TestClient {
+  owner = open_shop("ann")
+  announce(owner, "acme", replacements, acme_items)
+  upload(owner, parts, year)
+  owner
+}
+
+fn propose(owner: TestClient) -> Reply { owner.post("/proposal", "") }
+
+// Approves each fit of a new proposal, and returns that proposal.
+fn approve_all(owner: TestClient) -> Reply {
+  proposal = propose(owner)
+  numbers = List.filled_by(proposal.int_at("uncertain_fits.size"), number => Int(number))
+  expect answer(owner, proposal, approve: numbers).status() == 204
+  proposal
+}
+
+// A new proposal's `is_approved` for its first fit, and its total.
+fn outcome(owner: TestClient) -> Text {
+  proposal = propose(owner)
+  "{proposal.json_at("uncertain_fits.0.is_approved")} {proposal.json_at("plan.total")}"
+}
+
+fn is_refused(reply: Reply, code: Str) -> Bool {
+  reply.status() == 409 and reply.text_at("error") == code
+}
+
+test "an approval goes when the model changes, and can't be given late" with scenarios {
+  with_server(() => {
+    ann = shop_with([plug], "SOL", "1999")
+    about_4l60e = approve_all(ann)
+    upload(ann, "SOL", "1999", "4L80E")
+    expect is_refused(answer(ann, about_4l60e, approve: [0]), "stale")
+    expect outcome(ann) == "null 0.00"
+  })
+}
+
+test "an approval goes when its part is no longer listed, and can't be given late" with scenarios {
+  with_server(() => {
+    ann = shop_with([plug], "SOL", "1999")
+    about_solenoid = approve_all(ann)
+    upload(ann, "BAND", "1999")
+    expect is_refused(answer(ann, about_solenoid, approve: [0]), "stale")
+    upload(ann, "SOL", "1999")
+    expect outcome(ann) == "null 0.00"
+  })
+}

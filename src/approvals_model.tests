@@ -1,0 +1,215 @@
+// Takes a shop through random catalogs, lists, proposals and answers, and compares the server with
+// a plain model. The model is written from the owner's rules, and shares no code with the server.
+import json { Json }
+import random { Rng }
+import server/scenarios { TestClient }
+import ./helpers { open_shop, with_server }
+
+// A and B get listed. Each later letter is sold for less, so a line orders the last that fits it.
+const items = `[{"sku":"C","price":3},{"sku":"D","price":2},{"sku":"E","price":1}]`
+const sold: List<Text> = ["C", "D", "E"]
+
+data Swap is Json {
+  old_part: Text,
+  new_part: Text,
+  model: Text?,
+  first_year: Int?,
+  last_year: Int?,
+  is_uncertain: Bool,
+  note: Text,
+}
+
+data Unit { model: Text, year: Int? }
+
+fn Swap.applies_to(self, unit: Unit) -> Bool {
+  (@model else unit.model) == unit.model
+    and (unit.year is not some(year) or (@first_year else 0) <= year <= (@last_year else 9999))
+}
+
+fn Swap.is_sure_for(self, unit: Unit) -> Bool {
+  not @is_uncertain and (unit.year is not none or (@first_year is none and @last_year is none))
+}
+
+// The parts of a proposal that the model looks at.
+data Question {
+  number: Int,
+  job: Text,
+  model: Text,
+  year: Int?,
+  listed: Text,
+  new_part: Text,
+  is_approved: Bool?,
+}
+
+data Ordered { part: Text }
+data Need { job: Text, listed: Text, ordered: List<Ordered> }
+data Plan { needs: List<Need> }
+data Proposal is Json { id: Text, uncertain_fits: List<Question>, plan: Plan }
+
+// `answers` are by the new number.
+data Line { listed: Text, answers: Map<Text, Bool> = Map() }
+data Job { unit: Unit, lines: List<Line> }
+
+data Shop {
+  owner: TestClient,
+  catalogs: Map<Text, List<Swap>> = Map(),
+  jobs: Map<Text, Job> = Map(),
+  latest: Proposal? = none,
+}
+
+fn Shop.swaps_for(self, unit: Unit) -> List<Swap> {
+  @catalogs.values().flat_map(swaps => swaps.filter(swap => swap.applies_to(unit)))
+}
+
+fn Shop.reach(self, listed: Str, unit: Unit, may_use: fn(Swap) -> Bool) -> Set<Text> {
+  var found = Set.of([Text(listed)])
+  for _ in 0..4 {
+    for swap in @swaps_for(unit) {
+      if found.has(swap.old_part) and may_use(swap) { found.add(swap.new_part) }
+    }
+  }
+
+  found
+}
+
+// The numbers that the line could reach if the owner approved all that they haven't rejected.
+fn Shop.possible(self, line: Line, unit: Unit) -> Set<Text> {
+  @reach(line.listed, unit, swap => line.answers.get(swap.new_part) != false)
+}
+
+fn Shop.fits(self, listed: Str, unit: Unit, answers: Map<Text, Bool>) -> Set<Text> {
+  @reach(listed, unit, swap => answers.get(swap.new_part) else swap.is_sure_for(unit))
+}
+
+fn Shop.check_line(self, job: Str, line: Line, unit: Unit, proposal: Proposal) {
+  answers = line.answers
+  (possible, fits) = (@possible(line, unit), @fits(line.listed, unit, answers))
+  needs = proposal.plan.needs.filter(need => need.job == job and need.listed == line.listed)
+  expect needs.size == 1
+  expect needs[0].ordered.map(it => it.part) == sold.filter(part => fits.has(part)).last_items(1)
+
+  is_worth_asking = sold.any(part => possible.has(part) and not fits.has(part))
+  var due = Map<Text, Bool?>()
+  for swap in @swaps_for(unit).filter(swap => possible.has(swap.old_part)) {
+    is_open = is_worth_asking and not swap.is_sure_for(unit) and not fits.has(swap.new_part)
+    if is_open or answers.has(swap.new_part) { due[swap.new_part] = answers.get(swap.new_part) }
+  }
+
+  asked = proposal.uncertain_fits.filter(it => it.job == job and it.listed == line.listed)
+  expect asked.size == due.size and Map.of(asked, it => (it.new_part, it.is_approved)) == due
+}
+
+fn Shop.propose(edit self) {
+  proposal = json.decode<Proposal>(@owner.post("/proposal", "").body)
+  for name, job in @jobs {
+    for line in job.lines { @check_line(name, line, job.unit, proposal) }
+  }
+
+  @latest = proposal
+}
+
+// The question is the latest proposal's, however much has changed since.
+fn Shop.answer(edit self, id: Str, question: Question, is_approved: Bool) {
+  verb = if is_approved { "approve" } else { "reject" }
+  body = json.object().put("proposal", id).put(verb, [question.number]).finish()
+  reply = @owner.post("/proposal/answers", body)
+
+  edit job = @jobs.get(question.job) else panic("no job is withdrawn")
+  is_same_unit = job.unit == Unit { model: question.model, year: question.year }
+  if is_same_unit and job.lines.find_where(it => it.listed == question.listed) is some(at) {
+    expect reply.status() == 204
+    job.lines[at].answers[question.new_part] = is_approved
+  } else {
+    expect reply.status() == 409 and reply.text_at("error") == "stale"
+  }
+}
+
+fn Shop.answer_some(edit self, edit rng: Rng) {
+  proposal = copy @latest else return
+  for question in proposal.uncertain_fits {
+    if rng.below(4) > 0 { @answer(proposal.id, question, rng.below(6) > 0) }
+  }
+}
+
+fn pick<T: Copy>(edit rng: Rng, choices: List<T>) -> T { choices[rng.below(choices.size)] }
+
+fn draw_swap(edit rng: Rng) -> Swap {
+  route = pick<Text>(edit rng, ["AC", "AC", "AD", "BD", "BE", "BE", "CD", "CE", "DC", "DE", "EA"])
+  (first_year, last_year) = pick<(Int?, Int?)>(edit rng, [
+    (none, none),
+    (none, none),
+    (none, 1996),
+    (none, 1997),
+    (1997, none),
+    (2001, 2005),
+  ])
+
+  Swap {
+    old_part: route[..1],
+    new_part: route[1..],
+    model: pick<Text?>(edit rng, [none, none, none, "4L60E"]),
+    first_year,
+    last_year,
+    is_uncertain: rng.below(3) == 0,
+    note: pick<Text>(edit rng, ["", "", "Check the plug"]),
+  }
+}
+
+// Adds a replacement to a catalog, drops one, or both.
+fn Shop.change_catalog(edit self, edit rng: Rng) {
+  supplier = pick<Text>(edit rng, ["acme", "best"])
+  edit swaps = @catalogs.get_or_insert(supplier, [])
+  if rng.below(5) < swaps.size { _ = swaps.remove(rng.below(swaps.size)) }
+  if rng.below(5) > 0 { swaps.push(draw_swap(edit rng)) }
+  catalog = `{"items":` + items + `,"replacements":` + json.encode(swaps) + "}"
+  expect @owner.put("/suppliers/{supplier}", catalog).status() == 204
+}
+
+fn Shop.upload(edit self, name: Str, unit: Unit, parts: Str) {
+  var lines = parts.words().map(listed => Line { listed })
+  if @jobs.get(name) is some(earlier) and earlier.unit == unit {
+    for edit line in lines {
+      if earlier.lines.first_where(it => it.listed == line.listed) is some(same) {
+        line = copy same
+      }
+    }
+  }
+
+  year = unit.year.map(it => "{it}") else ""
+  rows = lines.map(line => "{name},Left,{unit.model},{year},{line.listed},1\n").join("")
+  expect @owner.post("/lists", "job,bench,model,year,part,quantity\n{rows}", :text).status() == 200
+  @jobs[name] = Job { unit, lines }
+}
+
+// Most uploads keep the unit, and the rest change just its model or just its year.
+fn Shop.change_list(edit self, edit rng: Rng) {
+  name = pick(edit rng, @jobs.keys())
+  var unit = copy @jobs.get(name)?.unit else panic("it's one of the keys")
+  match rng.below(4) {
+    0 => unit.model = pick<Text>(edit rng, ["4L60E", "4L80E"])
+    1 => unit.year = pick<Int?>(edit rng, [none, none, none, 1996, 1997])
+    else => {}
+  }
+
+  @upload(name, unit, pick<Text>(edit rng, ["A B", "B A", "A", "B"]))
+}
+
+test "answers count just when the owner's rules say so" (seed: u64) with scenarios {
+  set_time_limit(5m)
+  with_server(() => {
+    var rng = random.new(seed), shop = Shop { owner: open_shop("ann") }
+    for name in ["101", "102"] {
+      shop.upload(name, Unit { model: "4L60E", year: none }, "A B")
+    }
+
+    for _ in 0..6 { shop.change_catalog(edit rng) }
+    for _ in 0..150 {
+      match rng.below(9) {
+        0 | 1 => shop.change_catalog(edit rng)
+        2 | 3 => shop.change_list(edit rng)
+        4 | 5 => shop.answer_some(edit rng)
+        else => shop.propose()
+      }
+    }
+  })
+}
