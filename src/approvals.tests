@@ -68,3 +68,20 @@ test "an approval goes when its part is no longer listed, and can't be given lat
     expect outcome(ann) == "null 0.00"
   })
 }
+
+test "a question shows each supplier's warning, once" with scenarios {
+  with_server(() => {
+    ann = shop_with([plug], "SOL", "1999")
+    announce(ann, "best", [plug])
+    announce(ann, "core", [plug.replace("Check the plug", "Not with the PWM valve body")])
+    proposal = propose(ann)
+    expect proposal.contains("Not with the PWM valve body")
+    expect proposal.int_at("uncertain_fits.size") == 1
+    expect proposal.text_at("uncertain_fits.0.note") == "Check the plug"
+
+    doubt =
+      `{"old_part":"SOL","first_year":null,"last_year":null,"reason":"supplier_unsure","note":`
+    expect proposal.json_at("uncertain_fits.0.doubts")
+      == "[" + doubt + `"Check the plug"},` + doubt + `"Not with the PWM valve body"}]`
+  })
+}
