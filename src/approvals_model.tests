@@ -31,6 +31,8 @@ fn Swap.is_sure_for(self, unit: Unit) -> Bool {
 }
 
 // The parts of a proposal that the model looks at.
+data Doubt { old_part: Text, first_year: Int?, last_year: Int?, reason: Text, note: Text }
+
 data Question {
   number: Int,
   job: Text,
@@ -39,6 +41,7 @@ data Question {
   listed: Text,
   new_part: Text,
   is_approved: Bool?,
+  doubts: List<Doubt>,
 }
 
 data Ordered { part: Text }
@@ -81,6 +84,20 @@ fn Shop.fits(self, listed: Str, unit: Unit, answers: Map<Text, Bool>) -> Set<Tex
   @reach(listed, unit, swap => answers.get(swap.new_part) else swap.is_sure_for(unit))
 }
 
+fn Shop.doubts(self, line: Line, unit: Unit, new_part: Str) -> Set<Doubt> {
+  possible = @possible(line, unit)
+  var doubts = Set<Doubt>()
+  for swap in @swaps_for(unit) {
+    if swap.new_part == new_part and possible.has(swap.old_part) and not swap.is_sure_for(unit) {
+      Swap { old_part, first_year, last_year, note, .. } = swap
+      reason = if swap.is_uncertain { "supplier_unsure" } else { "year_unknown" }
+      doubts.add(Doubt { old_part, first_year, last_year, reason, note })
+    }
+  }
+
+  doubts
+}
+
 fn Shop.check_line(self, job: Str, line: Line, unit: Unit, proposal: Proposal) {
   answers = line.answers
   (possible, fits) = (@possible(line, unit), @fits(line.listed, unit, answers))
@@ -97,6 +114,10 @@ fn Shop.check_line(self, job: Str, line: Line, unit: Unit, proposal: Proposal) {
 
   asked = proposal.uncertain_fits.filter(it => it.job == job and it.listed == line.listed)
   expect asked.size == due.size and Map.of(asked, it => (it.new_part, it.is_approved)) == due
+  for question in asked {
+    doubts = @doubts(line, unit, question.new_part)
+    expect question.doubts.size == doubts.size and Set.of(question.doubts) == doubts
+  }
 }
 
 fn Shop.propose(edit self) {
