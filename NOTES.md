@@ -16,8 +16,6 @@ The spec is a short brief, so these were decided without the owner.
 - **May approvals for a unit with no year contradict each other?** They may. Each question shows its
   replacement's years, but the owner can approve one that's up to 1996 and another that's from 1997.
   The alternative is to ask once for the unit's year.
-- **Should a question show every supplier's doubt?** If several replacements lead a line to one number,
-  it shows the years and note of the first, and the answer stands for them all, even after a new catalog.
 - **Who reads an order's CSV?** A person with a spreadsheet, so 007 is written '007, which a supplier's
   program wouldn't know. A spreadsheet still takes a sku such as MAR1 for a date. Marking those would
   mark SOL-2 as well. The batch's JSON has the exact skus, as an xlsx file could.
@@ -58,6 +56,9 @@ The spec is a short brief, so these were decided without the owner.
 - One line may get a mix of the numbers that fit it.
 - The owner isn't asked about a line's uncertain fits if none of the numbers that they lead to is on
   the shelf or sold.
+- A question's `doubts` has every replacement to its new number that's uncertain for the unit, from any
+  number that the line could reach if the owner approved all that they haven't rejected. Identical
+  ones appear once. Its other fields describe the first replacement that was found.
 - Any change to a shop's lists, stock or catalogs makes its proposal stale, even a new list.
 - An answer is about one listed part of one job. It's kept when the list is uploaded again, unless
   the model or the year changes, or the part is no longer listed.

@@ -92,9 +92,10 @@ ordinary week takes under a second, and the worst that we've tried about 13 seco
 
 A shop may have 200 open lists of 150 different parts, 100 suppliers with 200,000 parts and
 replacements between them, 100,000 parts in stock and 5,000 batches. One listed part may lead to 100
-numbers, and one batch to 200,000 numbers and 10,000 uncertain fits. Following the replacements has a
-budget too, with room for 100 suppliers to list a chain of five numbers for every line. A week that's
-over one of those four limits gets `too_large`. The open lists keep at most 100,000 answers.
+numbers, and one batch to 200,000 numbers, 10,000 uncertain fits and 100,000 doubts. Following the
+replacements has a budget too, with room for 100 suppliers to list a chain of five numbers for every
+line. A week that's over one of those five limits gets `too_large`. The open lists keep at most
+100,000 answers.
 
 A shop's batches hold at most 5,000,000 part numbers between them, counting each number that fits a
 line, each that it gets, and each in an ordered item. That's about 30 years of 30 jobs a week, and

@@ -8,6 +8,7 @@ import ./parts { Code, Label, Year }
 import ./plan_inputs { Inputs }
 import ./plan_view { PlanView }
 import ./planning/audit
+import ./planning/doubts { Doubt }
 import ./planning/fitting { Fit, Replacements }
 import ./planning/planner
 import ./planning/review { Findings, Question }
@@ -155,6 +156,7 @@ data QuestionView {
   last_year: Year?,
   reason: Fit,
   note: Text,
+  doubts: List<Doubt>,
   is_approved: Bool?,
 }
 
@@ -179,6 +181,7 @@ fn view_of(id: Str, proposal: Proposal, is_current: Bool) -> ProposalView {
       last_year,
       reason,
       note,
+      doubts,
       answer,
     } = proposal.questions[number]
 
@@ -195,6 +198,7 @@ fn view_of(id: Str, proposal: Proposal, is_current: Bool) -> ProposalView {
       last_year,
       reason,
       note,
+      doubts: doubts.keys(),
       is_approved: answer,
     }
   })

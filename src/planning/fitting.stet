@@ -29,14 +29,14 @@ pub fn fit_of(replacement: Replacement, unit: Unit) -> Fit {
 }
 
 // The replacement is known to be for another model or another year.
-spec fn excludes(replacement: Replacement, unit: Unit) -> Bool {
+pub spec fn excludes(replacement: Replacement, unit: Unit) -> Bool {
   (replacement.model is not none and replacement.model != unit.model)
     or (replacement.first_year is some(first) and unit.year is some(early) and early < first)
     or (replacement.last_year is some(last) and unit.year is some(late) and late > last)
 }
 
 // The supplier is sure of the replacement, and the unit is known to be within all of its limits.
-spec fn vouches_for(replacement: Replacement, unit: Unit) -> Bool {
+pub spec fn vouches_for(replacement: Replacement, unit: Unit) -> Bool {
   not replacement.is_uncertain
     and (replacement.model is none or replacement.model == unit.model)
     and (if replacement.first_year is some(first) { unit.year is some(year) and year >= first })
@@ -91,6 +91,23 @@ pub fn Replacements.of(self, part: Code) -> [Replacement] {
   claim every replacement in result { replacement.old_part == part }
 
   @by_old_part.get(part) else return []
+}
+
+// Returns the replacements for these numbers, apart from those that are for another unit.
+pub fn Replacements.steps_from(self, numbers: [Code], unit: Unit) -> List<read Replacement> {
+  from self
+  claim every step: Replacement {
+    result.has(step) == (numbers.has(step.old_part) and @has(step) and not excludes(step, unit))
+  }
+
+  var steps = List<read Replacement>()
+  for part in numbers {
+    for replacement in @of(part) {
+      if fit_of(replacement, unit) is not :wrong_unit { steps.push(replacement) }
+    }
+  }
+
+  steps
 }
 
 pub spec fn Replacements.has(self, replacement: Replacement) -> Bool {

@@ -2,11 +2,13 @@
 import ../catalog { Note, Piece, Replacement }
 import ../parts { Code, Label, Year }
 import ../teardown { Teardown, Unit }
+import ./doubts { Doubt }
 import ./fitting { Answers, Fit, Replacements }
 import ./plan { Need }
 
 const max_numbers = 200_000  // For all the lines of a batch together.
 const max_questions = 10_000
+const max_doubts = 100_000
 
 // The budget for following a batch's replacements, which comes to a second or two. Any number may
 // have thousands of them, so the other limits don't bound this.
@@ -25,6 +27,8 @@ pub data Question {
   // The replacement's years, which an approval vouches for if the unit's own isn't known.
   first_year: Year? = none,
   last_year: Year? = none,
+  // About each way that the line could come to `new_part`. The fields above describe the first.
+  doubts: Set<Doubt> = Set(),
 }
 
 // The questions include those that have been answered, so that the owner can change their mind.
@@ -32,6 +36,7 @@ pub type Findings {
   pub readonly needs: List<Need> = [],
   pub readonly questions: List<Question> = [],
   numbers: Int = 0,
+  doubts: Int = 0,
   work: Int = 0,
 }
 
@@ -100,38 +105,57 @@ pub fn Findings.add_job(
 
     // There's no point in asking about numbers that can't be had.
     is_worth_asking = possible.any(part => is_supplied(part) and not fits.has(part))
-    var asked = Set<Code>()
-    for old_part in possible {
-      for replacement in replacements.of(old_part) {
-        reason = fitting.fit_of(replacement, unit)
-        @work += 1
-        if reason is :wrong_unit { continue }
-
-        @work += possible.size  // Its new number is looked for among the line's others.
-        Replacement { new_part, note, first_year, last_year, .. } = replacement
-        answer = given.get(new_part)
-        is_open = is_worth_asking and reason is not :certain and not fits.has(new_part)
-        if (is_open or answer is not none) and asked.add(new_part) {
-          @questions.push(Question {
-            job,
-            unit,
-            listed,
-            old_part,
-            new_part,
-            reason,
-            note,
-            answer,
-            first_year,
-            last_year,
-          })
-        }
-      }
+    steps = replacements.steps_from(possible, unit)
+    asked = ask(job, unit, listed, steps, given, part => is_worth_asking and not fits.has(part))
+    for _, question in take asked {
+      @doubts += question.doubts.size
+      @questions.push(question)
     }
 
+    // Each replacement is looked at, and each step's new number is looked for among the others.
+    @work += possible.sum(part => replacements.of(part).size) + steps.size * possible.size
     @needs.push(Need { job, bench: list.bench, listed, quantity: line.quantity, fits })
     @numbers += possible.size
-    if @numbers > max_numbers or @questions.size > max_questions or @work > max_work {
+    if @numbers > max_numbers
+        or @questions.size > max_questions
+        or @doubts > max_doubts
+        or @work > max_work {
       fail BatchTooLarge {}
     }
   }
+}
+
+// Returns a line's questions, by their new numbers. `is_open` says whether a number is one to ask
+// about, if it's in doubt and has no answer.
+fn ask(
+  job: Label,
+  unit: Unit,
+  listed: Code,
+  steps: [read Replacement],
+  answers: Answers,
+  is_open: fn(Code) -> Bool,
+) -> Map<Code, Question> {
+  var questions = Map<Code, Question>()
+  for step in steps {
+    Replacement { old_part, new_part, note, first_year, last_year, .. } = step
+    (reason, answer) = (fitting.fit_of(step, unit), answers.get(new_part))
+    if answer is none and (reason is :certain or not is_open(new_part)) { continue }
+
+    edit question = questions.get_or_insert_by(new_part, () => Question {
+      job,
+      unit,
+      listed,
+      old_part,
+      new_part,
+      reason,
+      note,
+      answer,
+      first_year,
+      last_year,
+    })
+
+    if doubts.doubt_about(step, unit) is some(doubt) { question.doubts.put(doubt) }
+  }
+
+  questions
 }

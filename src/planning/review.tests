@@ -53,6 +53,36 @@ expect findings_for("AB?", "A").questions.is_empty()        // Nobody has B.
 expect findings_for("AB? AC CB", "B").questions.is_empty()  // B is certain by another way.
 expect findings_for("AB? AB? BA?", "AB").asks_about() == codes("B")
 
+// Each job lists A, which has this many different doubts about B.
+fn doubts_fit_in_a_batch(counts: [Size]) -> Bool {
+  list = Teardown {
+    bench: "1",
+    unit: Unit { model: "48RE", year: none },
+    lines: [Piece { part: "A" }],
+  }
+
+  uncertain = copy replacements_of("AB?").of("A")[0]
+  var found = Findings()
+  for job, count in counts {
+    var replacements = Replacements()
+    for note in 0..count {
+      replacements.add(Replacement { ..uncertain, note: Note("{note}") })
+    }
+
+    replacements.add(Replacement { ..uncertain, note: "0", model: "48RE" })  // It says the same.
+    found.add_job(Label("{job}"), list, Map(), replacements, _ => true) catch BatchTooLarge(_) {
+      return false
+    }
+  }
+
+  true
+}
+
+test "a batch has at most 100,000 doubts, and identical ones count once" {
+  expect doubts_fit_in_a_batch([60_000, 40_000])
+  expect not doubts_fit_in_a_batch([60_000, 40_001])
+}
+
 test "each line is a need, and an answer about one line isn't used for another" {
   lines: List<Piece> = [Piece { part: "A", quantity: 2 }, Piece { part: "B", quantity: 999 }]
   list = Teardown { bench: "Left", unit: Unit { model: "48RE", year: none }, lines }
