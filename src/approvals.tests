@@ -1,8 +1,10 @@
 // What an answer about an uncertain fit covers. approvals_model.tests draws more such cases.
 import server/scenarios { Reply, TestClient }
-import ./helpers { answer, open_shop, with_server }
+import ./helpers { accept_proposal, answer, open_shop, with_server }
 
 const plug = `{"old_part":"SOL","new_part":"SOL-L","is_uncertain":true,"note":"Check the plug"}`
+
+const late = `{"old_part":"SOL","new_part":"SOL-L","first_year":1997}`
 
 const acme_items = `
   [{"sku":"PUMP-E","price":80},{"sku":"PUMP-F","price":70},{"sku":"SOL-L","price":40}]
@@ -83,5 +85,43 @@ test "a question shows each supplier's warning, once" with scenarios {
       `{"old_part":"SOL","first_year":null,"last_year":null,"reason":"supplier_unsure","note":`
     expect proposal.json_at("uncertain_fits.0.doubts")
       == "[" + doubt + `"Check the plug"},` + doubt + `"Not with the PWM valve body"}]`
+  })
+}
+
+test "an approval outlasts new prices, but not a new doubt" with scenarios {
+  with_server(() => {
+    ann = shop_with([late], "SOL")
+    _ = approve_all(ann)
+    announce(ann, "acme", [late], acme_items.replace("40", "45"))
+    expect outcome(ann) == "true 45.00"
+
+    announce(ann, "acme", [late.replace("1997", "2006")], acme_items)
+    expect outcome(ann) == "null 0.00"
+    proposal = propose(ann)
+    expect proposal.text_at("plan.unavailable.0.listed") == "SOL"
+    expect is_refused(accept_proposal(ann, proposal), "unreviewed")
+  })
+}
+
+test "a rejection stands whatever the catalogs say" with scenarios {
+  with_server(() => {
+    ann = shop_with([late], "SOL")
+    expect answer(ann, propose(ann), reject: [0]).status() == 204
+    announce(ann, "acme", [late], acme_items.replace("40", "45"))
+    expect outcome(ann) == "false 0.00"
+    announce(ann, "acme", [late.replace("1997", "2006")], acme_items)
+    expect outcome(ann) == "false 0.00"
+  })
+}
+
+test "a late approval covers only the doubts in the proposal that it answers" with scenarios {
+  with_server(() => {
+    ann = shop_with([late], "SOL")
+    from_1997 = propose(ann)
+    announce(ann, "acme", [late.replace("1997", "2006")], acme_items)
+    expect answer(ann, from_1997, approve: [0]).status() == 204
+    expect approve_all(ann).json_at("uncertain_fits.0.is_approved") == "null"
+    expect outcome(ann) == "true 40.00"
+    expect propose(ann).text_at("plan.needs.0.ordered.0.part") == "SOL-L"
   })
 }
