@@ -49,8 +49,11 @@ data Need { job: Text, listed: Text, ordered: List<Ordered> }
 data Plan { needs: List<Need> }
 data Proposal is Json { id: Text, uncertain_fits: List<Question>, plan: Plan }
 
+// `seen` has the doubts in the question that was answered.
+data Answer { is_approved: Bool, seen: List<Doubt> }
+
 // `answers` are by the new number.
-data Line { listed: Text, answers: Map<Text, Bool> = Map() }
+data Line { listed: Text, answers: Map<Text, Answer> = Map() }
 data Job { unit: Unit, lines: List<Line> }
 
 data Shop {
@@ -77,7 +80,7 @@ fn Shop.reach(self, listed: Str, unit: Unit, may_use: fn(Swap) -> Bool) -> Set<T
 
 // The numbers that the line could reach if the owner approved all that they haven't rejected.
 fn Shop.possible(self, line: Line, unit: Unit) -> Set<Text> {
-  @reach(line.listed, unit, swap => line.answers.get(swap.new_part) != false)
+  @reach(line.listed, unit, swap => line.answers.get(swap.new_part)?.is_approved != false)
 }
 
 fn Shop.fits(self, listed: Str, unit: Unit, answers: Map<Text, Bool>) -> Set<Text> {
@@ -98,8 +101,20 @@ fn Shop.doubts(self, line: Line, unit: Unit, new_part: Str) -> Set<Doubt> {
   doubts
 }
 
+// A rejection always counts, and an approval while the owner has seen each present doubt.
+fn Shop.counted(self, line: Line, unit: Unit) -> Map<Text, Bool> {
+  var counted = Map<Text, Bool>()
+  for new_part, Answer { is_approved, seen } in line.answers {
+    if not is_approved or @doubts(line, unit, new_part).all(doubt => seen.has(doubt)) {
+      counted[new_part] = is_approved
+    }
+  }
+
+  counted
+}
+
 fn Shop.check_line(self, job: Str, line: Line, unit: Unit, proposal: Proposal) {
-  answers = line.answers
+  answers = @counted(line, unit)
   (possible, fits) = (@possible(line, unit), @fits(line.listed, unit, answers))
   needs = proposal.plan.needs.filter(need => need.job == job and need.listed == line.listed)
   expect needs.size == 1
@@ -139,7 +154,7 @@ fn Shop.answer(edit self, id: Str, question: Question, is_approved: Bool) {
   is_same_unit = job.unit == Unit { model: question.model, year: question.year }
   if is_same_unit and job.lines.find_where(it => it.listed == question.listed) is some(at) {
     expect reply.status() == 204
-    job.lines[at].answers[question.new_part] = is_approved
+    job.lines[at].answers[question.new_part] = Answer { is_approved, seen: question.doubts }
   } else {
     expect reply.status() == 409 and reply.text_at("error") == "stale"
   }
