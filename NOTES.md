@@ -28,8 +28,8 @@ The spec is a short brief, so these were decided without the owner.
 ## Rules that must always hold
 1. Every part that I listed comes from the shelf, is ordered, or is listed as unavailable.
 2. No piece is promised twice, whether it's on the shelf or in a kit, in one batch or in two.
-3. I only get a replacement that fits my unit's model and year, and never an uncertain one that the
-   owner hasn't approved.
+3. I only get a replacement that fits my unit's model and year, and never an uncertain one unless the
+   owner approved it for this unit, having been shown every doubt that it now has.
 4. We don't buy what the shelf could have covered.
 5. The order never costs more than buying the same needs loose, however the shelf is shared out. A
    piece that isn't sold loose counts as the cheapest kit that has it.
@@ -62,6 +62,11 @@ The spec is a short brief, so these were decided without the owner.
 - Any change to a shop's lists, stock or catalogs makes its proposal stale, even a new list.
 - An answer is about one listed part of one job. It's kept when the list is uploaded again, unless
   the model or the year changes, or the part is no longer listed.
+- An approval counts only while each of the fit's present doubts was in the proposal that the owner
+  last answered it in. Otherwise the fit is unanswered. So new prices, the same catalog again or fewer
+  doubts keep it, and it counts again if the new doubt goes. A rejection stands whatever the catalogs say.
+- An approval that was saved without its doubts, by an earlier build, counts as unanswered. A proposal
+  that was planned from one is stale, and that build's questions show no `doubts`.
 - A proposal can't be accepted until each of its uncertain fits is answered.
 - A batch can't be undone, and its job numbers can't be used again. Parts that turn up later go on a
   list with a new number, such as 1042-B.

@@ -95,7 +95,8 @@ replacements between them, 100,000 parts in stock and 5,000 batches. One listed 
 numbers, and one batch to 200,000 numbers, 10,000 uncertain fits and 100,000 doubts. Following the
 replacements has a budget too, with room for 100 suppliers to list a chain of five numbers for every
 line. A week that's over one of those five limits gets `too_large`. The open lists keep at most
-100,000 answers.
+100,000 answers. An approval keeps the doubts that were shown with it, and a shop's approvals keep at
+most 100,000 between them. Answers that would go over either limit get `quota`.
 
 A shop's batches hold at most 5,000,000 part numbers between them, counting each number that fits a
 line, each that it gets, and each in an ordered item. That's about 30 years of 30 jobs a week, and

@@ -8,6 +8,7 @@ import ./parts { Code, Label, Year }
 import ./plan_inputs { Inputs }
 import ./plan_view { PlanView }
 import ./planning/audit
+import ./planning/decisions { Decision }
 import ./planning/doubts { Doubt }
 import ./planning/fitting { Fit, Replacements }
 import ./planning/planner
@@ -17,9 +18,12 @@ import ./state { database, Proposal, State }
 
 // In all of a shop's open lists, which keep answers about numbers that the catalogs have dropped.
 const max_answers = 100_000
+const max_approved_doubts = 100_000  // As many as one proposal can show.
 
 pub fn add_routes(edit router: http.Router<Text>) {
-  router.with(http.Options { max_body: 1 << 20, time_limit: 120s, cpu: 5s }, group => {
+  // With the most doubts, a proposal's JSON can be 150 MB.
+  limits = http.Options { max_body: 1 << 20, time_limit: 120s, cpu: 5s, memory: 512 << 20 }
+  router.with(limits, group => {
     group.write("POST /proposal", propose)
     group.read("GET /proposal", show)
     group.write("POST /proposal/answers", answer_fits)
@@ -119,22 +123,33 @@ fn save_answers(edit state: State, viewer: Viewer, job: Label, answered: [Answer
       fail list_changed(job)
     }
 
-    open.answers.get_or_insert(question.listed, Map()).put(question.new_part, is_approved)
+    decision: Decision = if is_approved { :approved(Frozen.of(question.doubts)) } else { :rejected }
+    open.answers.get_or_insert(question.listed, Map()).put(question.new_part, decision)
   }
 
   state.open_jobs.put(key, viewer.seal(open))
 }
 
 fn check_answer_quota(state: State, viewer: Viewer) {
-  var count = 0
+  var count = 0, doubt_count = 0
   for row in state.open_jobs.all().under(viewer.shop()) {
     stored = row.value()
-    for _, given in viewer.open(stored).answers { count += given.size }
+    for _, given in viewer.open(stored).answers {
+      count += given.size
+      for _, decision in given { doubt_count += decision.doubt_count() }
+    }
   }
 
   if count > max_answers {
     fail error.conflict(
       "a shop's lists keep at most {max_answers} answers, so withdraw some and upload them again",
+      code: "quota",
+    )
+  }
+
+  if doubt_count > max_approved_doubts {
+    fail error.conflict(
+      "approvals keep at most {max_approved_doubts} doubts, so withdraw and upload some lists",
       code: "quota",
     )
   }

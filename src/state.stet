@@ -5,6 +5,7 @@ import server/store
 import ./batch_rules
 import ./catalog { Catalog }
 import ./parts { Code, Label }
+import ./planning/decisions { Decisions }
 import ./planning/fitting { Answers }
 import ./planning/plan { Plan }
 import ./planning/review { Question }
@@ -17,10 +18,42 @@ pub data Rebuilder { name: Text }
 pub data Invitation { shop: Text, expires: Moment }
 
 // `answers` are the owner's, by listed part.
-pub data OpenJob { author: Text, teardown: Teardown, answers: Map<Code, Answers> = Map() }
+pub data OpenJob { author: Text, teardown: Teardown, answers: Map<Code, Decisions> = Map() }
+
+// Its approvals don't say which doubts the owner saw, so only its rejections are kept.
+data OpenJobV1 { author: Text, teardown: Teardown, answers: Map<Code, Answers> = Map() }
+pub OpenJobV1 is store.Row
+
+pub OpenJob is store.Row {
+  version = 2
+  fn upgrade(take old: OpenJobV1) -> OpenJob {
+    var answers = Map<Code, Decisions>()
+    for listed, given in old.answers {
+      for new_part, is_approved in given {
+        if not is_approved {
+          answers.get_or_insert(listed, Map()).put(new_part, :rejected)
+        }
+      }
+    }
+
+    OpenJob { author: old.author, teardown: old.teardown, answers }
+  }
+}
 
 // `revision` is the shop's, when the plan was made.
 pub data Proposal { revision: Int, plan: Plan, questions: List<Question> }
+
+// If it was planned from an OpenJobV1's approvals, it's stale. No shop is ever at revision -1.
+data ProposalV1 { revision: Int, plan: Plan, questions: List<Question> }
+pub ProposalV1 is store.Row
+
+pub Proposal is store.Row {
+  version = 2
+  fn upgrade(take old: ProposalV1) -> Proposal {
+    revision = if old.questions.any(it => it.answer == true) { -1 } else { old.revision }
+    Proposal { revision, plan: old.plan, questions: old.questions }
+  }
+}
 
 pub data Batch { accepted_at: Moment, jobs: List<Label>, plan: Plan }
 

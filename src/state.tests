@@ -173,3 +173,34 @@ test "a shop of any size goes in small changes, and its staff are out after the 
 
   expect state.row_count() == 2 and state.shops.has("cy") and state.stock.has(("cy", "SEAL"))
 }
+
+test "a job that was saved before approvals kept their doubts has just its rejections" {
+  list = Teardown { bench: "1", unit: teardown.Unit { model: "4L60E", year: none }, lines: [] }
+  given: Answers = Map.of_pairs([(Code("B"), true), (Code("C"), false)])
+  open = OpenJob.upgrade(OpenJobV1 {
+    author: "bo",
+    teardown: list,
+    answers: Map.of_pairs([(Code("A"), given)]),
+  })
+
+  expect open.author == "bo" and open.teardown == list and open.answers.keys() == ["A"]
+  expect (try open.answers.get("A")) == Map.of_pairs([(Code("C"), decisions.Decision.rejected)])
+}
+
+test "a proposal from then is stale just if it has an approval" {
+  answer: Bool? = each(none, true, false)
+  question = Question {
+    job: "1",
+    unit: teardown.Unit { model: "4L60E", year: none },
+    listed: "A",
+    old_part: "A",
+    new_part: "B",
+    reason: :year_unknown,
+    note: "",
+    answer,
+  }
+
+  proposal = Proposal.upgrade(ProposalV1 { revision: 0, plan: empty_plan(), questions: [question] })
+  expect two_shops().is_current("ann", proposal) == (answer != true)
+  expect proposal.questions == [question]
+}

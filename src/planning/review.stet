@@ -2,6 +2,7 @@
 import ../catalog { Note, Piece, Replacement }
 import ../parts { Code, Label, Year }
 import ../teardown { Teardown, Unit }
+import ./decisions { Decisions, Trail }
 import ./doubts { Doubt }
 import ./fitting { Answers, Fit, Replacements }
 import ./plan { Need }
@@ -49,11 +50,11 @@ pub spec fn are_needs_of(
   needs: [Need],
   job: Label,
   list: Teardown,
-  answers: Map<Code, Answers>,
+  decided: Map<Code, Decisions>,
   replacements: Replacements,
 ) -> Bool {
   needs.size == list.lines.size and every at, line in list.lines {
-    is_need_for(needs[at], line, job, list, answers, replacements)
+    is_need_for(needs[at], line, job, list, decided, replacements)
   }
 }
 
@@ -62,51 +63,52 @@ spec fn is_need_for(
   line: Piece,
   job: Label,
   list: Teardown,
-  answers: Map<Code, Answers>,
+  decided: Map<Code, Decisions>,
   replacements: Replacements,
 ) -> Bool {
   need.job == job
     and need.bench == list.bench
     and need.listed == line.part
     and need.quantity == line.quantity
-    and replacements.lead_to_just(
-      need.fits,
-      line.part,
-      list.unit,
-      answers.get(line.part) else Answers(),
-    )
+    and any answers: Answers {
+      decisions.count_just(
+        answers,
+        decided.get(line.part) else Decisions(),
+        line.part,
+        list.unit,
+        replacements,
+      ) and replacements.lead_to_just(need.fits, line.part, list.unit, answers)
+    }
 }
 
-// Adds a job's lines. `answers` is by listed part, and `is_supplied` says whether a part is on the
+// Adds a job's lines. `decided` is by listed part, and `is_supplied` says whether a part is on the
 // shelf or sold.
 pub fn Findings.add_job(
   edit self,
   job: Label,
   list: Teardown,
-  answers: Map<Code, Answers>,
+  decided: Map<Code, Decisions>,
   replacements: Replacements,
   is_supplied: fn(Code) -> Bool,
 ) {
   claim (old @needs).is_prefix_of(@needs)
   claim if succeeds {
-    are_needs_of(@needs[old @needs.size..], job, list, answers, replacements)
+    are_needs_of(@needs[old @needs.size..], job, list, decided, replacements)
   }
 
   for done, line in list.lines {
     invariant (old @needs).is_prefix_of(@needs) and @needs.size == old @needs.size + done
     invariant every at in 0..done {
-      is_need_for(@needs[old @needs.size + at], list.lines[at], job, list, answers, replacements)
+      is_need_for(@needs[old @needs.size + at], list.lines[at], job, list, decided, replacements)
     }
 
     (listed, unit) = (line.part, list.unit)
-    given = answers.get(listed) else Answers()
-    fits = replacements.fitting(listed, unit, given)
-    possible = replacements.fitting(listed, unit, given, approves_rest: true)
+    Trail { possible, steps, answers, fits } =
+      decisions.follow(replacements, listed, unit, decided.get(listed) else Decisions())
 
     // There's no point in asking about numbers that can't be had.
     is_worth_asking = possible.any(part => is_supplied(part) and not fits.has(part))
-    steps = replacements.steps_from(possible, unit)
-    asked = ask(job, unit, listed, steps, given, part => is_worth_asking and not fits.has(part))
+    asked = ask(job, unit, listed, steps, answers, part => is_worth_asking and not fits.has(part))
     for _, question in take asked {
       @doubts += question.doubts.size
       @questions.push(question)

@@ -1,4 +1,6 @@
 import ../catalog { Piece, Replacement }
+import ./decisions { Decision }
+import ./doubts { Doubt }
 import ./samples { codes }
 
 // Each pair of letters is a replacement, which is uncertain if it ends in a question mark.
@@ -19,8 +21,19 @@ fn replacements_of(chain: Str) -> Replacements {
   replacements
 }
 
+// The owner saw that it's uncertain as a replacement for each of these numbers.
+fn approval_from(letters: Str) -> Decision {
+  :approved(Frozen.of(Set.of(codes(letters).map(old_part => Doubt {
+    old_part,
+    first_year: none,
+    last_year: none,
+    reason: :supplier_unsure,
+    note: "",
+  }))))
+}
+
 // The job lists A.
-fn findings_for(chain: Str, supplied: Str, answers: [(Code, Bool)] = []) -> Findings {
+fn findings_for(chain: Str, supplied: Str, answers: [(Code, Decision)] = []) -> Findings {
   list = Teardown {
     bench: "1",
     unit: Unit { model: "48RE", year: 2004 },
@@ -42,11 +55,25 @@ test "all the uncertain steps of a chain are asked about at once, and none is us
 }
 
 test "an answer is still shown, and a rejection drops the questions beyond it" {
-  approved = findings_for("AB? BC?", "C", [("B", true)])
+  approved = findings_for("AB? BC?", "C", [("B", approval_from("A"))])
   expect approved.questions.map(it => it.answer) == [true, none]
     and approved.needs[0].fits == codes("AB")
-  rejected = findings_for("AB? BC?", "C", [("B", false)])
+  rejected = findings_for("AB? BC?", "C", [("B", :rejected)])
   expect rejected.questions.map(it => it.answer) == [false] and rejected.needs[0].fits == codes("A")
+}
+
+test "an approval lapses for a doubt on a way that a rejection had closed" {
+  chain = "AB? AC? BC?"
+  closed = findings_for(chain, "C", [("B", :rejected), ("C", approval_from("A"))])
+  expect closed.needs[0].fits == codes("AC")
+  opened = findings_for(chain, "C", [("B", approval_from("A")), ("C", approval_from("A"))])
+  expect opened.needs[0].fits == codes("AB")
+    and opened.questions.map(it => it.answer) == [true, none]
+}
+
+test "an approval is kept with fewer doubts, or none" {
+  found = findings_for(each("AC?", "AB BC?", "AC"), "C", [("C", approval_from("AB"))])
+  expect found.questions.map(it => it.answer) == [true] and found.needs[0].fits.has("C")
 }
 
 expect findings_for("AB?", "A").questions.is_empty()        // Nobody has B.
@@ -86,7 +113,7 @@ test "a batch has at most 100,000 doubts, and identical ones count once" {
 test "each line is a need, and an answer about one line isn't used for another" {
   lines: List<Piece> = [Piece { part: "A", quantity: 2 }, Piece { part: "B", quantity: 999 }]
   list = Teardown { bench: "Left", unit: Unit { model: "48RE", year: none }, lines }
-  given = Map.of_pairs([(Code("B"), Map.of_pairs([(Code("C"), true)]))])
+  given = Map.of_pairs([(Code("B"), Map.of_pairs([(Code("C"), approval_from("B"))]))])
   var found = Findings()
   found.add_job("7", list, given, replacements_of("AB BC?"), _ => true)
   expect found.needs == [

@@ -1,0 +1,113 @@
+// The owner's answers as they're stored, and which of them still count.
+import ../catalog { Replacement }
+import ../parts { Code }
+import ../teardown { Unit }
+import ./doubts { Doubt }
+import ./fitting { Answers, Replacements }
+
+// An approval keeps the doubts that were shown with its question. They may be many, so the copies
+// of a job's row share them.
+pub type Decision = rejected | approved(Frozen<Set<Doubt>>)
+
+// For one line of one job, by the new number.
+pub type Decisions = Map<Code, Decision>
+
+pub fn Decision.doubt_count(self) -> Size {
+  if self is :approved(seen) { seen.size } else { 0 }
+}
+
+// Where one line's replacements lead.
+pub data Trail {
+  // The numbers that it could reach, if the owner approved all that they haven't rejected.
+  possible: List<Code>,
+  // Those numbers' replacements, apart from any for another unit.
+  steps: List<read Replacement>,
+  // The decisions that count. Any other fit is unanswered.
+  answers: Answers,
+  // The numbers that may be used.
+  fits: List<Code>,
+}
+
+pub fn follow(replacements: Replacements, listed: Code, unit: Unit, decided: Decisions) -> Trail {
+  from replacements
+  claim if succeeds {
+    count_just(result.answers, decided, listed, unit, replacements)
+      and replacements.lead_to_just(result.fits, listed, unit, result.answers)
+  }
+
+  var answers = Answers()
+  for part, decision in decided { answers[part] = decision is :approved(_) }
+  possible = replacements.fitting(listed, unit, answers, approves_rest: true)
+  steps = replacements.steps_from(possible, unit)
+
+  for step in steps {
+    :approved(seen) = decided.get(step.new_part) else continue
+    if doubts.doubt_about(step, unit) is some(doubt) and not seen.has(doubt) {
+      _ = answers.swap_remove(step.new_part)
+    }
+  }
+
+  fits = replacements.fitting(listed, unit, answers)
+  Trail { possible, steps, answers, fits }
+}
+
+// `answers` has every rejection, and just those approvals that saw each of their fit's doubts.
+pub spec fn count_just(
+  answers: Answers,
+  decided: Decisions,
+  listed: Code,
+  unit: Unit,
+  replacements: Replacements,
+) -> Bool {
+  any possible: List<Code> {
+    could_reach_just(possible, decided, listed, unit, replacements) and every part: Code {
+      answers.get(part) == match decided.get(part) {
+        some(:rejected) => false
+        some(:approved(seen)) if has_each_doubt(seen, part, possible, unit, replacements) => true
+        else => none
+      }
+    }
+  }
+}
+
+spec fn has_each_doubt(
+  seen: Set<Doubt>,
+  new_part: Code,
+  possible: [Code],
+  unit: Unit,
+  replacements: Replacements,
+) -> Bool {
+  every step: Replacement {
+    if step.new_part == new_part and possible.has(step.old_part) and replacements.has(step) {
+      doubts.doubt_about(step, unit) is not some(doubt) or seen.has(doubt)
+    }
+  }
+}
+
+// `possible` has the listed number and all that it leads to unless they're rejected, and no others.
+spec fn could_reach_just(
+  possible: [Code],
+  decided: Decisions,
+  listed: Code,
+  unit: Unit,
+  replacements: Replacements,
+) -> Bool {
+  possible.size > 0
+    and possible[0] == listed
+    and (every at in 1..possible.size {
+      any earlier in 0..at {
+        any step in replacements.of(possible[earlier]) {
+          step.new_part == possible[at] and is_left_open(step, unit, decided)
+        }
+      }
+    })
+    and (every part in possible {
+      every step in replacements.of(part) {
+        if is_left_open(step, unit, decided) { possible.has(step.new_part) }
+      }
+    })
+}
+
+spec fn is_left_open(step: Replacement, unit: Unit, decided: Decisions) -> Bool {
+  not fitting.excludes(step, unit) and decided.get(step.new_part) is not some(:rejected)
+}

@@ -1,0 +1,53 @@
+#!/usr/bin/env python3
+"""Takes the most doubts that the limits allow through the built server."""
+from client import Shop, server
+
+
+def announce(shop, replacements):
+    """One supplier's catalog can't hold them all."""
+    for supplier in range(20):
+        shop.call("PUT", f"/suppliers/{supplier}", {"replacements": replacements[supplier::20]})
+
+
+def approve_all(shop, status):
+    proposal = shop.call("POST", "/proposal")
+    numbers = [fit["number"] for fit in proposal["uncertain_fits"]]
+    shop.call("POST", "/proposal/answers", {"proposal": proposal["id"], "approve": numbers}, status)
+    return proposal
+
+
+def most_doubts(jobs, filler):
+    """10,000 questions have 10 doubts each, with the longest numbers and notes."""
+    shop, listed = Shop(f"doubtful-{jobs}"), [f"{n:P>40}" for n in range(125)]
+    replacements = [
+        {
+            "old_part": listed[n % 125], "new_part": f"{n % 10_000:040}", "first_year": 1997, "last_year": 2005,
+            "note": f"{n // 10_000:{filler}>200}",
+        }
+        for n in range(100_000)
+    ]
+    announce(shop, replacements)
+    shop.stock([f"{n:040}" for n in range(125)], 1)
+    rows = [(at % jobs, "M", "", part, 1) for at, part in enumerate(listed)]
+    shop.upload(rows)
+    assert sum(len(fit["doubts"]) for fit in approve_all(shop, 204)["uncertain_fits"]) == 100_000
+    shop.upload(rows)
+
+    # The approvals are at their limit too, so there's no room for another while their lists are open.
+    extra = {"old_part": "OLD", "new_part": f"{0:040}", "is_uncertain": True}
+    shop.call("PUT", "/suppliers/extra", {"replacements": [extra]})
+    shop.upload([(999, "M", "", "OLD", 1)])
+    assert shop.call("POST", "/proposal", status=422)["error"] == "too_large"
+    shop.call("DELETE", "/suppliers/0")
+    approve_all(shop, 409)
+
+    shop.call("DELETE", "/lists/999")
+    announce(shop, replacements)
+    shop.upload(rows)
+    assert all(fit["is_approved"] for fit in approve_all(shop, 204)["uncertain_fits"])
+    assert shop.finish_week()["unavailable"] == []
+
+
+with server():
+    most_doubts(jobs=1, filler="n")
+    most_doubts(jobs=125, filler="\x01")  # JSON takes six bytes for each of these.
