@@ -4,6 +4,7 @@ import ./helpers { accept_proposal, answer, open_shop, with_server }
 
 const plug = `{"old_part":"SOL","new_part":"SOL-L","is_uncertain":true,"note":"Check the plug"}`
 
+const early = `{"old_part":"PUMP","new_part":"PUMP-E","last_year":1996}`
 const late = `{"old_part":"SOL","new_part":"SOL-L","first_year":1997}`
 
 const acme_items = `
@@ -123,5 +124,77 @@ test "a late approval covers only the doubts in the proposal that it answers" wi
     expect approve_all(ann).json_at("uncertain_fits.0.is_approved") == "null"
     expect outcome(ann) == "true 40.00"
     expect propose(ann).text_at("plan.needs.0.ordered.0.part") == "SOL-L"
+  })
+}
+
+// A new proposal's total and its year conflicts.
+fn conflicts(owner: TestClient) -> Text {
+  proposal = propose(owner)
+  proposal.json_at("plan.total") + " " + proposal.json_at("year_conflicts")
+}
+
+test "early and late parts aren't accepted for one unit, until one is rejected" with scenarios {
+  with_server(() => {
+    ann = shop_with([early, late], "PUMP SOL")
+    _ = approve_all(ann)
+    both = propose(ann)
+    expect is_refused(accept_proposal(ann, both), "year_conflict")
+    expect ann.get("/proposal").body == both.body
+      and ann.get("/batches").int_at("batches.size") == 0
+    expect conflicts(ann) == `120.00 ["101"]`
+
+    expect answer(ann, propose(ann), reject: [0]).status() == 204
+    expect conflicts(ann) == "40.00 []"
+    proposal = propose(ann)
+    expect proposal.text_at("plan.unavailable.0.listed") == "PUMP"
+    expect accept_proposal(ann, proposal).status() == 201
+  })
+}
+
+test "there's no conflict if the years meet, or the parts are for two units" with scenarios {
+  with_server(() => {
+    ann = shop_with([early, late], "PUMP SOL")
+    match each(0..3) {
+      0 => announce(ann, "acme", [early.replace("1996", "1997"), late], acme_items)
+      1 => {
+        upload(ann, "PUMP")
+        upload(ann, "SOL", job: "102")
+      }
+      else => {
+        again = early.replace("1996", `2005,"first_year":2001`)
+        announce(ann, "acme", [early, late, again], acme_items)
+        expect propose(ann).int_at("uncertain_fits.0.doubts.size") == 2
+      }
+    }
+
+    expect approve_all(ann).int_at("uncertain_fits.size") == 2
+    expect conflicts(ann) == "120.00 []"
+    expect accept_proposal(ann, propose(ann)).status() == 201
+  })
+}
+
+test "the steps of one chain can conflict, until the year is given" with scenarios {
+  with_server(() => {
+    ann = shop_with([early, `{"old_part":"PUMP-E","new_part":"PUMP-F","first_year":1997}`], "PUMP")
+    _ = approve_all(ann)
+    expect conflicts(ann) == `70.00 ["101"]`
+
+    upload(ann, "PUMP", "1995")
+    expect conflicts(ann) == "80.00 []"
+    proposal = propose(ann)
+    expect proposal.int_at("uncertain_fits.size") == 0
+    expect proposal.text_at("plan.needs.0.ordered.0.part") == "PUMP-E"
+  })
+}
+
+test "stale and unreviewed come before a year conflict" with scenarios {
+  with_server(() => {
+    ann = shop_with([early, late], "PUMP SOL")
+    _ = approve_all(ann)
+    reviewed = propose(ann)
+    upload(ann, "SOL", job: "102")
+    expect is_refused(accept_proposal(ann, reviewed), "stale")
+    expect conflicts(ann) == `120.00 ["101"]`
+    expect is_refused(accept_proposal(ann, propose(ann)), "unreviewed")
   })
 }
