@@ -47,7 +47,13 @@ data Question {
 data Ordered { part: Text }
 data Need { job: Text, listed: Text, ordered: List<Ordered> }
 data Plan { needs: List<Need> }
-data Proposal is Json { id: Text, uncertain_fits: List<Question>, plan: Plan }
+
+data Proposal is Json {
+  id: Text,
+  uncertain_fits: List<Question>,
+  year_conflicts: List<Text> = [],
+  plan: Plan,
+}
 
 // `seen` has the doubts in the question that was answered.
 data Answer { is_approved: Bool, seen: List<Doubt> }
@@ -61,7 +67,10 @@ data Shop {
   catalogs: Map<Text, List<Swap>> = Map(),
   jobs: Map<Text, Job> = Map(),
   latest: Proposal? = none,
+  week: Int = 0,
 }
+
+fn Shop.job(self, name: Str) -> read Job { @jobs.get(name) else panic("that job isn't open") }
 
 fn Shop.swaps_for(self, unit: Unit) -> List<Swap> {
   @catalogs.values().flat_map(swaps => swaps.filter(swap => swap.applies_to(unit)))
@@ -135,13 +144,57 @@ fn Shop.check_line(self, job: Str, line: Line, unit: Unit, proposal: Proposal) {
   }
 }
 
-fn Shop.propose(edit self) {
+// One for each stretch of years that the drawn replacements tell apart.
+const years = [1996, 1997, 1998, 2001, 2006]
+
+fn Shop.has_year_conflict(self, job: Job) -> Bool {
+  job.unit.year is none and not years.any(year => job.lines.all(line => {
+    answers = @counted(line, job.unit)
+    then = @fits(line.listed, Unit { ..job.unit, year }, answers)
+    then.has_all(@fits(line.listed, job.unit, answers))
+  }))
+}
+
+fn Shop.propose(edit self) -> ignorable Proposal {
   proposal = json.decode<Proposal>(@owner.post("/proposal", "").body)
   for name, job in @jobs {
     for line in job.lines { @check_line(name, line, job.unit, proposal) }
   }
 
+  in_order = Set.of(proposal.plan.needs.map(need => need.job)).keys()
+  expect proposal.year_conflicts == in_order.filter(name => @has_year_conflict(@job(name)))
   @latest = proposal
+  proposal
+}
+
+// Whatever was asked or answered, the catalogs offer all that the job gets for some one year.
+fn Shop.fits_one_year(self, name: Str, plan: Plan) -> Bool {
+  unit = @job(name).unit
+  years.any(year => plan.needs.filter(need => need.job == name).all(need => {
+    offered = @reach(need.listed, Unit { ..unit, year: unit.year else year }, _ => true)
+    need.ordered.all(it => offered.has(it.part))
+  }))
+}
+
+// An accepted batch's jobs are followed by new ones.
+fn Shop.accept(edit self) {
+  proposal = @propose()
+  reply = @owner.post("/batches", json.object().put("proposal", proposal.id).finish())
+  if proposal.uncertain_fits.any(it => it.is_approved is none) {
+    expect reply.status() == 409 and reply.text_at("error") == "unreviewed"
+  } else if not proposal.year_conflicts.is_empty() {
+    expect reply.status() == 409 and reply.text_at("error") == "year_conflict"
+  } else {
+    expect reply.status() == 201 and @jobs.all((name, _) => @fits_one_year(name, proposal.plan))
+    @start_week()
+  }
+}
+
+fn Shop.start_week(edit self) {
+  (@jobs, @latest, @week) = (Map(), none, @week + 1)
+  for job in [2, 1] {
+    @upload("{@week}0{job}", Unit { model: "4L60E", year: none }, "A B")
+  }
 }
 
 // The question is the latest proposal's, however much has changed since.
@@ -220,7 +273,7 @@ fn Shop.upload(edit self, name: Str, unit: Unit, parts: Str) {
 // Most uploads keep the unit, and the rest change just its model or just its year.
 fn Shop.change_list(edit self, edit rng: Rng) {
   name = pick(edit rng, @jobs.keys())
-  var unit = copy @jobs.get(name)?.unit else panic("it's one of the keys")
+  var unit = copy @job(name).unit
   match rng.below(4) {
     0 => unit.model = pick<Text>(edit rng, ["4L60E", "4L80E"])
     1 => unit.year = pick<Int?>(edit rng, [none, none, none, 1996, 1997])
@@ -230,21 +283,19 @@ fn Shop.change_list(edit self, edit rng: Rng) {
   @upload(name, unit, pick<Text>(edit rng, ["A B", "B A", "A", "B"]))
 }
 
-test "answers count just when the owner's rules say so" (seed: u64) with scenarios {
+test "a shop asks, orders and accepts just as the owner's rules say" (seed: u64) with scenarios {
   set_time_limit(5m)
   with_server(() => {
     var rng = random.new(seed), shop = Shop { owner: open_shop("ann") }
-    for name in ["101", "102"] {
-      shop.upload(name, Unit { model: "4L60E", year: none }, "A B")
-    }
-
+    shop.start_week()
     for _ in 0..6 { shop.change_catalog(edit rng) }
     for _ in 0..150 {
-      match rng.below(9) {
+      match rng.below(10) {
         0 | 1 => shop.change_catalog(edit rng)
         2 | 3 => shop.change_list(edit rng)
         4 | 5 => shop.answer_some(edit rng)
-        else => shop.propose()
+        6 => shop.accept()
+        else => { shop.propose() }
       }
     }
   })
