@@ -13,9 +13,6 @@ The spec is a short brief, so these were decided without the owner.
 - **What does an order cost?** Its prices alone. Shipping, minimum orders, core charges and limits
   on a supplier's own stock aren't counted.
 - **What happens to an unavailable part?** It's listed in its batch, and isn't carried over.
-- **May approvals for a unit with no year contradict each other?** They may. Each question shows its
-  replacement's years, but the owner can approve one that's up to 1996 and another that's from 1997.
-  The alternative is to ask once for the unit's year.
 - **Who reads an order's CSV?** A person with a spreadsheet, so 007 is written '007, which a supplier's
   program wouldn't know. A spreadsheet still takes a sku such as MAR1 for a date. Marking those would
   mark SOL-2 as well. The batch's JSON has the exact skus, as an xlsx file could.
@@ -42,6 +39,7 @@ The spec is a short brief, so these were decided without the owner.
    once.
 10. Nobody outside my shop sees or changes its data, and only its owner sees prices.
 11. What one shop can store is limited, and all of it goes when its owner deletes their account.
+12. In a batch that I accept, all the replacements for one unit fit it in some one year.
 
 ## Other rules
 - A person owns or works in one shop at a time.
@@ -68,6 +66,11 @@ The spec is a short brief, so these were decided without the owner.
 - An approval that was saved without its doubts, by an earlier build, counts as unanswered. A proposal
   that was planned from one is stale, and that build's questions show no `doubts`.
 - A proposal can't be accepted until each of its uncertain fits is answered.
+- A job with no year has a year conflict unless some one year would, with the same answers, lead each
+  of its lines to every number that it leads to now, even one that isn't ordered. Answers are still
+  taken and the week is still planned, but `year_conflicts` lists those jobs, in the plan's order.
+  Accepting then gets 409 `year_conflict`, unless it gets `stale` or `unreviewed` first. The owner
+  clears a conflict by rejecting a fit, or by giving the year.
 - A batch can't be undone, and its job numbers can't be used again. Parts that turn up later go on a
   list with a new number, such as 1042-B.
 - A supplier's order is delivered whole. If it comes short, the owner corrects the stock by a recount.

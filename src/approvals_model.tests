@@ -51,7 +51,7 @@ data Plan { needs: List<Need> }
 data Proposal is Json {
   id: Text,
   uncertain_fits: List<Question>,
-  year_conflicts: List<Text> = [],
+  year_conflicts: List<Text>,
   plan: Plan,
 }
 

@@ -43,6 +43,7 @@ fn is_as_proposed(batch: Batch, id: Str, before: State, after: State, viewer: Vi
     proposal.plan == batch.plan
       and proposal.revision == before.revision(viewer.shop())
       and proposal.questions.all(question => question.answer is not none)
+      and proposal.year_conflicts.is_empty()
   })
 
   was_proposed == true and batch.plan.lines.all(line => {

@@ -93,6 +93,7 @@ test "a batch is a current, reviewed proposal, and closes its jobs" {
   }
 
   expect accepting(Proposal { ..sample_proposal(), questions: [open] }) == not_proposed
+  expect accepting(Proposal { ..sample_proposal(), year_conflicts: ["0"] }) == not_proposed
   expect accepting_but(shop => shop.ordered_jobs.remove(("ann", "0"))) == not_proposed
 }
 

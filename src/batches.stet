@@ -40,6 +40,7 @@ fn view_of(id: Str, batch: Batch) -> BatchView {
 fn check_acceptable(state: State, shop: Str, proposal: Proposal) {
   claim succeeds
     == (state.is_current(shop, proposal)
+      and proposal.year_conflicts.is_empty()
       and every question in proposal.questions { question.answer is not none })
 
   if not state.is_current(shop, proposal) {
@@ -51,6 +52,13 @@ fn check_acceptable(state: State, shop: Str, proposal: Proposal) {
 
   if proposal.questions.any(question => question.answer is none) {
     fail error.conflict("approve or reject each uncertain fit first", code: "unreviewed")
+  }
+
+  if not proposal.year_conflicts.is_empty() {
+    fail error.conflict(
+      "a unit's replacements fit no one year, so reject one or give its year",
+      code: "year_conflict",
+    )
   }
 }
 
@@ -78,6 +86,7 @@ fn take_off_shelf(edit state: State, viewer: Viewer, lines: [Line]) {
 fn save(edit state: State, viewer: Viewer, id: Str, take proposal: Proposal, now: Moment) -> Batch {
   claim if succeeds {
     (old proposal).revision == (old state).revision(viewer.shop())
+      and (old proposal).year_conflicts.is_empty()
       and every question in (old proposal).questions { question.answer is not none }
   }
 

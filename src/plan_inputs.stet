@@ -8,6 +8,7 @@ import ./planning/fitting { Replacements }
 import ./planning/market { Market, Offer }
 import ./planning/plan { Need }
 import ./planning/review { Findings }
+import ./planning/years
 import ./refusals { about_job }
 import ./state { State }
 import ./stock
@@ -38,6 +39,8 @@ pub spec fn Inputs.are_as_stored(self, state: State, viewer: Viewer) -> Bool {
     })
     and every job: Label {
       has_needs_of(@found.needs, job, @replacements, state, viewer)
+        and (@found.year_conflicts.has(job)
+          or has_one_year(@found.needs, job, @replacements, state, viewer))
     }
 }
 
@@ -65,6 +68,20 @@ spec fn has_needs_of(
   own = needs.filter(need => need.job == job)
   open = viewer.row_of(state.open_jobs, Text(job)) else return own.is_empty()
   review.are_needs_of(own, job, open.teardown, open.answers, replacements)
+}
+
+// The job's unit has a year, or else all of its needs fit it in some one year.
+spec fn has_one_year(
+  needs: [Need],
+  job: Label,
+  replacements: Replacements,
+  state: State,
+  viewer: Viewer,
+) -> Bool {
+  open = viewer.row_of(state.open_jobs, Text(job)) else return true
+  unit = open.teardown.unit
+  unit.year is not none
+    or years.fit_one_year(needs.filter(need => need.job == job), unit.model, replacements)
 }
 
 fn read_market(state: State, viewer: Viewer) -> Market {
@@ -122,6 +139,12 @@ fn read_lists(
     every job: Label { has_needs_of(result.needs, job, replacements, state, viewer) }
   }
 
+  claim if succeeds {
+    every job: Label {
+      result.year_conflicts.has(job) or has_one_year(result.needs, job, replacements, state, viewer)
+    }
+  }
+
   var found = Findings()
   for row in state.open_jobs.all().under(viewer.shop()) {
     invariant every job: Label {
@@ -130,6 +153,12 @@ fn read_lists(
       } else {
         has_needs_of(found.needs, job, replacements, state, viewer)
       }
+    }
+
+    invariant every job: Label {
+      _rest.rows_left().has(viewer.key(Text(job)))
+        or found.year_conflicts.has(job)
+        or has_one_year(found.needs, job, replacements, state, viewer)
     }
 
     // allow(slow-guard): a key is at most 40 bytes.

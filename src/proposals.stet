@@ -37,6 +37,7 @@ fn work_out(state: State, viewer: Viewer) -> Proposal {
       stored.are_as_stored(state, viewer)
         and audit.keeps_rules(result.plan, stored.found.needs, stored.shelf, stored.market)
         and result.questions == stored.found.questions
+        and result.year_conflicts == stored.found.year_conflicts
     }
   }
 
@@ -47,7 +48,12 @@ fn work_out(state: State, viewer: Viewer) -> Proposal {
   }
 
   made = planner.make_plan(found.needs, inputs.shelf, inputs.market)
-  Proposal { revision: state.revision(viewer.shop()), plan: made, questions: found.questions }
+  Proposal {
+    revision: state.revision(viewer.shop()),
+    plan: made,
+    questions: found.questions,
+    year_conflicts: found.year_conflicts,
+  }
 }
 
 // Planning can take seconds, so it's done before the change, which only checks that it still holds.
@@ -181,6 +187,7 @@ data ProposalView is Json {
   id: Text,
   is_current: Bool,
   uncertain_fits: List<QuestionView>,
+  year_conflicts: List<Label>,
   plan: PlanView,
 }
 
@@ -218,5 +225,11 @@ fn view_of(id: Str, proposal: Proposal, is_current: Bool) -> ProposalView {
     }
   })
 
-  ProposalView { id, is_current, uncertain_fits, plan: plan_view.view_of(proposal.plan) }
+  ProposalView {
+    id,
+    is_current,
+    uncertain_fits,
+    year_conflicts: proposal.year_conflicts,
+    plan: plan_view.view_of(proposal.plan),
+  }
 }

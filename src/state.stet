@@ -41,7 +41,12 @@ pub OpenJob is store.Row {
 }
 
 // `revision` is the shop's, when the plan was made.
-pub data Proposal { revision: Int, plan: Plan, questions: List<Question> }
+pub data Proposal {
+  revision: Int,
+  plan: Plan,
+  questions: List<Question>,
+  year_conflicts: List<Label> = [],
+}
 
 // If it was planned from an OpenJobV1's approvals, it's stale. No shop is ever at revision -1.
 data ProposalV1 { revision: Int, plan: Plan, questions: List<Question> }

@@ -6,6 +6,7 @@ import ./decisions { Decisions, Trail }
 import ./doubts { Doubt }
 import ./fitting { Answers, Fit, Replacements }
 import ./plan { Need }
+import ./years { YearSearch }
 
 const max_numbers = 200_000  // For all the lines of a batch together.
 const max_questions = 10_000
@@ -36,6 +37,8 @@ pub data Question {
 pub type Findings {
   pub readonly needs: List<Need> = [],
   pub readonly questions: List<Question> = [],
+  // The jobs with no year whose numbers can't all be had in any one year.
+  pub readonly year_conflicts: List<Label> = [],
   numbers: Int = 0,
   doubts: Int = 0,
   work: Int = 0,
@@ -96,15 +99,23 @@ pub fn Findings.add_job(
     are_needs_of(@needs[old @needs.size..], job, list, decided, replacements)
   }
 
+  claim every other in old @year_conflicts { @year_conflicts.has(other) }
+  claim if succeeds and list.unit.year is none and not @year_conflicts.has(job) {
+    years.fit_one_year(@needs[old @needs.size..], list.unit.model, replacements)
+  }
+
+  (start, unit) = (@needs.size, list.unit)
+  var search = YearSearch()
   for done, line in list.lines {
     invariant (old @needs).is_prefix_of(@needs) and @needs.size == old @needs.size + done
     invariant every at in 0..done {
       is_need_for(@needs[old @needs.size + at], list.lines[at], job, list, decided, replacements)
     }
 
-    (listed, unit) = (line.part, list.unit)
-    Trail { possible, steps, answers, fits } =
-      decisions.follow(replacements, listed, unit, decided.get(listed) else Decisions())
+    listed = line.part
+    trail = decisions.follow(replacements, listed, unit, decided.get(listed) else Decisions())
+    if unit.year is none { search.add_line(listed, trail) }
+    Trail { possible, steps, answers, fits } = take trail
 
     // There's no point in asking about numbers that can't be had.
     is_worth_asking = possible.any(part => is_supplied(part) and not fits.has(part))
@@ -124,6 +135,10 @@ pub fn Findings.add_job(
         or @work > max_work {
       fail BatchTooLarge {}
     }
+  }
+
+  if unit.year is none and search.has_conflict(@needs[start..], unit.model, replacements) {
+    @year_conflicts.push(job)
   }
 }
 
