@@ -35,20 +35,74 @@ pub fn follow(replacements: Replacements, listed: Code, unit: Unit, decided: Dec
       and replacements.lead_to_just(result.fits, listed, unit, result.answers)
   }
 
+  given = as_given(decided)
+  possible = replacements.fitting(listed, unit, given, approves_rest: true)
+  prove could_reach_just(possible, decided, listed, unit, replacements)
+  steps = replacements.steps_from(possible, unit)
+  answers = without_lapsed(given, decided, steps, unit)
+  prove every part: Code {
+    if decided.get(part) is some(:approved(seen)) {
+      has_each_doubt(seen, part, possible, unit, replacements)
+        == every step in steps { step.new_part != part or is_covered(step, unit, seen) }
+    }
+  }
+
+  fits = replacements.fitting(listed, unit, answers)
+  Trail { possible, steps, answers, fits }
+}
+
+fn as_given(decided: Decisions) -> Answers {
+  claim every part: Code {
+    result.get(part) == match decided.get(part) {
+      some(:rejected) => false
+      some(:approved(_)) => true
+      none => none
+    }
+  }
+
   var answers = Answers()
   for part, decision in decided { answers[part] = decision is :approved(_) }
-  possible = replacements.fitting(listed, unit, answers, approves_rest: true)
-  steps = replacements.steps_from(possible, unit)
+  answers
+}
 
-  for step in steps {
+// Drops each approval that didn't see the doubt about one of these steps.
+fn without_lapsed(
+  take answers: Answers,
+  decided: Decisions,
+  steps: [read Replacement],
+  unit: Unit,
+) -> Answers {
+  claim every part: Code {
+    result.get(part)
+      == if has_lapsed(part, decided, steps, unit) { none } else { (old answers).get(part) }
+  }
+
+  for done, step in steps {
+    invariant every part: Code {
+      answers.get(part)
+        == if has_lapsed(part, decided, steps[..done], unit) {
+          none
+        } else {
+          (old answers).get(part)
+        }
+    }
+
     :approved(seen) = decided.get(step.new_part) else continue
     if doubts.doubt_about(step, unit) is some(doubt) and not seen.has(doubt) {
       _ = answers.swap_remove(step.new_part)
     }
   }
 
-  fits = replacements.fitting(listed, unit, answers)
-  Trail { possible, steps, answers, fits }
+  answers
+}
+
+spec fn has_lapsed(part: Code, decided: Decisions, steps: [read Replacement], unit: Unit) -> Bool {
+  decided.get(part) is some(:approved(seen))
+    and any step in steps { step.new_part == part and not is_covered(step, unit, seen) }
+}
+
+spec fn is_covered(step: Replacement, unit: Unit, seen: Set<Doubt>) -> Bool {
+  doubts.doubt_about(step, unit) is not some(doubt) or seen.has(doubt)
 }
 
 // `answers` has every rejection, and just those approvals that saw each of their fit's doubts.
@@ -79,7 +133,7 @@ spec fn has_each_doubt(
 ) -> Bool {
   every step: Replacement {
     if step.new_part == new_part and possible.has(step.old_part) and replacements.has(step) {
-      doubts.doubt_about(step, unit) is not some(doubt) or seen.has(doubt)
+      is_covered(step, unit, seen)
     }
   }
 }

@@ -101,8 +101,19 @@ pub fn Replacements.steps_from(self, numbers: [Code], unit: Unit) -> List<read R
   }
 
   var steps = List<read Replacement>()
-  for part in numbers {
-    for replacement in @of(part) {
+  for at, part in numbers {
+    invariant every step: Replacement {
+      steps.has(step)
+        == (numbers[..at].has(step.old_part) and @has(step) and not excludes(step, unit))
+    }
+
+    for done, replacement in @of(part) {
+      invariant every step: Replacement {
+        steps.has(step)
+          == (((numbers[..at].has(step.old_part) and @has(step)) or @of(part)[..done].has(step))
+            and not excludes(step, unit))
+      }
+
       if fit_of(replacement, unit) is not :wrong_unit { steps.push(replacement) }
     }
   }
