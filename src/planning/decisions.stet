@@ -47,7 +47,8 @@ pub fn follow(replacements: Replacements, listed: Code, unit: Unit, decided: Dec
     }
   }
 
-  fits = replacements.fitting(listed, unit, answers)
+  is_sure = steps.all(step => fitting.fit_of(step, unit) is :certain)
+  fits = if is_sure { possible } else { replacements.fitting(listed, unit, answers) }
   Trail { possible, steps, answers, fits }
 }
 
