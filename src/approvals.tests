@@ -1,4 +1,5 @@
 // What an answer about an uncertain fit covers. approvals_model.tests draws more such cases.
+import tasks
 import server/scenarios { Reply, TestClient }
 import ./helpers { accept_proposal, answer, open_shop, with_server }
 
@@ -124,6 +125,22 @@ test "a late approval covers only the doubts in the proposal that it answers" wi
     expect approve_all(ann).json_at("uncertain_fits.0.is_approved") == "null"
     expect outcome(ann) == "true 40.00"
     expect propose(ann).text_at("plan.needs.0.ordered.0.part") == "SOL-L"
+  })
+}
+
+test "an approval that races with a new catalog never covers its doubt" with scenarios {
+  with_server(() => {
+    ann = shop_with([late], "SOL")
+    from_1997 = propose(ann)
+    _ = simulate(only: [], () => tasks.map_index(2, i => {
+      if i == 0 {
+        announce(ann, "acme", [late.replace("1997", "2006")], acme_items)
+      } else {
+        expect answer(ann, from_1997, approve: [0]).status() == 204
+      }
+    }))
+
+    expect outcome(ann) == "null 0.00"
   })
 }
 

@@ -48,6 +48,33 @@ def most_doubts(jobs, filler):
     assert shop.finish_week()["unavailable"] == []
 
 
+def most_years():
+    """Each of a line's 99 numbers leads to each other one, in ten short stretches of years."""
+    shop, numbers = Shop("undated"), [f"N{n}" for n in range(99)]
+    pairs = [(old, new) for old in numbers for new in numbers if old != new] * 10
+    web = [
+        {"old_part": old, "new_part": new, "first_year": 1900 + at % 299, "last_year": 1901 + at % 299}
+        for at, (old, new) in enumerate(pairs)
+    ]
+    announce(shop, web)
+    shop.stock(numbers, 1)
+    shop.upload([(1, "M", "", "N0", 1)])
+    approve_all(shop, 204)
+    proposal = shop.call("POST", "/proposal")
+    assert shop.seconds < 20
+
+    def reached_in(year):
+        links = [each for each in web if each["first_year"] <= year <= each["last_year"]]
+        found = {"N0"}
+        while more := {each["new_part"] for each in links if each["old_part"] in found} - found:
+            found |= more
+        return found
+
+    has_year = any(len(reached_in(year)) == len(numbers) for year in range(1900, 2201))
+    assert proposal["year_conflicts"] == ([] if has_year else ["1"])
+
+
 with server():
+    most_years()
     most_doubts(jobs=1, filler="n")
     most_doubts(jobs=125, filler="\x01")  # JSON takes six bytes for each of these.
