@@ -21,8 +21,8 @@ const max_answers = 100_000
 const max_approved_doubts = 100_000  // As many as one proposal can show.
 
 pub fn add_routes(edit router: http.Router<Text>) {
-  // With the most doubts, a proposal's JSON can be 150 MB.
-  limits = http.Options { max_body: 1 << 20, time_limit: 120s, cpu: 5s, memory: 512 << 20 }
+  // With the most doubts, a proposal's JSON can be 165 MB.
+  limits = http.Options { max_body: 1 << 20, time_limit: 120s, cpu: 5s, memory: 768 << 20 }
   router.with(limits, group => {
     group.write("POST /proposal", propose)
     group.read("GET /proposal", show)
