@@ -1,26 +1,7 @@
 # Notes
 
 ## Open questions
-The spec is a short brief, so these were decided without the owner.
-
-- **Is a replaced number still good?** It's taken to be. The listed number came out of the unit, so
-  it's used if it's on the shelf or still sold, and so is each number along the way to the newest.
-  If suppliers also replace numbers to recall them, the shop has to take those off its shelf count.
-- **What makes a fit uncertain?** The supplier says that it is, or the replacement is only for some
-  years and the unit's year isn't known.
-- **What does a shelf count include?** Only pieces that are free. Accepting a batch takes its pieces
-  off the count at once, so a recount has to leave out any that haven't gone to a bench yet.
-- **What does an order cost?** Its prices alone. Shipping, minimum orders, core charges and limits
-  on a supplier's own stock aren't counted.
-- **What happens to an unavailable part?** It's listed in its batch, and isn't carried over.
-- **Who reads an order's CSV?** A person with a spreadsheet, so 007 is written '007, which a supplier's
-  program wouldn't know. A spreadsheet still takes a sku such as MAR1 for a date. Marking those would
-  mark SOL-2 as well. The batch's JSON has the exact skus, as an xlsx file could.
-- **Should a delivery go over the stock's quota?** It's refused until the owner makes room, so an order
-  with over 100,000 different spare parts can never be recorded.
-- **How long are batches kept?** For as long as the shop, so one that reaches its quota can't accept more.
-  The alternative is to remove old ones.
-- **Who may open a shop?** Anyone. Quotas are by shop, so several accounts can still fill the server.
+None.
 
 ## Rules that must always hold
 1. Every part that I listed comes from the shelf, is ordered, or is listed as unavailable.
@@ -42,16 +23,27 @@ The spec is a short brief, so these were decided without the owner.
 12. In a batch that I accept, all the replacements for one unit fit it in some one year.
 
 ## Other rules
+- Anyone may open a shop. Quotas are by shop, so several accounts can still fill the server.
 - A person owns or works in one shop at a time.
 - An invitation works once, within a week. When a rebuilder leaves or is dismissed, the shop's open
   invitations are withdrawn.
 - Everyone in a shop sees its lists, but only a list's author or the owner can replace or withdraw it.
 - A part that's on a list twice is added up.
+- A replaced number is still good. The listed number came out of the unit, so it's used if it's on the
+  shelf or still sold, and so is each number along the way to the newest. If a supplier replaces a
+  number to recall it, the shop has to take it off its shelf count.
+- A fit is uncertain if the supplier says that it is, or if the replacement is only for some years and
+  the unit's year isn't known.
 - A replacement that any one supplier is sure of counts as certain. The owner's rejection outranks
   that, but their approval never outranks a limit on the model or the year.
+- A shelf count includes only pieces that are free. Accepting a batch takes its pieces off the count at
+  once, so a recount has to leave out any that haven't gone to a bench yet.
 - The shelf always covers as many pieces as it can. A piece that fits several needs goes first to
   one that nobody sells, and otherwise to wherever it makes the order cheapest.
 - One line may get a mix of the numbers that fit it.
+- An order costs its prices alone. Shipping, minimum orders, core charges and limits on a supplier's
+  own stock aren't counted.
+- An unavailable part is listed in its batch, and isn't carried over.
 - The owner isn't asked about a line's uncertain fits if none of the numbers that they lead to is on
   the shelf or sold.
 - A question's `doubts` has every replacement to its new number that's uncertain for the unit, from any
@@ -73,4 +65,10 @@ The spec is a short brief, so these were decided without the owner.
   clears a conflict by rejecting a fit, or by giving the year.
 - A batch can't be undone, and its job numbers can't be used again. Parts that turn up later go on a
   list with a new number, such as 1042-B.
+- Batches are kept for as long as the shop, so one that reaches its quota can't accept more.
+- An order's CSV is for a person with a spreadsheet, so 007 is written '007, which a supplier's program
+  wouldn't know. A sku such as MAR1 isn't marked, though a spreadsheet takes it for a date. The batch's
+  JSON has the exact skus.
 - A supplier's order is delivered whole. If it comes short, the owner corrects the stock by a recount.
+- A delivery that would go over the stock's quota is refused until the owner makes room, so an order
+  with over 100,000 different spare parts can never be recorded.
