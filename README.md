@@ -11,6 +11,7 @@ which gives an order for each supplier and a sheet for dividing each kit among t
     tmp/main
 
 It listens on 127.0.0.1:8080 and keeps its data in data/. `HOST`, `PORT` and `DATA` change those.
+Back that folder up before an upgrade, since an earlier build may not open it afterward.
 
 ## A week in a shop
 
@@ -54,6 +55,12 @@ That orders one SOL-3 and one kit, for 73.00 against 79.00 loose. The kit's band
 bench, two of its seals to the right, and its last seal to the shelf. Job 102's solenoid is listed
 as unavailable, since the replacement isn't for a 1995 unit.
 
+Each of a proposal's `uncertain_fits` lists its `doubts`: every supplier's reason, years and note for
+an uncertain replacement to that number. An approval covers just those, so if a catalog raises another,
+the owner is asked again. `year_conflicts` lists the jobs with no year whose replacements fit no one
+year, such as a pump that's for up to 1996 with a solenoid that's from 1997. The proposal can't be
+accepted until the owner rejects one of those fits, or gives the year.
+
 ## Routes
 
 | Route | Who | What it does |
@@ -88,7 +95,7 @@ starts with an apostrophe.
 
 The search for kits has a budget. A plan's `is_cheapest` is true if it ruled out every other order.
 Otherwise the plan is the best that it found, which is still no dearer than buying loose. An
-ordinary week takes under a second, and the worst that we've tried about 13 seconds.
+ordinary week takes under a second, and the worst that we've tried about 18 seconds.
 
 A shop may have 200 open lists of 150 different parts, 100 suppliers with 200,000 parts and
 replacements between them, 100,000 parts in stock and 5,000 batches. One listed part may lead to 100
@@ -109,15 +116,16 @@ line, each that it gets, and each in an ordered item. That's about 30 years of 3
   open list, and no others. A need has its line's quantity, job and bench, and adding up a list's
   repeated parts loses no piece.
 - A need's numbers are the listed one and all that it leads to, by the catalogs' replacements for that
-  unit's model and year. An uncertain one needs the owner's stored approval, and a rejected one is
-  never among them. It's only tested that each answer is the owner's, is stored with the right line,
-  and is dropped when the unit changes.
+  unit's model and year. A rejected one is never among them. An uncertain one needs a stored approval,
+  which counts just if it holds each doubt that the fit now has. It's only tested that each answer is
+  the owner's, is stored with the right line and the doubts that were shown, is dropped when the unit
+  changes or the part is no longer listed, and is refused if it comes after that.
 - Sharing pieces out never loses or invents one. That each move has the pieces for it is checked as
   it runs.
 - The price that a piece is compared with is the lowest loose price of any number that fits. If none
   is sold loose, it's that of the cheapest kit that has one. Below, that's called buying it *singly*.
-- Accepting a proposal succeeds only if it has the shop's latest revision and no unanswered fit. It
-  saves that proposal's plan, and takes just the plan's shelf pieces off the stock.
+- Accepting a proposal succeeds only if it has the shop's latest revision, no unanswered fit and no
+  year conflict. It saves that proposal's plan, and takes just the plan's shelf pieces off the stock.
 - The owner can record a delivery just when the batch has an order from that supplier that isn't
   recorded yet, and it adds just that order's spare pieces. The stock's quota may still refuse it.
 - Each supplier in a plan has one order, with just its purchases at the plan's counts and prices. The
@@ -138,6 +146,8 @@ The proofs about stored data assume that Stet's store works as it says.
 passes keeps these rules, but only tested that the planner's plans pass.
 - Each listed piece comes from the shelf or an order, under a number that fits, or else nobody sells
   it and it's listed as unavailable.
+- Unless a job with no year is listed in `year_conflicts`, there's some one year in which the catalogs'
+  replacements for its model lead each of its lines to all of its numbers.
 - Each purchase is an item in its supplier's catalog, with the same price and contents.
 - No piece on the shelf or in a kit is promised twice within the plan.
 - Nothing is ordered or unavailable while a piece that fits it is left on the shelf, and no other use
@@ -149,7 +159,8 @@ passes keeps these rules, but only tested that the planner's plans pass.
   that part from the item. And no piece is bought loose while the order has a spare that fits.
 
 **Checked on every change,** which saves nothing if it's wrong.
-- A new batch is the shop's current, reviewed proposal. It closes its jobs, which never open again.
+- A new batch is the shop's current, reviewed proposal, with no year conflict. It closes its jobs,
+  which never open again.
 - Each order is delivered at most once. A change that accepts a batch or records a delivery moves the
   stock by just those shelf pieces or spares, and the stock never goes below zero.
 - Any change to the lists, stock or catalogs raises the shop's revision, which never goes back.
@@ -162,10 +173,13 @@ passes keeps these rules, but only tested that the planner's plans pass.
   retries.
 - That a large shop can be deleted, a large sheet prints, and a shop stays within its limits.
   slow/closing.py deletes a shop with a million jobs, and isn't run with the other tests.
-- Which fits the owner is asked about, reading spreadsheets, saving an uploaded list, a plan's `needs`
-  as they're shown, and the errors' codes.
+- Which fits the owner is asked about, the doubts that are shown, and that `year_conflicts` has just
+  the jobs that it should, against a model that follows a shop through random changes.
+- That approvals from an earlier build are dropped, and that a proposal which used one is stale.
+- Reading spreadsheets, saving an uploaded list, a plan's `needs` as they're shown, and the errors'
+  codes.
 - That no reply depends on another shop's batch, or a rebuilder's on a price. The sheet does show
   which items the prices led to.
 
 The planning is in src/planning, which uses no storage or HTTP. The routes are in src, and
-src/state.stet has the stored data. NOTES.md has the rules and the open questions.
+src/state.stet has the stored data. NOTES.md has the rules.
