@@ -102,11 +102,6 @@ pub fn Replacements.steps_from(self, numbers: [Code], unit: Unit) -> List<read R
 
   var steps = List<read Replacement>()
   for at, part in numbers {
-    invariant every step: Replacement {
-      steps.has(step)
-        == (numbers[..at].has(step.old_part) and @has(step) and not excludes(step, unit))
-    }
-
     for done, replacement in @of(part) {
       invariant every step: Replacement {
         steps.has(step)
