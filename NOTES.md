@@ -1,7 +1,9 @@
 # Notes
 
 ## Open questions
-None.
+- The ticket asks for room for "a largest batch" to be wholly unavailable. That's taken as 200 lists of
+  150 parts, and a shop may have twice that many back orders. A batch also holds the back orders, so it
+  can be larger still, and is then refused if it would leave more than that. Is that enough room?
 
 ## Rules that must always hold
 1. Every part that I listed comes from the shelf, is ordered, or is listed as unavailable.
@@ -14,13 +16,15 @@ None.
 6. We don't pay for a copy of an item that isn't worth its price, or buy a piece loose that one of the
    order's kits has to spare.
 7. What's ordered is in a supplier's catalog, at that price, and is exactly what the owner saw and
-   accepted. No job is ordered for twice.
+   accepted. A job comes into a later batch only for its back orders.
 8. The sheet gives my bench just what the accepted plan promised it.
-9. Accepting a batch takes just its shelf pieces off the stock, and a delivery adds just its spares,
-   once.
+9. Accepting a batch takes just its shelf pieces off the stock, and a delivery adds just its spares
+   that came, once. It never puts a piece that didn't come on the shelf.
 10. Nobody outside my shop sees or changes its data, and only its owner sees prices.
 11. What one shop can store is limited, and all of it goes when its owner deletes their account.
-12. In a batch that I accept, all the replacements for one unit fit it in some one year.
+12. Across all its batches, one unit's replacements fit it in some one year.
+13. Each piece that I listed in an accepted batch is always just one of these: promised to my bench and
+    not missing, on back order, or cancelled by the owner. Batches from before back orders are exempt.
 
 ## Other rules
 - Anyone may open a shop. Quotas are by shop, so several accounts can still fill the server.
@@ -43,32 +47,51 @@ None.
 - One line may get a mix of the numbers that fit it.
 - An order costs its prices alone. Shipping, minimum orders, core charges and limits on a supplier's
   own stock aren't counted.
-- An unavailable part is listed in its batch, and isn't carried over.
+- Pieces that are unavailable in an accepted batch, or that a portion loses, go on back order. A job has
+  one back order for each listed part, and further pieces add to it. Only the owner cancels one, whole.
+- A proposal plans each back order as a line of its job, by today's catalogs and with no priority. Its
+  jobs are in the order of their numbers, whether they're open or have back orders. Accepting takes the
+  covered pieces off the back orders, and the rest stay, counted once.
 - The owner isn't asked about a line's uncertain fits if none of the numbers that they lead to is on
   the shelf or sold.
 - A question's `doubts` has every replacement to its new number that's uncertain for the unit, from any
   number that the line could reach if the owner approved all that they haven't rejected. Identical
   ones appear once. Its other fields describe the first replacement that was found.
-- Any change to a shop's lists, stock or catalogs makes its proposal stale, even a new list.
+- Any change to a shop's lists, back orders, stock or catalogs makes its proposal stale, even a new list.
+  So does a new answer. A proposal from before back orders is stale.
 - An answer is about one listed part of one job. It's kept when the list is uploaded again, unless
   the model or the year changes, or the part is no longer listed.
+- An accepted job keeps its answers for as long as it has a back order or an undelivered portion, and
+  they count toward the shop's limits until then. One can be changed only while its part is on back
+  order, and otherwise gets 409 `stale`. Cancelling a part doesn't drop its answers.
 - An approval counts only while each of the fit's present doubts was in the proposal that the owner
   last answered it in. Otherwise the fit is unanswered. So new prices, the same catalog again or fewer
   doubts keep it, and it counts again if the new doubt goes. A rejection stands whatever the catalogs say.
-- An approval that was saved without its doubts, by an earlier build, counts as unanswered. A proposal
-  that was planned from one is stale, and that build's questions show no `doubts`.
+- An approval that was saved without its doubts, by an earlier build, counts as unanswered. That
+  build's questions show no `doubts`.
 - A proposal can't be accepted until each of its uncertain fits is answered.
 - A job with no year has a year conflict unless some one year would, with the same answers, lead each
   of its lines to every number that it leads to now, even one that isn't ordered. Answers are still
   taken and the week is still planned, but `year_conflicts` lists those jobs, in the plan's order.
   Accepting then gets 409 `year_conflict`, unless it gets `stale` or `unreviewed` first. The owner
   clears a conflict by rejecting a fit, or by giving the year.
-- A batch can't be undone, and its job numbers can't be used again. Parts that turn up later go on a
-  list with a new number, such as 1042-B.
-- Batches are kept for as long as the shop, so one that reaches its quota can't accept more.
+- Each accepted batch narrows a job with no year to the years that would then have done so, and its back
+  orders have to suit one of those. The years never widen, even if a part doesn't come or is cancelled.
+  The year can't be given by then, so the owner clears that conflict by rejecting a fit, or cancelling.
+- A batch can't be undone, and no list can be uploaded for its jobs. Parts that turn up later go on
+  a list with a new number, such as 1042-B.
+- Batches are kept for as long as the shop, so one that reaches its quota can't accept more. A back
+  order counts toward that quota again in each batch that plans it.
 - An order's CSV is for a person with a spreadsheet, so 007 is written '007, which a supplier's program
   wouldn't know. A sku such as MAR1 isn't marked, though a spreadsheet takes it for a date. The batch's
   JSON has the exact skus.
-- A supplier's order is delivered whole. If it comes short, the owner corrects the stock by a recount.
+- An order is delivered once, even if it's all missing. For each part in a short item, its spares are
+  lost first, and then its portions, from the last on the sheet backward. Another item's spares don't
+  make up the loss, but go on the shelf, where the next proposal finds them.
+- A short delivery doesn't change the batch, its orders, its JSON sheet or the catalogs. The printed
+  sheet gains "Didn't come" at its top, and the rest of it still shows what was ordered.
+- A batch from before back orders has none, and a delivery for it with anything missing gets 409
+  `old_batch`. That comes after `delivered`, and after a 400 for what's missing.
 - A delivery that would go over the stock's quota is refused until the owner makes room, so an order
   with over 100,000 different spare parts can never be recorded.
+- The same goes for the back orders' quota, so one delivery can't leave over 60,000 lines short.
