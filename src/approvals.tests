@@ -1,7 +1,7 @@
 // What an answer about an uncertain fit covers. approvals_model.tests draws more such cases.
 import tasks
 import server/scenarios { Reply, TestClient }
-import ./helpers { accept_proposal, answer, open_shop, with_server }
+import ./helpers { accept_proposal, answer, is_refused, open_shop, with_server }
 
 const plug = `{"old_part":"SOL","new_part":"SOL-L","is_uncertain":true,"note":"Check the plug"}`
 
@@ -46,10 +46,6 @@ fn approve_all(owner: TestClient) -> Reply {
 fn outcome(owner: TestClient) -> Text {
   proposal = propose(owner)
   "{proposal.json_at("uncertain_fits.0.is_approved")} {proposal.json_at("plan.total")}"
-}
-
-fn is_refused(reply: Reply, code: Str) -> Bool {
-  reply.status() == 409 and reply.text_at("error") == code
 }
 
 test "an approval goes when the model changes, and can't be given late" with scenarios {

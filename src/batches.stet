@@ -5,13 +5,14 @@ import settings
 import server/http { Created, Reply, Request, Response, SignedIn }
 import server/verbs { Verbs }
 import ./access { Viewer }
+import ./backorders
 import ./paging
 import ./parts { Code, Label }
 import ./plan_view { PlanView }
 import ./planning/plan { Line, Plan }
 import ./planning/promises { promised, promised_to }
 import ./proposals
-import ./state { Batch, database, Proposal, State }
+import ./state { Batch, database, Proposal, State, WaitingJob }
 import ./stock
 
 const max_batches = 5_000
@@ -82,7 +83,17 @@ fn take_off_shelf(edit state: State, viewer: Viewer, lines: [Line]) {
   }
 }
 
-// Promises the plan's shelf pieces and closes its jobs, in the same change that saves it.
+fn close_list(edit state: State, viewer: Viewer, job: Label, batch: Str) {
+  key = viewer.key(Text(job))
+  stored = state.open_jobs.get(key) else panic("a current plan's jobs are open")
+  list = viewer.open(stored).teardown
+  state.waiting_jobs.insert(key, viewer.seal(WaitingJob { bench: list.bench, unit: list.unit }))
+  state.open_jobs.remove(key)
+  state.ordered_jobs.insert(key, viewer.seal(Text(batch)))
+}
+
+// Promises the plan's shelf pieces, closes its lists and leaves its unavailable pieces on back
+// order, in the same change that saves it.
 fn save(edit state: State, viewer: Viewer, id: Str, take proposal: Proposal, now: Moment) -> Batch {
   claim if succeeds {
     (old proposal).revision == (old state).revision(viewer.shop())
@@ -104,13 +115,13 @@ fn save(edit state: State, viewer: Viewer, id: Str, take proposal: Proposal, now
 
   check_acceptable(state, viewer.shop(), proposal)
   take_off_shelf(edit state, viewer, proposal.plan.lines)
-  jobs = Set.of(proposal.plan.lines.map(line => line.need.job)).keys()
-  for job in jobs {
-    state.open_jobs.remove(viewer.key(Text(job)))
-    state.ordered_jobs.insert(viewer.key(Text(job)), viewer.seal(Text(id)))
+  by_job = proposal.plan.lines.group_by(line => line.need.job)
+  for job, lines in by_job {
+    close_list(edit state, viewer, job, id)
+    backorders.carry_over(edit state, viewer, job, lines)
   }
 
-  batch = Batch { accepted_at: now, jobs, plan: proposal.plan }
+  batch = Batch { accepted_at: now, jobs: by_job.keys(), plan: proposal.plan }
   state.proposals.remove(viewer.key(id))
   state.batches.insert(viewer.key(id), viewer.seal(batch))
   batch
@@ -141,6 +152,7 @@ fn accept(caller: SignedIn<Text>, request: Request, sent: Acceptance) -> Respons
     proposal = proposals.find(state, viewer, id)
     check_has_room(state, viewer, proposal.plan)
     batch = save(edit state, viewer, id, proposal, tx.now)
+    backorders.check_quota(state, viewer)
     Created(view_of(id, batch)).respond()
   })
 }

@@ -94,3 +94,41 @@ pub fn reviewed_proposal(owner: TestClient) -> Reply {
 pub fn accept_week(owner: TestClient) -> Text {
   "/batches/{accept_proposal(owner, reviewed_proposal(owner)).text_at("id")}"
 }
+
+// Accepts a new proposal.
+pub fn accept_latest(owner: TestClient) -> Reply {
+  accept_proposal(owner, owner.post("/proposal", ""))
+}
+
+pub fn is_refused(reply: Reply, code: Str) -> Bool {
+  reply.status() == 409 and reply.text_at("error") == code
+}
+
+pub const kit_item = `
+  {"sku": "KIT", "price": 32, "contents": [{"part": "BAND"}, {"part": "SEAL", "quantity": 3}]}
+  `
+
+pub fn sell(owner: TestClient, items: [Str], supplier: Str = "acme") {
+  expect owner.put("/suppliers/{supplier}", `{"items":[` + items.join(",") + "]}").status() == 204
+}
+
+// Returns the owner of a shop with an empty shelf, whose supplier sells that kit and its parts.
+pub fn kit_shop(name: Str) -> TestClient {
+  owner = open_shop(name)
+  sell(owner, [`{"sku":"BAND","price":30}`, `{"sku":"SEAL","price":5}`, kit_item])
+  owner
+}
+
+// Each row has a job, its bench, model and year, a part and a quantity.
+pub fn upload_lists(staff: TestClient, rows: List<Text>) {
+  file = "job,bench,model,year,part,quantity\n" + rows.join("\n")
+  expect staff.post("/lists", file, :text).status() == 200
+}
+
+// Returns each back order's job, listed part and count.
+pub fn backorders_of(staff: TestClient) -> List<Text> {
+  page = staff.get("/backorders")
+  List.filled_by(page.int_at("backorders.size"), at => {
+    ["job", "listed", "count"].map(field => page.text_at("backorders.{at}.{field}")).join(" ")
+  })
+}

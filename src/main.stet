@@ -12,6 +12,7 @@ import server/private_rows
 import server/saved_state
 import ./access
 import ./accounts
+import ./backorders
 import ./batches
 import ./deliveries
 import ./lists
@@ -40,6 +41,7 @@ fn add_routes(edit router: http.Router<Text>) {
   batches.add_routes(edit router)
   paperwork.add_routes(edit router)
   deliveries.add_routes(edit router)
+  backorders.add_routes(edit router)
   router.health("/healthz", () => true)
 }
 

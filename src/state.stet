@@ -3,13 +3,13 @@ import server/private_rows { Private }
 import server/saved_state { Tx }
 import server/store
 import ./batch_rules
-import ./catalog { Catalog }
+import ./catalog { Catalog, Piece }
 import ./parts { Code, Label }
 import ./planning/decisions { Decisions }
 import ./planning/fitting { Answers }
 import ./planning/plan { Plan }
 import ./planning/review { Question }
-import ./teardown { Teardown }
+import ./teardown { Bench, Teardown, Unit }
 
 pub type ShopName = Text where 1 <= it.size <= 200
 
@@ -62,6 +62,12 @@ pub Proposal is store.Row {
 
 pub data Batch { accepted_at: Moment, jobs: List<Label>, plan: Plan }
 
+// What's kept of an accepted job's list, for as long as it waits for parts.
+pub data WaitingJob { bench: Bench, unit: Unit }
+
+// One waiting job's. Each listed part is on just one line, and they're in order.
+pub data Backorders { lines: List<Piece> }
+
 pub data ByShop { shop: store.Index<Text> }
 
 pub ByShop is store.Indexes<Text, Private<Rebuilder>> {
@@ -81,6 +87,16 @@ pub Held is store.Indexes<(Text, Text), Private<Batch>> {
   fn add_keys(edit self, _key: (Text, Text), row: Private<Batch>) {
     count = row.read_for_index(@entries).plan.entry_count()
     @entries.add_amount(row.owner, count)
+  }
+}
+
+// Adds up each shop's back orders, for its quota.
+pub data Owed { count: store.Index<Text> }
+
+pub Owed is store.Indexes<(Text, Text), Private<Backorders>> {
+  fn add_keys(edit self, _key: (Text, Text), row: Private<Backorders>) {
+    size = row.read_for_index(@count).lines.size
+    @count.add_amount(row.owner, size)
   }
 }
 
@@ -110,7 +126,11 @@ pub type State {
   pub ordered_jobs: ShopTable<Text> = store.Table(),
   // The suppliers who have delivered, by shop and batch.
   pub deliveries: ShopTable<List<Label>> = store.Table(),
-  // How often each shop's stock, catalogs or open jobs have changed.
+  // By shop and job number.
+  pub waiting_jobs: ShopTable<WaitingJob> = store.Table(),
+  // By shop and job number.
+  pub backorders: ShopTable<Backorders, Owed> = store.Table(),
+  // How often what each shop's proposals are planned from has changed.
   revisions: store.Table<Text, Int> = store.Table(),
 }
 
@@ -152,6 +172,8 @@ pub fn State.remove_member(edit self, edit tx: Tx, _member_id: Str) -> Bool {
     batches: _,
     ordered_jobs: _,
     deliveries: _,
+    waiting_jobs: _,
+    backorders: _,
     revisions: _,
   } = self
 
@@ -176,6 +198,8 @@ pub fn State.remove_member(edit self, edit tx: Tx, _member_id: Str) -> Bool {
     @batches.remove_range(:under(member), limit).size,
     @ordered_jobs.remove_range(:under(member), limit).size,
     @deliveries.remove_range(:under(member), limit).size,
+    @waiting_jobs.remove_range(:under(member), limit).size,
+    @backorders.remove_range(:under(member), limit).size,
   ]
 
   removed.any(count => count == limit)
@@ -206,6 +230,8 @@ pub State is saved_state.Stored {
       batches,
       ordered_jobs,
       deliveries,
+      waiting_jobs,
+      backorders,
       revisions,
     } = after
 
@@ -260,6 +286,11 @@ pub State is saved_state.Stored {
     own_deliveries = changes_only(deliveries, before.deliveries, member)
     kept_own_deliveries = tx.keeps_rule("only the owner records a delivery", own_deliveries)
     proved require kept_own_deliveries
+
+    own_backorders = changes_only(waiting_jobs, before.waiting_jobs, member)
+      and changes_only(backorders, before.backorders, member)
+    kept_own_backorders = tx.keeps_rule("only the owner changes what a job is owed", own_backorders)
+    proved require kept_own_backorders
 
     is_final = only_grows(batches, before.batches, after)
       and only_grows(ordered_jobs, before.ordered_jobs, after)

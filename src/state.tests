@@ -20,7 +20,14 @@ fn two_shops() -> State {
   state.batches.put(("ann", "b"), Private("ann", empty_batch()))
   state.ordered_jobs.put(("ann", "0"), Private("ann", "b"))
   state.deliveries.put(("ann", "b"), Private("ann", []))
+  state.add_waiting_job("0")
   state
+}
+
+fn State.add_waiting_job(edit self, job: Str) {
+  waiting = WaitingJob { bench: "1", unit: Unit { model: "4L60E", year: none } }
+  @waiting_jobs.put(("ann", job), Private("ann", waiting))
+  @backorders.put(("ann", job), Private("ann", Backorders { lines: [Piece { part: "DRUM" }] }))
 }
 
 fn empty_batch() -> Batch {
@@ -99,6 +106,13 @@ test "only the owner accepts a batch, and then it stays as it is" {
   expect not is_allowed("ann", state => state.ordered_jobs.remove(("ann", "0")))
 }
 
+test "only the owner changes what a job is owed" {
+  member = each("ann", "bo", "cy")
+  expect broken_rule(member, state => state.backorders.remove(("ann", "0")))
+    == if member == "ann" { none } else { "only the owner changes what a job is owed" }
+  expect not is_allowed(each("bo", "cy"), state => state.waiting_jobs.remove(("ann", "0")))
+}
+
 test "a job that's been ordered for isn't open" {
   open = try two_shops().open_jobs.get(("ann", "1"))
   expect not is_allowed("ann", state => state.open_jobs.put(("ann", "0"), open))
@@ -118,6 +132,7 @@ test "an owner who leaves takes their shop, and nobody else's" {
   expect state.catalogs.size() == 0 and state.open_jobs.size() == 0
   expect state.proposals.size() == 0 and state.batches.size() == 0
   expect state.ordered_jobs.size() == 0 and state.deliveries.size() == 0
+  expect state.waiting_jobs.size() == 0 and state.backorders.size() == 0
 }
 
 test "a rebuilder who deletes their account leaves their lists, but no spare invitation" {
@@ -134,6 +149,7 @@ fn grown_shops(parts: Size, batches: Size, jobs: Size) -> State {
   for part in 0..parts { state.stock.put(("ann", "{part}"), Private("ann", 1)) }
   for job in 0..jobs {
     state.ordered_jobs.put(("ann", "J{job}"), Private("ann", "b"))
+    state.add_waiting_job("J{job}")
   }
 
   for id in 0..batches {
@@ -155,6 +171,8 @@ fn State.row_count(self) -> Int {
     + @batches.size()
     + @ordered_jobs.size()
     + @deliveries.size()
+    + @waiting_jobs.size()
+    + @backorders.size()
     + @revisions.size()
 }
 

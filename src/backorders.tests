@@ -1,0 +1,50 @@
+import server/scenarios { TestClient }
+import ./helpers { accept_latest, backorders_of, hire, kit_shop, upload_lists, with_server }
+
+test "unavailable pieces go on back order, which all the staff can read" with scenarios {
+  with_server(() => {
+    ann = kit_shop("ann")
+    _ = ann.patch("/stock", `{"stock":[{"part":"DRUM","count":1}]}`)
+    upload_lists(ann, [
+      "101,Left,4L60E,1999,DRUM,3", "101,Left,4L60E,1999,BAND,1", "102,Right,48RE,,HUB,1",
+    ])
+    _ = ann.post("/proposal", "")
+    expect backorders_of(ann) == []
+
+    _ = accept_latest(ann)
+    page = hire(ann, "bo").get("/backorders")
+    expect page.int_at("backorders.size") == 2
+    expect page.json_at("backorders.0")
+      == `{"job":"101","bench":"Left","model":"4L60E","year":1999,"listed":"DRUM","count":2}`
+    expect page.json_at("backorders.1")
+      == `{"job":"102","bench":"Right","model":"48RE","year":null,"listed":"HUB","count":1}`
+    expect backorders_of(kit_shop("cy")) == []
+  })
+}
+
+data Shown { job: Text, listed: Text }
+data Page is Json { backorders: List<Shown>, next: Text? }
+
+fn page_of(staff: TestClient, limit: Int, cursor: Str) -> Page {
+  json.decode<Page>(staff.get("/backorders?limit={limit}&from={cursor}").body)
+}
+
+test "back orders come in pages, by job and then by listed part" with scenarios {
+  limit = each(1..=7)
+  with_server(() => {
+    ann = kit_shop("ann")
+    sorted = [("1", "A/B"), ("1", "Z &#"), ("1 A", "A"), ("10", "A"), ("10", "B"), ("9", "A")]
+    upload_lists(ann, sorted.reversed().map(((job, part)) => "{job},Left,48RE,,{part},1"))
+    _ = accept_latest(ann)
+
+    var cursor: Text? = ""
+    for due in sorted.chunks(limit) {
+      page = page_of(ann, limit, cursor else panic("a page is missing"))
+      expect page.backorders.map(it => "{it.job}:{it.listed}") == due.map(it => "{it.0}:{it.1}")
+      expect (page.next is none) == (due.last() == sorted.last())
+      cursor = page.next
+    }
+
+    for other in ["zz", "ff", "39"] { expect page_of(ann, limit, other) == page_of(ann, limit, "") }
+  })
+}
