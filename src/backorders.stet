@@ -2,7 +2,7 @@
 import codec
 import error
 import json { Json }
-import server/http { Request, SignedIn }
+import server/http { Request, Response, SignedIn }
 import server/verbs { Verbs }
 import ./access { Viewer }
 import ./catalog { Piece }
@@ -13,12 +13,19 @@ import ./state { Backorders, database, State, WaitingJob }
 
 const max_backorders = 60_000  // Twice the lines that a shop's open lists can have.
 
-pub fn add_routes(edit router: http.Router<Text>) { router.read("GET /backorders", list) }
+pub fn add_routes(edit router: http.Router<Text>) {
+  router.read("GET /backorders", list)
+  router.write("POST /backorders/cancellations", cancel)
+}
 
 // Returns a copy of a job that has back orders.
 pub fn waiting_job(state: State, viewer: Viewer, job: Label) -> WaitingJob {
   state.waiting_jobs.read(viewer.key(Text(job)), row => copy viewer.open(row))
     else panic("a job is kept while it waits for parts")
+}
+
+pub fn of_job(state: State, viewer: Viewer, job: Label) -> List<Piece> {
+  state.backorders.read(viewer.key(Text(job)), row => copy viewer.open(row).lines) else []
 }
 
 // The table has no row for a job that has none.
@@ -49,6 +56,18 @@ pub fn check_quota(state: State, viewer: Viewer) {
       code: "quota",
     )
   }
+}
+
+data Cancellation is Json { job: Label, listed: Code }
+
+fn cancel(caller: SignedIn<Text>, request: Request, sent: Cancellation) -> Response {
+  database.write(request, caller, (state, tx) => {
+    viewer = access.writing_owner(state, tx)
+    owed = of_job(state, viewer, sent.job)
+    if not owed.any(it => it.part == sent.listed) { fail error.not_found() }
+    set_backorders(edit state, viewer, sent.job, owed.filter(it => it.part != sent.listed))
+    http.empty(204)
+  })
 }
 
 data Backorder { job: Text, bench: Text, model: Code, year: Year?, listed: Code, count: Int }

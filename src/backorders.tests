@@ -1,5 +1,8 @@
 import server/scenarios { TestClient }
-import ./helpers { accept_latest, backorders_of, hire, kit_shop, upload_lists, with_server }
+import ./helpers {
+  accept_latest, accept_proposal, backorders_of, cancel_backorder, hire, is_refused, kit_shop,
+  upload_lists, with_server,
+}
 
 test "unavailable pieces go on back order, which all the staff can read" with scenarios {
   with_server(() => {
@@ -46,5 +49,26 @@ test "back orders come in pages, by job and then by listed part" with scenarios 
     }
 
     for other in ["zz", "ff", "39"] { expect page_of(ann, limit, other) == page_of(ann, limit, "") }
+  })
+}
+
+test "only the owner cancels a back order, whole, which makes the proposal stale" with scenarios {
+  with_server(() => {
+    ann = kit_shop("ann")
+    upload_lists(ann, ["101,Left,48RE,,DRUM,3", "101,Left,48RE,,HUB,1", "102,Left,48RE,,DRUM,1"])
+    _ = accept_latest(ann)
+    upload_lists(ann, ["103,Left,48RE,,BAND,1"])
+    proposal = ann.post("/proposal", "")
+
+    expect cancel_backorder(hire(ann, "bo"), "101", "DRUM").status() == 403
+    expect cancel_backorder(kit_shop("cy"), "101", "DRUM").status() == 404
+    expect cancel_backorder(ann, "102", "HUB").status() == 404
+    expect cancel_backorder(ann, "103", "BAND").status() == 404
+    expect ann.get("/proposal").json_at("is_current") == "true"
+
+    expect cancel_backorder(ann, "101", "drum").status() == 204
+    expect cancel_backorder(ann, "101", "DRUM").status() == 404
+    expect backorders_of(ann) == ["101 HUB 1", "102 DRUM 1"]
+    expect is_refused(accept_proposal(ann, proposal), "stale")
   })
 }

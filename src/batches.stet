@@ -46,7 +46,7 @@ fn check_acceptable(state: State, shop: Str, proposal: Proposal) {
 
   if not state.is_current(shop, proposal) {
     fail error.conflict(
-      "the lists, stock or catalogs have changed, so propose again",
+      "the lists, back orders, stock or catalogs have changed, so propose again",
       code: "stale",
     )
   }

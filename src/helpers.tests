@@ -132,3 +132,8 @@ pub fn backorders_of(staff: TestClient) -> List<Text> {
     ["job", "listed", "count"].map(field => page.text_at("backorders.{at}.{field}")).join(" ")
   })
 }
+
+pub fn cancel_backorder(owner: TestClient, job: Str, listed: Str) -> Reply {
+  body = json.object().put("job", job).put("listed", listed).finish()
+  owner.post("/backorders/cancellations", body)
+}

@@ -4,8 +4,8 @@ import server/request_search
 import server/scenarios { day, wait }
 import server/two_worlds
 import ./helpers {
-  accept_proposal, accept_week, acme_catalog, answer, busy_shop, hire, open_shop, redeem, sign_up,
-  with_server,
+  accept_proposal, accept_week, acme_catalog, answer, busy_shop, cancel_backorder, hire, open_shop,
+  redeem, sign_up, with_server,
 }
 
 const sample_catalog = `
@@ -32,11 +32,13 @@ fn set_up_customer(name: Str) -> Customer {
   _ = owner.put("/suppliers/{name}-parts", sample_catalog.replace("NAME", name))
   _ = rebuilder.put("/lists/{name}-1", sample_list.replace("NAME", name))
   spreadsheet = "job,bench,model,year,part,quantity\n{name}-2,{name},48RE,2004,{name}-seal,3\n"
+    + "{name}-2,{name},48RE,2004,{name}-drum,1\n{name}-2,{name},48RE,2004,{name}-hub,1\n"
   _ = rebuilder.post("/lists", spreadsheet, :text)
   _ = answer(owner, owner.post("/proposal", ""), approve: [0])
   batch = accept_proposal(owner, owner.post("/proposal", "")).text_at("id")
   _ = owner.get("/batches/{batch}/orders/{name}-parts")
   _ = owner.post("/batches/{batch}/deliveries", `{"supplier":"NAME-parts"}`.replace("NAME", name))
+  _ = cancel_backorder(owner, "{name}-2", "{name}-hub")
   _ = rebuilder.put("/lists/{name}-3", sample_list.replace("NAME", name))
   _ = answer(owner, owner.post("/proposal", ""), reject: [0])
   _ = owner.post("/proposal", "")

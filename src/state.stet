@@ -214,6 +214,7 @@ pub State is saved_state.Stored {
     is_same = after.stock.all_changes(before.stock, (_, _, _) => false)
       and after.catalogs.all_changes(before.catalogs, (_, _, _) => false)
       and after.open_jobs.all_changes(before.open_jobs, (_, _, _) => false)
+      and after.backorders.all_changes(before.backorders, (_, _, _) => false)
     if not is_same { after.revisions.put(shop, before.revision(shop) + 1) }
   }
 
@@ -311,6 +312,7 @@ pub State is saved_state.Stored {
     goes_stale = all_changed_shops(stock, before.stock, shop => is_revised(before, after, shop))
       and all_changed_shops(catalogs, before.catalogs, shop => is_revised(before, after, shop))
       and all_changed_shops(open_jobs, before.open_jobs, shop => is_revised(before, after, shop))
+      and all_changed_shops(backorders, before.backorders, shop => is_revised(before, after, shop))
       and revisions.all_changes(before.revisions, (shop, _, _) => is_revised(before, after, shop))
     tx.guard_rule("a change to what's planned from raises the revision", goes_stale)
 
@@ -340,9 +342,9 @@ fn only_grows<T: Copy + Owned + Equal, By: store.Indexes<(Text, Text), Private<T
   rows.all_changes(before, ((shop, _), was, _) => was is none or not after.shops.has(shop))
 }
 
-fn all_changed_shops<T: Copy + Owned + Equal>(
-  rows: ShopTable<T>,
-  before: ShopTable<T>,
+fn all_changed_shops<T: Copy + Owned + Equal, By: store.Indexes<(Text, Text), Private<T>>>(
+  rows: ShopTable<T, By>,
+  before: ShopTable<T, By>,
   rule: fn(Str) -> Bool,
 ) -> Bool {
   rows.all_changes(before, ((shop, _), _, _) => rule(shop))
