@@ -1,7 +1,9 @@
 // What an answer about an uncertain fit covers. approvals_model.tests draws more such cases.
 import tasks
 import server/scenarios { Reply, TestClient }
-import ./helpers { accept_proposal, answer, is_refused, open_shop, with_server }
+import ./helpers {
+  accept_latest, accept_proposal, answer, cancel_backorder, is_refused, open_shop, with_server,
+}
 
 const plug = `{"old_part":"SOL","new_part":"SOL-L","is_uncertain":true,"note":"Check the plug"}`
 
@@ -209,5 +211,29 @@ test "stale and unreviewed come before a year conflict" with scenarios {
     expect is_refused(accept_proposal(ann, reviewed), "stale")
     expect conflicts(ann) == `120.00 ["101"]`
     expect is_refused(accept_proposal(ann, propose(ann)), "unreviewed")
+  })
+}
+
+test "a rejection carries over to a back order, and the owner can change it" with scenarios {
+  with_server(() => {
+    ann = shop_with([plug], "SOL", "1999")
+    _ = answer(ann, propose(ann), reject: [0])
+    expect accept_latest(ann).status() == 201 and outcome(ann) == "false 0.00"
+
+    expect is_refused(accept_proposal(ann, approve_all(ann)), "stale")
+    expect outcome(ann) == "true 40.00"
+  })
+}
+
+test "a back order that's been cancelled can't be answered about" with scenarios {
+  parts = each("SOL", "SOL DRUM")
+  with_server(() => {
+    ann = shop_with([], parts, "1999")
+    _ = accept_latest(ann)
+    announce(ann, "acme", [plug], acme_items)
+    proposal = propose(ann)
+    expect is_refused(accept_proposal(ann, proposal), "unreviewed")
+    _ = cancel_backorder(ann, "101", "SOL")
+    expect is_refused(answer(ann, proposal, approve: [0]), "stale")
   })
 }

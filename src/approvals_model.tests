@@ -1,9 +1,10 @@
-// Takes a shop through random catalogs, lists, proposals and answers, and compares the server with
-// a plain model. The model is written from the owner's rules, and shares no code with the server.
+// Takes a shop through random catalogs, lists, proposals, answers and back orders, and compares the
+// server with a plain model. The model is written from the owner's rules, and shares no code with
+// the server.
 import json { Json }
 import random { Rng }
 import server/scenarios { TestClient }
-import ./helpers { open_shop, with_server }
+import ./helpers { backorders_of, cancel_backorder, open_shop, with_server }
 
 // A and B get listed. Each later letter is sold for less, so a line orders the last that fits it.
 const items = `[{"sku":"C","price":3},{"sku":"D","price":2},{"sku":"E","price":1}]`
@@ -60,7 +61,9 @@ data Answer { is_approved: Bool, seen: List<Doubt> }
 
 // `answers` are by the new number.
 data Line { listed: Text, answers: Map<Text, Answer> = Map() }
-data Job { unit: Unit, lines: List<Line> }
+
+// Once it's accepted, its lines are its back orders.
+data Job { unit: Unit, lines: List<Line>, is_accepted: Bool = false }
 
 data Shop {
   owner: TestClient,
@@ -70,7 +73,7 @@ data Shop {
   week: Int = 0,
 }
 
-fn Shop.job(self, name: Str) -> read Job { @jobs.get(name) else panic("that job isn't open") }
+fn Shop.job(self, name: Str) -> read Job { @jobs.get(name) else panic("that job isn't known") }
 
 fn Shop.swaps_for(self, unit: Unit) -> List<Swap> {
   @catalogs.values().flat_map(swaps => swaps.filter(swap => swap.applies_to(unit)))
@@ -161,7 +164,9 @@ fn Shop.propose(edit self) -> ignorable Proposal {
     for line in job.lines { @check_line(name, line, job.unit, proposal) }
   }
 
+  expect proposal.plan.needs.size == @jobs.values().sum(job => job.lines.size)
   in_order = Set.of(proposal.plan.needs.map(need => need.job)).keys()
+  expect in_order.is_sorted()
   expect proposal.year_conflicts == in_order.filter(name => @has_year_conflict(@job(name)))
   @latest = proposal
   proposal
@@ -186,12 +191,38 @@ fn Shop.accept(edit self) {
     expect reply.status() == 409 and reply.text_at("error") == "year_conflict"
   } else {
     expect reply.status() == 201 and @jobs.all((name, _) => @fits_one_year(name, proposal.plan))
+    for name in @jobs.keys() { @carry_over(name, proposal.plan) }
     @start_week()
   }
 }
 
+fn Shop.carry_over(edit self, name: Str, plan: Plan) {
+  edit job = @jobs.get(name) else panic("that job isn't known")
+  job.is_accepted = true
+  job.lines.retain(line => plan.needs.any(need => {
+    need.job == name and need.listed == line.listed and need.ordered.is_empty()
+  }))
+}
+
+fn Shop.owed(self) -> List<(Text, Text)> {
+  var owed = List<(Text, Text)>()
+  for name, job in @jobs {
+    if job.is_accepted { owed.append(job.lines.map(line => (name, line.listed))) }
+  }
+
+  owed.sorted()
+}
+
+fn Shop.cancel(edit self, edit rng: Rng) {
+  expect backorders_of(@owner) == @owed().map(((name, listed)) => "{name} {listed} 1")
+  (name, listed) = rng.choice(@owed()) else return
+  expect cancel_backorder(@owner, name, listed).status() == 204
+  edit job = @jobs.get(name) else panic("that job isn't known")
+  job.lines.retain(line => line.listed != listed)
+}
+
 fn Shop.start_week(edit self) {
-  (@jobs, @latest, @week) = (Map(), none, @week + 1)
+  (@latest, @week) = (none, @week + 1)
   for job in [2, 1] {
     @upload("{@week}0{job}", Unit { model: "4L60E", year: none }, "A B")
   }
@@ -272,7 +303,7 @@ fn Shop.upload(edit self, name: Str, unit: Unit, parts: Str) {
 
 // Most uploads keep the unit, and the rest change just its model or just its year.
 fn Shop.change_list(edit self, edit rng: Rng) {
-  name = pick(edit rng, @jobs.keys())
+  name = pick(edit rng, @jobs.keys().filter(it => not @job(it).is_accepted))
   var unit = copy @job(name).unit
   match rng.below(4) {
     0 => unit.model = pick<Text>(edit rng, ["4L60E", "4L80E"])
@@ -289,12 +320,13 @@ test "a shop asks, orders and accepts just as the owner's rules say" (seed: u64)
     var rng = random.new(seed), shop = Shop { owner: open_shop("ann") }
     shop.start_week()
     for _ in 0..6 { shop.change_catalog(edit rng) }
-    for _ in 0..150 {
-      match rng.below(10) {
+    for _ in 0..165 {
+      match rng.below(11) {
         0 | 1 => shop.change_catalog(edit rng)
         2 | 3 => shop.change_list(edit rng)
         4 | 5 => shop.answer_some(edit rng)
         6 => shop.accept()
+        7 => shop.cancel(edit rng)
         else => { shop.propose() }
       }
     }

@@ -41,7 +41,8 @@ fn set_backorders(edit state: State, viewer: Viewer, job: Label, take owed: List
   }
 }
 
-// `lines` are all of the job's, in a batch that's being accepted.
+// `lines` are all of the job's, in a batch that's being accepted. They include any back orders that
+// it had, so what's unavailable takes the place of those.
 pub fn carry_over(edit state: State, viewer: Viewer, job: Label, lines: [Line]) {
   owed = lines
     .filter(line => line.unavailable > 0)

@@ -1,6 +1,6 @@
 import server/scenarios { TestClient }
 import ./helpers {
-  accept_latest, accept_proposal, backorders_of, cancel_backorder, hire, is_refused, kit_shop,
+  accept_latest, accept_proposal, backorders_of, cancel_backorder, hire, is_refused, kit_shop, sell,
   upload_lists, with_server,
 }
 
@@ -70,5 +70,40 @@ test "only the owner cancels a back order, whole, which makes the proposal stale
     expect cancel_backorder(ann, "101", "DRUM").status() == 404
     expect backorders_of(ann) == ["101 HUB 1", "102 DRUM 1"]
     expect is_refused(accept_proposal(ann, proposal), "stale")
+  })
+}
+
+test "a back order is counted once, until it's ordered with the open lists" with scenarios {
+  with_server(() => {
+    ann = kit_shop("ann")
+    _ = ann.patch("/stock", `{"stock":[{"part":"DRUM","count":1}]}`)
+    upload_lists(ann, ["101,Left,4L60E,1999,DRUM,3"])
+    for _ in 0..2 {
+      expect accept_latest(ann).status() == 201 and backorders_of(ann) == ["101 DRUM 2"]
+    }
+
+    again = ann.put("/lists/101", `{"bench":"Left","model":"4L60E","lines":[{"part":"DRUM"}]}`)
+    expect is_refused(again, "already_ordered") and ann.get("/lists").json_at("lists") == "[]"
+
+    sell(ann, [`{"sku":"DRUM","price":50}`])
+    upload_lists(ann, ["103,Left,4L60E,1999,DRUM,1"])
+    batch = accept_latest(ann)
+    expect batch.json_at("plan.total") == "150.00" and batch.int_at("plan.needs.size") == 2
+    expect batch.text_at("plan.needs.0.job") == "101" and batch.int_at("plan.needs.0.quantity") == 2
+    expect batch.text_at("plan.needs.1.job") == "103" and batch.int_at("plan.needs.1.quantity") == 1
+    expect ann.get("/batches").json_at("batches.0.jobs") == `["101","103"]`
+    expect backorders_of(ann) == [] and is_refused(ann.post("/proposal", ""), "no_lists")
+  })
+}
+
+test "a back order has no priority for the shelf, and nor has an open list" with scenarios {
+  (waiting, open) = each(("101", "102"), ("102", "101"))
+  with_server(() => {
+    ann = kit_shop("ann")
+    upload_lists(ann, ["{waiting},Left,48RE,,DRUM,2"])
+    _ = accept_latest(ann)
+    upload_lists(ann, ["{open},Left,48RE,,DRUM,2"])
+    _ = ann.patch("/stock", `{"stock":[{"part":"DRUM","count":3}]}`)
+    expect accept_latest(ann).status() == 201 and backorders_of(ann) == ["102 DRUM 1"]
   })
 }

@@ -48,7 +48,11 @@ fn is_as_proposed(batch: Batch, id: Str, before: State, after: State, viewer: Vi
 
   was_proposed == true and batch.plan.lines.all(line => {
     job = viewer.key(Text(line.need.job))
-    before.open_jobs.has(job) and after.ordered_jobs.has(job)
+    is_owed = before.backorders.read(job, row => viewer.open(row).lines.any(it => {
+      it.part == line.need.listed and it.quantity == line.need.quantity
+    }))
+
+    (before.open_jobs.has(job) or is_owed == true) and after.ordered_jobs.has(job)
   })
 }
 

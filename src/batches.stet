@@ -12,7 +12,7 @@ import ./plan_view { PlanView }
 import ./planning/plan { Line, Plan }
 import ./planning/promises { promised, promised_to }
 import ./proposals
-import ./state { Batch, database, Proposal, State, WaitingJob }
+import ./state { Batch, database, OpenJob, Proposal, State, WaitingJob }
 import ./stock
 
 const max_batches = 5_000
@@ -83,11 +83,17 @@ fn take_off_shelf(edit state: State, viewer: Viewer, lines: [Line]) {
   }
 }
 
+// A job that's only in the batch for its back orders has no list to close.
 fn close_list(edit state: State, viewer: Viewer, job: Label, batch: Str) {
   key = viewer.key(Text(job))
-  stored = state.open_jobs.get(key) else panic("a current plan's jobs are open")
-  list = viewer.open(stored).teardown
-  state.waiting_jobs.insert(key, viewer.seal(WaitingJob { bench: list.bench, unit: list.unit }))
+  stored = state.open_jobs.get(key) else return
+  OpenJob { teardown: list, answers, .. } = viewer.open(stored)
+  state.waiting_jobs.insert(key, viewer.seal(WaitingJob {
+    bench: list.bench,
+    unit: list.unit,
+    answers,
+  }))
+
   state.open_jobs.remove(key)
   state.ordered_jobs.insert(key, viewer.seal(Text(batch)))
 }

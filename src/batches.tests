@@ -2,12 +2,13 @@ import tasks
 import server/scenarios { TestClient }
 import ./main
 import ./helpers {
-  accept_proposal, busy_shop, hire, open_shop, reviewed_proposal, week, with_server,
+  accept_proposal, backorders_of, busy_shop, cancel_backorder, hire, open_shop, reviewed_proposal,
+  week, with_server,
 }
 
 const one_seal = `{"bench":"Left","model":"48RE","lines":[{"part":"SEAL"}]}`
 
-test "a batch is what was proposed, and next week can't have its pieces or jobs" with scenarios {
+test "a batch is what was proposed, and next week can't have its pieces or lists" with scenarios {
   with_server(() => {
     ann = busy_shop("ann")
     proposal = reviewed_proposal(ann)
@@ -20,9 +21,10 @@ test "a batch is what was proposed, and next week can't have its pieces or jobs"
     _ = ann.put("/lists/103", one_seal)
     _ = ann.put("/suppliers/acme", `{"items":[{"sku":"SEAL","price":5}]}`)
     next = accept_proposal(ann, ann.post("/proposal", ""))
-    expect next.int_at("plan.needs.0.from_shelf.size") == 0 and next.json_at("plan.total") == "5.00"
+    expect next.int_at("plan.needs.size") == 2 and next.text_at("plan.needs.0.listed") == "SOL-1"
+    expect next.int_at("plan.needs.1.from_shelf.size") == 0 and next.json_at("plan.total") == "5.00"
     expect ann.get("/batches/{batch.text_at("id")}").body == batch.body
-    expect ann.get("/batches").json_at("batches.0.jobs") == `["103"]`
+    expect ann.get("/batches").json_at("batches.0.jobs") == `["102","103"]`
     expect ann.get("/batches").json_at("batches.1.jobs") == `["101","102"]`
   })
 }
@@ -138,6 +140,11 @@ test "a shop's batches stop at their quota, whatever makes them large" with scen
       _ = ann.post("/lists", "job,bench,model,year,part,quantity\n" + rows.join(""), :text)
       reply = accept_proposal(ann, ann.post("/proposal", ""))
       if job < 3 { expect reply.status() == 201 } else { expect reply.text_at("error") == "quota" }
+
+      // These would make the next batch larger.
+      for owed in backorders_of(ann) {
+        expect cancel_backorder(ann, "{job}", owed.words().list()[1]).status() == 204
+      }
     }
 
     expect ann.get("/lists").int_at("lists.size") == 1

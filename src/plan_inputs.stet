@@ -2,8 +2,10 @@
 // claims here tie them to the stored rows.
 import error
 import ./access { Viewer }
+import ./backorders
 import ./catalog { Catalog, Item, Replacement }
 import ./parts { Code, Label }
+import ./planning/decisions { Decisions }
 import ./planning/fitting { Replacements }
 import ./planning/market { Market, Offer }
 import ./planning/plan { Need }
@@ -12,6 +14,7 @@ import ./planning/years
 import ./refusals { about_job }
 import ./state { State }
 import ./stock
+import ./teardown { Teardown }
 
 pub data Inputs {
   shelf: Map<Code, Size>,
@@ -57,7 +60,21 @@ spec fn announces(supplier: Text, replacement: Replacement, state: State, viewer
   viewer.row_of(state.catalogs, supplier) is some(stored) and stored.replacements.has(replacement)
 }
 
-// The job has a need for each line of its open list, and no others.
+// What one job is planned from, which is its open list, or else its back orders.
+data Listing { teardown: Teardown, answers: Map<Code, Decisions> }
+
+spec fn listing_of(job: Label, state: State, viewer: Viewer) -> Listing? {
+  if viewer.row_of(state.open_jobs, Text(job)) is some(open) {
+    return Listing { teardown: open.teardown, answers: open.answers }
+  }
+
+  owed = try viewer.row_of(state.backorders, Text(job))
+  waiting = try viewer.row_of(state.waiting_jobs, Text(job))
+  teardown = Teardown { bench: waiting.bench, unit: waiting.unit, lines: owed.lines }
+  Listing { teardown, answers: waiting.answers }
+}
+
+// The job has a need for each line of its open list or each of its back orders, and no others.
 spec fn has_needs_of(
   needs: [Need],
   job: Label,
@@ -66,8 +83,8 @@ spec fn has_needs_of(
   viewer: Viewer,
 ) -> Bool {
   own = needs.filter(need => need.job == job)
-  open = viewer.row_of(state.open_jobs, Text(job)) else return own.is_empty()
-  review.are_needs_of(own, job, open.teardown, open.answers, replacements)
+  listing = listing_of(job, state, viewer) else return own.is_empty()
+  review.are_needs_of(own, job, listing.teardown, listing.answers, replacements)
 }
 
 // The job's unit has a year, or else all of its needs fit it in some one year.
@@ -78,8 +95,8 @@ spec fn has_one_year(
   state: State,
   viewer: Viewer,
 ) -> Bool {
-  open = viewer.row_of(state.open_jobs, Text(job)) else return true
-  unit = open.teardown.unit
+  listing = listing_of(job, state, viewer) else return true
+  unit = listing.teardown.unit
   unit.year is not none
     or years.fit_one_year(needs.filter(need => need.job == job), unit.model, replacements)
 }
@@ -129,6 +146,37 @@ fn read_replacements(state: State, viewer: Viewer) -> Replacements {
   replacements
 }
 
+// They're in the order of their numbers, so that neither lists nor back orders come first.
+fn jobs_to_plan(state: State, viewer: Viewer) -> List<Label> {
+  claim result.all_distinct(job => job)
+  claim every job: Label {
+    result.has(job)
+      == (state.open_jobs.has(viewer.key(Text(job))) or state.backorders.has(viewer.key(Text(job))))
+  }
+
+  keys = state.open_jobs.all().under(viewer.shop()).keys()
+    + state.backorders.all().under(viewer.shop()).keys()
+  Set.of(keys.map(key => Label(key.1))).keys().sorted_by(job => Text(job))
+}
+
+fn read_listing(state: State, viewer: Viewer, job: Label) -> Listing {
+  claim if state.open_jobs.has(viewer.key(Text(job)))
+      or state.backorders.has(viewer.key(Text(job))) {
+    listing_of(job, state, viewer) is some(stored) and identical(stored, result)
+  }
+
+  if state.open_jobs.get(viewer.key(Text(job))) is some(stored) {
+    open = viewer.open(stored)
+    return Listing { teardown: open.teardown, answers: open.answers }
+  }
+
+  waiting = backorders.waiting_job(state, viewer, job)
+  Listing {
+    teardown: waiting.list_of(backorders.of_job(state, viewer, job)),
+    answers: waiting.answers,
+  }
+}
+
 fn read_lists(
   state: State,
   viewer: Viewer,
@@ -146,26 +194,24 @@ fn read_lists(
   }
 
   var found = Findings()
-  for row in state.open_jobs.all().under(viewer.shop()) {
-    invariant every job: Label {
-      if _rest.rows_left().has(viewer.key(Text(job))) {
-        found.needs.filter(need => need.job == job).is_empty()
+  jobs = jobs_to_plan(state, viewer)
+  for done, job in jobs {
+    invariant every other: Label {
+      if jobs[..done].has(other) {
+        has_needs_of(found.needs, other, replacements, state, viewer)
       } else {
-        has_needs_of(found.needs, job, replacements, state, viewer)
+        found.needs.filter(need => need.job == other).is_empty()
       }
     }
 
-    invariant every job: Label {
-      _rest.rows_left().has(viewer.key(Text(job)))
-        or found.year_conflicts.has(job)
-        or has_one_year(found.needs, job, replacements, state, viewer)
+    invariant every other in jobs[..done] {
+      found.year_conflicts.has(other)
+        or has_one_year(found.needs, other, replacements, state, viewer)
     }
 
-    // allow(slow-guard): a key is at most 40 bytes.
-    (job, stored) = (Label(row.key().1), row.value())
-    open = viewer.open(stored)
+    listing = read_listing(state, viewer, job)
     spec earlier = found.needs
-    found.add_job(job, open.teardown, open.answers, replacements, is_supplied) catch e {
+    found.add_job(job, listing.teardown, listing.answers, replacements, is_supplied) catch e {
       fail about_job(job, match e {
         fitting.TooManyNumbers(_) => error.new(
           422,

@@ -1,22 +1,26 @@
-// The proposed order for all of a shop's open lists. A shop has one proposal at a time.
+// The proposed order for all of a shop's open lists and back orders. A shop has one proposal at a
+// time.
 import error
 import json { Json }
 import server/http { Created, Reply, Request, Response, SignedIn }
 import server/verbs { Verbs }
 import ./access { Viewer }
+import ./backorders
 import ./parts { Code, Label, Year }
 import ./plan_inputs { Inputs }
 import ./plan_view { PlanView }
 import ./planning/audit
-import ./planning/decisions { Decision }
+import ./planning/decisions { Decision, Decisions }
 import ./planning/doubts { Doubt }
 import ./planning/fitting { Fit, Replacements }
 import ./planning/planner
 import ./planning/review { Findings, Question }
 import ./refusals { about_job }
 import ./state { database, Proposal, State }
+import ./teardown { Teardown }
 
-// In all of a shop's open lists, which keep answers about numbers that the catalogs have dropped.
+// In all of a shop's open lists and waiting jobs, which keep answers about numbers that the
+// catalogs have dropped.
 const max_answers = 100_000
 const max_approved_doubts = 100_000  // As many as one proposal can show.
 
@@ -31,7 +35,8 @@ pub fn add_routes(edit router: http.Router<Text>) {
 }
 
 fn work_out(state: State, viewer: Viewer) -> Proposal {
-  // The plan keeps the rules for the shop's own lists, stock and catalogs, as they are now.
+  // The plan keeps the rules for the shop's own lists, back orders, stock and catalogs, as they are
+  // now.
   claim if succeeds {
     state.is_current(viewer.shop(), result) and any stored: Inputs {
       stored.are_as_stored(state, viewer)
@@ -44,7 +49,7 @@ fn work_out(state: State, viewer: Viewer) -> Proposal {
   inputs = plan_inputs.read_inputs(state, viewer)
   found = inputs.found
   if found.needs.is_empty() {
-    fail error.conflict("there are no open lists", code: "no_lists")
+    fail error.conflict("there are no open lists or back orders", code: "no_lists")
   }
 
   made = planner.make_plan(found.needs, inputs.shelf, inputs.market)
@@ -122,40 +127,53 @@ data Answered { question: Question, is_approved: Bool }
 // A job's row may be large, so it's copied and saved once for all its answers.
 fn save_answers(edit state: State, viewer: Viewer, job: Label, answered: [Answered]) {
   key = viewer.key(Text(job))
-  stored = state.open_jobs.get(key) else fail list_changed(job)
-  var open = copy viewer.open(stored)
+  if state.open_jobs.get(key) is some(stored) {
+    var open = copy viewer.open(stored)
+    add_answers(edit open.answers, open.teardown, answered)
+    state.open_jobs.put(key, viewer.seal(open))
+  } else {
+    owed = backorders.of_job(state, viewer, job)
+    if owed.is_empty() { fail list_changed(job) }
+    var waiting = backorders.waiting_job(state, viewer, job)
+    list = waiting.list_of(owed)
+    add_answers(edit waiting.answers, list, answered)
+    state.waiting_jobs.put(key, viewer.seal(waiting))
+  }
+}
+
+fn add_answers(edit answers: Map<Code, Decisions>, list: Teardown, answered: [Answered]) {
   for Answered { question, is_approved } in answered {
-    if open.teardown.unit != question.unit or not open.teardown.lists(question.listed) {
-      fail list_changed(job)
+    if list.unit != question.unit or not list.lists(question.listed) {
+      fail list_changed(question.job)
     }
 
     decision: Decision = if is_approved { :approved(Frozen.of(question.doubts)) } else { :rejected }
-    open.answers.get_or_insert(question.listed, Map()).put(question.new_part, decision)
+    answers.get_or_insert(question.listed, Map()).put(question.new_part, decision)
   }
-
-  state.open_jobs.put(key, viewer.seal(open))
 }
 
+const ways_to_drop_answers = "withdraw some lists, record deliveries or cancel back orders"
+
 fn check_answer_quota(state: State, viewer: Viewer) {
-  var count = 0, doubt_count = 0
+  var count: Int = state.waiting_jobs.sum_by(it => it.answers, viewer.shop())
+  var doubt_count: Int = state.waiting_jobs.sum_by(it => it.doubts, viewer.shop())
   for row in state.open_jobs.all().under(viewer.shop()) {
     stored = row.value()
-    for _, given in viewer.open(stored).answers {
-      count += given.size
-      for _, decision in given { doubt_count += decision.doubt_count() }
-    }
+    (answers, kept) = decisions.sizes_of(viewer.open(stored).answers)
+    count += answers
+    doubt_count += kept
   }
 
   if count > max_answers {
     fail error.conflict(
-      "a shop's lists keep at most {max_answers} answers, so withdraw some and upload them again",
+      "a shop's jobs keep at most {max_answers} answers, so {ways_to_drop_answers}",
       code: "quota",
     )
   }
 
   if doubt_count > max_approved_doubts {
     fail error.conflict(
-      "approvals keep at most {max_approved_doubts} doubts, so withdraw and upload some lists",
+      "approvals keep at most {max_approved_doubts} doubts, so {ways_to_drop_answers}",
       code: "quota",
     )
   }

@@ -63,7 +63,11 @@ pub Proposal is store.Row {
 pub data Batch { accepted_at: Moment, jobs: List<Label>, plan: Plan }
 
 // What's kept of an accepted job's list, for as long as it waits for parts.
-pub data WaitingJob { bench: Bench, unit: Unit }
+pub data WaitingJob { bench: Bench, unit: Unit, answers: Map<Code, Decisions> }
+
+pub fn WaitingJob.list_of(self, take lines: List<Piece>) -> Teardown {
+  Teardown { bench: @bench, unit: @unit, lines }
+}
 
 // One waiting job's. Each listed part is on just one line, and they're in order.
 pub data Backorders { lines: List<Piece> }
@@ -87,6 +91,17 @@ pub Held is store.Indexes<(Text, Text), Private<Batch>> {
   fn add_keys(edit self, _key: (Text, Text), row: Private<Batch>) {
     count = row.read_for_index(@entries).plan.entry_count()
     @entries.add_amount(row.owner, count)
+  }
+}
+
+// Adds up the answers that each shop's waiting jobs keep, and their doubts, for its quotas.
+pub data Kept { answers: store.Index<Text>, doubts: store.Index<Text> }
+
+pub Kept is store.Indexes<(Text, Text), Private<WaitingJob>> {
+  fn add_keys(edit self, _key: (Text, Text), row: Private<WaitingJob>) {
+    (answers, doubts) = decisions.sizes_of(row.read_for_index(@answers).answers)
+    @answers.add_amount(row.owner, answers)
+    @doubts.add_amount(row.owner, doubts)
   }
 }
 
@@ -122,12 +137,12 @@ pub type State {
   pub proposals: ShopTable<Proposal> = store.Table(),
   // By shop and id.
   pub batches: ShopTable<Batch, Held> = store.Table(),
-  // The id of each job's batch, by shop and job number.
+  // The id of each job's first batch, by shop and job number.
   pub ordered_jobs: ShopTable<Text> = store.Table(),
   // The suppliers who have delivered, by shop and batch.
   pub deliveries: ShopTable<List<Label>> = store.Table(),
   // By shop and job number.
-  pub waiting_jobs: ShopTable<WaitingJob> = store.Table(),
+  pub waiting_jobs: ShopTable<WaitingJob, Kept> = store.Table(),
   // By shop and job number.
   pub backorders: ShopTable<Backorders, Owed> = store.Table(),
   // How often what each shop's proposals are planned from has changed.
@@ -208,13 +223,15 @@ pub fn State.remove_member(edit self, edit tx: Tx, _member_id: Str) -> Bool {
 pub State is saved_state.Stored {
   keeps_members = true
 
-  // This follows every change, so no route can forget to make a proposal stale.
+  // This follows every change, so no route can forget to make a proposal stale. A waiting job is
+  // only removed once it has no back orders, so that isn't planned from.
   fn add_to_change(before: State, edit after: State, edit tx: Tx) {
     shop = after.shop_of(tx.user_id) else return
     is_same = after.stock.all_changes(before.stock, (_, _, _) => false)
       and after.catalogs.all_changes(before.catalogs, (_, _, _) => false)
       and after.open_jobs.all_changes(before.open_jobs, (_, _, _) => false)
       and after.backorders.all_changes(before.backorders, (_, _, _) => false)
+      and after.waiting_jobs.all_changes(before.waiting_jobs, (_, _, row) => row is none)
     if not is_same { after.revisions.put(shop, before.revision(shop) + 1) }
   }
 
@@ -313,6 +330,10 @@ pub State is saved_state.Stored {
       and all_changed_shops(catalogs, before.catalogs, shop => is_revised(before, after, shop))
       and all_changed_shops(open_jobs, before.open_jobs, shop => is_revised(before, after, shop))
       and all_changed_shops(backorders, before.backorders, shop => is_revised(before, after, shop))
+      and waiting_jobs.all_changes(
+        before.waiting_jobs,
+        ((shop, _), _, row) => row is none or is_revised(before, after, shop),
+      )
       and revisions.all_changes(before.revisions, (shop, _, _) => is_revised(before, after, shop))
     tx.guard_rule("a change to what's planned from raises the revision", goes_stale)
 

@@ -25,7 +25,7 @@ fn two_shops() -> State {
 }
 
 fn State.add_waiting_job(edit self, job: Str) {
-  waiting = WaitingJob { bench: "1", unit: Unit { model: "4L60E", year: none } }
+  waiting = WaitingJob { bench: "1", unit: Unit { model: "4L60E", year: none }, answers: Map() }
   @waiting_jobs.put(("ann", job), Private("ann", waiting))
   @backorders.put(("ann", job), Private("ann", Backorders { lines: [Piece { part: "DRUM" }] }))
 }

@@ -12,8 +12,19 @@ pub type Decision = rejected | approved(Frozen<Set<Doubt>>)
 // For one line of one job, by the new number.
 pub type Decisions = Map<Code, Decision>
 
-pub fn Decision.doubt_count(self) -> Size {
+fn Decision.doubt_count(self) -> Size {
   if self is :approved(seen) { seen.size } else { 0 }
+}
+
+// Returns how many answers a job has, and how many doubts they keep. `decided` is by listed part.
+pub fn sizes_of(decided: Map<Code, Decisions>) -> (Size, Size) {
+  var answers: Size = 0, doubts: Size = 0
+  for _, given in decided {
+    answers += given.size
+    for _, decision in given { doubts += decision.doubt_count() }
+  }
+
+  (answers, doubts)
 }
 
 // Where one line's replacements lead.
