@@ -2,7 +2,8 @@
 import tasks
 import server/scenarios { Reply, TestClient }
 import ./helpers {
-  accept_latest, accept_proposal, answer, cancel_backorder, is_refused, open_shop, with_server,
+  accept_latest, accept_proposal, answer, backorders_of, cancel_backorder, is_refused, open_shop,
+  with_server,
 }
 
 const plug = `{"old_part":"SOL","new_part":"SOL-L","is_uncertain":true,"note":"Check the plug"}`
@@ -235,5 +236,54 @@ test "a back order that's been cancelled can't be answered about" with scenarios
     expect is_refused(accept_proposal(ann, proposal), "unreviewed")
     _ = cancel_backorder(ann, "101", "SOL")
     expect is_refused(answer(ann, proposal, approve: [0]), "stale")
+  })
+}
+
+test "a back order has to suit the years that its job's earlier batches left" with scenarios {
+  with_server(() => {
+    ann = shop_with([early], "PUMP SOL")
+    _ = approve_all(ann)
+    expect accept_latest(ann).json_at("plan.total") == "80.00"
+    expect backorders_of(ann) == ["101 SOL 1"]
+
+    announce(ann, "acme", [late], acme_items)
+    _ = approve_all(ann)
+    expect conflicts(ann) == `40.00 ["101"]` and is_refused(accept_latest(ann), "year_conflict")
+
+    expect answer(ann, propose(ann), reject: [0]).status() == 204
+    expect conflicts(ann) == "0.00 []" and accept_latest(ann).status() == 201
+    expect backorders_of(ann) == ["101 SOL 1"]
+
+    // That batch would have suited any year, but the first one still counts.
+    _ = approve_all(ann)
+    expect conflicts(ann) == `40.00 ["101"]`
+    upload(ann, "PUMP", job: "102")
+    _ = cancel_backorder(ann, "101", "SOL")
+    expect conflicts(ann) == "0.00 []"
+  })
+}
+
+test "a back order has no conflict if it suits just one of those years" with scenarios {
+  with_server(() => {
+    ann = shop_with([early], "PUMP SOL")
+    _ = approve_all(ann)
+    _ = accept_latest(ann)
+    announce(ann, "acme", [late.replace("1997", "1996")], acme_items)
+    _ = approve_all(ann)
+    expect conflicts(ann) == "40.00 []" and accept_latest(ann).json_at("plan.total") == "40.00"
+  })
+}
+
+test "a later batch narrows the years too" with scenarios {
+  with_server(() => {
+    ann = shop_with([], "PUMP SOL")
+    _ = accept_latest(ann)
+    for (replacement, status) in [(early, 201), (late, 409)] {
+      announce(ann, "acme", [replacement], acme_items)
+      _ = approve_all(ann)
+      expect accept_latest(ann).status() == status
+    }
+
+    expect conflicts(ann) == `40.00 ["101"]`
   })
 }

@@ -62,8 +62,15 @@ data Answer { is_approved: Bool, seen: List<Doubt> }
 // `answers` are by the new number.
 data Line { listed: Text, answers: Map<Text, Answer> = Map() }
 
-// Once it's accepted, its lines are its back orders.
-data Job { unit: Unit, lines: List<Line>, is_accepted: Bool = false }
+// Once it's accepted, its lines are its back orders. `years_left` is narrowed as the owner's rule
+// says. `years_offered` has those in which the catalogs offered every part that it was ever sent.
+data Job {
+  unit: Unit,
+  lines: List<Line>,
+  is_accepted: Bool = false,
+  years_left: List<Int> = years,
+  years_offered: List<Int> = years,
+}
 
 data Shop {
   owner: TestClient,
@@ -148,10 +155,14 @@ fn Shop.check_line(self, job: Str, line: Line, unit: Unit, proposal: Proposal) {
 }
 
 // One for each stretch of years that the drawn replacements tell apart.
-const years = [1996, 1997, 1998, 2001, 2006]
+const years: List<Int> = [1996, 1997, 1998, 2001, 2006]
 
 fn Shop.has_year_conflict(self, job: Job) -> Bool {
-  job.unit.year is none and not years.any(year => job.lines.all(line => {
+  job.unit.year is none and @years_that_suit(job).is_empty()
+}
+
+fn Shop.years_that_suit(self, job: Job) -> List<Int> {
+  job.years_left.filter(year => job.lines.all(line => {
     answers = @counted(line, job.unit)
     then = @fits(line.listed, Unit { ..job.unit, year }, answers)
     then.has_all(@fits(line.listed, job.unit, answers))
@@ -172,10 +183,10 @@ fn Shop.propose(edit self) -> ignorable Proposal {
   proposal
 }
 
-// Whatever was asked or answered, the catalogs offer all that the job gets for some one year.
-fn Shop.fits_one_year(self, name: Str, plan: Plan) -> Bool {
+// The years for which the catalogs offer all that the job gets, whatever was asked or answered.
+fn Shop.years_offered(self, name: Str, plan: Plan) -> List<Int> {
   unit = @job(name).unit
-  years.any(year => plan.needs.filter(need => need.job == name).all(need => {
+  @job(name).years_offered.filter(year => plan.needs.filter(need => need.job == name).all(need => {
     offered = @reach(need.listed, Unit { ..unit, year: unit.year else year }, _ => true)
     need.ordered.all(it => offered.has(it.part))
   }))
@@ -190,15 +201,17 @@ fn Shop.accept(edit self) {
   } else if not proposal.year_conflicts.is_empty() {
     expect reply.status() == 409 and reply.text_at("error") == "year_conflict"
   } else {
-    expect reply.status() == 201 and @jobs.all((name, _) => @fits_one_year(name, proposal.plan))
+    expect reply.status() == 201
     for name in @jobs.keys() { @carry_over(name, proposal.plan) }
     @start_week()
   }
 }
 
 fn Shop.carry_over(edit self, name: Str, plan: Plan) {
+  (left, offered) = (@years_that_suit(@job(name)), @years_offered(name, plan))
+  expect not offered.is_empty()
   edit job = @jobs.get(name) else panic("that job isn't known")
-  job.is_accepted = true
+  (job.is_accepted, job.years_left, job.years_offered) = (true, left, offered)
   job.lines.retain(line => plan.needs.any(need => {
     need.job == name and need.listed == line.listed and need.ordered.is_empty()
   }))

@@ -18,7 +18,7 @@ pub fn add_routes(edit router: http.Router<Text>) {
   router.write("POST /backorders/cancellations", cancel)
 }
 
-// Returns a copy of a job that has back orders.
+// Returns a copy of a job that's waiting for parts.
 pub fn waiting_job(state: State, viewer: Viewer, job: Label) -> WaitingJob {
   state.waiting_jobs.read(viewer.key(Text(job)), row => copy viewer.open(row))
     else panic("a job is kept while it waits for parts")

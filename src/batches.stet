@@ -11,6 +11,7 @@ import ./parts { Code, Label }
 import ./plan_view { PlanView }
 import ./planning/plan { Line, Plan }
 import ./planning/promises { promised, promised_to }
+import ./planning/years { Years }
 import ./proposals
 import ./state { Batch, database, OpenJob, Proposal, State, WaitingJob }
 import ./stock
@@ -57,7 +58,7 @@ fn check_acceptable(state: State, shop: Str, proposal: Proposal) {
 
   if not proposal.year_conflicts.is_empty() {
     fail error.conflict(
-      "a unit's replacements fit no one year, so reject one or give its year",
+      "a unit's replacements fit no one year, so reject one, give its year or cancel a back order",
       code: "year_conflict",
     )
   }
@@ -88,14 +89,25 @@ fn close_list(edit state: State, viewer: Viewer, job: Label, batch: Str) {
   key = viewer.key(Text(job))
   stored = state.open_jobs.get(key) else return
   OpenJob { teardown: list, answers, .. } = viewer.open(stored)
-  state.waiting_jobs.insert(key, viewer.seal(WaitingJob {
+  waiting = WaitingJob {
     bench: list.bench,
     unit: list.unit,
     answers,
-  }))
+    years_left: years.all_years(),
+  }
 
+  state.waiting_jobs.insert(key, viewer.seal(waiting))
   state.open_jobs.remove(key)
   state.ordered_jobs.insert(key, viewer.seal(Text(batch)))
+}
+
+fn narrow_years(edit state: State, viewer: Viewer, job: Label, years_left: Years) {
+  waiting = backorders.waiting_job(state, viewer, job)
+
+  // Its answers may be large, so the row isn't written again for nothing.
+  if years_left != waiting.years_left {
+    state.waiting_jobs.put(viewer.key(Text(job)), viewer.seal(WaitingJob { ..waiting, years_left }))
+  }
 }
 
 // Promises the plan's shelf pieces, closes its lists and leaves its unavailable pieces on back
@@ -124,6 +136,7 @@ fn save(edit state: State, viewer: Viewer, id: Str, take proposal: Proposal, now
   by_job = proposal.plan.lines.group_by(line => line.need.job)
   for job, lines in by_job {
     close_list(edit state, viewer, job, id)
+    if proposal.years_left.get(job) is some(left) { narrow_years(edit state, viewer, job, left) }
     backorders.carry_over(edit state, viewer, job, lines)
   }
 

@@ -10,7 +10,7 @@ import ./planning/fitting { Replacements }
 import ./planning/market { Market, Offer }
 import ./planning/plan { Need }
 import ./planning/review { Findings }
-import ./planning/years
+import ./planning/years { Years }
 import ./refusals { about_job }
 import ./state { State }
 import ./stock
@@ -61,17 +61,17 @@ spec fn announces(supplier: Text, replacement: Replacement, state: State, viewer
 }
 
 // What one job is planned from, which is its open list, or else its back orders.
-data Listing { teardown: Teardown, answers: Map<Code, Decisions> }
+data Listing { teardown: Teardown, answers: Map<Code, Decisions>, years_left: Years }
 
 spec fn listing_of(job: Label, state: State, viewer: Viewer) -> Listing? {
   if viewer.row_of(state.open_jobs, Text(job)) is some(open) {
-    return Listing { teardown: open.teardown, answers: open.answers }
+    return Listing { teardown: open.teardown, answers: open.answers, years_left: years.all_years() }
   }
 
   owed = try viewer.row_of(state.backorders, Text(job))
   waiting = try viewer.row_of(state.waiting_jobs, Text(job))
   teardown = Teardown { bench: waiting.bench, unit: waiting.unit, lines: owed.lines }
-  Listing { teardown, answers: waiting.answers }
+  Listing { teardown, answers: waiting.answers, years_left: waiting.years_left }
 }
 
 // The job has a need for each line of its open list or each of its back orders, and no others.
@@ -87,7 +87,7 @@ spec fn has_needs_of(
   review.are_needs_of(own, job, listing.teardown, listing.answers, replacements)
 }
 
-// The job's unit has a year, or else all of its needs fit it in some one year.
+// The job's unit has a year, or else all of its needs fit it in some one year that it has left.
 spec fn has_one_year(
   needs: [Need],
   job: Label,
@@ -98,7 +98,12 @@ spec fn has_one_year(
   listing = listing_of(job, state, viewer) else return true
   unit = listing.teardown.unit
   unit.year is not none
-    or years.fit_one_year(needs.filter(need => need.job == job), unit.model, replacements)
+    or years.fit_one_year(
+      needs.filter(need => need.job == job),
+      unit.model,
+      listing.years_left,
+      replacements,
+    )
 }
 
 fn read_market(state: State, viewer: Viewer) -> Market {
@@ -167,13 +172,14 @@ fn read_listing(state: State, viewer: Viewer, job: Label) -> Listing {
 
   if state.open_jobs.get(viewer.key(Text(job))) is some(stored) {
     open = viewer.open(stored)
-    return Listing { teardown: open.teardown, answers: open.answers }
+    return Listing { teardown: open.teardown, answers: open.answers, years_left: years.all_years() }
   }
 
   waiting = backorders.waiting_job(state, viewer, job)
   Listing {
     teardown: waiting.list_of(backorders.of_job(state, viewer, job)),
     answers: waiting.answers,
+    years_left: waiting.years_left,
   }
 }
 
@@ -211,7 +217,9 @@ fn read_lists(
 
     listing = read_listing(state, viewer, job)
     spec earlier = found.needs
-    found.add_job(job, listing.teardown, listing.answers, replacements, is_supplied) catch e {
+    found.add_job(
+      job, listing.teardown, listing.answers, listing.years_left, replacements, is_supplied,
+    ) catch e {
       fail about_job(job, match e {
         fitting.TooManyNumbers(_) => error.new(
           422,

@@ -43,6 +43,7 @@ fn work_out(state: State, viewer: Viewer) -> Proposal {
         and audit.keeps_rules(result.plan, stored.found.needs, stored.shelf, stored.market)
         and result.questions == stored.found.questions
         and result.year_conflicts == stored.found.year_conflicts
+        and identical(result.years_left, stored.found.years_left)
     }
   }
 
@@ -58,6 +59,7 @@ fn work_out(state: State, viewer: Viewer) -> Proposal {
     plan: made,
     questions: found.questions,
     year_conflicts: found.year_conflicts,
+    years_left: found.years_left,
   }
 }
 

@@ -9,6 +9,7 @@ import ./planning/decisions { Decisions }
 import ./planning/fitting { Answers }
 import ./planning/plan { Plan }
 import ./planning/review { Question }
+import ./planning/years { Years }
 import ./teardown { Bench, Teardown, Unit }
 
 pub type ShopName = Text where 1 <= it.size <= 200
@@ -40,30 +41,54 @@ pub OpenJob is store.Row {
   }
 }
 
-// `revision` is the shop's, when the plan was made.
+// `revision` is the shop's, when the plan was made. `years_left` is what accepting it would narrow
+// each job with no year to.
 pub data Proposal {
+  revision: Int,
+  plan: Plan,
+  questions: List<Question>,
+  year_conflicts: List<Label> = [],
+  years_left: Map<Label, Years> = Map(),
+}
+
+// It doesn't say which years its jobs would have left, so it's stale.
+data ProposalV2 {
   revision: Int,
   plan: Plan,
   questions: List<Question>,
   year_conflicts: List<Label> = [],
 }
 
+pub Proposal is store.Row {
+  version = 3
+  fn upgrade(take old: ProposalV2) -> Proposal {
+    _ = old.revision
+    Proposal {
+      revision: -1,
+      plan: old.plan,
+      questions: old.questions,
+      year_conflicts: old.year_conflicts,
+    }
+  }
+}
+
 // If it was planned from an OpenJobV1's approvals, it's stale. No shop is ever at revision -1.
 data ProposalV1 { revision: Int, plan: Plan, questions: List<Question> }
 pub ProposalV1 is store.Row
 
-pub Proposal is store.Row {
+pub ProposalV2 is store.Row {
   version = 2
-  fn upgrade(take old: ProposalV1) -> Proposal {
+  fn upgrade(take old: ProposalV1) -> ProposalV2 {
     revision = if old.questions.any(it => it.answer == true) { -1 } else { old.revision }
-    Proposal { revision, plan: old.plan, questions: old.questions }
+    ProposalV2 { revision, plan: old.plan, questions: old.questions }
   }
 }
 
 pub data Batch { accepted_at: Moment, jobs: List<Label>, plan: Plan }
 
-// What's kept of an accepted job's list, for as long as it waits for parts.
-pub data WaitingJob { bench: Bench, unit: Unit, answers: Map<Code, Decisions> }
+// What's kept of an accepted job's list, for as long as it waits for parts. If its unit has no
+// year, `years_left` has those that suit all of its batches.
+pub data WaitingJob { bench: Bench, unit: Unit, answers: Map<Code, Decisions>, years_left: Years }
 
 pub fn WaitingJob.list_of(self, take lines: List<Piece>) -> Teardown {
   Teardown { bench: @bench, unit: @unit, lines }

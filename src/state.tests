@@ -25,7 +25,13 @@ fn two_shops() -> State {
 }
 
 fn State.add_waiting_job(edit self, job: Str) {
-  waiting = WaitingJob { bench: "1", unit: Unit { model: "4L60E", year: none }, answers: Map() }
+  waiting = WaitingJob {
+    bench: "1",
+    unit: Unit { model: "4L60E", year: none },
+    answers: Map(),
+    years_left: years.all_years(),
+  }
+
   @waiting_jobs.put(("ann", job), Private("ann", waiting))
   @backorders.put(("ann", job), Private("ann", Backorders { lines: [Piece { part: "DRUM" }] }))
 }
@@ -205,7 +211,7 @@ test "a job that was saved before approvals kept their doubts has just its rejec
   expect (try open.answers.get("A")) == Map.of_pairs([(Code("C"), decisions.Decision.rejected)])
 }
 
-test "a proposal from then is stale just if it has an approval" {
+test "a proposal from then is stale, and keeps its questions" {
   answer: Bool? = each(none, true, false)
   question = Question {
     job: "1",
@@ -218,7 +224,9 @@ test "a proposal from then is stale just if it has an approval" {
     answer,
   }
 
-  proposal = Proposal.upgrade(ProposalV1 { revision: 0, plan: empty_plan(), questions: [question] })
-  expect two_shops().is_current("ann", proposal) == (answer != true)
+  second = ProposalV2.upgrade(ProposalV1 { revision: 0, plan: empty_plan(), questions: [question] })
+  expect (second.revision == 0) == (answer != true)
+  proposal = Proposal.upgrade(second)
+  expect not two_shops().is_current("ann", proposal)
   expect proposal.questions == [question]
 }

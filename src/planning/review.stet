@@ -6,7 +6,7 @@ import ./decisions { Decisions, Trail }
 import ./doubts { Doubt }
 import ./fitting { Answers, Fit, Replacements }
 import ./plan { Need }
-import ./years { YearSearch }
+import ./years { Years, YearSearch }
 
 const max_numbers = 200_000  // For all the lines of a batch together.
 const max_questions = 10_000
@@ -39,6 +39,8 @@ pub type Findings {
   pub readonly questions: List<Question> = [],
   // The jobs with no year whose numbers can't all be had in any one year.
   pub readonly year_conflicts: List<Label> = [],
+  // For each job with no year, those that it could still be if these needs were accepted.
+  pub readonly years_left: Map<Label, Years> = Map(),
   numbers: Int = 0,
   doubts: Int = 0,
   work: Int = 0,
@@ -84,13 +86,14 @@ spec fn is_need_for(
     }
 }
 
-// Adds a job's lines. `decided` is by listed part, and `is_supplied` says whether a part is on the
-// shelf or sold.
+// Adds a job's lines. `decided` is by listed part, `left` has the years that its earlier batches
+// allow, and `is_supplied` says whether a part is on the shelf or sold.
 pub fn Findings.add_job(
   edit self,
   job: Label,
   list: Teardown,
   decided: Map<Code, Decisions>,
+  left: Years,
   replacements: Replacements,
   is_supplied: fn(Code) -> Bool,
 ) {
@@ -101,11 +104,11 @@ pub fn Findings.add_job(
 
   claim every other in old @year_conflicts { @year_conflicts.has(other) }
   claim if succeeds and list.unit.year is none and not @year_conflicts.has(job) {
-    years.fit_one_year(@needs[old @needs.size..], list.unit.model, replacements)
+    years.fit_one_year(@needs[old @needs.size..], list.unit.model, left, replacements)
   }
 
   (start, unit) = (@needs.size, list.unit)
-  var search = YearSearch()
+  var search = YearSearch(left)
   for done, line in list.lines {
     invariant (old @needs).is_prefix_of(@needs) and @needs.size == old @needs.size + done
     invariant every at in 0..done {
@@ -137,8 +140,9 @@ pub fn Findings.add_job(
     }
   }
 
-  if unit.year is none and search.has_conflict(@needs[start..], unit.model, replacements) {
-    @year_conflicts.push(job)
+  if unit.year is none {
+    if search.has_conflict(@needs[start..], unit.model, replacements) { @year_conflicts.push(job) }
+    @years_left[job] = search.left
   }
 }
 

@@ -42,7 +42,14 @@ fn findings_for(chain: Str, supplied: Str, answers: [(Code, Decision)] = []) -> 
 
   given = Map.of_pairs([(Code("A"), Map.of_pairs(answers))])
   var found = Findings()
-  found.add_job("7", list, given, replacements_of(chain), part => codes(supplied).has(part))
+  found.add_job(
+    "7",
+    list,
+    given,
+    years.all_years(),
+    replacements_of(chain),
+    part => codes(supplied).has(part),
+  )
   found
 }
 
@@ -97,7 +104,14 @@ fn doubts_fit_in_a_batch(counts: [Size]) -> Bool {
     }
 
     replacements.add(Replacement { ..uncertain, note: "0", model: "48RE" })  // It says the same.
-    found.add_job(Label("{job}"), list, Map(), replacements, _ => true) catch BatchTooLarge(_) {
+    found.add_job(
+      Label("{job}"),
+      list,
+      Map(),
+      years.all_years(),
+      replacements,
+      _ => true,
+    ) catch BatchTooLarge(_) {
       return false
     }
   }
@@ -115,7 +129,7 @@ test "each line is a need, and an answer about one line isn't used for another" 
   list = Teardown { bench: "Left", unit: Unit { model: "48RE", year: none }, lines }
   given = Map.of_pairs([(Code("B"), Map.of_pairs([(Code("C"), approval_from("B"))]))])
   var found = Findings()
-  found.add_job("7", list, given, replacements_of("AB BC?"), _ => true)
+  found.add_job("7", list, given, years.all_years(), replacements_of("AB BC?"), _ => true)
   expect found.needs == [
     Need { job: "7", bench: "Left", listed: "A", quantity: 2, fits: codes("AB") },
     Need { job: "7", bench: "Left", listed: "B", quantity: 999, fits: codes("BC") },

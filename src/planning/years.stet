@@ -13,14 +13,14 @@ const latest: Year = 2200
 
 claim every year: Year { earliest <= year <= latest }
 
-// A set of years, counted from the earliest.
-type Years = BitSet
+// A set of years, counted from the earliest. They're saved that way, so it mustn't change.
+pub type Years = BitSet
 
 fn add_years(edit years: Years, first: Year?, last: Year?) {
   _ = years.add_range((first else earliest) - earliest, (last else latest) - earliest + 1)
 }
 
-fn all_years() -> Years {
+pub fn all_years() -> Years {
   var years = Years()
   add_years(edit years, none, none)
   years
@@ -29,14 +29,19 @@ fn all_years() -> Years {
 // For one job, whose unit has no year.
 pub type YearSearch {
   // The years that suit each line so far.
-  left: Years,
+  pub readonly left: Years,
   // By listed part.
   answers: Map<Code, Answers> = Map(),
 }
 
-pub fn YearSearch.new() -> YearSearch { YearSearch { left: all_years() } }
+// `left` has the years that the job's earlier batches allow.
+pub fn YearSearch.new(take left: Years) -> YearSearch { YearSearch { left } }
 
 pub fn YearSearch.add_line(edit self, listed: Code, trail: Trail) {
+  claim every at: Int {
+    if @left.has(at) { (old @left).has(at) }
+  }
+
   // It takes an approval to use a replacement that's only for some years.
   if trail.answers.any((_, is_approved) => is_approved) { @left.retain_all(years_that_suit(trail)) }
   @answers[listed] = trail.answers
@@ -85,7 +90,7 @@ pub fn YearSearch.has_conflict(
   model: Code,
   replacements: Replacements,
 ) -> Bool {
-  claim if succeeds and not result { fit_one_year(needs, model, replacements) }
+  claim if succeeds and not result { fit_one_year(needs, model, @left, replacements) }
 
   first = @left.first_from(0) else return true
   unit = Unit { model, year: Year(earliest + first) }
@@ -100,12 +105,17 @@ pub fn YearSearch.has_conflict(
   false
 }
 
-// In some one year, each need's listed part leads to all of its numbers, by replacements that are
-// for this model in that year.
-pub spec fn fit_one_year(needs: [Need], model: Code, replacements: Replacements) -> Bool {
+// In one of these years, each need's listed part leads to all of its numbers, by replacements that
+// are for this model in that year.
+pub spec fn fit_one_year(
+  needs: [Need],
+  model: Code,
+  years: Years,
+  replacements: Replacements,
+) -> Bool {
   any unit: Unit {
     unit.model == model
-      and unit.year is not none
+      and (unit.year is some(year) and years.has(year - earliest))
       and every need in needs { is_offered_for(need, unit, replacements) }
   }
 }

@@ -39,7 +39,7 @@ test "the search finds just the years in which a line leads to all its numbers" 
   }
 
   trail = decisions.follow(replacements, "A", unit, decided)
-  var search = YearSearch()
+  var search = YearSearch(all_years())
   search.add_line("A", trail)
   for year in earliest..=latest {
     then = replacements.fitting("A", Unit { ..unit, year }, trail.answers)
