@@ -36,6 +36,9 @@ pub fn tally(lines: [Line]) -> Promises {
   counts
 }
 
+// The copies of one order's items that didn't come, by sku.
+pub type Missing = Map<Code, Size>
+
 // The pieces of a part that come from this supplier, and aren't promised to any line.
 pub spec fn spares(made: Plan, supplier: Label, part: Code) -> Int {
   range_list(0, made.purchases.size).sum(at => spares_in(made, at, supplier, part))
