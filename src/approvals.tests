@@ -2,8 +2,8 @@
 import tasks
 import server/scenarios { Reply, TestClient }
 import ./helpers {
-  accept_latest, accept_proposal, answer, backorders_of, cancel_backorder, is_refused, open_shop,
-  with_server,
+  accept_latest, accept_proposal, answer, backorders_of, cancel_backorder, deliver_short,
+  is_refused, open_shop, with_server,
 }
 
 const plug = `{"old_part":"SOL","new_part":"SOL-L","is_uncertain":true,"note":"Check the plug"}`
@@ -285,5 +285,36 @@ test "a later batch narrows the years too" with scenarios {
     }
 
     expect conflicts(ann) == `40.00 ["101"]`
+  })
+}
+
+test "an approval carries over to a part that didn't come, and lapses as before" with scenarios {
+  with_server(() => {
+    ann = shop_with([late], "SOL")
+    _ = approve_all(ann)
+    expect deliver_short(ann, accept_latest(ann), [("SOL-L", 1)]).status() == 204
+    expect backorders_of(ann) == ["101 SOL 1"]
+    expect ann.get("/backorders").json_at("backorders.0.year") == "null"
+    expect outcome(ann) == "true 40.00"
+
+    announce(ann, "acme", [late.replace("1997", "2006")], acme_items)
+    expect outcome(ann) == "null 0.00" and is_refused(accept_latest(ann), "unreviewed")
+    _ = approve_all(ann)
+    expect accept_latest(ann).json_at("plan.total") == "40.00"
+  })
+}
+
+test "a part that comes short is held to the years of its job's later batches" with scenarios {
+  with_server(() => {
+    ann = shop_with([`{"old_part":"PUMP","new_part":"PUMP-E"}`], "PUMP SOL")
+    first = accept_latest(ann)
+    announce(ann, "acme", [late], acme_items)
+    _ = approve_all(ann)
+    expect deliver_short(ann, accept_latest(ann), []).status() == 204
+
+    expect deliver_short(ann, first, [("PUMP-E", 1)]).status() == 204
+    announce(ann, "acme", [early], acme_items)
+    _ = approve_all(ann)
+    expect conflicts(ann) == `80.00 ["101"]`
   })
 }

@@ -8,7 +8,8 @@ import ./access { Viewer }
 import ./catalog { Piece }
 import ./paging
 import ./parts { Code, Label, Quantity, Year }
-import ./planning/plan { Line }
+import ./planning/plan { Line, Plan }
+import ./shortfall { Loss }
 import ./state { Backorders, database, State, WaitingJob }
 
 const max_backorders = 60_000  // Twice the lines that a shop's open lists can have.
@@ -28,17 +29,26 @@ pub fn of_job(state: State, viewer: Viewer, job: Label) -> List<Piece> {
   state.backorders.read(viewer.key(Text(job)), row => copy viewer.open(row).lines) else []
 }
 
-// The table has no row for a job that has none.
-fn set_backorders(edit state: State, viewer: Viewer, job: Label, take owed: List<Piece>) {
+fn pieces_on_order(state: State, viewer: Viewer, job: Label) -> Int {
+  state.on_order.read(viewer.key(Text(job)), row => Int(viewer.open(row))) else 0
+}
+
+// Saves a job's back orders, and adds `ordered` to its pieces on order. A job with neither can't
+// come into another batch, so it's forgotten, and its answers stop counting toward the quotas.
+fn set_owed(edit state: State, viewer: Viewer, job: Label, owed: [Piece], ordered: Int = 0) {
   key = viewer.key(Text(job))
   if owed.is_empty() {
     state.backorders.remove(key)
-    state.waiting_jobs.remove(key)
   } else {
     state.backorders.put(key, viewer.seal(Backorders {
       lines: owed.sorted_by(it => Text(it.part)),
     }))
   }
+
+  count = Size.of(pieces_on_order(state, viewer, job) + ordered)
+    else panic("a delivery has only pieces that were on order")
+  if count == 0 { state.on_order.remove(key) } else { state.on_order.put(key, viewer.seal(count)) }
+  if owed.is_empty() and count == 0 { state.waiting_jobs.remove(key) }
 }
 
 // `lines` are all of the job's, in a batch that's being accepted. They include any back orders that
@@ -47,7 +57,43 @@ pub fn carry_over(edit state: State, viewer: Viewer, job: Label, lines: [Line]) 
   owed = lines
     .filter(line => line.unavailable > 0)
     .map(line => Piece { part: line.need.listed, quantity: Quantity(line.unavailable) })
-  set_backorders(edit state, viewer, job, owed)
+  set_owed(edit state, viewer, job, owed, ordered: lines.sum(line => line.ordered()))
+}
+
+// Takes a delivered order's portions off what their jobs have on order, and puts the pieces that
+// they lost on back order.
+pub fn settle(edit state: State, viewer: Viewer, made: Plan, supplier: Label, losses: [Loss]) {
+  lost = losses.group_by(it => it.job)
+  for job, count in pieces_by_job(made, supplier) {
+    var owed = of_job(state, viewer, job)
+    if lost.get(job) is some(own) {
+      for loss in own { add_pieces(edit owed, loss.listed, loss.count) }
+    }
+
+    set_owed(edit state, viewer, job, owed, ordered: -count)
+  }
+}
+
+fn pieces_by_job(made: Plan, supplier: Label) -> Map<Label, Int> {
+  var counts = Map<Label, Int>()
+  for line in made.lines {
+    for pick in line.picks {
+      if pick.source is :purchase(at) and made.purchases[at].offer.supplier == supplier {
+        counts.get_or_insert(line.need.job, 0) += pick.count
+      }
+    }
+  }
+
+  counts
+}
+
+// A job is never owed more than it listed, so the sum is still a Quantity.
+fn add_pieces(edit owed: List<Piece>, part: Code, count: Int) {
+  if owed.find_where(it => it.part == part) is some(at) {
+    owed[at].quantity = Quantity(owed[at].quantity + count)
+  } else {
+    owed.push(Piece { part, quantity: Quantity(count) })
+  }
 }
 
 pub fn check_quota(state: State, viewer: Viewer) {
@@ -66,7 +112,7 @@ fn cancel(caller: SignedIn<Text>, request: Request, sent: Cancellation) -> Respo
     viewer = access.writing_owner(state, tx)
     owed = of_job(state, viewer, sent.job)
     if not owed.any(it => it.part == sent.listed) { fail error.not_found() }
-    set_backorders(edit state, viewer, sent.job, owed.filter(it => it.part != sent.listed))
+    set_owed(edit state, viewer, sent.job, owed.filter(it => it.part != sent.listed))
     http.empty(204)
   })
 }

@@ -5,7 +5,7 @@ import server/saved_state { Tx }
 import ./access { Viewer }
 import ./parts { Label }
 import ./planning/plan { Plan, Purchase }
-import ./planning/promises
+import ./planning/promises { Missing }
 import ./state { Batch, State }
 
 // For a change whose rows are all its own shop's.
@@ -60,6 +60,10 @@ fn suppliers_in(row: Private<List<Label>>?, viewer: Viewer) -> List<Label> {
   copy viewer.open(row else return [])
 }
 
+fn missing_in(row: Private<Map<Label, Missing>>?, viewer: Viewer) -> Map<Label, Missing> {
+  copy viewer.open(row else return Map())
+}
+
 fn orders_from(made: Plan, supplier: Label) -> Bool {
   made.purchases.any(it => it.offer.supplier == supplier)
 }
@@ -77,9 +81,10 @@ fn stock_adds_up(before: State, after: State, viewer: Viewer) -> Bool {
 
   _ = after.deliveries.all_changes(before.deliveries, (key, was, now) => {
     (earlier, all) = (suppliers_in(was, viewer), suppliers_in(now, viewer))
+    missing = missing_in(after.missing.get(key), viewer)
     _ = after.batches.read(
       key,
-      row => add_spares(edit due, viewer.open(row).plan, all[earlier.size..]),
+      row => add_spares(edit due, viewer.open(row).plan, all[earlier.size..], missing),
     )
     is_recount = false
     true
@@ -102,13 +107,14 @@ fn subtract_shelf_pieces(edit due: Movements, made: Plan) {
   }
 }
 
-fn add_spares(edit due: Movements, made: Plan, suppliers: [Label]) {
+fn add_spares(edit due: Movements, made: Plan, suppliers: [Label], missing: Map<Label, Missing>) {
   counts = promises.tally(made.lines)
   for at, Purchase { offer, count } in made.purchases {
     if not suppliers.has(offer.supplier) { continue }
+    came = count - (missing.get(offer.supplier)?.get(offer.sku) else 0)
     for piece in offer.contents {
       taken = counts.get((:purchase(at), piece.part)) else 0
-      due.get_or_insert(Text(piece.part), 0) += piece.quantity * count - taken
+      due.get_or_insert(Text(piece.part), 0) += max(piece.quantity * came - taken, 0)
     }
   }
 }

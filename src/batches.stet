@@ -140,7 +140,7 @@ fn save(edit state: State, viewer: Viewer, id: Str, take proposal: Proposal, now
     backorders.carry_over(edit state, viewer, job, lines)
   }
 
-  batch = Batch { accepted_at: now, jobs: by_job.keys(), plan: proposal.plan }
+  batch = Batch { accepted_at: now, jobs: by_job.keys(), plan: proposal.plan, is_tracked: true }
   state.proposals.remove(viewer.key(id))
   state.batches.insert(viewer.key(id), viewer.seal(batch))
   batch

@@ -1,27 +1,36 @@
-// A kit's spare pieces join the stock when it arrives, and not when it's ordered.
+// A kit's spare pieces join the stock when it arrives, and not when it's ordered. Pieces that
+// were promised to a bench and don't come go on back order.
 import error
 import json { Json }
 import server/http { Request, Response, SignedIn }
 import server/verbs { Verbs }
 import ./access { Viewer }
+import ./backorders
 import ./batches
 import ./parts { Code, Label }
 import ./planning/plan { Plan }
-import ./planning/promises { spares, spares_in }
-import ./sheet { Division }
-import ./state { database, State }
+import ./planning/promises { Missing, spares, spares_in }
+import ./shortfall
+import ./sheet
+import ./state { Batch, database, State }
 import ./stock
 
 pub fn add_routes(edit router: http.Router<Text>) {
   router.read("GET /batches/:id/deliveries", list)
+
+  // There's room to name each of 200,000 items as missing.
   router.with(
-    http.Options { cpu: 5s },
+    http.Options { max_body: 24 << 20, cpu: 5s },
     group => group.write("POST /batches/:id/deliveries", receive),
   )
 }
 
 fn delivered(state: State, viewer: Viewer, batch: Str) -> List<Label> {
   state.deliveries.read(viewer.key(batch), row => copy viewer.open(row)) else []
+}
+
+fn missing_from(state: State, viewer: Viewer, batch: Str) -> Map<Label, Missing> {
+  state.missing.read(viewer.key(batch), row => copy viewer.open(row)) else Map()
 }
 
 data Deliveries is Json { suppliers: List<Label> }
@@ -34,51 +43,85 @@ fn list(caller: SignedIn<Text>, request: Request, id: Str) -> Deliveries {
   })
 }
 
-fn add_spares(edit state: State, viewer: Viewer, made: Plan, supplier: Label) {
+fn add_spares(edit state: State, viewer: Viewer, made: Plan, supplier: Label, missing: Missing) {
   claim every part: Code {
     stock.free(state, viewer, part)
-      == stock.free(old state, viewer, part) + spares(made, supplier, part)
+      == stock.free(old state, viewer, part) + spares(made, supplier, missing, part)
   }
 
   for at, bought in sheet.packages_of(made) {
     invariant every part: Code {
       stock.free(state, viewer, part)
         == stock.free(old state, viewer, part)
-          + range_list(0, at).sum(it => spares_in(made, it, supplier, part))
+          + range_list(0, at).sum(it => spares_in(made, it, supplier, missing, part))
     }
 
     if bought.supplier != supplier { continue }
+    (contents, copies) = (made.purchases[at].offer.contents, missing.get(bought.sku) else 0)
+    came = List.filled_by(contents.size, place => {
+      piece = contents[place]
+      Spares {
+        part: piece.part,
+        count: max(bought.parts[place].spare - piece.quantity * copies, 0),
+      }
+    })
+
     prove every part: Code {
-      spare_of(bought.parts, part) == spares_in(made, at, supplier, part)
+      spare_of(came, part) == spares_in(made, at, supplier, missing, part)
     }
 
-    shelve(edit state, viewer, bought.parts)
+    shelve(edit state, viewer, came)
   }
 }
 
-spec fn spare_of(divisions: [Division], part: Code) -> Int {
-  divisions.sum(it => if it.part == part { it.spare } else { 0 })
+data Spares { part: Code, count: Int }
+
+spec fn spare_of(came: [Spares], part: Code) -> Int {
+  came.sum(it => if it.part == part { it.count } else { 0 })
 }
 
-fn shelve(edit state: State, viewer: Viewer, divisions: [Division]) {
+fn shelve(edit state: State, viewer: Viewer, came: [Spares]) {
   claim every part: Code {
-    stock.free(state, viewer, part)
-      == stock.free(old state, viewer, part) + spare_of(divisions, part)
+    stock.free(state, viewer, part) == stock.free(old state, viewer, part) + spare_of(came, part)
   }
 
-  for division in divisions {
-    if division.spare != 0 {
-      stock.adjust(edit state, viewer, division.part, division.spare)
+  for Spares { part, count } in came {
+    if count != 0 { stock.adjust(edit state, viewer, part, count) }
+  }
+}
+
+// Each item is in the supplier's order, with from one to all of its copies missing.
+spec fn could_be_missing(missing: Missing, made: Plan, supplier: Label) -> Bool {
+  every sku, copies in missing {
+    copies >= 1 and any it in made.purchases {
+      it.offer.supplier == supplier and it.offer.sku == sku and copies <= it.count
     }
   }
 }
 
-fn record(edit state: State, viewer: Viewer, id: Str, supplier: Label) {
-  // Just the spares of that supplier's order in the stored batch join the stock.
+fn check_missing(missing: Missing, made: Plan, supplier: Label) {
+  claim succeeds == could_be_missing(missing, made, supplier)
+
+  var fitting = Set<Code>()
+  for it in made.purchases {
+    if it.offer.supplier == supplier and 1 <= (missing.get(it.offer.sku) else 0) <= it.count {
+      fitting.add(it.offer.sku)
+    }
+  }
+
+  if missing.keys().find_where(sku => not fitting.has(sku)) is some(at) {
+    fail error.bad_request(
+      "missing[{at}] isn't from one to all of the copies of an item in that order"
+    )
+  }
+}
+
+fn record(edit state: State, viewer: Viewer, id: Str, supplier: Label, missing: Missing) {
+  // Just the spares that came, of that supplier's order in the stored batch, join the stock.
   claim if succeeds {
     viewer.row_of((old state).batches, id) is some(batch) and every part: Code {
       stock.free(state, viewer, part)
-        == stock.free(old state, viewer, part) + spares(batch.plan, supplier, part)
+        == stock.free(old state, viewer, part) + spares(batch.plan, supplier, missing, part)
     }
   }
 
@@ -86,13 +129,15 @@ fn record(edit state: State, viewer: Viewer, id: Str, supplier: Label) {
   claim succeeds
     == (viewer.row_of((old state).batches, id) is some(batch)
       and batch.plan.purchases.any(it => it.offer.supplier == supplier)
-      and not (viewer.row_of((old state).deliveries, id) else []).has(supplier))
+      and not (viewer.row_of((old state).deliveries, id) else []).has(supplier)
+      and could_be_missing(missing, batch.plan, supplier)
+      and (batch.is_tracked or missing.is_empty()))
   claim if succeeds {
     (viewer.row_of(state.deliveries, id) else [])
       == (viewer.row_of((old state).deliveries, id) else []) + [supplier]
   }
 
-  made = batches.find(state, viewer, id).plan
+  Batch { plan: made, is_tracked, .. } = batches.find(state, viewer, id)
   if not made.purchases.any(it => it.offer.supplier == supplier) {
     fail error.not_found("the batch has no order for that supplier")
   }
@@ -102,16 +147,51 @@ fn record(edit state: State, viewer: Viewer, id: Str, supplier: Label) {
     fail error.conflict("that order has been delivered already", code: "delivered")
   }
 
+  check_missing(missing, made, supplier)
+  if not is_tracked and not missing.is_empty() {
+    fail error.conflict("that batch is from before back orders were kept", code: "old_batch")
+  }
+
   suppliers.push(supplier)
   state.deliveries.put(viewer.key(id), viewer.seal(suppliers))
-  add_spares(edit state, viewer, made, supplier)
+  add_spares(edit state, viewer, made, supplier, missing)
+  if is_tracked {
+    record_losses(edit state, viewer, id, made, supplier, missing)
+  }
 }
 
-data Delivery is Json { supplier: Label }
+fn record_losses(
+  edit state: State,
+  viewer: Viewer,
+  id: Str,
+  made: Plan,
+  supplier: Label,
+  missing: Missing,
+) {
+  if missing.is_empty() {
+    return backorders.settle(edit state, viewer, made, supplier, [])
+  }
+
+  var by_supplier = missing_from(state, viewer, id)
+  by_supplier[supplier] = missing
+  state.missing.put(viewer.key(id), viewer.seal(by_supplier))
+  losses = shortfall.losses_of(made, Map.of_pairs([(supplier, missing)]))
+  backorders.settle(edit state, viewer, made, supplier, losses)
+}
+
+data Copies { sku: Code, count: Size }
+data Delivery is Json { supplier: Label, missing: List<Copies> = [] }
 
 fn receive(caller: SignedIn<Text>, request: Request, id: Str, sent: Delivery) -> Response {
+  if parts.find_repeat(sent.missing, it => it.sku) is some(at) {
+    fail error.bad_request("missing[{at}] repeats a sku")
+  }
+
+  missing = Map.of(sent.missing, it => (it.sku, it.count))
   database.write(request, caller, (state, tx) => {
-    record(edit state, access.writing_owner(state, tx), id, sent.supplier)
+    viewer = access.writing_owner(state, tx)
+    record(edit state, viewer, id, sent.supplier, missing)
+    backorders.check_quota(state, viewer)
     http.empty(204)
   })
 }

@@ -137,3 +137,15 @@ pub fn cancel_backorder(owner: TestClient, job: Str, listed: Str) -> Reply {
   body = json.object().put("job", job).put("listed", listed).finish()
   owner.post("/backorders/cancellations", body)
 }
+
+// Each pair is a sku, and how many of its copies didn't come.
+pub fn deliver_short(
+  owner: TestClient,
+  batch: Reply,
+  missing: List<(Text, Int)>,
+  supplier: Str = "acme",
+) -> Reply {
+  items = missing.map(((sku, count)) => json.object().put("sku", sku).put("count", count).finish())
+  body = `{"supplier":` + json.quote(supplier) + `,"missing":[` + items.join(",") + "]}"
+  owner.post("/batches/{batch.text_at("id")}/deliveries", body)
+}

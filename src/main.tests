@@ -22,6 +22,13 @@ const sample_list = `
   {"bench": "NAME", "model": "4L60E", "lines": [{"part": "NAME-old"}, {"part": "NAME-seal"}]}
   `
 
+const sample_delivery = `
+  {
+    "supplier": "NAME-parts",
+    "missing": [{"sku": "NAME-band", "count": 1}, {"sku": "NAME-kit", "count": 1}]
+  }
+  `
+
 // Creates one shop, for the next two tests, which find each route by themselves.
 fn set_up_customer(name: Str) -> Customer {
   owner = open_shop(name)
@@ -37,7 +44,7 @@ fn set_up_customer(name: Str) -> Customer {
   _ = answer(owner, owner.post("/proposal", ""), approve: [0])
   batch = accept_proposal(owner, owner.post("/proposal", "")).text_at("id")
   _ = owner.get("/batches/{batch}/orders/{name}-parts")
-  _ = owner.post("/batches/{batch}/deliveries", `{"supplier":"NAME-parts"}`.replace("NAME", name))
+  _ = owner.post("/batches/{batch}/deliveries", sample_delivery.replace("NAME", name))
   _ = cancel_backorder(owner, "{name}-2", "{name}-hub")
   _ = rebuilder.put("/lists/{name}-3", sample_list.replace("NAME", name))
   _ = answer(owner, owner.post("/proposal", ""), reject: [0])

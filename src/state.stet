@@ -8,6 +8,7 @@ import ./parts { Code, Label }
 import ./planning/decisions { Decisions }
 import ./planning/fitting { Answers }
 import ./planning/plan { Plan }
+import ./planning/promises { Missing }
 import ./planning/review { Question }
 import ./planning/years { Years }
 import ./teardown { Bench, Teardown, Unit }
@@ -84,7 +85,8 @@ pub ProposalV2 is store.Row {
   }
 }
 
-pub data Batch { accepted_at: Moment, jobs: List<Label>, plan: Plan }
+// A batch from before back orders isn't tracked, so its jobs aren't among the waiting ones.
+pub data Batch { accepted_at: Moment, jobs: List<Label>, plan: Plan, is_tracked: Bool = false }
 
 // What's kept of an accepted job's list, for as long as it waits for parts. If its unit has no
 // year, `years_left` has those that suit all of its batches.
@@ -166,10 +168,14 @@ pub type State {
   pub ordered_jobs: ShopTable<Text> = store.Table(),
   // The suppliers who have delivered, by shop and batch.
   pub deliveries: ShopTable<List<Label>> = store.Table(),
-  // By shop and job number.
+  // The copies that didn't come, by shop and batch, and then by supplier.
+  pub missing: ShopTable<Map<Label, Missing>> = store.Table(),
+  // Those with back orders or with pieces on order, by shop and job number.
   pub waiting_jobs: ShopTable<WaitingJob, Kept> = store.Table(),
   // By shop and job number.
   pub backorders: ShopTable<Backorders, Owed> = store.Table(),
+  // The pieces that are promised from undelivered orders, by shop and job number.
+  pub on_order: ShopTable<Size> = store.Table(),
   // How often what each shop's proposals are planned from has changed.
   revisions: store.Table<Text, Int> = store.Table(),
 }
@@ -212,8 +218,10 @@ pub fn State.remove_member(edit self, edit tx: Tx, _member_id: Str) -> Bool {
     batches: _,
     ordered_jobs: _,
     deliveries: _,
+    missing: _,
     waiting_jobs: _,
     backorders: _,
+    on_order: _,
     revisions: _,
   } = self
 
@@ -238,8 +246,10 @@ pub fn State.remove_member(edit self, edit tx: Tx, _member_id: Str) -> Bool {
     @batches.remove_range(:under(member), limit).size,
     @ordered_jobs.remove_range(:under(member), limit).size,
     @deliveries.remove_range(:under(member), limit).size,
+    @missing.remove_range(:under(member), limit).size,
     @waiting_jobs.remove_range(:under(member), limit).size,
     @backorders.remove_range(:under(member), limit).size,
+    @on_order.remove_range(:under(member), limit).size,
   ]
 
   removed.any(count => count == limit)
@@ -273,8 +283,10 @@ pub State is saved_state.Stored {
       batches,
       ordered_jobs,
       deliveries,
+      missing,
       waiting_jobs,
       backorders,
+      on_order,
       revisions,
     } = after
 
@@ -327,11 +339,13 @@ pub State is saved_state.Stored {
     proved require kept_only_owner_accepts
 
     own_deliveries = changes_only(deliveries, before.deliveries, member)
+      and changes_only(missing, before.missing, member)
     kept_own_deliveries = tx.keeps_rule("only the owner records a delivery", own_deliveries)
     proved require kept_own_deliveries
 
     own_backorders = changes_only(waiting_jobs, before.waiting_jobs, member)
       and changes_only(backorders, before.backorders, member)
+      and changes_only(on_order, before.on_order, member)
     kept_own_backorders = tx.keeps_rule("only the owner changes what a job is owed", own_backorders)
     proved require kept_own_backorders
 

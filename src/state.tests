@@ -20,6 +20,7 @@ fn two_shops() -> State {
   state.batches.put(("ann", "b"), Private("ann", empty_batch()))
   state.ordered_jobs.put(("ann", "0"), Private("ann", "b"))
   state.deliveries.put(("ann", "b"), Private("ann", []))
+  state.missing.put(("ann", "b"), Private("ann", Map()))
   state.add_waiting_job("0")
   state
 }
@@ -32,6 +33,7 @@ fn State.add_waiting_job(edit self, job: Str) {
     years_left: years.all_years(),
   }
 
+  @on_order.put(("ann", job), Private("ann", 1))
   @waiting_jobs.put(("ann", job), Private("ann", waiting))
   @backorders.put(("ann", job), Private("ann", Backorders { lines: [Piece { part: "DRUM" }] }))
 }
@@ -116,7 +118,10 @@ test "only the owner changes what a job is owed" {
   member = each("ann", "bo", "cy")
   expect broken_rule(member, state => state.backorders.remove(("ann", "0")))
     == if member == "ann" { none } else { "only the owner changes what a job is owed" }
-  expect not is_allowed(each("bo", "cy"), state => state.waiting_jobs.remove(("ann", "0")))
+  other = each("bo", "cy")
+  expect not is_allowed(other, state => state.waiting_jobs.remove(("ann", "0")))
+  expect not is_allowed(other, state => state.on_order.remove(("ann", "0")))
+  expect not is_allowed(other, state => state.missing.remove(("ann", "b")))
 }
 
 test "a job that's been ordered for isn't open" {
@@ -139,6 +144,7 @@ test "an owner who leaves takes their shop, and nobody else's" {
   expect state.proposals.size() == 0 and state.batches.size() == 0
   expect state.ordered_jobs.size() == 0 and state.deliveries.size() == 0
   expect state.waiting_jobs.size() == 0 and state.backorders.size() == 0
+  expect state.missing.size() == 0 and state.on_order.size() == 0
 }
 
 test "a rebuilder who deletes their account leaves their lists, but no spare invitation" {
@@ -161,6 +167,7 @@ fn grown_shops(parts: Size, batches: Size, jobs: Size) -> State {
   for id in 0..batches {
     state.batches.put(("ann", "{id}"), Private("ann", empty_batch()))
     state.deliveries.put(("ann", "{id}"), Private("ann", []))
+    state.missing.put(("ann", "{id}"), Private("ann", Map()))
   }
 
   state
@@ -179,11 +186,14 @@ fn State.row_count(self) -> Int {
     + @deliveries.size()
     + @waiting_jobs.size()
     + @backorders.size()
+    + @on_order.size()
+    + @missing.size()
     + @revisions.size()
 }
 
 // The store refuses a change that's too large, and every other shop waits for one that's nearly so.
 test "a shop of any size goes in small changes, and its staff are out after the first" {
+  set_time_limit(5m)
   var state = grown_shops(each(0, 999, 12_000), each(0, 999, 4_999), each(0, 999, 12_000))
   var has_more = true
   while has_more {

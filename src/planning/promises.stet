@@ -39,16 +39,17 @@ pub fn tally(lines: [Line]) -> Promises {
 // The copies of one order's items that didn't come, by sku.
 pub type Missing = Map<Code, Size>
 
-// The pieces of a part that come from this supplier, and aren't promised to any line.
-pub spec fn spares(made: Plan, supplier: Label, part: Code) -> Int {
-  range_list(0, made.purchases.size).sum(at => spares_in(made, at, supplier, part))
+// The pieces of a part that came from this supplier, and aren't promised to any line.
+pub spec fn spares(made: Plan, supplier: Label, missing: Missing, part: Code) -> Int {
+  range_list(0, made.purchases.size).sum(at => spares_in(made, at, supplier, missing, part))
 }
 
-pub spec fn spares_in(made: Plan, at: Int, supplier: Label, part: Code) -> Int {
+pub spec fn spares_in(made: Plan, at: Int, supplier: Label, missing: Missing, part: Code) -> Int {
   Purchase { offer, count } = made.purchases.get(at) else return 0
   if offer.supplier != supplier { return 0 }
+  came = count - (missing.get(offer.sku) else 0)
   offer.contents.sum(piece => if piece.part == part {
-    piece.quantity * count - promised(made.lines, :purchase(at), part)
+    max(piece.quantity * came - promised(made.lines, :purchase(at), part), 0)
   } else {
     0
   })

@@ -1,0 +1,110 @@
+// Deliveries with something missing, and the back orders that come of them.
+import server/scenarios { kill, Reply, start, TestClient }
+import ./helpers {
+  accept_latest, accept_proposal, backorders_of, cancel_backorder, deliver_short, hire, is_refused,
+  kit_item, kit_shop, sell, upload_lists, with_server,
+}
+
+// It orders two kits, with two seals to spare.
+fn accept_two_kits(owner: TestClient) -> Reply {
+  upload_lists(owner, [
+    "101,Left,4L60E,1999,BAND,1",
+    "101,Left,4L60E,1999,SEAL,2",
+    "102,Right,4L60E,1999,BAND,1",
+    "102,Right,4L60E,1999,SEAL,2",
+  ])
+
+  batch = accept_latest(owner)
+  expect batch.json_at("plan.total") == "64.00"
+  batch
+}
+
+fn shelf_of(staff: TestClient) -> Text { staff.get("/stock").json_at("stock") }
+
+const two_seals = `[{"part":"SEAL","count":2}]`
+
+test "a kit that doesn't come shelves no spares, and is ordered again" with scenarios {
+  with_server(() => {
+    ann = kit_shop("ann")
+    expect deliver_short(ann, accept_two_kits(ann), [("KIT", 1)]).status() == 204
+    expect shelf_of(ann) == "[]" and backorders_of(ann) == ["102 BAND 1", "102 SEAL 1"]
+    kill()
+    start([])
+    expect backorders_of(ann) == ["102 BAND 1", "102 SEAL 1"]
+
+    next = accept_latest(ann)
+    expect next.json_at("plan.orders.0.lines")
+      == `[{"sku":"KIT","count":1,"price":32.00,"cost":32.00}]`
+    expect next.json_at("plan.total") == "32.00" and next.json_at("plan.loose_total") == "35.00"
+    expect ann.get("/batches").json_at("batches.0.jobs") == `["102"]` and backorders_of(ann) == []
+    expect deliver_short(ann, next, []).status() == 204
+    expect shelf_of(ann) == two_seals and is_refused(ann.post("/proposal", ""), "no_lists")
+  })
+}
+
+test "only what was ordered can be missing, and an order is still delivered once" with scenarios {
+  with_server(() => {
+    ann = kit_shop("ann")
+    batch = accept_two_kits(ann)
+    for (sku, count) in [("KIT", 3), ("KIT", 0), ("KIT", -1), ("BAND", 1)] {
+      expect deliver_short(ann, batch, [(sku, count)]).status() == 400
+    }
+
+    expect deliver_short(ann, batch, [("KIT", 1), ("kit", 1)]).status() == 400
+    expect deliver_short(ann, batch, [("KIT", 1), ("BAND", 1)]).status() == 400
+    expect backorders_of(ann) == []
+
+    expect deliver_short(ann, batch, [("KIT", 2)]).status() == 204
+    everything: List<Text> = ["101 BAND 1", "101 SEAL 2", "102 BAND 1", "102 SEAL 2"]
+    expect shelf_of(ann) == "[]" and backorders_of(ann) == everything
+    expect is_refused(deliver_short(ann, batch, [("KIT", 2)]), "delivered")
+    expect is_refused(deliver_short(ann, batch, []), "delivered")
+    expect shelf_of(ann) == "[]" and backorders_of(ann) == everything
+  })
+}
+
+test "the spares that came are shelved, and the shelf can cover a back order" with scenarios {
+  with_server(() => {
+    ann = kit_shop("ann")
+    sell(ann, [kit_item])
+    upload_lists(ann, ["101,Left,4L60E,1999,BAND,2", "101,Left,4L60E,1999,SEAL,1"])
+    expect deliver_short(ann, accept_latest(ann), [("KIT", 1)]).status() == 204
+    expect shelf_of(ann) == two_seals and backorders_of(ann) == ["101 BAND 1"]
+
+    _ = ann.patch("/stock", `{"stock":[{"part":"BAND","count":1}]}`)
+    expect accept_latest(ann).json_at("plan.total") == "0.00"
+    expect shelf_of(ann) == two_seals and backorders_of(ann) == []
+  })
+}
+
+test "one line's losses add up, and make the proposal stale" with scenarios {
+  with_server(() => {
+    ann = kit_shop("ann")
+    upload_lists(ann, ["101,Left,4L60E,1999,BAND,1", "101,Left,4L60E,1999,SEAL,4"])
+    batch = accept_latest(ann)
+    expect batch.json_at("plan.total") == "37.00"
+    upload_lists(ann, ["103,Left,4L60E,1999,BAND,1"])
+    proposal = ann.post("/proposal", "")
+
+    expect deliver_short(ann, batch, [("KIT", 1), ("SEAL", 1)]).status() == 204
+    expect is_refused(accept_proposal(ann, proposal), "stale")
+    bo = hire(ann, "bo")
+    expect backorders_of(bo) == ["101 BAND 1", "101 SEAL 4"]
+    expect cancel_backorder(bo, "101", "SEAL").status() == 403
+    expect cancel_backorder(ann, "101", "SEAL").status() == 204
+    expect cancel_backorder(ann, "101", "SEAL").status() == 404
+    expect ann.post("/proposal", "").json_at("plan.orders")
+      == `[{"supplier":"ACME","total":60.00,"lines":[{"sku":"BAND","count":2,"price":30.00,"cost":60.00}]}]`
+  })
+}
+
+test "a whole delivery with no spares leaves the proposal current" with scenarios {
+  with_server(() => {
+    ann = kit_shop("ann")
+    upload_lists(ann, ["101,Left,48RE,,BAND,1", "102,Left,48RE,,BAND,1", "102,Left,48RE,,DRUM,1"])
+    batch = accept_latest(ann)
+    proposal = ann.post("/proposal", "")
+    expect deliver_short(ann, batch, []).status() == 204
+    expect accept_proposal(ann, proposal).status() == 201
+  })
+}
