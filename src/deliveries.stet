@@ -10,13 +10,13 @@ import ./batches
 import ./parts { Code, Label }
 import ./planning/plan { Plan }
 import ./planning/promises { Missing, spares, spares_in }
-import ./shortfall
+import ./shortfall { Loss }
 import ./sheet
 import ./state { Batch, database, State }
 import ./stock
 
 pub fn add_routes(edit router: http.Router<Text>) {
-  router.read("GET /batches/:id/deliveries", list)
+  router.with(http.Options { cpu: 5s }, group => group.read("GET /batches/:id/deliveries", list))
 
   // There's room to name each of 200,000 items as missing.
   router.with(
@@ -33,13 +33,20 @@ fn missing_from(state: State, viewer: Viewer, batch: Str) -> Map<Label, Missing>
   state.missing.read(viewer.key(batch), row => copy viewer.open(row)) else Map()
 }
 
-data Deliveries is Json { suppliers: List<Label> }
+// Returns what the batch's portions have lost, in all of its deliveries so far.
+pub fn losses(state: State, viewer: Viewer, batch: Str) -> List<Loss> {
+  missing = missing_from(state, viewer, batch)
+  if missing.is_empty() { return [] }
+  shortfall.losses_of(batches.find(state, viewer, batch).plan, missing)
+}
+
+data Deliveries is Json { suppliers: List<Label>, short: List<Loss> }
 
 fn list(caller: SignedIn<Text>, request: Request, id: Str) -> Deliveries {
   database.read(request, state => {
     viewer = access.staff(state, caller)
     if not state.batches.has(viewer.key(id)) { fail error.not_found() }
-    Deliveries { suppliers: delivered(state, viewer, id) }
+    Deliveries { suppliers: delivered(state, viewer, id), short: losses(state, viewer, id) }
   })
 }
 
@@ -175,8 +182,8 @@ fn record_losses(
   var by_supplier = missing_from(state, viewer, id)
   by_supplier[supplier] = missing
   state.missing.put(viewer.key(id), viewer.seal(by_supplier))
-  losses = shortfall.losses_of(made, Map.of_pairs([(supplier, missing)]))
-  backorders.settle(edit state, viewer, made, supplier, losses)
+  lost = shortfall.losses_of(made, Map.of_pairs([(supplier, missing)]))
+  backorders.settle(edit state, viewer, made, supplier, lost)
 }
 
 data Copies { sku: Code, count: Size }

@@ -7,6 +7,7 @@ import server/sheets
 import server/verbs { Verbs }
 import ./access
 import ./batches
+import ./deliveries
 import ./parts { Label }
 import ./plan_view { Order }
 import ./sheet { Sheet }
@@ -46,6 +47,10 @@ fn show_sheet(caller: SignedIn<Text>, request: Request, id: Str) -> Sheet {
 }
 
 fn print_sheet(caller: SignedIn<Text>, edit out: http.Stream, request: Request, id: Str) {
-  divided = show_sheet(caller, request, id)
-  page.send_with(edit out, 200, [], to => sheet_page.write_page(edit to, divided, id))
+  (divided, losses) = database.read(request, state => {
+    viewer = access.staff(state, caller)
+    (sheet.sheet_of(batches.find(state, viewer, id).plan), deliveries.losses(state, viewer, id))
+  })
+
+  page.send_with(edit out, 200, [], to => sheet_page.write_page(edit to, divided, losses, id))
 }

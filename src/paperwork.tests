@@ -1,5 +1,8 @@
 import server/scenarios
-import ./helpers { accept_week, busy_shop, hire, week, with_server }
+import ./helpers {
+  accept_proposal, accept_week, busy_shop, deliver_short, hire, reviewed_proposal, week,
+  with_server,
+}
 
 test "each supplier's order has only its own items, and is for the owner" with scenarios {
   with_server(() => {
@@ -52,5 +55,23 @@ test "the printed sheet has every piece, and escapes what people typed" with sce
     )
     expect printed.contains("<td>SEAL</td><td>1</td><td>Spare, to the shelf</td>")
     expect printed.count("☐") == 6
+  })
+}
+
+test "the printed sheet has each supplier's losses, and what they replaced" with scenarios {
+  with_server(() => {
+    ann = busy_shop("ann")
+    _ = ann.post("/lists", week.replace("Left", "<Left>"), :text)
+    batch = accept_proposal(ann, reviewed_proposal(ann))
+    expect deliver_short(ann, batch, [("KIT", 1)], "acme").status() == 400
+    expect deliver_short(ann, batch, [("SOL-2", 1)], "acme").status() == 204
+    expect deliver_short(ann, batch, [("KIT", 1)], "kitco").status() == 204
+
+    printed = ann.get("/batches/{batch.text_at("id")}/sheet.html").body
+    expect printed.contains(
+      "<td>SOL-2</td><td>1</td><td>&lt;Left&gt;</td><td>101</td><td>SOL-1</td><td>SOL-2, from ACME</td>"
+    )
+    expect printed.count("<td>KIT, from KITCO</td>") == 2
+    expect printed.split_text("<h2>").list()[1].starts_with("Didn't come")
   })
 }

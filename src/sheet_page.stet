@@ -4,15 +4,17 @@ import markup
 import server/page { BodyWriter }
 import ./parts { Code }
 import ./sheet { Division, Package, Portion, Sheet }
+import ./shortfall { Loss }
 
 const style: Html = embed "sheet_style.html"
 
-pub fn write_page(edit to: BodyWriter, sheet: Sheet, batch: Str) {
+pub fn write_page(edit to: BodyWriter, sheet: Sheet, losses: [Loss], batch: Str) {
   to.add("""
     <!doctype html><html lang="en"><meta charset="utf-8"><title>Bench sheet</title>{style}
     <h1>Bench sheet</h1><p>Batch {batch}</p>
     """)
 
+  write_losses(edit to, losses)
   write_table(edit to, "From the shelf", sheet.shelf.flat_map(it => rows_of(it.part, it.portions)))
   for kit in sheet.kits {
     write_table(edit to, "{kit.count} × kit {kit.sku}, from {kit.supplier}", package_rows(kit))
@@ -27,6 +29,30 @@ pub fn write_page(edit to: BodyWriter, sheet: Sheet, batch: Str) {
   }))
 
   to.add("</html>")
+}
+
+// These have no boxes, since there's nothing to hand out.
+fn write_losses(edit to: BodyWriter, losses: [Loss]) {
+  if losses.is_empty() { return }
+  to.add("""
+    <h2>Didn't come</h2>
+    <table>
+    <thead><tr><th></th><th>Part</th><th>Count</th><th>Bench</th><th>Job</th><th>In place of</th><th>Item</th></tr></thead>
+    <tbody>
+    """)
+
+  for Loss { supplier, sku, part, job, bench, listed, count } in losses {
+    replaces = in_place_of(listed, part)
+    to.add(
+      "<tr><td></td><td>{part}</td><td>{count}</td><td>{bench}</td><td>{job}</td><td>{replaces}</td><td>{sku}, from {supplier}</td></tr>"
+    )
+  }
+
+  to.add("</tbody></table>")
+}
+
+fn in_place_of(listed: Code, part: Code) -> Text {
+  if listed == part { "" } else { Text(listed) }
 }
 
 data Row { part: Code, count: Int, bench: Text, job: Text = "", replaces: Text = "" }
@@ -51,7 +77,7 @@ fn write_table(edit to: BodyWriter, title: Str, rows: [Row]) {
 
 fn rows_of(part: Code, portions: [Portion]) -> List<Row> {
   portions.map(it => {
-    replaces = if it.listed == part { "" } else { Text(it.listed) }
+    replaces = in_place_of(it.listed, part)
     Row { part, count: it.count, bench: it.bench, job: Text(it.job), replaces }
   })
 }

@@ -21,6 +21,10 @@ fn accept_two_kits(owner: TestClient) -> Reply {
 
 fn shelf_of(staff: TestClient) -> Text { staff.get("/stock").json_at("stock") }
 
+fn deliveries_of(staff: TestClient, batch: Reply) -> Reply {
+  staff.get("/batches/{batch.text_at("id")}/deliveries")
+}
+
 const two_seals = `[{"part":"SEAL","count":2}]`
 
 test "a kit that doesn't come shelves no spares, and is ordered again" with scenarios {
@@ -89,6 +93,7 @@ test "one line's losses add up, and make the proposal stale" with scenarios {
     expect deliver_short(ann, batch, [("KIT", 1), ("SEAL", 1)]).status() == 204
     expect is_refused(accept_proposal(ann, proposal), "stale")
     bo = hire(ann, "bo")
+    expect deliveries_of(bo, batch).int_at("short.size") == 3
     expect backorders_of(bo) == ["101 BAND 1", "101 SEAL 4"]
     expect cancel_backorder(bo, "101", "SEAL").status() == 403
     expect cancel_backorder(ann, "101", "SEAL").status() == 204
@@ -106,5 +111,34 @@ test "a whole delivery with no spares leaves the proposal current" with scenario
     proposal = ann.post("/proposal", "")
     expect deliver_short(ann, batch, []).status() == 204
     expect accept_proposal(ann, proposal).status() == 201
+  })
+}
+
+test "the staff see which bench goes without, and the rest of the batch stays" with scenarios {
+  with_server(() => {
+    ann = kit_shop("ann")
+    batch = accept_two_kits(ann)
+    path = "/batches/{batch.text_at("id")}"
+    fixed: List<Text> = [path, "{path}/sheet", "{path}/orders/acme", "/suppliers/acme"]
+    (before, printed_before) =
+      (fixed.map(it => ann.get(it).body), ann.get("{path}/sheet.html").body)
+    expect deliveries_of(ann, batch).body == `{"suppliers":[],"short":[]}`
+    expect not printed_before.contains("come")
+
+    _ = deliver_short(ann, batch, [("KIT", 1)])
+    bo = hire(ann, "bo")
+    loss = `{"supplier":"ACME","sku":"KIT","part":"#","job":"102","bench":"Right","listed":"#","count":1}`
+    expect deliveries_of(bo, batch).json_at("short")
+      == "[{loss.replace("#", "BAND")},{loss.replace("#", "SEAL")}]"
+    expect fixed.map(it => ann.get(it).body) == before
+
+    sections = bo.get("{path}/sheet.html").body.split_text("<h2>").list()
+    expect sections.size == 3 and sections[1].starts_with("Didn't come</h2>")
+    expect sections[1].count("<tr>") == 3 and printed_before.ends_with(sections[2])
+    for part in ["BAND", "SEAL"] {
+      expect sections[1].contains(
+        "<td>{part}</td><td>1</td><td>Right</td><td>102</td><td></td><td>KIT, from ACME</td>"
+      )
+    }
   })
 }
