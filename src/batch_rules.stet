@@ -3,6 +3,7 @@
 import server/private_rows { Private }
 import server/saved_state { Tx }
 import ./access { Viewer }
+import ./backorder_rules
 import ./parts { Label }
 import ./planning/plan { Plan, Purchase }
 import ./planning/promises { Missing }
@@ -28,12 +29,25 @@ pub fn guard(before: State, after: State, edit tx: Tx) {
   })
 
   tx.guard_rule("each of a batch's orders is delivered at most once", delivered_once)
-  if as_proposed and delivered_once {
+
+  missing_once = after.missing.all_changes(before.missing, (key, was, now) => {
+    (earlier, all) = (missing_in(was, viewer), missing_in(now, viewer))
+    had_come = suppliers_in(before.deliveries.get(key), viewer)
+    has_come = suppliers_in(after.deliveries.get(key), viewer)
+    had_come.all(supplier => all.get(supplier) == earlier.get(supplier))
+      and all.all((supplier, _) => has_come.has(supplier))
+      and after.batches.read(key, row => viewer.open(row).is_tracked) == true
+  })
+
+  tx.guard_rule("what's missing is recorded with its delivery, and stays", missing_once)
+  if as_proposed and delivered_once and missing_once {
     adds_up = stock_adds_up(before, after, viewer)
     tx.guard_rule(
       "a batch takes just its shelf pieces, and a delivery adds just its spares",
       adds_up,
     )
+
+    backorder_rules.guard(before, after, viewer, edit tx)
   }
 }
 
@@ -44,9 +58,13 @@ fn is_as_proposed(batch: Batch, id: Str, before: State, after: State, viewer: Vi
       and proposal.revision == before.revision(viewer.shop())
       and proposal.questions.all(question => question.answer is not none)
       and proposal.year_conflicts.is_empty()
+      and proposal.years_left.all((job, left) => {
+        after.waiting_jobs.read(viewer.key(Text(job)), it => viewer.open(it).years_left == left)
+          else true
+      })
   })
 
-  was_proposed == true and batch.plan.lines.all(line => {
+  was_proposed == true and batch.is_tracked and batch.plan.lines.all(line => {
     job = viewer.key(Text(line.need.job))
     is_owed = before.backorders.read(job, row => viewer.open(row).lines.any(it => {
       it.part == line.need.listed and it.quantity == line.need.quantity

@@ -1,13 +1,20 @@
 // These tests break each rule on purpose, as state.tests does.
+import ./catalog { Piece }
+import ./parts { Code, Quantity }
 import ./planning/planner
 import ./planning/review { Question }
 import ./planning/samples { counts, market_of, needs_of }
-import ./state { OpenJob, Proposal, Shop }
+import ./planning/years { Years }
+import ./state { Backorders, OpenJob, Proposal, Shop, WaitingJob }
 import ./teardown { Teardown, Unit }
 
 const not_proposed = "a batch is a current, reviewed proposal, and closes its jobs"
 const not_once = "each of a batch's orders is delivered at most once"
 const wrong_stock = "a batch takes just its shelf pieces, and a delivery adds just its spares"
+const missing_later = "what's missing is recorded with its delivery, and stays"
+const wrong_backorders = "a piece is promised and not missing, on back order, or cancelled"
+const not_kept = "a job is kept just while it's owed something"
+const other_unit = "a job keeps its unit, whose years only narrow, and never run out"
 
 fn unit() -> Unit { Unit { model: "48RE", year: none } }
 
@@ -34,7 +41,7 @@ fn State.accept(edit self) {
   @set("A", 0)
   @open_jobs.remove(("ann", "0"))
   @ordered_jobs.put(("ann", "0"), Private("ann", "p"))
-  batch = Batch { accepted_at: Moment.epoch(), jobs: ["0"], plan: sample_plan() }
+  batch = Batch { accepted_at: Moment.epoch(), jobs: ["0"], plan: sample_plan(), is_tracked: true }
   @batches.put(("ann", "p"), Private("ann", batch))
 }
 
@@ -116,4 +123,114 @@ test "an order isn't delivered twice, by another supplier, or undelivered" {
   delivered.accept()
   delivered.deliver()
   expect broken_rule(delivered, shop => shop.deliveries.remove(("ann", "p"))) == not_once
+}
+
+fn State.keep_job(edit self, years_left: Years = Years.of([1, 2]), kept: Unit = unit()) {
+  job = WaitingJob { bench: "1", unit: kept, answers: Map(), years_left }
+  @waiting_jobs.put(("ann", "0"), Private("ann", job))
+}
+
+fn State.owe(edit self, count: Quantity, part: Code = "A") {
+  @keep_job()
+  @backorders.put(("ann", "0"), Private("ann", Backorders {
+    lines: [Piece { part, quantity: count }],
+  }))
+}
+
+fn State.owe_nothing(edit self) {
+  @backorders.remove(("ann", "0"))
+  @waiting_jobs.remove(("ann", "0"))
+}
+
+fn State.mark_missing(edit self, supplier: Label = "ACME") {
+  missing: Missing = Map.of_pairs([(Code("AAB"), Size(1))])
+  @missing.put(("ann", "p"), Private("ann", Map.of_pairs([(supplier, missing)])))
+}
+
+// The kit doesn't come, so the job is owed its A, and there are no spares.
+fn State.lose_kit(edit self) {
+  @mark_delivered(["ACME"])
+  @mark_missing()
+  @owe(1)
+}
+
+fn accepted_shop() -> State {
+  var shop = proposed(sample_proposal())
+  shop.accept()
+  shop
+}
+
+fn losing_kit_but(slip: fn(edit State)) -> Text? {
+  broken_rule(accepted_shop(), shop => {
+    shop.lose_kit()
+    slip(edit shop)
+  })
+}
+
+fn after_losing_kit(make_edit: fn(edit State)) -> Text? {
+  var shop = accepted_shop()
+  shop.lose_kit()
+  broken_rule(shop, make_edit)
+}
+
+expect losing_kit_but(_ => {}) is none and after_losing_kit(shop => shop.owe_nothing()) is none
+
+test "a piece that didn't come isn't shelved" {
+  expect losing_kit_but(shop => shop.set(each("A", "B"), 1)) == wrong_stock
+}
+
+test "what's missing is recorded with its delivery, and stays" {
+  expect losing_kit_but(shop => shop.mark_missing("OTHER")) == missing_later
+  expect after_losing_kit(shop => shop.missing.remove(("ann", "p"))) == missing_later
+
+  var delivered = accepted_shop()
+  delivered.deliver()
+  expect broken_rule(delivered, shop => shop.mark_missing()) == missing_later
+}
+
+test "a piece is promised and not missing, on back order, or cancelled" {
+  expect accepting_but(shop => shop.owe(1)) == wrong_backorders
+  expect delivering_but(shop => shop.owe(1)) == wrong_backorders
+  expect losing_kit_but(shop => shop.owe_nothing()) == wrong_backorders
+  expect losing_kit_but(shop => shop.owe(2)) == wrong_backorders
+  expect losing_kit_but(shop => shop.owe(1, "B")) == wrong_backorders
+  expect after_losing_kit(shop => shop.owe(2)) == wrong_backorders
+}
+
+test "a job comes into a later batch only for its back orders, which that covers" {
+  owed: Quantity = each(2, 3, 4)
+  var before = proposed(sample_proposal())
+  before.open_jobs.remove(("ann", "0"))
+  before.ordered_jobs.put(("ann", "0"), Private("ann", "p"))
+  expect broken_rule(before, shop => shop.accept()) == not_proposed
+
+  before.owe(owed)
+  expect broken_rule(before, shop => shop.accept())
+    == if owed == 3 { wrong_backorders } else { not_proposed }
+  expect (owed == 3)
+    == (broken_rule(before, shop => {
+      shop.accept()
+      shop.owe_nothing()
+    }) is none)
+}
+
+test "a job is kept just while it's owed something" {
+  expect after_losing_kit(shop => shop.waiting_jobs.remove(("ann", "0"))) == not_kept
+  expect after_losing_kit(shop => shop.backorders.remove(("ann", "0"))) == not_kept
+  expect accepting_but(shop => shop.on_order.put(("ann", "0"), Private("ann", 1))) == not_kept
+}
+
+test "a job keeps its unit, and its years narrow just as its batches say" {
+  expect after_losing_kit(shop => shop.keep_job(Years.of([2]))) is none
+  expect after_losing_kit(shop => shop.keep_job(each(Years(), Years.of([2, 3])))) == other_unit
+  expect after_losing_kit(shop => shop.keep_job(kept: Unit { ..unit(), year: 1999 })) == other_unit
+
+  (narrowed, kept) = (Years.of([1]), Years.of([each(1, 2)]))
+  proposal = Proposal { ..sample_proposal(), years_left: Map.of_pairs([(Label("0"), narrowed)]) }
+  expect (kept == narrowed)
+    == (broken_rule(proposed(proposal), shop => {
+      shop.accept()
+      shop.on_order.put(("ann", "0"), Private("ann", 1))
+      shop.keep_job(years_left: kept)
+    }) is none)
 }

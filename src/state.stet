@@ -376,7 +376,7 @@ pub State is saved_state.Stored {
       and revisions.all_changes(before.revisions, (shop, _, _) => is_revised(before, after, shop))
     tx.guard_rule("a change to what's planned from raises the revision", goes_stale)
 
-    if own_stock and only_owner_accepts and own_deliveries {
+    if own_stock and only_owner_accepts and own_deliveries and own_backorders {
       batch_rules.guard(before, after, edit tx)
     }
   }

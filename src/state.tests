@@ -39,7 +39,7 @@ fn State.add_waiting_job(edit self, job: Str) {
 }
 
 fn empty_batch() -> Batch {
-  Batch { accepted_at: Moment.epoch(), jobs: [], plan: empty_plan() }
+  Batch { accepted_at: Moment.epoch(), jobs: [], plan: empty_plan(), is_tracked: true }
 }
 
 fn empty_plan() -> Plan {
