@@ -3,8 +3,8 @@
 // the server.
 import json { Json }
 import random { Rng }
-import server/scenarios { TestClient }
-import ./helpers { backorders_of, cancel_backorder, open_shop, with_server }
+import server/scenarios { Reply, TestClient }
+import ./helpers { backorders_of, cancel_backorder, deliver_short, open_shop, with_server }
 
 // A and B get listed. Each later letter is sold for less, so a line orders the last that fits it.
 const items = `[{"sku":"C","price":3},{"sku":"D","price":2},{"sku":"E","price":1}]`
@@ -45,7 +45,7 @@ data Question {
   doubts: List<Doubt>,
 }
 
-data Ordered { part: Text }
+data Ordered { part: Text, supplier: Text }
 data Need { job: Text, listed: Text, ordered: List<Ordered> }
 data Plan { needs: List<Need> }
 
@@ -72,11 +72,15 @@ data Job {
   years_offered: List<Int> = years,
 }
 
+// A line whose one piece is in an undelivered order.
+data Awaited { batch: Reply, piece: Ordered, job: Text, line: Line }
+
 data Shop {
   owner: TestClient,
   catalogs: Map<Text, List<Swap>> = Map(),
   jobs: Map<Text, Job> = Map(),
   latest: Proposal? = none,
+  awaited: List<Awaited> = [],
   week: Int = 0,
 }
 
@@ -202,19 +206,41 @@ fn Shop.accept(edit self) {
     expect reply.status() == 409 and reply.text_at("error") == "year_conflict"
   } else {
     expect reply.status() == 201
-    for name in @jobs.keys() { @carry_over(name, proposal.plan) }
+    for name in @jobs.keys() { @carry_over(name, proposal.plan, reply) }
     @start_week()
   }
 }
 
-fn Shop.carry_over(edit self, name: Str, plan: Plan) {
+fn Shop.carry_over(edit self, name: Str, plan: Plan, batch: Reply) {
   (left, offered) = (@years_that_suit(@job(name)), @years_offered(name, plan))
   expect not offered.is_empty()
   edit job = @jobs.get(name) else panic("that job isn't known")
   (job.is_accepted, job.years_left, job.years_offered) = (true, left, offered)
-  job.lines.retain(line => plan.needs.any(need => {
-    need.job == name and need.listed == line.listed and need.ordered.is_empty()
-  }))
+  for need in plan.needs.filter(need => need.job == name) {
+    piece = need.ordered.first() else continue
+    at = job.lines.find_where(line => line.listed == need.listed) else panic("nobody listed that")
+    @awaited.push(Awaited { batch, piece, job: name, line: job.lines.remove(at) })
+  }
+}
+
+// Each item comes whole or not at all. A line that loses its piece comes back with its answers.
+fn Shop.deliver(edit self, edit rng: Rng) {
+  chosen = copy rng.choice(@awaited) else return
+  (batch, supplier) = (chosen.batch, chosen.piece.supplier)
+  groups = @awaited.group_by(it => it.batch.body == batch.body and it.piece.supplier == supplier)
+  @awaited = groups.get(false) else []
+
+  var missing = List<(Text, Int)>()
+  for sku, lost in (groups.get(true) else []).group_by(it => it.piece.part) {
+    if rng.below(3) == 0 { continue }
+    missing.push((sku, lost.size))
+    for it in lost {
+      edit job = @jobs.get(it.job) else panic("that job isn't known")
+      job.lines.push(it.line)
+    }
+  }
+
+  expect deliver_short(@owner, batch, missing, supplier).status() == 204
 }
 
 fn Shop.owed(self) -> List<(Text, Text)> {
@@ -333,13 +359,14 @@ test "a shop asks, orders and accepts just as the owner's rules say" (seed: u64)
     var rng = random.new(seed), shop = Shop { owner: open_shop("ann") }
     shop.start_week()
     for _ in 0..6 { shop.change_catalog(edit rng) }
-    for _ in 0..165 {
-      match rng.below(11) {
+    for _ in 0..180 {
+      match rng.below(12) {
         0 | 1 => shop.change_catalog(edit rng)
         2 | 3 => shop.change_list(edit rng)
         4 | 5 => shop.answer_some(edit rng)
         6 => shop.accept()
         7 => shop.cancel(edit rng)
+        8 => shop.deliver(edit rng)
         else => { shop.propose() }
       }
     }

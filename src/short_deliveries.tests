@@ -1,4 +1,5 @@
 // Deliveries with something missing, and the back orders that come of them.
+import tasks
 import server/scenarios { kill, Reply, start, TestClient }
 import ./helpers {
   accept_latest, accept_proposal, backorders_of, cancel_backorder, deliver_short, hire, is_refused,
@@ -140,5 +141,56 @@ test "the staff see which bench goes without, and the rest of the batch stays" w
         "<td>{part}</td><td>1</td><td>Right</td><td>102</td><td></td><td>KIT, from ACME</td>"
       )
     }
+  })
+}
+
+test "when two accounts of one delivery race, only one counts" with scenarios {
+  with_server(() => {
+    ann = kit_shop("ann")
+    batch = accept_two_kits(ann)
+    statuses = simulate(only: [], () => tasks.map_index(2, i => {
+      deliver_short(ann, batch, if i == 0 { [("KIT", 1)] } else { [] }).status()
+    }))
+
+    expect statuses.sorted() == [204, 409]
+    expect backorders_of(ann).size == if statuses[0] == 204 { 2 } else { 0 }
+    expect shelf_of(ann) == if statuses[0] == 204 { "[]" } else { two_seals }
+  })
+}
+
+test "an acceptance that races with a loss and a cancellation drops no piece" with scenarios {
+  with_server(() => {
+    ann = kit_shop("ann")
+    upload_lists(ann, ["101,Left,48RE,,BAND,1", "101,Left,48RE,,DRUM,1"])
+    batch = accept_latest(ann)
+    sell(ann, [`{"sku":"DRUM","price":50}`], "best")
+    proposal = ann.post("/proposal", "")
+    statuses = simulate(only: [], () => tasks.map_index(3, i => match i {
+      0 => accept_proposal(ann, proposal).status()
+      1 => cancel_backorder(ann, "101", "DRUM").status()
+      else => deliver_short(ann, batch, [("BAND", 1)]).status()
+    }))
+
+    // The drum is ordered or cancelled, and never both.
+    expect statuses == [201, 404, 204] or statuses == [409, 204, 204]
+    expect backorders_of(ann) == ["101 BAND 1"]
+  })
+}
+
+test "whatever fails, a short delivery is saved whole, and a retry adds nothing" with scenarios {
+  with_server(() => {
+    ann = kit_shop("ann")
+    sell(ann, [kit_item])
+    upload_lists(ann, ["101,Left,4L60E,1999,BAND,2"])
+    (batch, retrying) = (accept_latest(ann), ann.with_header("idempotency-key", "k"))
+    first = simulate(() => deliver_short(retrying, batch, [("KIT", 1)]))
+
+    saved = deliveries_of(ann, batch).int_at("suppliers.size")
+    if first.end is :status(204) { expect saved == 1 }
+    expect deliveries_of(ann, batch).int_at("short.size") == saved
+    expect backorders_of(ann).size == saved and ann.get("/stock").int_at("stock.size") == saved
+
+    expect deliver_short(retrying, batch, [("KIT", 1)]).status() == 204
+    expect backorders_of(ann) == ["101 BAND 1"] and ann.get("/stock").int_at("stock.0.count") == 3
   })
 }
