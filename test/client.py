@@ -22,14 +22,14 @@ def server(**settings):
 
 
 class Shop:
-    def __init__(self, name, invitation=None):
-        """Signs up a member, who opens a shop unless they're invited to one."""
+    def __init__(self, name, invitation=None, is_new=True):
+        """Signs up a member, who opens a shop unless they're invited to one. Or logs an old one in."""
         self.name, self.headers = name, {"content-type": "application/json"}
-        token = self.call("POST", "/join", {"name": name, "password": "a long password"})["token"]
+        token = self.call("POST", "/join" if is_new else "/login", {"name": name, "password": "a long password"})["token"]
         self.headers["authorization"] = f"Bearer {token}"
         if invitation:
             self.call("POST", "/rebuilders", {"code": invitation})
-        else:
+        elif is_new:
             self.call("POST", "/shop", {"name": name})
 
     def call(self, method, path, body="", status=None):
