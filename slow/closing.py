@@ -14,6 +14,8 @@ from client import Shop, server
 with server():
     shop = Shop("oldest")
     rebuilder = Shop("rebuilder", invitation=shop.call("POST", "/invitations")["code"])
+    # No delivery is recorded, so every job is still waiting.
+    shop.call("PUT", "/suppliers/a", {"items": [{"sku": "SEAL", "price": 1}]})
     for week in range(5_000):
         shop.upload([(10**39 + 200 * week + job, "M", 2000, "SEAL", 1) for job in range(200)])
         shop.call("POST", "/batches", {"proposal": shop.call("POST", "/proposal")["id"]})

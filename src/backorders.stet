@@ -141,6 +141,8 @@ fn list(caller: SignedIn<Text>, request: Request, wanted: paging.Wanted) -> Back
     var backorders = List<Backorder>()
     for row in state.backorders.all().under(viewer.shop()).from(viewer.key(first_job)) {
       (job, stored) = (row.key().1, row.value())
+
+      // allow(slow-guard): a key is at most 40 bytes.
       WaitingJob { bench, unit, .. } = waiting_job(state, viewer, Label(job))
       for Piece { part: listed, quantity: count } in viewer.open(stored).lines {
         if job == first_job and Text(listed) < first_listed { continue }

@@ -16,13 +16,11 @@ import ./state { Batch, database, State }
 import ./stock
 
 pub fn add_routes(edit router: http.Router<Text>) {
-  router.with(http.Options { cpu: 5s }, group => group.read("GET /batches/:id/deliveries", list))
-
-  // There's room to name each of 200,000 items as missing.
-  router.with(
-    http.Options { max_body: 24 << 20, cpu: 5s },
-    group => group.write("POST /batches/:id/deliveries", receive),
-  )
+  // There's room to name each of 200,000 items as missing, and to show as many losses.
+  router.with(http.Options { max_body: 24 << 20, cpu: 5s, memory: 768 << 20 }, group => {
+    group.read("GET /batches/:id/deliveries", list)
+    group.write("POST /batches/:id/deliveries", receive)
+  })
 }
 
 fn delivered(state: State, viewer: Viewer, batch: Str) -> List<Label> {

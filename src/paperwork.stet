@@ -15,7 +15,7 @@ import ./sheet_page
 import ./state { database }
 
 pub fn add_routes(edit router: http.Router<Text>) {
-  router.with(http.Options { cpu: 5s }, group => {
+  router.with(http.Options { cpu: 5s, memory: 768 << 20 }, group => {
     group.read("GET /batches/:id/orders/:supplier", download_order)
     group.read("GET /batches/:id/sheet", show_sheet)
     group.stream("GET /batches/:id/sheet.html", print_sheet)
