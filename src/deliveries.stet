@@ -107,16 +107,24 @@ spec fn could_be_missing(missing: Missing, made: Plan, supplier: Label) -> Bool 
 fn check_missing(missing: Missing, made: Plan, supplier: Label) {
   claim succeeds == could_be_missing(missing, made, supplier)
 
-  var fitting = Set<Code>()
-  for it in made.purchases {
+  var possible = Set<Code>()
+  for done, it in made.purchases {
+    invariant every sku: Code {
+      possible.has(sku) == any earlier in made.purchases[..done] {
+        earlier.offer.supplier == supplier
+          and earlier.offer.sku == sku
+          and 1 <= (missing.get(sku) else 0) <= earlier.count
+      }
+    }
+
     if it.offer.supplier == supplier and 1 <= (missing.get(it.offer.sku) else 0) <= it.count {
-      fitting.add(it.offer.sku)
+      possible.add(it.offer.sku)
     }
   }
 
-  if missing.keys().find_where(sku => not fitting.has(sku)) is some(at) {
+  if missing.any((sku, _) => not possible.has(sku)) {
     fail error.bad_request(
-      "missing[{at}] isn't from one to all of the copies of an item in that order"
+      "each missing item has to be in that order, with a count from 1 to what was ordered"
     )
   }
 }
@@ -127,6 +135,14 @@ fn record(edit state: State, viewer: Viewer, id: Str, supplier: Label, missing: 
     viewer.row_of((old state).batches, id) is some(batch) and every part: Code {
       stock.free(state, viewer, part)
         == stock.free(old state, viewer, part) + spares(batch.plan, supplier, missing, part)
+    }
+  }
+
+  // The shelf never gains more of a part than was in the copies that came.
+  claim if succeeds {
+    viewer.row_of((old state).batches, id) is some(batch) and every part: Code {
+      stock.free(state, viewer, part) - stock.free(old state, viewer, part)
+        <= promises.arrived(batch.plan, supplier, missing, part)
     }
   }
 
@@ -160,6 +176,7 @@ fn record(edit state: State, viewer: Viewer, id: Str, supplier: Label, missing: 
   suppliers.push(supplier)
   state.deliveries.put(viewer.key(id), viewer.seal(suppliers))
   add_spares(edit state, viewer, made, supplier, missing)
+  proof promises.spares_arrived(made, supplier, missing)
   if is_tracked {
     record_losses(edit state, viewer, id, made, supplier, missing)
   }

@@ -1,6 +1,8 @@
 // Reads all that a shop's plan is worked out from. The audit takes these values on trust, so the
 // claims here tie them to the stored rows.
 import error
+import server/private_rows { Private }
+import server/store
 import ./access { Viewer }
 import ./backorders
 import ./catalog { Catalog, Item, Replacement }
@@ -12,7 +14,7 @@ import ./planning/plan { Need }
 import ./planning/review { Findings }
 import ./planning/years { Years }
 import ./refusals { about_job }
-import ./state { State }
+import ./state { ShopTable, State }
 import ./stock
 import ./teardown { Teardown }
 
@@ -159,9 +161,28 @@ fn jobs_to_plan(state: State, viewer: Viewer) -> List<Label> {
       == (state.open_jobs.has(viewer.key(Text(job))) or state.backorders.has(viewer.key(Text(job))))
   }
 
-  keys = state.open_jobs.all().under(viewer.shop()).keys()
-    + state.backorders.all().under(viewer.shop()).keys()
-  Set.of(keys.map(key => Label(key.1))).keys().sorted_by(job => Text(job))
+  jobs = jobs_in(state.open_jobs, viewer).union(jobs_in(state.backorders, viewer))
+  jobs.keys().sorted_by(job => Text(job))
+}
+
+fn jobs_in<T: Copy + Owned, By: store.Indexes<(Text, Text), Private<T>>>(
+  rows: ShopTable<T, By>,
+  viewer: Viewer,
+) -> Set<Label> {
+  claim every job: Label { result.has(job) == rows.has(viewer.key(Text(job))) }
+
+  var jobs = Set<Label>()
+  for row in rows.all().under(viewer.shop()) {
+    invariant every job: Label {
+      jobs.has(job)
+        == (rows.has(viewer.key(Text(job))) and not _rest.rows_left().has(viewer.key(Text(job))))
+    }
+
+    // allow(slow-guard): a key is at most 40 bytes.
+    jobs.add(Label(row.key().1))
+  }
+
+  jobs
 }
 
 fn read_listing(state: State, viewer: Viewer, job: Label) -> Listing {

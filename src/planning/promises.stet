@@ -54,3 +54,25 @@ pub spec fn spares_in(made: Plan, at: Int, supplier: Label, missing: Missing, pa
     0
   })
 }
+
+// The pieces of a part in the copies that came from this supplier.
+pub spec fn arrived(made: Plan, supplier: Label, missing: Missing, part: Code) -> Int {
+  range_list(0, made.purchases.size).sum(at => arrived_in(made, at, supplier, missing, part))
+}
+
+spec fn arrived_in(made: Plan, at: Int, supplier: Label, missing: Missing, part: Code) -> Int {
+  Purchase { offer, count } = made.purchases.get(at) else return 0
+  if offer.supplier != supplier { return 0 }
+  copies = max(count - (missing.get(offer.sku) else 0), 0)
+  offer.contents.sum(piece => if piece.part == part { piece.quantity * copies } else { 0 })
+}
+
+pub proof fn spares_arrived(made: Plan, supplier: Label, missing: Missing) {
+  claim every part: Code {
+    spares(made, supplier, missing, part) <= arrived(made, supplier, missing, part)
+  }
+
+  prove every at: Int, part: Code {
+    spares_in(made, at, supplier, missing, part) <= arrived_in(made, at, supplier, missing, part)
+  }
+}

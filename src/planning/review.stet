@@ -115,6 +115,10 @@ pub fn Findings.add_job(
       is_need_for(@needs[old @needs.size + at], list.lines[at], job, list, decided, replacements)
     }
 
+    invariant every at: Int {
+      if search.left.has(at) { left.has(at) }
+    }
+
     listed = line.part
     trail = decisions.follow(replacements, listed, unit, decided.get(listed) else Decisions())
     if unit.year is none { search.add_line(listed, trail) }
@@ -141,6 +145,7 @@ pub fn Findings.add_job(
   }
 
   if unit.year is none {
+    proof years.more_years_fit(@needs[start..], unit.model, search.left, left, replacements)
     if search.has_conflict(@needs[start..], unit.model, replacements) { @year_conflicts.push(job) }
     @years_left[job] = search.left
   }
