@@ -145,7 +145,6 @@ pub fn Findings.add_job(
   }
 
   if unit.year is none {
-    proof years.more_years_fit(@needs[start..], unit.model, search.left, left, replacements)
     if search.has_conflict(@needs[start..], unit.model, replacements) { @year_conflicts.push(job) }
     @years_left[job] = search.left
   }

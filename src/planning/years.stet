@@ -120,22 +120,6 @@ pub spec fn fit_one_year(
   }
 }
 
-pub proof fn more_years_fit(
-  needs: [Need],
-  model: Code,
-  few: Years,
-  more: Years,
-  replacements: Replacements,
-) {
-  require every at: Int {
-    if few.has(at) { more.has(at) }
-  }
-
-  claim if fit_one_year(needs, model, few, replacements) {
-    fit_one_year(needs, model, more, replacements)
-  }
-}
-
 spec fn is_offered_for(need: Need, unit: Unit, replacements: Replacements) -> Bool {
   any reached: List<Code>, answers: Answers {
     replacements.lead_to_just(reached, need.listed, unit, answers)
