@@ -3,7 +3,8 @@
 An HTTP service that turns a week's transmission teardown lists into purchase orders. It follows
 replaced part numbers for each unit's model and year, uses the shelf first, and compares kits with
 loose parts across all the jobs together. The owner reviews uncertain fits and accepts the batch,
-which gives an order for each supplier and a sheet for dividing each kit among the benches.
+which gives an order for each supplier and a sheet for dividing each kit among the benches. Parts
+that are unavailable, or that don't come, go on back order and into the next proposal.
 
 ## Running it
 
@@ -53,13 +54,35 @@ api /batches/$ID/deliveries --json '{"supplier": "acme"}'
 
 That orders one SOL-3 and one kit, for 73.00 against 79.00 loose. The kit's band goes to the left
 bench, two of its seals to the right, and its last seal to the shelf. Job 102's solenoid is listed
-as unavailable, since the replacement isn't for a 1995 unit.
+as unavailable, since the replacement isn't for a 1995 unit, and goes on back order.
 
 Each of a proposal's `uncertain_fits` lists its `doubts`: every supplier's reason, years and note for
 an uncertain replacement to that number. An approval covers just those, so if a catalog raises another,
 the owner is asked again. `year_conflicts` lists the jobs with no year whose replacements fit no one
 year, such as a pump that's for up to 1996 with a solenoid that's from 1997. The proposal can't be
 accepted until the owner rejects one of those fits, or gives the year.
+
+## What a job is still owed
+
+```sh
+api /batches/$ID/deliveries --json '{"supplier": "acme", "missing": [{"sku": "KIT", "count": 1}]}'
+api /backorders
+api /backorders/cancellations --json '{"job": "102", "listed": "SOL-1"}'
+```
+
+Had the delivery been recorded like that, the kit's band and two seals would be on back order too, and
+its spare seal wouldn't be on the shelf. `missing` counts whole copies that didn't come, and won't. For
+each part in a short item, its spares are lost first, and then its portions, from the last on the sheet
+backward. The batch's deliveries list those portions in `short`, with `supplier`, `sku`, `part`, `job`,
+`bench`, `listed` and `count`, and its printed sheet has them first, under "Didn't come".
+
+A job has one back order for each listed part. Every proposal plans them along with the open lists, by
+today's catalogs and the job's answers, until they're covered or the owner cancels them. A job with no
+year has to fit one year across all of its batches. If its back orders don't, it's in `year_conflicts`
+until the owner rejects a fit or cancels.
+
+Batches that were accepted before this was kept have no back orders, and a delivery for one with
+anything missing gets `old_batch`. A proposal from then is stale.
 
 ## Routes
 
@@ -77,21 +100,23 @@ accepted until the owner rejects one of those fits, or gives the year.
 | `GET /stock` | staff | The free pieces on the shelf |
 | `POST /lists` | staff | Adds or replaces the lists in a CSV file, all or none |
 | `PUT`, `GET`, `DELETE /lists/:job`; `GET /lists` | staff | One open list: `bench`, `model`, `year`, and `lines` of `part` and `quantity` |
-| `POST`, `GET /proposal` | owner | Plans all the open lists, or shows the latest plan |
+| `POST`, `GET /proposal` | owner | Plans all the open lists and back orders, or shows the latest plan |
 | `POST /proposal/answers` | owner | Approves or rejects uncertain fits, by their numbers |
 | `POST /batches`; `GET /batches/:id` | owner | Accepts a proposal, or shows an accepted one |
 | `GET /batches` | staff | Each batch's id and jobs, newest first |
 | `GET /batches/:id/orders/:supplier` | owner | An order, as CSV for a spreadsheet |
 | `GET /batches/:id/sheet`, `sheet.html` | staff | The bench sheet, as JSON or to print |
-| `POST /batches/:id/deliveries` | owner | Puts a delivered order's spare pieces on the shelf |
-| `GET /batches/:id/deliveries` | staff | The suppliers who have delivered |
+| `POST /batches/:id/deliveries` | owner | Records a `supplier`'s order, with any `missing`, and shelves the spares that came |
+| `GET /batches/:id/deliveries` | staff | The `suppliers` who have delivered, and the portions that are `short` |
+| `GET /backorders` | staff | Each one's `job`, `bench`, `model`, `year`, `listed` and `count`, by job and listed part |
+| `POST /backorders/cancellations` | owner | Cancels one whole, by its `job` and `listed` |
 
 Staff are the owner and the rebuilders. A year may be left out if it isn't known. Part numbers,
-models, jobs and suppliers ignore case, but not punctuation. `GET /stock` and `GET /batches` come in
-pages, with `?limit=` and `?from=`, which takes the last page's `next`. An error has an `error` code
-and a `message`. A write that repeats an `Idempotency-Key` header isn't done again. In an order's
-CSV, a sku that a spreadsheet would take for a formula or change as a number, such as 007 or 12-345,
-starts with an apostrophe.
+models, jobs and suppliers ignore case, but not punctuation. `GET /stock`, `/batches` and
+`/backorders` come in pages, with `?limit=` and `?from=`, which takes the last page's `next`. An error
+has an `error` code and a `message`. A write that repeats an `Idempotency-Key` header isn't done again.
+In an order's CSV, a sku that a spreadsheet would take for a formula or change as a number, such as 007
+or 12-345, starts with an apostrophe.
 
 The search for kits has a budget. A plan's `is_cheapest` is true if it ruled out every other order.
 Otherwise the plan is the best that it found, which is still no dearer than buying loose. An
@@ -101,25 +126,35 @@ A shop may have 200 open lists of 150 different parts, 100 suppliers with 200,00
 replacements between them, 100,000 parts in stock and 5,000 batches. One listed part may lead to 100
 numbers, and one batch to 200,000 numbers, 10,000 uncertain fits and 100,000 doubts. Following the
 replacements has a budget too, with room for 100 suppliers to list a chain of five numbers for every
-line. A week that's over one of those five limits gets `too_large`. The open lists keep at most
-100,000 answers. An approval keeps the doubts that were shown with it, and a shop's approvals keep at
-most 100,000 between them. Answers that would go over either limit get `quota`.
+line of 200 lists. Back orders count toward those five limits, and a week that's over one gets
+`too_large`. So does one that's near several at once and takes over 64 MiB to save.
+
+A shop may have 60,000 back orders, which is room for 200 full lists to be wholly unavailable twice. A
+batch or a delivery that would leave more gets `quota`, and changes nothing.
+
+An accepted job keeps its unit and its answers until it has no back order and no undelivered portion.
+Those jobs and the open lists keep at most 100,000 answers between them. An approval keeps the doubts
+that were shown with it, and a shop's approvals keep at most 100,000 between them. Answers that would
+go over either limit get `quota`.
 
 A shop's batches hold at most 5,000,000 part numbers between them, counting each number that fits a
 line, each that it gets, and each in an ordered item. That's about 30 years of 30 jobs a week, and
-800 MB of memory. The setting `BATCH_ENTRIES` changes it.
+800 MB of memory. The setting `BATCH_ENTRIES` changes it. A back order counts again in each batch that
+plans it. This also limits the jobs that are kept and the items that are recorded as missing, since
+there's at most one of those for each job or item in a batch.
 
 ## What's proved, checked and tested
 
 **Proved**
 - A proposal is planned from the shop's stored stock and catalogs, with one need for each line of each
-  open list, and no others. A need has its line's quantity, job and bench, and adding up a list's
-  repeated parts loses no piece.
+  open list and each back order, and no others. A need has its line's quantity, job and bench, and
+  adding up a list's repeated parts loses no piece.
 - A need's numbers are the listed one and all that it leads to, by the catalogs' replacements for that
   unit's model and year. A rejected one is never among them. An uncertain one needs a stored approval,
   which counts just if it holds each doubt that the fit now has. It's only tested that each answer is
   the owner's, is stored with the right line and the doubts that were shown, is dropped when the unit
-  changes or the part is no longer listed, and is refused if it comes after that.
+  changes or the part is no longer listed, and is refused if it comes after that. So is that a job's
+  bench, unit and answers carry over to its back orders.
 - Sharing pieces out never loses or invents one. That each move has the pieces for it is checked as
   it runs.
 - The price that a piece is compared with is the lowest loose price of any number that fits. If none
@@ -127,18 +162,21 @@ line, each that it gets, and each in an ordered item. That's about 30 years of 3
 - Accepting a proposal succeeds only if it has the shop's latest revision, no unanswered fit and no
   year conflict. It saves that proposal's plan, and takes just the plan's shelf pieces off the stock.
 - The owner can record a delivery just when the batch has an order from that supplier that isn't
-  recorded yet, and it adds just that order's spare pieces. The stock's quota may still refuse it.
+  recorded yet, and anything missing is from one to all of the copies of an item in that order, in a
+  batch that keeps back orders. A quota may still refuse it. It adds just that order's spare pieces
+  that came, and never more of a part than was in the copies that came. Reading `missing` from the
+  request, and refusing a repeated sku, are only tested.
 - Each supplier in a plan has one order, with just its purchases at the plan's counts and prices. The
   orders add up to the total that the owner is shown.
 - The bench sheet has each purchase once, and every unavailable part. It gives each line's bench just
   what the plan promises it from the shelf and from each purchase, and calls the rest spare. For a
   plan that passed the checks below, no kit is divided into more than it holds. Writing the orders and
   the sheet out as JSON, CSV or a page is only tested.
-- A shop's stock, catalogs, lists and batches can only be read for someone whom the stored data
-  lists as working there. That trusts sign-in, and doesn't hide keys or counts.
+- A shop's stock, catalogs, lists, batches and back orders can only be read for someone whom the stored
+  data lists as working there. That trusts sign-in, and doesn't hide keys or counts.
 - No route lets anyone but a shop's staff change its lists, or anyone but its owner invite people or
-  change its stock, catalogs, proposals, batches or deliveries. None changes a batch while its shop
-  lasts.
+  change its stock, catalogs, proposals, batches, deliveries or back orders. None changes a batch while
+  its shop lasts.
 
 The proofs about stored data assume that Stet's store works as it says.
 
@@ -147,7 +185,8 @@ passes keeps these rules, but only tested that the planner's plans pass.
 - Each listed piece comes from the shelf or an order, under a number that fits, or else nobody sells
   it and it's listed as unavailable.
 - Unless a job with no year is listed in `year_conflicts`, there's some one year in which the catalogs'
-  replacements for its model lead each of its lines to all of its numbers.
+  replacements for its model lead each of its lines to all of its numbers. For back orders, it's one of
+  the years that are stored as left to the job.
 - Each purchase is an item in its supplier's catalog, with the same price and contents.
 - No piece on the shelf or in a kit is promised twice within the plan.
 - Nothing is ordered or unavailable while a piece that fits it is left on the shelf, and no other use
@@ -160,10 +199,17 @@ passes keeps these rules, but only tested that the planner's plans pass.
 
 **Checked on every change,** which saves nothing if it's wrong.
 - A new batch is the shop's current, reviewed proposal, with no year conflict. It closes its jobs,
-  which never open again.
+  which never open again. Any other line in it is exactly one of the shop's back orders.
 - Each order is delivered at most once. A change that accepts a batch or records a delivery moves the
-  stock by just those shelf pieces or spares, and the stock never goes below zero.
-- Any change to the lists, stock or catalogs raises the shop's revision, which never goes back.
+  stock by just those shelf pieces or the spares that came, and the stock never goes below zero.
+- What's missing is recorded only with its delivery, and doesn't change afterward.
+- A batch leaves each of its lines' unavailable pieces on back order, counted once. A delivery adds just
+  the pieces that each portion lost, in the sheet's order. Any other change can only cancel a back order
+  whole. So each listed piece is promised and not missing, on back order, or cancelled.
+- A job keeps its unit while it's owed anything. Each batch leaves it the years that its proposal found,
+  which only narrow, and never run out.
+- Any change to the lists, back orders, answers, stock or catalogs raises the shop's revision, which
+  never goes back.
 - A rebuilder joins only by using up an invitation. That it's theirs, and in time, is only tested.
 
 **Only tested**
@@ -175,7 +221,12 @@ passes keeps these rules, but only tested that the planner's plans pass.
   slow/closing.py deletes a shop with a million jobs, and isn't run with the other tests.
 - Which fits the owner is asked about, the doubts that are shown, and that `year_conflicts` has just
   the jobs that it should, against a model that follows a shop through random changes.
-- That approvals from an earlier build are dropped, and that a proposal which used one is stale.
+- That the years left to a job are just those that suit each of its batches, and so that its
+  replacements fit one year across all of them, against that model and a search of every year.
+- What `short`, "Didn't come" and `GET /backorders` show, and that a job is kept until its last order is
+  delivered. A model follows each piece through random short deliveries and cancellations.
+- That data from an earlier build opens, that approvals without their doubts are dropped, and that its
+  proposal is stale.
 - Reading spreadsheets, saving an uploaded list, a plan's `needs` as they're shown, and the errors'
   codes.
 - That no reply depends on another shop's batch, or a rebuilder's on a price. The sheet does show
