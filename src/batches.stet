@@ -25,7 +25,7 @@ pub fn add_routes(edit router: http.Router<Text>) {
   router.read("GET /batches", list)
 
   // With the most back orders, a batch has 90,000 lines.
-  router.with(http.Options { cpu: 5s, memory: 768 << 20 }, group => {
+  router.with(http.Options { cpu: 10s, memory: 768 << 20 }, group => {
     group.write("POST /batches", accept)
     group.read("GET /batches/:id", show)
   })

@@ -17,7 +17,7 @@ import ./stock
 
 pub fn add_routes(edit router: http.Router<Text>) {
   // There's room to name each of 200,000 items as missing, and to show as many losses.
-  router.with(http.Options { max_body: 24 << 20, cpu: 5s, memory: 768 << 20 }, group => {
+  router.with(http.Options { max_body: 24 << 20, cpu: 10s, memory: 768 << 20 }, group => {
     group.read("GET /batches/:id/deliveries", list)
     group.write("POST /batches/:id/deliveries", receive)
   })
