@@ -1,9 +1,11 @@
 # Notes
 
 ## Open questions
-- The ticket asks for room for "a largest batch" to be wholly unavailable. That's taken as 200 lists of
-  150 parts, and a shop may have twice that many back orders. A batch also holds the back orders, so it
-  can be larger still, and is then refused if it would leave more than that. Is that enough room?
+- What should happen when a unit's real year turns out to be one that its accepted batches rule out?
+  Say it was sent a pump for up to 1996, and is a 1999. Taking that year would break rules 3 and 12, so
+  it's refused. It's refused too if that pump didn't come, or was approved but not ordered, since a
+  job's years never widen. The owner can cancel the back orders, and list the parts under a new number
+  with the right year. Is that enough?
 
 ## Rules that must always hold
 1. Every part that I listed comes from the shelf, is ordered, or is listed as unavailable.
@@ -25,6 +27,8 @@
 12. Across all its batches, one unit's replacements fit it in some one year.
 13. Each piece that I listed in an accepted batch is always just one of these: promised to my bench and
     not missing, on back order, or cancelled by the owner. Batches from before back orders are exempt.
+14. Giving a job's year never changes how many pieces it's owed.
+15. Giving a job's year leaves every other job's year and answers alone.
 
 ## Other rules
 - Anyone may open a shop. Quotas are by shop, so several accounts can still fill the server.
@@ -58,12 +62,13 @@
   number that the line could reach if the owner approved all that they haven't rejected. Identical
   ones appear once. Its other fields describe the first replacement that was found.
 - Any change to a shop's lists, back orders, stock or catalogs makes its proposal stale, even a new list.
-  So does a new answer. A proposal from before back orders is stale.
+  So does a new answer, or giving a job's year. A proposal from before back orders is stale.
 - An answer is about one listed part of one job. It's kept when the list is uploaded again, unless
   the model or the year changes, or the part is no longer listed.
 - An accepted job keeps its answers for as long as it has a back order or an undelivered portion, and
   they count toward the shop's limits until then. One can be changed only while its part is on back
-  order, and otherwise gets 409 `stale`. Cancelling a part doesn't drop its answers.
+  order, and otherwise gets 409 `stale`. Cancelling a part doesn't drop its answers. Giving the job's year
+  drops them all, even rejections, and answering a fit from before that gets 409 `stale`.
 - An approval counts only while each of the fit's present doubts was in the proposal that the owner
   last answered it in. Otherwise the fit is unanswered. So new prices, the same catalog again or fewer
   doubts keep it, and it counts again if the new doubt goes. A rejection stands whatever the catalogs say.
@@ -77,7 +82,11 @@
   clears a conflict by rejecting a fit, or by giving the year.
 - Each accepted batch narrows a job with no year to the years that would then have done so, and its back
   orders have to suit one of those. The years never widen, even if a part doesn't come or is cancelled.
-  The year can't be given by then, so the owner clears that conflict by rejecting a fit, or cancelling.
+  The owner clears that conflict by rejecting a fit, cancelling, or giving one of the years that are left.
+- The owner can give an accepted job its year once, and only while it has a back order. One that's only
+  waiting for a delivery gets 404. After that comes 409 `has_year`, even for the same year, and then 409
+  `year_conflict` for a year that its batches haven't left it. The year holds for later back orders too.
+- A shop may have 60,000 back orders, which the owner has said is enough.
 - A batch can't be undone, and no list can be uploaded for its jobs. Parts that turn up later go on
   a list with a new number, such as 1042-B.
 - Batches are kept for as long as the shop, so one that reaches its quota can't accept more. A back
