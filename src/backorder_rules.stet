@@ -7,7 +7,8 @@ import ./catalog { Piece }
 import ./parts { Code, Label }
 import ./planning/plan { Plan }
 import ./planning/promises { Missing }
-import ./state { Backorders, State }
+import ./planning/years
+import ./state { Backorders, State, WaitingJob }
 
 // For a change whose rows are all its own shop's, and whose batches and deliveries are in order.
 pub fn guard(before: State, after: State, viewer: Viewer, edit tx: Tx) {
@@ -31,10 +32,20 @@ pub fn guard(before: State, after: State, viewer: Viewer, edit tx: Tx) {
     job = viewer.open(now else return true)
     if job.years_left.is_empty() { return false }
     earlier = viewer.open(was else return true)
-    job.unit == earlier.unit and earlier.years_left.has_all(job.years_left)
+    (job.unit == earlier.unit or gains_year(earlier, job))
+      and earlier.years_left.has_all(job.years_left)
   })
 
   tx.guard_rule("a job keeps its unit, whose years only narrow, and never run out", is_one_unit)
+}
+
+// Its unknown year becomes one that its batches allow, and no answer from before that is kept.
+fn gains_year(earlier: WaitingJob, job: WaitingJob) -> Bool {
+  year = job.unit.year else return false
+  earlier.unit.year is none
+    and job.unit.model == earlier.unit.model
+    and years.includes(earlier.years_left, year)
+    and job.answers.is_empty()
 }
 
 fn is_kept_if_owed(state: State, job: (Text, Text)) -> Bool {

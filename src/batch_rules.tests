@@ -234,3 +234,33 @@ test "a job keeps its unit, and its years narrow just as its batches say" {
       shop.keep_job(years_left: kept)
     }) is none)
 }
+
+test "a job gains only a year that it has left, once, and keeps no answers" {
+  dated = Unit { ..unit(), year: 1901 }
+  expect after_losing_kit(shop => shop.keep_job(kept: dated)) is none
+  for other in [
+    Unit { ..dated, year: 1900 },
+    Unit { ..dated, year: 1903 },
+    Unit { ..dated, model: "47RE" },
+  ] {
+    expect after_losing_kit(shop => shop.keep_job(kept: other)) == other_unit
+  }
+
+  var answered = WaitingJob {
+    bench: "1",
+    unit: dated,
+    answers: Map(),
+    years_left: Years.of([1, 2]),
+  }
+
+  answered.answers.get_or_insert("A", Map()).put("B", :rejected)
+  expect after_losing_kit(shop => shop.waiting_jobs.put(("ann", "0"), Private("ann", answered)))
+    == other_unit
+
+  var given = accepted_shop()
+  given.lose_kit()
+  given.keep_job(kept: dated)
+  for other in [unit(), Unit { ..dated, year: 1902 }] {
+    expect broken_rule(given, shop => shop.keep_job(kept: other)) == other_unit
+  }
+}

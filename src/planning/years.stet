@@ -26,6 +26,8 @@ pub fn all_years() -> Years {
   years
 }
 
+pub fn includes(years: Years, year: Year) -> Bool { years.has(year - earliest) }
+
 // For one job, whose unit has no year.
 pub type YearSearch {
   // The years that suit each line so far.
