@@ -9,14 +9,17 @@ import ./catalog { Piece }
 import ./paging
 import ./parts { Code, Label, Quantity, Year }
 import ./planning/plan { Line, Plan }
+import ./planning/years
 import ./shortfall { Loss }
 import ./state { Backorders, database, State, WaitingJob }
+import ./teardown { Unit }
 
 const max_backorders = 60_000  // Twice the lines that a shop's open lists can have.
 
 pub fn add_routes(edit router: http.Router<Text>) {
   router.read("GET /backorders", list)
   router.write("POST /backorders/cancellations", cancel)
+  router.write("POST /backorders/years", give_year)
 }
 
 // Returns a copy of a job that's waiting for parts.
@@ -113,6 +116,35 @@ fn cancel(caller: SignedIn<Text>, request: Request, sent: Cancellation) -> Respo
     owed = of_job(state, viewer, sent.job)
     if not owed.any(it => it.part == sent.listed) { fail error.not_found() }
     set_owed(edit state, viewer, sent.job, owed.filter(it => it.part != sent.listed))
+    http.empty(204)
+  })
+}
+
+fn set_year(edit state: State, viewer: Viewer, job: Label, year: Year) {
+  key = viewer.key(Text(job))
+  if not state.backorders.has(key) { fail error.not_found("that job has no back order") }
+
+  WaitingJob { bench, unit, years_left, .. } = waiting_job(state, viewer, job)
+  if unit.year is not none {
+    fail error.conflict("that job has a year already", code: "has_year")
+  }
+
+  if not years.includes(years_left, year) {
+    fail error.conflict(
+      "the job was accepted with an approved replacement that isn't for that year",
+      code: "year_conflict",
+    )
+  }
+
+  dated = WaitingJob { bench, unit: Unit { ..unit, year }, answers: Map(), years_left }
+  state.waiting_jobs.put(key, viewer.seal(dated))
+}
+
+data GivenYear is Json { job: Label, year: Year }
+
+fn give_year(caller: SignedIn<Text>, request: Request, sent: GivenYear) -> Response {
+  database.write(request, caller, (state, tx) => {
+    set_year(edit state, access.writing_owner(state, tx), sent.job, sent.year)
     http.empty(204)
   })
 }

@@ -138,6 +138,10 @@ pub fn cancel_backorder(owner: TestClient, job: Str, listed: Str) -> Reply {
   owner.post("/backorders/cancellations", body)
 }
 
+pub fn give_year(owner: TestClient, job: Str, year: Int) -> Reply {
+  owner.post("/backorders/years", json.object().put("job", job).put("year", year).finish())
+}
+
 // Each pair is a sku, and how many of its copies didn't come.
 pub fn deliver_short(
   owner: TestClient,

@@ -4,8 +4,8 @@ import server/request_search
 import server/scenarios { day, wait }
 import server/two_worlds
 import ./helpers {
-  accept_proposal, accept_week, acme_catalog, answer, busy_shop, cancel_backorder, hire, open_shop,
-  redeem, sign_up, with_server,
+  accept_proposal, accept_week, acme_catalog, answer, busy_shop, cancel_backorder, give_year, hire,
+  open_shop, redeem, sign_up, with_server,
 }
 
 const sample_catalog = `
@@ -46,6 +46,7 @@ fn set_up_customer(name: Str) -> Customer {
   _ = owner.get("/batches/{batch}/orders/{name}-parts")
   _ = owner.post("/batches/{batch}/deliveries", sample_delivery.replace("NAME", name))
   _ = cancel_backorder(owner, "{name}-2", "{name}-hub")
+  _ = give_year(owner, "{name}-1", 1999)
   _ = rebuilder.put("/lists/{name}-3", sample_list.replace("NAME", name))
   _ = answer(owner, owner.post("/proposal", ""), reject: [0])
   _ = owner.post("/proposal", "")
