@@ -4,7 +4,9 @@
 import json { Json }
 import random { Rng }
 import server/scenarios { Reply, TestClient }
-import ./helpers { backorders_of, cancel_backorder, deliver_short, open_shop, with_server }
+import ./helpers {
+  backorders_of, cancel_backorder, deliver_short, give_year, is_refused, open_shop, with_server,
+}
 
 // A and B get listed. Each later letter is sold for less, so a line orders the last that fits it.
 const items = `[{"sku":"C","price":3},{"sku":"D","price":2},{"sku":"E","price":1}]`
@@ -260,6 +262,27 @@ fn Shop.cancel(edit self, edit rng: Rng) {
   job.lines.retain(line => line.listed != listed)
 }
 
+fn Shop.learn_year(edit self, edit rng: Rng) {
+  (name, year) = (pick(edit rng, @jobs.keys()), pick(edit rng, years))
+  reply = give_year(@owner, name, year)
+  edit job = @jobs.get(name) else panic("that job isn't known")
+  if not job.is_accepted or job.lines.is_empty() {
+    expect reply.status() == 404
+  } else if job.unit.year is not none {
+    expect is_refused(reply, "has_year")
+  } else if not job.years_left.has(year) {
+    expect is_refused(reply, "year_conflict")
+  } else {
+    // Each part that it has been sent was offered for that year.
+    expect reply.status() == 204 and job.years_offered.has(year)
+    job.unit.year = year
+    for edit line in job.lines { line.answers.clear() }
+    for edit it in @awaited {
+      if it.job == name { it.line.answers.clear() }
+    }
+  }
+}
+
 fn Shop.start_week(edit self) {
   (@latest, @week) = (none, @week + 1)
   for job in [2, 1] {
@@ -359,14 +382,15 @@ test "a shop asks, orders and accepts just as the owner's rules say" (seed: u64)
     var rng = random.new(seed), shop = Shop { owner: open_shop("ann") }
     shop.start_week()
     for _ in 0..6 { shop.change_catalog(edit rng) }
-    for _ in 0..180 {
-      match rng.below(12) {
+    for _ in 0..195 {
+      match rng.below(13) {
         0 | 1 => shop.change_catalog(edit rng)
         2 | 3 => shop.change_list(edit rng)
         4 | 5 => shop.answer_some(edit rng)
         6 => shop.accept()
         7 => shop.cancel(edit rng)
         8 => shop.deliver(edit rng)
+        9 => shop.learn_year(edit rng)
         else => { shop.propose() }
       }
     }

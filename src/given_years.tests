@@ -1,4 +1,5 @@
-// Giving the year of a job that's on back order.
+// Giving the year of a job that's on back order. approvals_model.tests draws more such cases.
+import tasks
 import server/scenarios { kill, Reply, start, TestClient }
 import ./helpers {
   accept_latest, accept_proposal, answer, backorders_of, cancel_backorder, deliver_short, give_year,
@@ -186,5 +187,54 @@ test "a unit with an early pump can't be given a late year, even if it didn't co
     expect give_year(ann, "101", 1996).status() == 204
     expect accept_latest(ann).status() == 201 and backorders_of(ann) == ["101 SOL 1"]
     expect is_refused(give_year(ann, "101", 1997), "has_year")
+  })
+}
+
+test "when two years race with an answer, one year counts and the answer goes" with scenarios {
+  with_server(() => {
+    ann = new_shop()
+    _ = leave_waiting(ann)
+    earlier = propose(ann)
+    statuses = simulate(only: [], () => tasks.map_index(3, i => match i {
+      0 => give_year(ann, "101", 1998).status()
+      1 => give_year(ann, "101", 1999).status()
+      else => answer(ann, earlier, reject: [0]).status()
+    }))
+
+    expect statuses[..2].sorted() == [204, 409]
+    expect years_shown(ann) == [if statuses[0] == 204 { "1998" } else { "1999" }]
+    expect propose(ann).json_at("uncertain_fits") == "[]"
+  })
+}
+
+test "when an early year races with a batch for a late part, only one counts" with scenarios {
+  with_server(() => {
+    ann = new_shop()
+    _ = leave_waiting(ann)
+    _ = answer(ann, propose(ann), approve: [0])
+    proposal = propose(ann)
+    statuses = simulate(only: [], () => tasks.map_index(2, i => match i {
+      0 => give_year(ann, "101", 1996).status()
+      else => accept_proposal(ann, proposal).status()
+    }))
+
+    expect statuses == [204, 409] or statuses == [404, 201]
+    expect backorders_of(ann).size == if statuses[0] == 204 { 1 } else { 0 }
+  })
+}
+
+test "whatever fails, a year is saved along with dropping the answers" with scenarios {
+  with_server(() => {
+    ann = new_shop()
+    _ = leave_waiting(ann)
+    retrying = ann.with_header("idempotency-key", "k")
+    first = simulate(() => give_year(retrying, "101", 1999))
+
+    is_saved = years_shown(ann) == ["1999"]
+    if first.end is :status(204) { expect is_saved }
+    expect propose(ann).int_at("uncertain_fits.size") == if is_saved { 0 } else { 1 }
+
+    expect give_year(retrying, "101", 1999).status() == 204
+    expect backorders_of(ann) == ["101 SOL 1"] and years_shown(ann) == ["1999"]
   })
 }

@@ -82,6 +82,7 @@ test "a rebuilder can't tell what the shop pays" with scenarios {
 
     _ = bo.put("/lists/103", `{"bench":"Left","model":"48RE","lines":[{"part":"SEAL"}]}`)
     _ = accept_week(ann)
+    _ = give_year(bo, "102", 1995)
   })
 }
 
