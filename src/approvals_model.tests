@@ -262,8 +262,13 @@ fn Shop.cancel(edit self, edit rng: Rng) {
   job.lines.retain(line => line.listed != listed)
 }
 
-fn Shop.learn_year(edit self, edit rng: Rng) {
-  (name, year) = (pick(edit rng, @jobs.keys()), pick(edit rng, years))
+// Few back orders have had their years narrowed, so each of those is tried too.
+fn Shop.learn_years(edit self, edit rng: Rng) {
+  narrowed = @jobs.filter((_, job) => job.years_left != years and not job.lines.is_empty()).keys()
+  for name in narrowed + [pick(edit rng, @jobs.keys())] { @learn_year(name, pick(edit rng, years)) }
+}
+
+fn Shop.learn_year(edit self, name: Str, year: Int) {
   reply = give_year(@owner, name, year)
   edit job = @jobs.get(name) else panic("that job isn't known")
   if not job.is_accepted or job.lines.is_empty() {
@@ -390,7 +395,7 @@ test "a shop asks, orders and accepts just as the owner's rules say" (seed: u64)
         6 => shop.accept()
         7 => shop.cancel(edit rng)
         8 => shop.deliver(edit rng)
-        9 => shop.learn_year(edit rng)
+        9 => shop.learn_years(edit rng)
         else => { shop.propose() }
       }
     }
