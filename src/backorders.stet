@@ -19,7 +19,9 @@ const max_backorders = 60_000  // Twice the lines that a shop's open lists can h
 pub fn add_routes(edit router: http.Router<Text>) {
   router.read("GET /backorders", list)
   router.write("POST /backorders/cancellations", cancel)
-  router.write("POST /backorders/years", give_year)
+
+  // One job may have 100,000 answers to drop.
+  router.with(http.Options { cpu: 2s }, group => group.write("POST /backorders/years", give_year))
 }
 
 // Returns a copy of a job that's waiting for parts.

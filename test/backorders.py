@@ -35,6 +35,7 @@ def most_backorders():
     for week in range(2):
         shop.upload(rows[30_000 * week:][:30_000], BENCH)
         accept(shop)
+    shop.call("POST", "/backorders/years", {"job": str(JOB), "year": 1999}, 204)
     assert all_backorders(shop) == owed
 
     # There's no room for one more, from a batch or from a delivery, until one is cancelled.
@@ -108,8 +109,34 @@ def waiting_jobs_keep_answers(verb, notes):
     answer_all(204)
 
 
+def year_drops_most_answers():
+    """One job has all the answers and doubts that a shop may keep, with the longest numbers and notes."""
+    shop, listed = Shop("dated"), [f"{n:P>40}" for n in range(125)]
+    shop.upload([(JOB, "M", "", part, 1) for part in listed])
+    accept(shop)
+
+    def approve_new_numbers(week, status):
+        numbers = [f"{10_000 * week + n:040}" for n in range(10_000)]
+        replacements = [
+            {"old_part": listed[at % 125], "new_part": new, "is_uncertain": True, "note": "n" * 200}
+            for at, new in enumerate(numbers)
+        ]
+        items = [{"sku": new, "price": 1} for new in numbers[:125]]
+        shop.call("PUT", "/suppliers/a", {"items": items, "replacements": replacements})
+        answers = {"proposal": shop.call("POST", "/proposal")["id"], "approve": list(range(10_000))}
+        shop.call("POST", "/proposal/answers", answers, status)
+
+    for week in range(10):
+        approve_new_numbers(week, 204)
+    approve_new_numbers(10, 409)
+    shop.call("POST", "/backorders/years", {"job": str(JOB), "year": 1999}, 204)
+    approve_new_numbers(10, 204)
+    assert all_backorders(shop) == sorted((str(JOB), part, 1) for part in listed)
+
+
 with server():
     most_backorders()
     nothing_comes()
     waiting_jobs_keep_answers("reject", notes=1)
     waiting_jobs_keep_answers("approve", notes=5)
+    year_drops_most_answers()
