@@ -123,6 +123,35 @@ fn cancel(caller: SignedIn<Text>, request: Request, sent: Cancellation) -> Respo
 }
 
 fn set_year(edit state: State, viewer: Viewer, job: Label, year: Year) {
+  // Just a job on back order that has no year can be given one, and just one that it has left.
+  claim succeeds
+    == ((old state).backorders.has(viewer.key(Text(job)))
+      and viewer.row_of((old state).waiting_jobs, Text(job)) is some(earlier)
+      and earlier.unit.year is none
+      and years.includes(earlier.years_left, year))
+
+  claim if succeeds {
+    viewer.row_of((old state).waiting_jobs, Text(job)) is some(earlier)
+      and viewer.row_of(state.waiting_jobs, Text(job)) is some(now)
+      and now.unit == Unit { model: earlier.unit.model, year }
+      and now.bench == earlier.bench
+      and now.answers.is_empty()
+  }
+
+  // No job is owed more or fewer pieces, and the batches and the stock stay.
+  claim identical(state.backorders, (old state).backorders)
+    and identical(state.on_order, (old state).on_order)
+    and identical(state.batches, (old state).batches)
+    and identical(state.stock, (old state).stock)
+
+  // Every other job keeps its year and its answers.
+  claim identical(state.open_jobs, (old state).open_jobs)
+  claim every other: (Text, Text) {
+    if other != viewer.key(Text(job)) {
+      identical(state.waiting_jobs.row(other), (old state).waiting_jobs.row(other))
+    }
+  }
+
   key = viewer.key(Text(job))
   if not state.backorders.has(key) { fail error.not_found("that job has no back order") }
 
