@@ -79,7 +79,18 @@ backward. The batch's deliveries list those portions in `short`, with `supplier`
 A job has one back order for each listed part. Every proposal plans them along with the open lists, by
 today's catalogs and the job's answers, until they're covered or the owner cancels them. A job with no
 year has to fit one year across all of its batches. If its back orders don't, it's in `year_conflicts`
-until the owner rejects a fit or cancels.
+until the owner rejects a fit, cancels, or gives its year:
+
+```sh
+api /backorders/years --json '{"job": "103", "year": 1999}'
+```
+
+That's for a job that has a back order and no year. Its back orders then show that year, even later
+ones, and proposals follow their replacements for it. Its answers are dropped and the proposal becomes
+stale, but accepted batches and the stock don't change. A job with no back order gets 404, and one with
+a year gets `has_year`. A year that its accepted batches have ruled out, such as 1999 after a pump for
+up to 1996, gets 409 `year_conflict`. If that really is its year, check what it was sent, cancel its
+back orders, and list what it needs under a new job number.
 
 Batches that were accepted before this was kept have no back orders, and a delivery for one with
 anything missing gets `old_batch`. A proposal from then is stale.
@@ -110,6 +121,7 @@ anything missing gets `old_batch`. A proposal from then is stale.
 | `GET /batches/:id/deliveries` | staff | The `suppliers` who have delivered, and the portions that are `short` |
 | `GET /backorders` | staff | Each one's `job`, `bench`, `model`, `year`, `listed` and `count`, by job and listed part |
 | `POST /backorders/cancellations` | owner | Cancels one whole, by its `job` and `listed` |
+| `POST /backorders/years` | owner | Gives the `year` of a `job` that's on back order and has none |
 
 Staff are the owner and the rebuilders. A year may be left out if it isn't known. Part numbers,
 models, jobs and suppliers ignore case, but not punctuation. `GET /stock`, `/batches` and
@@ -166,6 +178,10 @@ there's at most one of those for each job or item in a batch.
   batch that keeps back orders. A quota may still refuse it. It adds just that order's spare pieces
   that came, and never more of a part than was in the copies that came. Reading `missing` from the
   request, and refusing a repeated sku, are only tested.
+- A job can be given a year just when it has a back order and no year, and that year is stored as left
+  to it. It then has that year and no answers, and keeps its bench and model. What each job is owed, the
+  batches, the stock, and every other job's year and answers stay as they were. Reading the request is
+  only tested, as is looking a year up among those that are left.
 - Each supplier in a plan has one order, with just its purchases at the plan's counts and prices. The
   orders add up to the total that the owner is shown.
 - The bench sheet has each purchase once, and every unavailable part. It gives each line's bench just
@@ -206,10 +222,11 @@ passes keeps these rules, but only tested that the planner's plans pass.
 - A batch leaves each of its lines' unavailable pieces on back order, counted once. A delivery adds just
   the pieces that each portion lost, in the sheet's order. Any other change can only cancel a back order
   whole. So each listed piece is promised and not missing, on back order, or cancelled.
-- A job keeps its unit while it's owed anything. Each batch leaves it the years that its proposal found,
-  which only narrow, and never run out.
-- Any change to the lists, back orders, answers, stock or catalogs raises the shop's revision, which
-  never goes back.
+- A job keeps its model while it's owed anything, and its year once it has one. Each batch leaves it the
+  years that its proposal found, which only narrow, and never run out. A year that it's given is one of
+  those, and its answers go in the same change.
+- Any change to the lists, back orders, years, answers, stock or catalogs raises the shop's revision,
+  which never goes back.
 - A rebuilder joins only by using up an invitation. That it's theirs, and in time, is only tested.
 
 **Only tested**
@@ -226,7 +243,7 @@ passes keeps these rules, but only tested that the planner's plans pass.
 - What `short`, "Didn't come" and `GET /backorders` show, and that a job is kept until its last order is
   delivered. A model follows each piece through random short deliveries and cancellations.
 - That data from an earlier build opens, that approvals without their doubts are dropped, and that its
-  proposal is stale.
+  proposal is stale if it's from before back orders. Its back orders can be given a year.
 - Reading spreadsheets, saving an uploaded list, a plan's `needs` as they're shown, and the errors'
   codes.
 - That no reply depends on another shop's batch, or a rebuilder's on a price. The sheet does show
