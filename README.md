@@ -158,56 +158,57 @@ there's at most one of those for each job or item in a batch.
 ## What's proved, checked and tested
 
 **Proved**
-- A proposal is planned from the shop's stored stock and catalogs, with one need for each line of each
-  open list and each back order, and no others. A need has its line's quantity, job and bench, and
-  adding up a list's repeated parts loses no piece.
-- A need's numbers are the listed one and all that it leads to, by the catalogs' replacements for that
-  unit's model and year. A rejected one is never among them. An uncertain one needs a stored approval,
-  which counts just if it holds each doubt that the fit now has. It's only tested that each answer is
-  the owner's, is stored with the right line and the doubts that were shown, is dropped when the unit
-  changes or the part is no longer listed, and is refused if it comes after that. So is that a job's
-  bench, unit and answers carry over to its back orders.
-- Sharing pieces out never loses or invents one. That each move has the pieces for it is checked as
-  it runs.
-- The price that a piece is compared with is the lowest loose price of any number that fits. If none
-  is sold loose, it's that of the cheapest kit that has one. Below, that's called buying it *singly*.
-- Accepting a proposal succeeds only if it has the shop's latest revision, no unanswered fit and no
-  year conflict. It saves that proposal's plan, and takes just the plan's shelf pieces off the stock.
-- The owner can record a delivery just when the batch has an order from that supplier that isn't
-  recorded yet, and anything missing is from one to all of the copies of an item in that order, in a
-  batch that keeps back orders. A quota may still refuse it. It adds just that order's spare pieces
-  that came, and never more of a part than was in the copies that came. Reading `missing` from the
-  request, and refusing a repeated sku, are only tested.
-- A job can be given a year just when it has a back order and no year, and that year is stored as left
-  to it. It then has that year and no answers, and keeps its bench and model. What each job is owed, the
-  batches, the stock, and every other job's year and answers stay as they were. Reading the request is
-  only tested, as is looking a year up among those that are left.
-- Each supplier in a plan has one order, with just its purchases at the plan's counts and prices. The
-  orders add up to the total that the owner is shown.
-- The bench sheet has each purchase once, and every unavailable part. It gives each line's bench just
-  what the plan promises it from the shelf and from each purchase, and calls the rest spare. For a
-  plan that passed the checks below, no kit is divided into more than it holds. Writing the orders and
-  the sheet out as JSON, CSV or a page is only tested.
-- A shop's stock, catalogs, lists, batches and back orders can only be read for someone whom the stored
-  data lists as working there. That trusts sign-in, and doesn't hide keys or counts.
-- No route lets anyone but a shop's staff change its lists, or anyone but its owner invite people or
-  change its stock, catalogs, proposals, batches, deliveries or back orders. None changes a batch while
-  its shop lasts.
 
-The proofs about stored data assume that Stet's store works as it says.
+These rules are about the stored data, and assume that Stet's store works as it says. Reading a request,
+saving an uploaded list or a new proposal, and writing a reply as JSON, CSV or a page are only tested.
+- A proposal is planned from the shop's stock and catalogs. It has a line for each part on an open list
+  or on back order, with the right quantity, job and bench, and no other lines. Adding up a part that's
+  listed twice loses no piece.
+- The numbers that fit a line are the listed one, and all that the catalogs' replacements lead to for
+  that unit's model and year. A rejected number never fits. An uncertain one fits only with an approval
+  that covers each doubt that it now has.
+- The step that matches pieces to lines never loses or invents one. That each of its moves has the
+  pieces for it is checked as it runs. The plan that's built from it is checked too, as below.
+- The price of buying a piece *singly*, which orders are compared with below, is the lowest loose price
+  of any number that fits. If none is sold loose, it's the price of the cheapest kit that has one.
+- A proposal that's stale, or that shows an unanswered fit or a year conflict, can't be accepted.
+  Accepting a proposal saves its plan, and takes just the plan's shelf pieces off the stock.
+- Each of a batch's orders can be recorded as delivered, and only once, unless a quota refuses it.
+  Anything missing has to be an item in that order, from one copy to all of them. A batch from before
+  back orders can have nothing missing.
+- A delivery adds just that order's spares that came to the stock, and never more of a part than came.
+- A job can be given a year just when it has a back order and no year, and that year isn't recorded as
+  ruled out by its batches. It then has that year and no answers. Its bench and model, what each job is
+  owed, the batches, the stock, and every other job's year and answers stay as they were.
+- Each supplier in a plan has one order, with just its purchases at the plan's counts and prices. The
+  orders add up to the plan's total.
+- The bench sheet has each purchase once, and every unavailable part. It gives each bench just what the
+  plan promises it from the shelf and from each purchase, and calls the rest spare. For a plan that
+  passed the checks below, no kit is divided into more than it holds.
+- Only a shop's staff can read its shelf counts, or what's in its catalogs, lists, batches and back
+  orders. That trusts sign-in. The proof doesn't cover which part numbers it stocks, its job numbers,
+  its suppliers' names, or how many of anything it has. Nor does it keep prices from a rebuilder.
+- Only a shop's staff can change its lists. Only its owner can invite people, or change its stock,
+  catalogs, proposals, batches, deliveries or back orders. Nobody can change a batch while its shop lasts.
+
+The rule on which numbers fit takes a job's stored unit and answers on trust. These are only tested:
+- Each answer is the owner's, and is stored with the right line and the doubts that were shown.
+- An answer is dropped when its list's unit changes or its part is no longer listed, and is refused if it
+  comes after that.
+- A job's bench, unit and answers carry over from its list to its back orders.
 
 **Checked on every proposal,** which fails with 500 if it's wrong. It's proved that a plan which
 passes keeps these rules, but only tested that the planner's plans pass.
 - Each listed piece comes from the shelf or an order, under a number that fits, or else nobody sells
   it and it's listed as unavailable.
 - Unless a job with no year is listed in `year_conflicts`, there's some one year in which the catalogs'
-  replacements for its model lead each of its lines to all of its numbers. For back orders, it's one of
-  the years that are stored as left to the job.
+  replacements for its model lead each of its lines to all of its numbers. For back orders, that year
+  isn't recorded as ruled out by the job's batches.
 - Each purchase is an item in its supplier's catalog, with the same price and contents.
 - No piece on the shelf or in a kit is promised twice within the plan.
 - Nothing is ordered or unavailable while a piece that fits it is left on the shelf, and no other use
-  of the shelf would cover the same needs with fewer ordered pieces.
-- However the shelf is shared out among the same needs, buying the rest singly costs at least as much
+  of the shelf would cover the same lines with fewer ordered pieces.
+- However the shelf is shared out among the same lines, buying the rest singly costs at least as much
   as the order. Nor is the order over the `loose_total` that's shown.
 - That bound is generous for a part that's only in kits, so each item is checked too. Its last copy
   costs no more than the pieces taken from it would singly, each priced for the dearest line that gets
@@ -222,11 +223,11 @@ passes keeps these rules, but only tested that the planner's plans pass.
 - A batch leaves each of its lines' unavailable pieces on back order, counted once. A delivery adds just
   the pieces that each portion lost, in the sheet's order. Any other change can only cancel a back order
   whole. So each listed piece is promised and not missing, on back order, or cancelled.
-- A job keeps its model while it's owed anything, and its year once it has one. Each batch leaves it the
-  years that its proposal found, which only narrow, and never run out. A year that it's given is one of
-  those, and its answers go in the same change.
-- Any change to the lists, back orders, years, answers, stock or catalogs raises the shop's revision,
-  which never goes back.
+- A job keeps its model while it's owed anything, and its year once it has one. Until then, each batch
+  records the years that its proposal found it could still be. Those only narrow, and never run out. A
+  year that it's given is one of them, and its answers go in the same change.
+- Any change to the lists, back orders, years, answers, stock or catalogs makes the shop's proposal
+  stale for good.
 - A rebuilder joins only by using up an invitation. That it's theirs, and in time, is only tested.
 
 **Only tested**
@@ -238,16 +239,17 @@ passes keeps these rules, but only tested that the planner's plans pass.
   slow/closing.py deletes a shop with a million jobs, and isn't run with the other tests.
 - Which fits the owner is asked about, the doubts that are shown, and that `year_conflicts` has just
   the jobs that it should, against a model that follows a shop through random changes.
-- That the years left to a job are just those that suit each of its batches, and so that its
-  replacements fit one year across all of them, against that model and a search of every year.
+- That a job's batches rule out just the years that don't suit them, and that a given year is looked up
+  among those correctly. So it's only tested that its replacements fit one year across all of its
+  batches, against that model and a search of every year.
 - What `short`, "Didn't come" and `GET /backorders` show, and that a job is kept until its last order is
   delivered. A model follows each piece through random short deliveries and cancellations.
 - That data from an earlier build opens, that approvals without their doubts are dropped, and that its
   proposal is stale if it's from before back orders. Its back orders can be given a year.
-- Reading spreadsheets, saving an uploaded list, a plan's `needs` as they're shown, and the errors'
-  codes.
-- That no reply depends on another shop's batch, or a rebuilder's on a price. The sheet does show
-  which items the prices led to.
+- That only its author or the owner changes a list, and that a delivery can't name a missing sku twice.
+- Reading spreadsheets, a plan's `needs` as they're shown, and the errors' codes.
+- That no reply gives away another shop's batch, and that none gives a rebuilder a price. The sheet does
+  show which items the prices led to.
 
 The planning is in src/planning, which uses no storage or HTTP. The routes are in src, and
 src/state.stet has the stored data. NOTES.md has the rules.
