@@ -51,3 +51,68 @@ README.md or NOTES.md allows each of these, and each was seen. In the first thre
 6. **A recount can promise a piece twice.** Accept a batch that takes the only SOL, and count it again
    before it has gone to its bench. The next batch gives it to another job.
 7. **A spreadsheet may turn a sku into a date.** An order's CSV leaves MAR1, MAR-1 and 1-MAR unmarked.
+
+## 2027-01-08, again, at 967c641
+Two more bugs: a kit that's sold is called unavailable, and the largest weeks take minutes to plan.
+The bug above is still open, and was seen again.
+
+### What was tried
+This looked where the review above didn't, through HTTP on the built server.
+- Kits that are listed, are replacements, or are inside other kits.
+- 120 weeks of 8 to 60 jobs, with packs and overlapping kits, against a separate search. In 60 more,
+  each supplier had its own numbers, and was taken away in turn. No `is_cheapest` plan was beaten.
+- Weeks of 30,000 to 66,000 lines, with replacements in chains, hubs and random webs.
+- Each data file cut short, with a bit flipped, or removed. The server refused to start, or had all of
+  its data. A second server on the same folder was refused. A linked folder worked, and nothing was
+  lost when the files couldn't grow.
+- Data saved by the first finished build, ec1e91c. It opened as README.md says.
+- Deleting four shops that had filled their quota or the server. In the three that were measured, the
+  memory came back. The longest that it held up other writes was about 3 s.
+- Routes with the default time limit, at their largest: deleting a full catalog; replacing, withdrawing
+  and cancelling for a job with 100,000 answers; listing batches of up to 44,000 jobs. All worked.
+
+The printed sheet still hasn't been seen drawn, since there was no browser.
+
+### Bugs
+1. **A kit that's asked for by its own number is listed as unavailable, though it's sold.**
+   - Input: acme sells SOL-KIT at 50, with the contents SOL-2 and PLUG, and replaces SOL by SOL-KIT.
+     Job 101 lists one SOL-KIT, and job 102 one SOL. Propose and accept.
+   - Right answer: two SOL-KITs from acme, for 100.00. README.md says that a piece is unavailable only if
+     nobody sells it, and acme sells the very number that it names as the replacement. No document says
+     that a kit can't be asked for by its number, though README.md only calls a sku a part number when
+     the item has no contents.
+   - Seen: a total of 0.00, with both lines unavailable and then on back order. Once zenith sells
+     SOL-KIT at 80, with no contents, the next proposal buys those for 160.00, with `is_cheapest` true.
+2. **A week that's within every limit takes minutes to plan, and may never get a proposal.** It's far
+   larger than an ordinary shop's week.
+   - Input: jobs of 150 lines list P0 to P48999, each with a random quantity from 500 to 999. Accept the
+     first 30,000 lines with no catalogs, so that they're back orders, and upload the rest. One supplier
+     then replaces each P by three random numbers of N0 to N48999, and sells each P loose at a random
+     price from 1 to 9,999. It also sells N0 to N99 in packs of ten, at 100. Stock 780 of each N, and propose.
+   - Right answer: a plan in seconds, or `too_large`. README.md says that the search has a budget, and
+     that the worst week tried took about 18 s.
+   - Seen: 94 s on an idle machine, and 105 s with 750 of each N. With 1,000 of each, it's 1.6 s. While
+     two other servers were planning on the same four cores, it got 503 `unavailable` after 120 s, and no
+     proposal. With no back orders, 30,000 such lines, four replacements each and 760 of each N took 43 to 58 s.
+
+### For the owner to decide
+The documents allow each of these, or don't mention it, and each was seen.
+1. **An ordinary week's order can be 9% dearer than it need be.** Of the 120 weeks, 42 were over 1% dearer
+   than the other search's order, and five were over 5%. One of 30 jobs and three suppliers came to
+   21,200.96. Just taking some kits out of the catalogs made it 19,563.40. `is_cheapest` was false in 107
+   of the 120, so that's no warning.
+2. **A sure replacement's note reaches nobody.** Acme replaces SOL by SOL-L, with the note "Needs harness
+   H2". SOL-L is ordered, and the note isn't in the proposal, the batch, the order or either sheet.
+3. **A kit inside a kit isn't opened.** MASTER, at 25, holds a BAND and a SEAL-KIT. SEAL-KIT, at 20, holds
+   S1 and S2, and a BAND is 24. A list of S1, S2 and BAND costs 44.00, with `is_cheapest` true.
+4. **Spares that are on their way are bought again.** SEAL comes only in tens, at 90. Accept a job that
+   needs one, and then another before the delivery. Each orders a pack.
+5. **A short part is ordered again from the supplier that didn't send it.** With BAND at 30 and 31 from
+   two suppliers, the next batch goes back to the first, unless the owner changes its catalog.
+6. **A new job can take the piece that a back order was waiting for.** Job 999 is owed a DRUM that nobody
+   sells. Put one on the shelf, and list one for job 1000. Job 1000 gets it, and 999 goes on waiting.
+7. **A model that's spelled another way loses its replacements without a word.** A 4L60-E's SOL is
+   unavailable if its replacement is for 4L60E. Once that's accepted, the model can't be corrected.
+8. **Ditto marks in a hand-typed file can drop a part.** If two rows in turn each have a lone `"` in a last
+   column such as `description`, the upload gets 200, and the second row's part isn't on the list. That's
+   valid CSV for one cell of two lines.
