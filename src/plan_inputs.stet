@@ -49,6 +49,15 @@ pub spec fn Inputs.are_as_stored(self, state: State, viewer: Viewer) -> Bool {
     }
 }
 
+// Some catalog has this number, whether loose, in a kit or as a kit's own sku.
+pub spec fn is_sold(part: Code, state: State, viewer: Viewer) -> Bool {
+  any supplier: Label {
+    viewer.row_of(state.catalogs, Text(supplier)) is some(stored) and any item in stored.items {
+      item.sku == part or any piece in item.contents { piece.part == part }
+    }
+  }
+}
+
 spec fn is_offered(offer: Offer, state: State, viewer: Viewer) -> Bool {
   viewer.row_of(state.catalogs, Text(offer.supplier)) is some(stored)
     and offer.is_among(stored.items)

@@ -47,6 +47,15 @@ fn work_out(state: State, viewer: Viewer) -> Proposal {
     }
   }
 
+  // No job goes without a piece that it could have been sold.
+  claim if succeeds {
+    every line in result.plan.lines {
+      every part in line.need.fits {
+        if plan_inputs.is_sold(part, state, viewer) { line.unavailable == 0 }
+      }
+    }
+  }
+
   inputs = plan_inputs.read_inputs(state, viewer)
   found = inputs.found
   if found.needs.is_empty() {
