@@ -8,8 +8,10 @@
   with the right year. Is that enough?
 
 ## Rules that must always hold
-1. Every part that I listed comes from the shelf, is ordered, or is listed as unavailable.
-2. No piece is promised twice, whether it's on the shelf or in a kit, in one batch or in two.
+1. Every part that I listed comes from the shelf, is ordered, or is listed as unavailable. It's
+   unavailable only if nobody sells a number that fits it, whether loose, in a kit or as a kit's own sku.
+2. No piece is promised twice, whether it's on the shelf or in a kit, in one batch or in two. So each
+   copy of a kit is either given whole or divided.
 3. I only get a replacement that fits my unit's model and year, and never an uncertain one unless the
    owner approved it for this unit, having been shown every doubt that it now has.
 4. We don't buy what the shelf could have covered.
@@ -49,6 +51,9 @@
 - The shelf always covers as many pieces as it can. A piece that fits several needs goes first to
   one that nobody sells, and otherwise to wherever it makes the order cheapest.
 - One line may get a mix of the numbers that fit it.
+- An item that holds one piece of another number is sold under its own sku too, as a kit is.
+- A proposal that was saved before kits were sold whole can still be accepted as it stands. A kit that
+  it calls unavailable goes on back order, and the next proposal orders it.
 - An order costs its prices alone. Shipping, minimum orders, core charges and limits on a supplier's
   own stock aren't counted.
 - Pieces that are unavailable in an accepted batch, or that a portion loses, go on back order. A job has

@@ -56,6 +56,12 @@ That orders one SOL-3 and one kit, for 73.00 against 79.00 loose. The kit's band
 bench, two of its seals to the right, and its last seal to the shelf. Job 102's solenoid is listed
 as unavailable, since the replacement isn't for a 1995 unit, and goes on back order.
 
+An item's sku is also a number that its supplier sells, so a job can list KIT, or a number that KIT
+replaces. That copy goes whole to the job, and counts as one loose piece. An order has an item's whole
+and opened copies in one row, and the sheet has the whole ones among its loose parts. An item whose
+contents include its own sku, such as SEAL for a pack of ten SEALs, is always opened. A kit that's on the
+shelf, or inside another kit, never is.
+
 Each of a proposal's `uncertain_fits` lists its `doubts`: every supplier's reason, years and note for
 an uncertain replacement to that number. An approval covers just those, so if a catalog raises another,
 the owner is asked again. `year_conflicts` lists the jobs with no year whose replacements fit no one
@@ -71,10 +77,11 @@ api /backorders/cancellations --json '{"job": "102", "listed": "SOL-1"}'
 ```
 
 Had the delivery been recorded like that, the kit's band and two seals would be on back order too, and
-its spare seal wouldn't be on the shelf. `missing` counts whole copies that didn't come, and won't. For
-each part in a short item, its spares are lost first, and then its portions, from the last on the sheet
-backward. The batch's deliveries list those portions in `short`, with `supplier`, `sku`, `part`, `job`,
-`bench`, `listed` and `count`, and its printed sheet has them first, under "Didn't come".
+its spare seal wouldn't be on the shelf. `missing` counts the copies that didn't come, and won't. An
+item's opened copies are lost before its whole ones. For each part in them, its spares are lost first,
+and then its portions, from the last on the sheet backward. The batch's deliveries list those portions
+in `short`, with `supplier`, `sku`, `part`, `job`, `bench`, `listed` and `count`, and its printed sheet
+has them first, under "Didn't come".
 
 A job has one back order for each listed part. Every proposal plans them along with the open lists, by
 today's catalogs and the job's answers, until they're covered or the owner cancels them. A job with no
@@ -180,8 +187,9 @@ saving an uploaded list or a new proposal, and writing a reply as JSON, CSV or a
 - A job can be given a year just when it has a back order and no year, and that year isn't recorded as
   ruled out by its batches. It then has that year and no answers. Its bench and model, what each job is
   owed, the batches, the stock, and every other job's year and answers stay as they were.
-- Each supplier in a plan has one order, with just its purchases at the plan's counts and prices. The
-  orders add up to the plan's total.
+- Each supplier in a plan has one order, with one row for each of its items in the plan. The row has
+  all of that item's copies, whole or opened, and what the plan pays for them. The orders add up to the
+  plan's total.
 - The bench sheet has each purchase once, and every unavailable part. It gives each bench just what the
   plan promises it from the shelf and from each purchase, and calls the rest spare. For a plan that
   passed the checks below, no kit is divided into more than it holds.
@@ -200,11 +208,12 @@ The rule on which numbers fit takes a job's stored unit and answers on trust. Th
 **Checked on every proposal,** which fails with 500 if it's wrong. It's proved that a plan which
 passes keeps these rules, but only tested that the planner's plans pass.
 - Each listed piece comes from the shelf or an order, under a number that fits, or else nobody sells
-  it and it's listed as unavailable.
+  it, whether loose, in a kit or as a kit's own sku, and it's listed as unavailable.
 - Unless a job with no year is listed in `year_conflicts`, there's some one year in which the catalogs'
   replacements for its model lead each of its lines to all of its numbers. For back orders, that year
   isn't recorded as ruled out by the job's batches.
-- Each purchase is an item in its supplier's catalog, with the same price and contents.
+- Each purchase is an item in its supplier's catalog, with the same price. Its copies are either opened,
+  for the catalog's contents, or each given whole to a line, as one piece with the item's sku.
 - No piece on the shelf or in a kit is promised twice within the plan.
 - Nothing is ordered or unavailable while a piece that fits it is left on the shelf, and no other use
   of the shelf would cover the same lines with fewer ordered pieces.

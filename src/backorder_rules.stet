@@ -5,7 +5,7 @@ import server/saved_state { Tx }
 import ./access { Viewer }
 import ./catalog { Piece }
 import ./parts { Code, Label }
-import ./planning/plan { Plan }
+import ./planning/plan { Plan, Purchase }
 import ./planning/promises { Missing }
 import ./planning/years
 import ./state { Backorders, State, WaitingJob }
@@ -102,11 +102,15 @@ fn lines_in(row: Private<Backorders>?, viewer: Viewer) -> List<Piece> {
 
 // Hands out the pieces that came in the sheet's order, which is by bench, until they run out.
 fn add_losses(edit due: Movements, made: Plan, missing: Map<Label, Missing>) {
-  var came = Map<(Size, Code), Int>()
-  for at, purchase in made.purchases {
-    copies = missing.get(purchase.offer.supplier)?.get(purchase.offer.sku) else continue
-    for piece in purchase.offer.contents {
-      came[(at, piece.part)] = piece.quantity * (purchase.count - copies)
+  var came = Map<(Size, Code), Int>(), to_lose = copy missing
+  for is_whole in [false, true] {
+    for at, Purchase { offer, count } in made.purchases {
+      if offer.is_whole() != is_whole { continue }
+      edit by_sku = to_lose.get(offer.supplier) else continue
+      edit copies = by_sku.get(offer.sku) else continue
+      lost = min(copies, count)
+      copies -= lost
+      for piece in offer.contents { came[(at, piece.part)] = piece.quantity * (count - lost) }
     }
   }
 

@@ -8,7 +8,7 @@ import ./access { Viewer }
 import ./backorders
 import ./batches
 import ./parts { Code, Label }
-import ./planning/plan { Plan }
+import ./planning/plan { Plan, Purchase }
 import ./planning/promises { Missing, spares, spares_in }
 import ./shortfall { Loss }
 import ./sheet
@@ -97,32 +97,31 @@ fn shelve(edit state: State, viewer: Viewer, came: [Spares]) {
 
 // Each item is in the supplier's order, with from one to all of its copies missing.
 spec fn could_be_missing(missing: Missing, made: Plan, supplier: Label) -> Bool {
-  every sku, copies in missing {
-    copies >= 1 and any it in made.purchases {
-      it.offer.supplier == supplier and it.offer.sku == sku and copies <= it.count
-    }
-  }
+  every sku, copies in missing { 1 <= copies <= copies_of(made.purchases, supplier, sku) }
+}
+
+// Whole and opened ones together.
+spec fn copies_of(purchases: [Purchase], supplier: Label, sku: Code) -> Int {
+  purchases.sum(it => if it.offer.supplier == supplier and it.offer.sku == sku {
+    it.count
+  } else {
+    0
+  })
 }
 
 fn check_missing(missing: Missing, made: Plan, supplier: Label) {
   claim succeeds == could_be_missing(missing, made, supplier)
 
-  var possible = Set<Code>()
+  var ordered = Map<Code, Int>()
   for done, it in made.purchases {
     invariant every sku: Code {
-      possible.has(sku) == any earlier in made.purchases[..done] {
-        earlier.offer.supplier == supplier
-          and earlier.offer.sku == sku
-          and 1 <= (missing.get(sku) else 0) <= earlier.count
-      }
+      (ordered.get(sku) else 0) == copies_of(made.purchases[..done], supplier, sku)
     }
 
-    if it.offer.supplier == supplier and 1 <= (missing.get(it.offer.sku) else 0) <= it.count {
-      possible.add(it.offer.sku)
-    }
+    if it.offer.supplier == supplier { ordered.get_or_insert(it.offer.sku, 0) += it.count }
   }
 
-  if missing.any((sku, _) => not possible.has(sku)) {
+  if missing.any((sku, copies) => not (1 <= copies <= (ordered.get(sku) else 0))) {
     fail error.bad_request(
       "each missing item has to be in that order, with a count from 1 to what was ordered"
     )

@@ -47,8 +47,9 @@ data Ledger {
   short: Map<Text, Set<Short>> = Map(),  // By batch.
 }
 
-// OLD is replaced by SEAL, so one job can have two portions of seals. DRUM is only sold at times.
-const listable: List<Text> = ["BAND", "SEAL", "OLD", "HUB", "DRUM"]
+// OLD is replaced by SEAL, so one job can have two portions of seals. DRUM is only sold at times,
+// and KIT and SET are kits' own numbers.
+const listable: List<Text> = ["BAND", "SEAL", "OLD", "HUB", "DRUM", "KIT", "SET"]
 
 fn Ledger.list(edit self, edit rng: Rng) {
   (job, bench) = ("{rng.below(10)}-{@lines.size}", ["Left", "Mid", "Right"][rng.below(3)])
@@ -146,10 +147,16 @@ fn Ledger.deliver(edit self, edit rng: Rng) {
   Order { batch, supplier, packages } = @undelivered.remove(rng.below(@undelivered.size))
   id = batch.text_at("id")
   var missing = List<(Text, Int)>()
-  for bought in packages {
-    copies = rng.below(bought.count + 1)
-    if copies > 0 { missing.push((bought.sku, copies)) }
-    @unpack(id, bought, copies)
+  for sku, own in packages.group_by(it => it.sku) {
+    var copies = rng.below(own.sum(it => it.count) + 1)
+    if copies > 0 { missing.push((sku, copies)) }
+
+    // The opened copies go first.
+    for bought in own.sorted_by(it => it.parts[0].part == sku) {
+      lost = min(copies, bought.count)
+      @unpack(id, bought, lost)
+      copies -= lost
+    }
   }
 
   expect deliver_short(@owner, batch, missing, supplier).status() == 204

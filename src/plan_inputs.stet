@@ -5,7 +5,7 @@ import server/private_rows { Private }
 import server/store
 import ./access { Viewer }
 import ./backorders
-import ./catalog { Catalog, Item, Replacement }
+import ./catalog { Catalog, Item, Piece, Replacement }
 import ./parts { Code, Label }
 import ./planning/decisions { Decisions }
 import ./planning/fitting { Replacements }
@@ -55,6 +55,25 @@ pub spec fn is_sold(part: Code, state: State, viewer: Viewer) -> Bool {
     viewer.row_of(state.catalogs, Text(supplier)) is some(stored) and any item in stored.items {
       item.sku == part or any piece in item.contents { piece.part == part }
     }
+  }
+}
+
+pub proof fn market_has_all_that_is_sold(inputs: Inputs, state: State, viewer: Viewer) {
+  require inputs.are_as_stored(state, viewer)
+  claim every part: Code {
+    if is_sold(part, state, viewer) { inputs.market.sells(part) }
+  }
+
+  prove every supplier: Label, item: Item {
+    if viewer.row_of(state.catalogs, Text(supplier)) is some(stored) and stored.items.has(item) {
+      inputs.market.sells(item.sku)
+        and every piece in item.contents { inputs.market.sells(piece.part) }
+    }
+  } by {
+    opened = Offer { supplier, sku: item.sku, price: item.price, contents: item.contents }
+    whole = Offer { ..opened, contents: [Piece { part: item.sku }] }
+    prove inputs.market.offers.has(opened)
+    prove opened.holds(item.sku) or (whole.holds(item.sku) and inputs.market.offers.has(whole))
   }
 }
 

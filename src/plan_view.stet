@@ -63,14 +63,21 @@ spec fn are_orders_of(orders: [Order], made: Plan) -> Bool {
 
 spec fn is_order_for(order: Order, purchases: [Purchase]) -> Bool {
   0 < order.lines.size
-    and order.lines.size == purchases.size
     and order.total.units == purchases.sum(it => it.offer.price.units * it.count)
-    and every at, line in order.lines {
-      line.sku == purchases[at].offer.sku
-        and line.count == purchases[at].count
-        and line.price == purchases[at].offer.price
-        and line.cost.units == line.price.units * line.count
+    and order.lines.all_distinct(line => line.sku)
+    and (every purchase in purchases {
+      any line in order.lines { line.sku == purchase.offer.sku }
+    })
+    and every line in order.lines {
+      is_line_for(line, purchases.filter(it => it.offer.sku == line.sku))
     }
+}
+
+spec fn is_line_for(line: OrderLine, purchases: [Purchase]) -> Bool {
+  0 < purchases.size
+    and line.price == purchases[0].offer.price
+    and line.count == purchases.sum(it => it.count)
+    and line.cost.units == purchases.sum(it => it.offer.price.units * it.count)
 }
 
 pub fn orders_of(made: Plan) -> List<Order> {
@@ -91,11 +98,12 @@ pub fn orders_of(made: Plan) -> List<Order> {
 fn order_for(supplier: Label, purchases: [Purchase]) -> Order {
   claim result.supplier == supplier and (purchases.is_empty() or is_order_for(result, purchases))
 
-  lines = purchases.map(it => OrderLine {
-    sku: it.offer.sku,
-    count: it.count,
-    price: it.offer.price,
-    cost: it.cost(),
+  // An item's whole and opened copies share a line.
+  lines = purchases.group_by(it => it.offer.sku).map((sku, own) => OrderLine {
+    sku,
+    count: own.sum(it => it.count),
+    price: own[0].offer.price,
+    cost: own.sum(it => it.cost()),
   })
 
   Order { supplier, total: purchases.sum(it => it.cost()), lines }

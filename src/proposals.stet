@@ -57,6 +57,7 @@ fn work_out(state: State, viewer: Viewer) -> Proposal {
   }
 
   inputs = plan_inputs.read_inputs(state, viewer)
+  proof plan_inputs.market_has_all_that_is_sold(inputs, state, viewer)
   found = inputs.found
   if found.needs.is_empty() {
     fail error.conflict("there are no open lists or back orders", code: "no_lists")

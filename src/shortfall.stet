@@ -1,7 +1,7 @@
 // Works out which benches go without when some copies of an item don't come.
 import json { Json }
 import ./parts { Code, Label }
-import ./planning/plan { Plan }
+import ./planning/plan { Plan, Purchase }
 import ./planning/promises { Missing }
 import ./sheet { Portion }
 
@@ -32,13 +32,21 @@ fn counts_lost(portions: [Portion], short: Int) -> List<Int> {
   counts
 }
 
-// `missing` is by supplier. A part's spares are lost before any of its portions.
+// `missing` is by supplier. An item's opened copies are lost before its whole ones, and a part's
+// spares before any of its portions.
 pub fn losses_of(made: Plan, missing: Map<Label, Missing>) -> List<Loss> {
+  var opened = Map<(Label, Code), Size>()
+  for Purchase { offer, count } in made.purchases {
+    if not offer.is_whole() { opened[(offer.supplier, offer.sku)] = count }
+  }
+
   var losses = List<Loss>()
   for at, bought in sheet.packages_of(made) {
     (supplier, sku) = (bought.supplier, bought.sku)
-    copies = missing.get(supplier)?.get(sku) else continue
-    for place, piece in made.purchases[at].offer.contents {
+    offer = made.purchases[at].offer
+    var copies: Int = missing.get(supplier)?.get(sku) else continue
+    if offer.is_whole() { copies -= opened.get((supplier, sku)) else 0 }
+    for place, piece in offer.contents {
       division = bought.parts[place]
       for rank, count in counts_lost(division.portions, piece.quantity * copies - division.spare) {
         Portion { job, bench, listed, .. } = division.portions[rank]

@@ -19,6 +19,7 @@ pub fn passes(made: Plan, needs: [Need], shelf: Map<Code, Size>, market: Market)
     and buys_fewest(made.lines, shelf)
     and waste.copies_pay(made, counts, market)
     and waste.spares_are_used(made, counts)
+    and waste.whole_copies_are_used(made, counts)
     and is_worth_it(made, shelf, market)
     and made.total() <= (made.loose_total else made.total())
 }
@@ -31,6 +32,7 @@ pub spec fn keeps_rules(made: Plan, needs: [Need], shelf: Map<Code, Size>, marke
     and shelf_covers_all_it_can(made.lines, shelf)
     and waste.every_copy_pays(made, market)
     and waste.spares_come_first(made)
+    and waste.no_whole_copy_is_spare(made)
     and loose_is_no_cheaper(made, shelf, market)
     and (if made.loose_total is some(shown) { cost(made) <= shown.units })
 }

@@ -130,3 +130,8 @@ test "a piece isn't bought loose while a kit has one to spare" {
   expect passes_with([("K", 1), ("A", 1), ("A", 1)], prices, [1, 1], [0, 0, 1])
   expect not passes_with([("K", 1), ("A", 1)], prices, [1, 1], [0, 1])
 }
+
+test "a whole copy is never spare, even if it's free" {
+  copies: Size = each(1, 2)
+  expect passes_with([("A", 1)], [("A", 0)], [copies], [0]) == (copies == 1)
+}

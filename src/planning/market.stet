@@ -1,11 +1,15 @@
 // Everything that the shop's suppliers sell, and the cheapest way to get one piece of each part.
-import ../catalog { Contents, Item }
+import ../catalog { Contents, Item, Piece }
 import ../parts { Code, Label, max_price, Price }
 
+// One way to buy an item. If its contents don't include its sku, it has two: opened, for those
+// contents, and whole, as one piece with that number.
 pub data Offer { supplier: Label, sku: Code, price: Price, contents: Contents }
 
 // Anything else is a kit, even if it's just a pack of one part.
 pub fn Offer.is_loose(self) -> Bool { @contents.size == 1 and @contents[0].quantity == 1 }
+
+pub fn Offer.is_whole(self) -> Bool { @is_loose() and @contents[0].part == @sku }
 
 // The pieces of each part in this many copies.
 pub fn Offer.pieces(self, copies: Size) -> Map<Code, Size> {
@@ -22,7 +26,10 @@ pub spec fn Offer.holds(self, part: Code) -> Bool {
 
 pub spec fn Offer.is_among(self, items: [Item]) -> Bool {
   any item in items {
-    @sku == item.sku and @price == item.price and @contents == item.contents
+    @sku == item.sku
+      and @price == item.price
+      and (@contents == item.contents
+        or (@sells_loose(item.sku) and every piece in item.contents { piece.part != item.sku }))
   }
 }
 
@@ -96,7 +103,12 @@ pub fn Market.add_items(edit self, supplier: Label, items: [Item]) {
       == ((old @offers).has(offer) or (offer.supplier == supplier and offer.is_among(items)))
   }
 
-  for Item { sku, price, contents } in items { @add(Offer { supplier, sku, price, contents }) }
+  for Item { sku, price, contents } in items {
+    @add(Offer { supplier, sku, price, contents })
+    if contents.all(piece => piece.part != sku) {
+      @add(Offer { supplier, sku, price, contents: [Piece { part: sku }] })
+    }
+  }
 }
 
 fn undercuts(offer: Offer, offers: [Offer], best: Size?) -> Bool {

@@ -14,6 +14,7 @@ pub data Pick { source: Source, part: Code, count: Size }
 
 pub data Line { need: Need, picks: List<Pick> = [], unavailable: Size = 0 }
 
+// An item's whole copies are a purchase apart from its opened ones, so no copy can be both.
 pub data Purchase { offer: Offer, count: Size }
 
 pub data Plan {

@@ -27,6 +27,16 @@ pub spec fn spares_come_first(made: Plan) -> Bool {
   }
 }
 
+// Each whole copy goes to a line. So an item's spares are all in its opened copies, which are the
+// first to go missing.
+pub spec fn no_whole_copy_is_spare(made: Plan) -> Bool {
+  every at, purchase in made.purchases {
+    if purchase.offer.sells_loose(purchase.offer.sku) {
+      promised(made.lines, :purchase(at), purchase.offer.sku) == purchase.count
+    }
+  }
+}
+
 spec fn top_price(lines: [Line], source: Source, part: Code, market: Market) -> Int {
   last = lines.last() else return 0
   earlier = top_price(lines[..lines.size - 1], source, part, market)
@@ -124,4 +134,17 @@ fn spare_parts(made: Plan, counts: Promises) -> Set<Code> {
   }
 
   spare
+}
+
+pub fn whole_copies_are_used(made: Plan, counts: Promises) -> Bool {
+  proved require promises.is_tally(counts, made.lines)
+  claim if result { no_whole_copy_is_spare(made) }
+
+  for at, Purchase { offer, count } in made.purchases {
+    if offer.is_whole() and (counts.get((:purchase(at), offer.sku)) else 0) != count {
+      return false
+    }
+  }
+
+  true
 }
