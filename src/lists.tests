@@ -93,3 +93,29 @@ test "a refusal that names a job has a code, like any other" with scenarios {
     expect ann.post("/lists", header + more, :text).status() == 200
   })
 }
+
+// Job 101 lists A to D, with these descriptions of B and C.
+fn described(second: Str, third: Str, ending: Str) -> Text {
+  rows: List<Text> = [
+    "job,bench,model,year,part,quantity,description",
+    "101,Left,4L60E,1999,A,1,seal",
+    "101,Left,4L60E,1999,B,1,{second}",
+    "101,Left,4L60E,1999,C,1,{third}",
+    "101,Left,4L60E,1999,D,1,band",
+  ]
+
+  rows.join(ending) + ending
+}
+
+test "ditto marks are refused, and a spreadsheet's quotes are read" with scenarios {
+  with_server(() => {
+    (ann, ending) = (open_shop("ann"), each("\n", "\r\n"))
+    refusal = ann.post("/lists", described(`"`, `"`, ending), :text)
+    expect refusal.status() == 400 and refusal.text_at("message").contains("line 3")
+    expect ann.get("/lists/101").status() == 404
+
+    saved = described(`"1/2"" seal, front"`, `""""`, ending)
+    expect ann.post("/lists", saved, :text).status() == 200
+    expect ann.get("/lists/101").int_at("lines.size") == 4
+  })
+}
