@@ -1,3 +1,4 @@
+import random
 import server/scenarios
 import ./helpers { hire, open_shop, with_server }
 
@@ -118,4 +119,43 @@ test "ditto marks are refused, and a spreadsheet's quotes are read" with scenari
     expect ann.post("/lists", saved, :text).status() == 200
     expect ann.get("/lists/101").int_at("lines.size") == 4
   })
+}
+
+const one_line_cells: List<Text> = ["seal", `"a, b; c"`, `"1/2"" seal"`, `""""`]
+
+// Each of these runs past the end of its line, whether or not some later quote closes it.
+const broken_cells: List<Text> = [
+  `"`,
+  `"worn`,
+  `"""`,
+  "\"a\nb\"",
+  "\"a\r\nb\"",
+  "\"a\rb\"",
+  "\"\n\"",
+  "\"a\r\"",
+]
+
+test "a file gives a row for each line, or names the first that breaks a cell" (seed: u64) {
+  var rng = random.new(seed), first_broken: Int? = none
+  (separator, ending) = ([",", ";", "\t"][rng.below(3)], ["\n", "\r\n"][rng.below(2)])
+  (column, row_count) = (rng.below(7), 1 + rng.below(5))
+  var file = Text(["", "\u{feff}"][rng.below(2)])
+  for row in 0..=row_count {
+    plain = if row == 0 { Text(header.trim()) } else { "7,Left,48RE,2004,P{row},1" }
+    var cells = plain.split(',').map(cell => Text(cell))
+    is_broken = rng.below(4) == 0
+    if is_broken { first_broken = first_broken else (file.count("\n") + 1) }
+    choices = if is_broken { broken_cells } else { one_line_cells }
+    cells.insert(column, choices[rng.below(choices.size)])
+    file.add(cells.join(separator) + ending.repeat(1 + rng.below(2)))
+  }
+
+  rows = read_rows(file) catch e {
+    expect e.status == 400
+    expect first_broken is some(line) and e.public_message().ends_with("line {line}")
+    return
+  }
+
+  expect first_broken is none
+  expect rows.map(row => Text(row.part)) == List.filled_by(row_count, at => "P{at + 1}")
 }
