@@ -137,6 +137,10 @@ has an `error` code and a `message`. A write that repeats an `Idempotency-Key` h
 In an order's CSV, a sku that a spreadsheet would take for a formula or change as a number, such as 007
 or 12-345, starts with an apostrophe.
 
+No cell of an uploaded file may have a line break in it, even in a column that's ignored. Such a file
+gets 400, with the line where the cell begins, and none of it is saved. A lone `"` begins one, so a
+ditto mark has to be written `""""`, as a spreadsheet saves it.
+
 The search for kits has a budget. A plan's `is_cheapest` is true if it ruled out every other order.
 Otherwise the plan is the best that it found, which is still no dearer than buying loose. An
 ordinary week takes under a second, and the worst that we've tried about 18 seconds.

@@ -161,8 +161,23 @@ data Row is csv.Csv {
   quantity: Quantity,
 }
 
+// CSV lets a quoted cell go on for several lines, so two ditto marks would swallow a row. This
+// doesn't use the CSV reader, since a lone quote can also upset the guess at the separator.
+fn check_rows_are_lines(text: Str) {
+  var line = 1, is_in_quotes = false
+  for byte in text.bytes {
+    if is_in_quotes and byte is '\n' | '\r' {
+      fail error.bad_request("a cell has a line break or a lone quote in it, on line {line}")
+    }
+
+    if byte == '"' { is_in_quotes = not is_in_quotes }
+    if byte == '\n' { line += 1 }
+  }
+}
+
 fn read_rows(bytes: [u8]) -> List<Row> {
   text = bytes.utf8() else fail error.bad_request("the file isn't UTF-8")
+  check_rows_are_lines(text)
   csv.decode_with<Row>(
     text,
     csv.Options { separator: csv.guess_separator(text) },
