@@ -25,7 +25,8 @@
 9. Accepting a batch takes just its shelf pieces off the stock, and a delivery adds just its spares
    that came, once. It never puts a piece that didn't come on the shelf.
 10. Nobody outside my shop sees or changes its data, and only its owner sees prices.
-11. What one shop can store is limited, and all of it goes when its owner deletes their account.
+11. What one shop can store is limited, and all of it goes when its owner deletes their account. Its
+    batches meet its quota before they take more memory than README.md says.
 12. Across all its batches, one unit's replacements fit it in some one year.
 13. Each piece that I listed in an accepted batch is always just one of these: promised to my bench and
     not missing, on back order, or cancelled by the owner. Batches from before back orders are exempt.

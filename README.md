@@ -160,11 +160,12 @@ Those jobs and the open lists keep at most 100,000 answers between them. An appr
 that were shown with it, and a shop's approvals keep at most 100,000 between them. Answers that would
 go over either limit get `quota`.
 
-A shop's batches hold at most 5,000,000 part numbers between them, counting each number that fits a
-line, each that it gets, and each in an ordered item. That's about 30 years of 30 jobs a week, and
-800 MB of memory. The setting `BATCH_ENTRIES` changes it. A back order counts again in each batch that
-plans it. This also limits the jobs that are kept and the items that are recorded as missing, since
-there's at most one of those for each job or item in a batch.
+A shop's batches take at most 800 MB of memory, with the jobs that they keep and all that their
+deliveries could record as missing. That's over 20 years of 30 jobs of 30 parts a week. The quota is
+5,000,000 entries, which the setting `BATCH_ENTRIES` changes. A batch counts for one entry for each 144
+bytes of its memory, and twice that past its first MiB. It counts for at least one for each number that
+fits a line, each that it gets, and each in an ordered item. A back order counts again in each batch that
+plans it. A batch that would go over gets `quota`, but a shop that's over can still record its deliveries.
 
 ## What's proved, checked and tested
 
@@ -250,6 +251,7 @@ passes keeps these rules, but only tested that the planner's plans pass.
   retries.
 - That a large shop can be deleted, a large sheet prints, and a shop stays within its limits.
   slow/closing.py deletes a shop with a million jobs, and isn't run with the other tests.
+- That a shop's batches stay within 800 MB. Eleven shapes of batch are measured, at a twentieth of the quota.
 - Which fits the owner is asked about, the doubts that are shown, and that `year_conflicts` has just
   the jobs that it should, against a model that follows a shop through random changes.
 - That a job's batches rule out just the years that don't suit them, and that a given year is looked up

@@ -11,7 +11,8 @@ import time
 sys.path.insert(0, str(pathlib.Path(__file__).resolve().parent.parent / "test"))
 from client import Shop, server
 
-with server():
+# The usual quota has room for about a third of these jobs.
+with server(BATCH_ENTRIES="15000000"):
     shop = Shop("oldest")
     rebuilder = Shop("rebuilder", invitation=shop.call("POST", "/invitations")["code"])
     # No delivery is recorded, so every job is still waiting.

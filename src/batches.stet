@@ -6,6 +6,7 @@ import server/http { Created, Reply, Request, Response, SignedIn }
 import server/verbs { Verbs }
 import ./access { Viewer }
 import ./backorders
+import ./batch_size
 import ./paging
 import ./parts { Code, Label }
 import ./plan_view { PlanView }
@@ -153,10 +154,10 @@ fn check_has_room(state: State, viewer: Viewer, made: Plan) {
     fail error.conflict("a shop has at most {max_batches} batches", code: "quota")
   }
 
-  entries = state.batches.sum_by(it => it.entries, viewer.shop()) + made.entry_count()
+  entries = state.batches.sum_by(it => it.entries, viewer.shop()) + batch_size.entries_in(made)
   most = settings.Given<Quota>.get().entries
   if entries > most {
-    fail error.conflict("a shop's batches hold at most {most} part numbers", code: "quota")
+    fail error.conflict("a shop's batches hold at most {most} entries", code: "quota")
   }
 }
 

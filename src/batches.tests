@@ -1,9 +1,9 @@
 import tasks
-import server/scenarios { TestClient }
+import server/scenarios { kill, start, TestClient }
 import ./main
 import ./helpers {
-  accept_proposal, backorders_of, busy_shop, cancel_backorder, hire, open_shop, reviewed_proposal,
-  week, with_server,
+  accept_latest, accept_proposal, backorders_of, busy_shop, cancel_backorder, deliver_short, hire,
+  is_refused, open_shop, reviewed_proposal, week, with_server,
 }
 
 const one_seal = `{"bench":"Left","model":"48RE","lines":[{"part":"SEAL"}]}`
@@ -123,9 +123,10 @@ fn Bulk.set_up(self, owner: TestClient) -> List<Text> {
   }
 }
 
-// How often a batch stores a part number, other than as a line's listed one or an item's own.
+// How often a batch stores a part number, other than as a line's listed one or an item's own. Fifty
+// lines count for their 16 KB of memory instead, since that's more.
 table entries_in(bulk: Bulk) -> Int {
-  :lines        => 50
+  :lines        => 112
   :numbers      => 51
   :shelf_picks  => 101
   :kit_contents => 52
@@ -150,5 +151,18 @@ test "a shop's batches stop at their quota, whatever makes them large" with scen
     expect ann.get("/lists").int_at("lists.size") == 1
     cy = busy_shop("cy")
     expect accept_proposal(cy, reviewed_proposal(cy)).status() == 201
+  })
+}
+
+test "a shop that's over its quota still opens, and records its deliveries" with scenarios {
+  with_server(() => {
+    ann = busy_shop("ann")
+    batch = accept_proposal(ann, reviewed_proposal(ann))
+    kill()
+    start(["BATCH_ENTRIES=1"])
+    expect deliver_short(ann, batch, [("SOL-2", 1)]).status() == 204
+    expect deliver_short(ann, batch, [], "kitco").status() == 204
+    expect backorders_of(ann) == ["101 SOL-1 1", "102 SOL-1 1"]
+    expect is_refused(accept_latest(ann), "quota")
   })
 }

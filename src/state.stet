@@ -3,6 +3,7 @@ import server/private_rows { Private }
 import server/saved_state { Tx }
 import server/store
 import ./batch_rules
+import ./batch_size
 import ./catalog { Catalog, Piece }
 import ./parts { Code, Label }
 import ./planning/decisions { Decisions }
@@ -116,7 +117,7 @@ pub data Held { entries: store.Index<Text> }
 
 pub Held is store.Indexes<(Text, Text), Private<Batch>> {
   fn add_keys(edit self, _key: (Text, Text), row: Private<Batch>) {
-    count = row.read_for_index(@entries).plan.entry_count()
+    count = batch_size.entries_in(row.read_for_index(@entries).plan)
     @entries.add_amount(row.owner, count)
   }
 }

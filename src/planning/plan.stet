@@ -34,8 +34,8 @@ pub fn Plan.total(self) -> Money {
   @purchases.sum(purchase => purchase.cost())
 }
 
-// What the plan counts for in its shop's quota, once it's accepted.
-pub fn Plan.entry_count(self) -> Int {
+// Each that fits a line, each that it gets, and each in an ordered item.
+pub fn Plan.part_number_count(self) -> Int {
   @lines.sum(line => line.need.fits.size + line.picks.size)
     + @purchases.sum(purchase => purchase.offer.contents.size)
 }
