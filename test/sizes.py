@@ -84,8 +84,25 @@ def wordiest_week():
     shop.finish_week()
 
 
+def week_with_one_good_kit(supplier):
+    """There's no time to try all of the other kits, and this supplier's is far better than any."""
+    shop, parts = Shop(f"kit-from-{supplier}"), [f"P{n}" for n in range(150)]
+    shop.call("PUT", "/suppliers/loose", {
+        "items": [{"sku": part + ending, "price": 10} for ending in ["", "B"] for part in parts],
+        "replacements": [{"old_part": part, "new_part": f"{part}B", "first_year": 1997} for part in parts],
+    })
+    kits = [kit(f"K{k}", 900, [(parts[(k + i) % 150] + "B" * (i % 2), 1) for i in range(100)]) for k in range(150)]
+    shop.call("PUT", "/suppliers/mid", {"items": kits})
+    shop.call("PUT", f"/suppliers/{supplier}", {"items": [kit("ALL", 450, [(part, 1) for part in parts])]})
+    shop.upload([(job, "4L60E", 1999 if job % 2 else 1995, part, 1) for job in range(200) for part in parts])
+    ordered = [line for order in shop.finish_week()["orders"] for line in order["lines"]]
+    assert ordered == [{"sku": "ALL", "count": 200, "price": 450, "cost": 90_000}]
+
+
 with server():
     ordinary_week()
     widest_week()
     tangled_week()
     wordiest_week()
+    week_with_one_good_kit("acme")
+    week_with_one_good_kit("zenith")
