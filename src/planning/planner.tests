@@ -193,10 +193,10 @@ fn some_letters(edit rng: random.Rng, most: Size) -> Text {
   List.filled_by(1 + rng.below(most), _ => "{Char(u8('A' + rng.below(12)))}").join("")
 }
 
-// The audit fails a proposal with 500, so it mustn't ask for more than a hurried planner gives. Few
-// prices make many ties, and few offers leave parts that are only in kits, or not sold at all.
-test "larger shops pass the audit too, at any budget" (seed: u32) {
-  var rng = random.new(seed)
+data LargerShop { needs: List<Need>, shelf: Map<Code, Size>, prices: List<(Text, Price)> }
+
+// Few prices make many ties, and few offers leave parts that are only in kits, or not sold at all.
+fn larger_shop(edit rng: random.Rng) -> LargerShop {
   wanted = List.filled_by(1 + rng.below(14), _ => {
     fits = counts(some_letters(edit rng, 3)).keys().map(part => Text(part)).join("")
     (fits, Quantity(1 + rng.below(5)))
@@ -207,10 +207,44 @@ test "larger shops pass the audit too, at any budget" (seed: u32) {
     (contents, Price.units(rng.below(3 + 2 * contents.size)))
   })
 
-  (needs, shelf, offers) = (needs_of(wanted), counts(some_letters(edit rng, 16)), market_of(prices))
-  plans = [-4, 300, 3_000, 30_000].map(effort => draft(needs, shelf, offers, effort))
+  LargerShop { needs: needs_of(wanted), shelf: counts(some_letters(edit rng, 16)), prices }
+}
+
+const short_efforts = [-4, 300, 3_000, 30_000]
+
+// The audit fails a proposal with 500, so it mustn't ask for more than a hurried planner gives.
+test "larger shops pass the audit too, at any budget" (seed: u32) {
+  var rng = random.new(seed)
+  LargerShop { needs, shelf, prices } = larger_shop(edit rng)
+  offers = market_of(prices)
+  plans = short_efforts.map(effort => draft(needs, shelf, offers, effort))
   for made in plans {
     expect audit.passes(made, needs, shelf, offers)
     if made.is_cheapest { expect plans.all(other => made.total() <= other.total()) }
   }
+}
+
+// A shop's offers come in the order of their suppliers' names, and then of each catalog.
+test "an order costs the same however the offers are arranged, at any budget" (seed: u32) {
+  var rng = random.new(seed)
+  LargerShop { needs, shelf, prices } = larger_shop(edit rng)
+  var shuffled = copy prices
+  rng.shuffle(edit shuffled)
+  for effort in short_efforts {
+    made = draft(needs, shelf, market_of(prices), effort)
+    other = draft(needs, shelf, market_of(shuffled), effort)
+    expect made.total() == other.total() and made.is_cheapest == other.is_cheapest
+  }
+}
+
+test "a search with time for few kits tries the best, whatever makes the others look good" {
+  // They're cheaper, or larger, or are mostly for what's on the shelf.
+  (filler, price) = each(("", Price(1)), ("ZYXWVUTSRQ", Price(9)), ("EFGHIJ", Price(9)))
+  var prices = List.filled_by(25, at => ("A".repeat(2 + at) + filler, price))
+  prices.insert(each(0, 25), ("ABCD", 12))
+  prices.append("ABCDEFGHIJ".char_list().map(part => ("{part}", Price(10))))
+
+  needs = needs_of("ABCDEFGHIJ".char_list().map(part => ("{part}", Quantity(2))))
+  made = make_plan(needs, counts("EFGHIJ".repeat(2)), market_of(prices), effort: 200)
+  expect made.order() == "2 ABCD" and not made.is_cheapest
 }
