@@ -55,6 +55,7 @@
 - An item that holds one piece of another number is sold under its own sku too, as a kit is.
 - A proposal that was saved before kits were sold whole can still be accepted as it stands. A kit that
   it calls unavailable goes on back order, and the next proposal orders it.
+- Of two items with the same price and contents, the one from the first supplier by name is ordered.
 - An order costs its prices alone. Shipping, minimum orders, core charges and limits on a supplier's
   own stock aren't counted.
 - Pieces that are unavailable in an accepted batch, or that a portion loses, go on back order. A job has

@@ -142,7 +142,8 @@ gets 400, with the line where the cell begins, and none of it is saved. A lone `
 ditto mark has to be written `""""`, as a spreadsheet saves it.
 
 The search for kits has a budget. A plan's `is_cheapest` is true if it ruled out every other order.
-Otherwise the plan is the best that it found, which is still no dearer than buying loose. An
+Otherwise the plan is the best that it found, which is still no dearer than buying loose. If it can't
+try every kit, it leaves out those that could save least, going by their prices and contents alone. An
 ordinary week takes under a second, and the worst that we've tried about 18 seconds.
 
 A shop may have 200 open lists of 150 different parts, 100 suppliers with 200,000 parts and
@@ -247,6 +248,7 @@ passes keeps these rules, but only tested that the planner's plans pass.
 **Only tested**
 - That `is_cheapest` and `loose_total` are right, and that as few pieces as possible are unavailable,
   against a model that tries everything in small shops.
+- That the kits which the search tries don't depend on suppliers' names or the order of a catalog.
 - That a valid week is accepted, and the stock stays right from week to week, with races, crashes and
   retries.
 - That a large shop can be deleted, a large sheet prints, and a shop stays within its limits.

@@ -42,8 +42,11 @@ fn Pool.price_rest(self, edit work: Int) -> Int {
   cost
 }
 
+// How many pieces of one part could be used, and the highest price that one could save.
+data Outlet { count: Size = 0, price: Int = 0 }
+
 // A kit's pieces of one part, which is at position `slot` in its pool.
-data Lot { pool: Size, slot: Size, quantity: Size }
+data Lot { pool: Size, slot: Size, quantity: Size, outlet: Outlet }
 
 // More than `most` copies would cover nothing new.
 type Entry { price: Int, lots: List<Lot>, pools: List<Size>, most: Size }
@@ -73,9 +76,14 @@ pub fn Basket.new(demands: [Demand], kits: [Kit], shelf: [Size]) -> Basket {
   }
 
   var by_pool = List.filled(families.size, List<Demand>())
+  var outlets = List.filled(shelf.size, Outlet {})
   for demand in demands {
     slots = demand.parts.map(part => place[part].1)
     by_pool[place[demand.parts[0]].0].push(Demand { ..demand, parts: slots })
+    for part in demand.parts {
+      outlets[part].count += demand.count
+      outlets[part].price = max(outlets[part].price, demand.price)
+    }
   }
 
   pools =
@@ -86,6 +94,7 @@ pub fn Basket.new(demands: [Demand], kits: [Kit], shelf: [Size]) -> Basket {
       pool: place[part].0,
       slot: place[part].1,
       quantity,
+      outlet: outlets[part],
     })
 
     most = lots.map(lot => totals[lot.pool].ceil_div(lot.quantity)).max() else 0
@@ -100,6 +109,28 @@ pub fn Basket.pool_count(self) -> Size { @pools.size }
 
 // Two kits affect each other's worth only if they share a pool.
 pub fn Basket.pools_of(self, kit: Size) -> [Size] { @kits[kit].pools }
+
+// Returns the most that adding copies of this kit could save. It's quick, since it supposes that
+// the pieces don't compete for the same demands, and so has nothing to share out.
+pub fn Basket.most_saving(self, kit: Size) -> Int {
+  Entry { price, lots, most, .. } = @kits[kit]
+  by_pool = lots.group_by(lot => lot.pool)
+  best = most.partition_point(
+    count => @most_worth(by_pool, count + 1) - @most_worth(by_pool, count) > price
+  )
+
+  @most_worth(by_pool, best) - best * price
+}
+
+fn Basket.most_worth(self, by_pool: Map<Size, List<Lot>>, copies: Int) -> Int {
+  var worth = 0
+  for pool, lots in by_pool {
+    used = lots.sum(lot => min(copies * lot.quantity, lot.outlet.count) * lot.outlet.price)
+    worth += min(used, @pools[pool].cost)
+  }
+
+  worth
+}
 
 fn Basket.hold(edit self, kit: Size, extra: Int) {
   for lot in @kits[kit].lots { @pools[lot.pool].held[lot.slot] += extra * lot.quantity }

@@ -10,8 +10,10 @@ const max_explored_kits = 200
 // Fills an empty basket, with about `effort` units of its work. Returns true if no basket is
 // cheaper, and false if the search was cut short.
 pub fn fill(edit cart: Basket, effort: Int) -> Bool {
+  // There may not be time to try every kit, so those that could save most come first.
+  hopes = List.filled_by(cart.counts.size, kit => cart.most_saving(kit))
   var promising = List<Move>(), is_complete = true
-  for kit in 0..cart.counts.size {
+  for kit in hopes.sorted_indexes((one, other) => one > other) {
     alone = cart.best_move(kit, effort / 4) else {
       is_complete = false
       break

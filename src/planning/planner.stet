@@ -5,6 +5,7 @@ import ./lots { Lots }
 import ./market { Market }
 import ./plan { Line, Need, Pick, Plan, Purchase }
 import ./purchasing
+import ./ranking { Ranking }
 import ./trimming
 import ./wants { share_out, Want }
 
@@ -24,14 +25,18 @@ pub fn make_plan(
   made
 }
 
-fn draft(needs: [Need], shelf: Map<Code, Size>, market: Market, effort: Int) -> Plan {
+fn draft(needs: [Need], shelf: Map<Code, Size>, all: Market, effort: Int) -> Plan {
+  Ranking { market, as_listed } = ranking.rank(all, Set.of(needs.flat_map(need => need.fits)))
   order =
     List.filled_by(needs.size, at => Size(at)).sorted_by(at => claim_on_shelf(needs[at], market))
   wanted = order.map(at => Want { fits: needs[at].fits, count: needs[at].quantity })
   choice = purchasing.choose(wanted, shelf, market, effort)
 
+  // The order of dealing affects what's trimmed, so it follows the catalogs only when trimming has
+  // nothing to save.
   var pieces = Map<Code, Size>(), ordered = Lots()
-  for at, copies in choice.bought {
+  for at in if choice.is_cheapest { as_listed } else { as_listed.sorted() } {
+    copies = choice.bought[at]
     if copies == 0 { continue }
     purchasing.add_pieces(edit pieces, market.offers[at], copies)
     ordered.add(at, market.offers[at].pieces(copies))
@@ -47,7 +52,8 @@ fn draft(needs: [Need], shelf: Map<Code, Size>, market: Market, effort: Int) -> 
 
   var bought = copy choice.bought
   trimming.trim(edit lines, edit bought, market)
-  (purchases, is_cheapest) = (list_purchases(edit lines, bought, market), choice.is_cheapest)
+  (purchases, is_cheapest) =
+    (list_purchases(edit lines, bought, market, as_listed), choice.is_cheapest)
   Plan { lines, purchases, loose_total: loose_total(wanted, shelf, market), is_cheapest }
 }
 
@@ -60,11 +66,18 @@ fn claim_on_shelf(need: Need, market: Market) -> (Int, Int) {
 }
 
 // Returns the offers that are bought, and has the picks name them by their positions in that list.
-fn list_purchases(edit lines: List<Line>, bought: [Size], market: Market) -> List<Purchase> {
-  var purchases = List<Purchase>(), positions = List<Size>()
-  for at, count in bought {
-    positions.push(purchases.size)
-    if count > 0 { purchases.push(Purchase { offer: market.offers[at], count }) }
+fn list_purchases(
+  edit lines: List<Line>,
+  bought: [Size],
+  market: Market,
+  as_listed: [Size],
+) -> List<Purchase> {
+  var purchases = List<Purchase>(), positions = List.filled(bought.size, Size(0))
+  for at in as_listed {
+    positions[at] = purchases.size
+    if bought[at] > 0 {
+      purchases.push(Purchase { offer: market.offers[at], count: bought[at] })
+    }
   }
 
   for edit line in lines {

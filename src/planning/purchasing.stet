@@ -12,7 +12,10 @@ pub data Choice { bought: List<Size>, is_cheapest: Bool }
 
 // Buys enough to cover all that the shelf can't and someone sells.
 pub fn choose(wanted: [Want], shelf: Map<Code, Size>, market: Market, effort: Int) -> Choice {
-  dearest_first = wanted.sorted_by(want => -market.piece_price(want.fits))
+  // After the listed one, a want's numbers come in the catalogs' order, which mustn't settle ties.
+  numbers = wanted.map(want => want.fits[..1] + want.fits[1..].sorted_by(part => Text(part)))
+  dearest_first =
+    by_price(List.filled_by(wanted.size, at => Want { ..wanted[at], fits: numbers[at] }), market)
   var bought = List.filled(market.offers.size, Size(0))
   is_cheapest = buy_kits(dearest_first, shelf, market, effort, edit bought)
 
@@ -26,6 +29,22 @@ pub fn choose(wanted: [Want], shelf: Map<Code, Size>, market: Market, effort: In
   buy_rest(rest.filter(want => market.sells_any(want.fits)), market, edit bought)
 
   Choice { bought, is_cheapest }
+}
+
+// Dearest first. Of wants that are only in kits of one price, that's the one that costs most in
+// bulk, since a search that's cut short may leave it to buy a kit for each piece.
+fn by_price(wanted: [Want], market: Market) -> List<Want> {
+  var in_bulk = Map<Code, Int>()
+  for part, packs in packs_by_part(market) {
+    in_bulk[part] = packs.map(it => market.offers[it.offer].price.units / it.quantity).min()
+      else panic("each of these parts is in some offer")
+  }
+
+  wanted.sorted_by(want => {
+    price = market.piece_price(want.fits)
+    if market.find_loose(want.fits) is not none { return (-price, -price) }
+    (-price, -(want.fits.filter_map(part => in_bulk.get(part)).min() else price))
+  })
 }
 
 // Compares kits with loose parts, over all the wants together. Returns whether it finished.
