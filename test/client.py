@@ -15,7 +15,7 @@ def server(**settings):
     )
     try:
         assert process.stdout.readline(), "the server didn't start"
-        yield
+        yield process
     finally:
         process.terminate()
         process.wait()

@@ -1,20 +1,20 @@
 #!/usr/bin/env python3
 """Proposes weeks that are within every limit, but are made to be slow to plan."""
 import random
+import signal
+import threading
+import time
 
 from client import Shop, kit, server
 
 
-def plans_or_refuses_in_time(shop):
-    before = [shop.send("GET", path) for path in ["/proposal", "/lists", "/backorders", "/stock"]]
-    status, reply = shop.send("POST", "/proposal")
-    assert shop.seconds < 35, (shop.name, status, shop.seconds)
-    if status != 201:
-        assert (status, reply["error"]) == (422, "too_large"), reply
-        assert [shop.send("GET", path) for path in ["/proposal", "/lists", "/backorders", "/stock"]] == before
+def propose_in_time(shop, status):
+    reply = shop.call("POST", "/proposal", status=status)
+    assert shop.seconds < 35, shop.seconds
+    return reply
 
 
-def crowded_shelf():
+def crowded_shop():
     """The shelf has barely enough, in numbers that many lines share, so each piece moves many others."""
     shop, rng, size = Shop("crowded"), random.Random(1), 49_000
     rows = [(n // 150, "4L60E", 1999, f"P{n}", rng.randint(500, 999)) for n in range(size)]
@@ -29,8 +29,35 @@ def crowded_shelf():
         ],
     })
     shop.stock([f"N{n}" for n in range(size)], 780)
-    plans_or_refuses_in_time(shop)
+    return shop
 
 
-with server():
-    crowded_shelf()
+def slow_down(process, seconds):
+    """Lets the server run for only a moment in each second."""
+    time.sleep(0.1)
+    for _ in range(seconds):
+        process.send_signal(signal.SIGSTOP)
+        time.sleep(1)
+        process.send_signal(signal.SIGCONT)
+        time.sleep(0.005)
+
+
+def any_slow_week_is_refused(shop, process):
+    """Slowing the whole server stands for any step of planning that some week could drag out."""
+    def stored():
+        return [shop.send("GET", path) for path in ["/proposal", "/lists", "/backorders", "/stock"]]
+
+    before = stored()
+    brake = threading.Thread(target=slow_down, args=(process, 30))
+    brake.start()
+    try:
+        assert propose_in_time(shop, 422)["error"] == "too_large"
+    finally:
+        brake.join()
+    assert stored() == before
+
+
+with server() as process:
+    crowded = crowded_shop()
+    propose_in_time(crowded, 201)
+    any_slow_week_is_refused(crowded, process)
