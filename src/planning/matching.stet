@@ -8,6 +8,7 @@ pub type Network {
   links: List<Link>,
   links_of_want: List<List<Size>>,
   links_of_supply: List<List<Size>>,
+  first_survey: Int = 1_000_000,  // An ordinary week is shared out with less work than this.
 }
   claim every link in @links { link.count == 0 }
 
@@ -83,7 +84,12 @@ pub fn Network.share(self, wanted: [Size], held: [Size], reserves: Size = 0) -> 
 fn Sharing.serve(edit self, network: Network, supply_count: Size) {
   claim @wanted == old @wanted and @held == old @held
 
-  var search = Search { came_by: List.filled(supply_count, none) }
+  var search = Search {
+    came_by: List.filled(supply_count, none),
+    distances: List.filled(supply_count, 0),
+    next_survey: network.first_survey,
+  }
+
   for want in 0..@wanted.size {
     while @unmet[want] > 0 {
       path = search.find_path(network, self, want) else break
@@ -118,9 +124,50 @@ fn Sharing.give(edit self, link: Size, count: Int) {
 // along `instead_of`, for the next step to take.
 data Step { link: Size, instead_of: Size? }
 
-// How each supply on offer was reached. After a search that fails, nothing that it reached can ever
-// be freed, so those marks stay and later searches skip them.
-type Search { came_by: List<Step?>, reached: List<Size> = [], work: Int = 0 }
+type Search {
+  // How each supply on offer was reached. After a search that fails, nothing that it reached can
+  // ever be freed, so those marks stay and later searches skip them.
+  came_by: List<Step?>,
+  reached: List<Size> = [],
+  // The supplies to look beyond, each as its distance and its position in `reached`.
+  waiting: Heap<(Int, Size)> = Heap(),
+  // The steps from each supply to a free piece, as of the last survey, and all 0 before the first.
+  // They only say where to look first, so they may be out of date.
+  distances: List<Int>,
+  next_survey: Int,  // It's due when `work` passes this.
+  work: Int = 0,
+}
+
+// Works back from the free pieces to find the distances. Without them, each search for one of the
+// last few pieces would cross most of the network.
+fn Search.survey(edit self, network: Network, sharing: Sharing) {
+  var found = Deque<Size>(), is_seen = List.filled(sharing.wanted.size, false)
+  unreached = Int.max_value()
+  @distances.fill(unreached)
+  for supply in 0..@distances.size {
+    if sharing.left[supply] == 0 { continue }
+    @distances[supply] = 0
+    found.push_back(supply)
+  }
+
+  while found.pop_front() is some(nearer) {
+    for link in network.links_of_supply[nearer] {
+      want = network.links[link].want
+      if replace(edit is_seen[want], true) { continue }
+      for other in network.links_of_want[want] {
+        Link { supply, count, .. } = sharing.links[other]
+        if count > 0 and @distances[supply] == unreached {
+          @distances[supply] = @distances[nearer] + 1
+          found.push_back(supply)
+        }
+      }
+    }
+  }
+
+  // So surveys are at most half of the work.
+  @work += network.links.size
+  @next_survey = @work + network.links.size
+}
 
 // Marks the supplies that this want accepts, up to the first that has pieces left, and returns
 // that.
@@ -132,27 +179,27 @@ fn Search.visit(edit self, network: Network, left: [Int], want: Size, instead_of
       @came_by[supply] = Step { link, instead_of }
       @reached.push(supply)
       if left[supply] > 0 { return supply }
+      @waiting.push((@distances[supply], @reached.size - 1), (a, b) => a < b)
     }
   }
 
   none
 }
 
-// Returns the fewest steps that bring `want` a piece, starting at a supply that has some left.
+// Returns the steps that bring `want` a piece, starting at a supply that has some left.
 fn Search.find_path(edit self, network: Network, sharing: Sharing, want: Size) -> List<Step>? {
+  if @work > @next_survey { @survey(network, sharing) }
   @reached.clear()
+  @waiting.clear()
   if @visit(network, sharing.left, want, none) is some(free) { return @take_path(network, free) }
 
-  var done = 0
-  while done < @reached.size {
-    for link in network.links_of_supply[@reached[done]] {
+  while @waiting.pop((a, b) => a < b) is some((_, at)) {
+    for link in network.links_of_supply[@reached[at]] {
       @work += 1
       if sharing.links[link].count == 0 { continue }
       free = @visit(network, sharing.left, network.links[link].want, link) else continue
       return @take_path(network, free)
     }
-
-    done += 1
   }
 
   none

@@ -1,3 +1,5 @@
+import random
+
 test "an earlier want moves over to make room for a later one" {
   sharing = Network([[0, 1], [0]], 2).share([2, 3], [3, 1])
   expect sharing.links.map(link => link.count) == [1, 1, 2]
@@ -18,7 +20,8 @@ data Want { count: Few, accepts: [Bool; 4] }
 type Wants = List<Want> where it.size <= 6
 
 fn network_of(wants: [Want]) -> Network {
-  Network(wants.map(want => List.filled_by(4, at => Size(at)).filter(at => want.accepts[at])), 4)
+  accepted = wants.map(want => List.filled_by(4, at => Size(at)).filter(at => want.accepts[at]))
+  Network { ..Network(accepted, 4), first_survey: each(0, 1_000_000) }
 }
 
 // The most that these wants can be given, by the max-flow min-cut theorem: each piece comes from
@@ -56,4 +59,15 @@ test "reserves give only what the other supplies can't" (wants: Wants, counts: [
   sharing = network_of(wants).share(wanted, held, reserves: 2)
   expect held.sum() - sharing.left.sum() == most_possible(wants, held)
   expect held[..2].sum() - sharing.left[..2].sum() == most_possible(wants, [held[0], held[1], 0, 0])
+}
+
+test "surveys leave each want with as much, for far less work in a crowded network" {
+  var rng = random.new(each(0..3))
+  size = 2_000
+  accepted = List.filled_by(size, _ => List.filled_by(3, _ => Size(rng.below(size))))
+  (wanted, held) =
+    (List.filled_by(size, _ => Size(500 + rng.below(500))), List.filled(size, Size(780)))
+  blind = Network { ..Network(accepted, size), first_survey: Int.max_value() }.share(wanted, held)
+  guided = Network { ..Network(accepted, size), first_survey: 0 }.share(wanted, held)
+  expect guided.unmet == blind.unmet and 3 * guided.work < blind.work
 }
