@@ -81,6 +81,8 @@
   doubts keep it, and it counts again if the new doubt goes. A rejection stands whatever the catalogs say.
 - An approval that was saved without its doubts, by an earlier build, counts as unanswered. That
   build's questions show no `doubts`.
+- The limit on planning goes by the clock, so a week that a very busy server refuses as `too_large` may
+  get its plan later.
 - A proposal can't be accepted until each of its uncertain fits is answered.
 - A job with no year has a year conflict unless some one year would, with the same answers, lead each
   of its lines to every number that it leads to now, even one that isn't ordered. Answers are still

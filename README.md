@@ -143,8 +143,10 @@ ditto mark has to be written `""""`, as a spreadsheet saves it.
 
 The search for kits has a budget. A plan's `is_cheapest` is true if it ruled out every other order.
 Otherwise the plan is the best that it found, which is still no dearer than buying loose. If it can't
-try every kit, it leaves out those that could save least, going by their prices and contents alone. An
-ordinary week takes under a second, and the worst that we've tried about 18 seconds.
+try every kit, it leaves out those that could save least, going by their prices and contents alone.
+
+An ordinary week takes about a second. Planning stops after 25 seconds, and the week then gets 422
+`too_large`, which changes nothing. So a plan or that refusal comes in about 30 seconds at most.
 
 A shop may have 200 open lists of 150 different parts, 100 suppliers with 200,000 parts and
 replacements between them, 100,000 parts in stock and 5,000 batches. One listed part may lead to 100
@@ -253,6 +255,7 @@ passes keeps these rules, but only tested that the planner's plans pass.
   retries.
 - That a large shop can be deleted, a large sheet prints, and a shop stays within its limits.
   slow/closing.py deletes a shop with a million jobs, and isn't run with the other tests.
+- That a week which is too slow to plan is refused in time.
 - That a shop's batches stay within 800 MB. Eleven shapes of batch are measured, at a twentieth of the quota.
 - Which fits the owner is asked about, the doubts that are shown, and that `year_conflicts` has just
   the jobs that it should, against a model that follows a shop through random changes.

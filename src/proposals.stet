@@ -2,6 +2,7 @@
 // time.
 import error
 import json { Json }
+import tasks
 import server/http { Created, Reply, Request, Response, SignedIn }
 import server/verbs { Verbs }
 import ./access { Viewer }
@@ -23,6 +24,9 @@ import ./teardown { Teardown }
 // catalogs have dropped.
 const max_answers = 100_000
 const max_approved_doubts = 100_000  // As many as one proposal can show.
+
+// This leaves the rest of 30 seconds to save and send the largest plan.
+const max_planning_time = 25s
 
 pub fn add_routes(edit router: http.Router<Text>) {
   // With the most doubts, a proposal's JSON can be 165 MB.
@@ -73,9 +77,23 @@ fn work_out(state: State, viewer: Viewer) -> Proposal {
   }
 }
 
+// The limits on a week's size don't bound every step's time, so this covers them all together.
+fn work_out_in_time(caller: SignedIn<Text>, request: Request) -> Proposal {
+  tasks.limit_waits(max_planning_time, () => {
+    database.read(request, state => work_out(state, access.owner(state, caller))) catch e {
+      if tasks.cancel_reason() is not some(:timed_out) { fail e }
+      fail error.new(
+        422,
+        "the week takes over {max_planning_time} to plan, so withdraw some lists or cancel back orders",
+        code: "too_large",
+      )
+    }
+  })
+}
+
 // Planning can take seconds, so it's done before the change, which only checks that it still holds.
 fn propose(caller: SignedIn<Text>, request: Request) -> Response {
-  proposal = database.read(request, state => work_out(state, access.owner(state, caller)))
+  proposal = work_out_in_time(caller, request)
   database.write(request, caller, (state, tx) => {
     viewer = access.writing_owner(state, tx)
     if not state.is_current(viewer.shop(), proposal) {
