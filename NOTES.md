@@ -1,11 +1,7 @@
 # Notes
 
 ## Open questions
-- What should happen when a unit's real year turns out to be one that its accepted batches rule out?
-  Say it was sent a pump for up to 1996, and is a 1999. Taking that year would break rules 3 and 12, so
-  it's refused. It's refused too if that pump didn't come, or was approved but not ordered, since a
-  job's years never widen. The owner can cancel the back orders, and list the parts under a new number
-  with the right year. Is that enough?
+None.
 
 ## Rules that must always hold
 1. Every part that I listed comes from the shelf, is ordered, or is listed as unavailable. It's
@@ -95,6 +91,9 @@
 - The owner can give an accepted job its year once, and only while it has a back order. One that's only
   waiting for a delivery gets 404. After that comes 409 `has_year`, even for the same year, and then 409
   `year_conflict` for a year that its batches haven't left it. The year holds for later back orders too.
+- A year that a job's batches ruled out is refused even if it's the real one, and even if the part that
+  ruled it out wasn't ordered or didn't come. The owner has said that it's enough to cancel the back
+  orders, and list the parts under a new number.
 - A shop may have 60,000 back orders, which the owner has said is enough.
 - A batch can't be undone, and no list can be uploaded for its jobs. Parts that turn up later go on
   a list with a new number, such as 1042-B.
