@@ -120,7 +120,8 @@ fn covers(lines: [Line], needs: [Need], market: Market) -> Bool {
 fn are_on_offer(purchases: [Purchase], market: Market) -> Bool {
   claim result == every_purchase_is_on_offer(purchases, market)
 
-  offered = Set.of(market.offers)
+  skus = Set.of(purchases.map(purchase => purchase.offer.sku))
+  offered = Set.of(market.offers.filter(offer => skus.has(offer.sku)))
   purchases.all(
     purchase => purchase.count > 0
       and offered.has(purchase.offer)

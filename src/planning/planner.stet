@@ -28,7 +28,7 @@ pub fn make_plan(
 fn draft(needs: [Need], shelf: Map<Code, Size>, all: Market, effort: Int) -> Plan {
   Ranking { market, as_listed } = ranking.rank(all, Set.of(needs.flat_map(need => need.fits)))
   order =
-    List.filled_by(needs.size, at => Size(at)).sorted_by(at => claim_on_shelf(needs[at], market))
+    needs.map(need => claim_on_shelf(need, market)).sorted_indexes((one, other) => one < other)
   wanted = order.map(at => Want { fits: needs[at].fits, count: needs[at].quantity })
   choice = purchasing.choose(wanted, shelf, market, effort)
 

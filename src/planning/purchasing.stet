@@ -37,14 +37,16 @@ fn by_price(wanted: [Want], market: Market) -> List<Want> {
   var in_bulk = Map<Code, Int>()
   for part, packs in packs_by_part(market) {
     in_bulk[part] = packs.map(it => market.offers[it.offer].price.units / it.quantity).min()
-      else panic("each of these parts is in some offer")
+      else panic("each of these parts is in some kit")
   }
 
-  wanted.sorted_by(want => {
+  keys = wanted.map(want => {
     price = market.piece_price(want.fits)
     if market.find_loose(want.fits) is not none { return (-price, -price) }
     (-price, -(want.fits.filter_map(part => in_bulk.get(part)).min() else price))
   })
+
+  keys.sorted_indexes((one, other) => one < other).map(at => wanted[at])
 }
 
 // Compares kits with loose parts, over all the wants together. Returns whether it finished.
@@ -119,6 +121,7 @@ data Pack { offer: Size, quantity: Size }
 fn packs_by_part(market: Market) -> Map<Code, List<Pack>> {
   var packs = Map<Code, List<Pack>>()
   for at, offer in market.offers {
+    if offer.is_loose() { continue }
     for piece in offer.contents {
       packs.get_or_insert(piece.part, []).push(Pack { offer: at, quantity: piece.quantity })
     }
