@@ -52,6 +52,8 @@ None.
 - A proposal that was saved before kits were sold whole can still be accepted as it stands. A kit that
   it calls unavailable goes on back order, and the next proposal orders it.
 - Of two items with the same price and contents, the one from the first supplier by name is ordered.
+- The order of a part's replacements, by supplier and then by catalog, can settle which of them a line
+  gets. After a search that's cut short, that can change which copies turn out to be spare and are dropped.
 - An order costs its prices alone. Shipping, minimum orders, core charges and limits on a supplier's
   own stock aren't counted.
 - Pieces that are unavailable in an accepted batch, or that a portion loses, go on back order. A job has

@@ -34,8 +34,9 @@ fn draft(needs: [Need], shelf: Map<Code, Size>, all: Market, effort: Int) -> Pla
 
   // The order of dealing affects what's trimmed, so it follows the catalogs only when trimming has
   // nothing to save.
+  in_turn = if choice.is_cheapest { as_listed } else { as_listed.sorted() }
   var pieces = Map<Code, Size>(), ordered = Lots()
-  for at in if choice.is_cheapest { as_listed } else { as_listed.sorted() } {
+  for at in in_turn {
     copies = choice.bought[at]
     if copies == 0 { continue }
     purchasing.add_pieces(edit pieces, market.offers[at], copies)
@@ -51,7 +52,7 @@ fn draft(needs: [Need], shelf: Map<Code, Size>, all: Market, effort: Int) -> Pla
   }
 
   var bought = copy choice.bought
-  trimming.trim(edit lines, edit bought, market)
+  trimming.trim(edit lines, edit bought, market, in_turn)
   (purchases, is_cheapest) =
     (list_purchases(edit lines, bought, market, as_listed), choice.is_cheapest)
   Plan { lines, purchases, loose_total: loose_total(wanted, shelf, market), is_cheapest }

@@ -10,10 +10,13 @@ import ./plan { Line, Pick }
 data Use { line: Size, part: Code, count: Size, price: Int }
 
 // `bought` has the copies of each of the market's offers, and the picks name those positions.
-pub fn trim(edit lines: List<Line>, edit bought: List<Size>, market: Market) {
+// `in_turn` has them all, in the order that they're dealt.
+pub fn trim(edit lines: List<Line>, edit bought: List<Size>, market: Market, in_turn: [Size]) {
+  by_offer = take_back(edit lines, market)
   var spares = Lots()
-  for at, dealt in take_back(edit lines, market) {
+  for at in in_turn {
     if bought[at] == 0 { continue }
+    dealt = by_offer[at]
     bought[at] = copies_to_keep(market.offers[at], bought[at], dealt)
     var left = market.offers[at].pieces(bought[at])
     for Use { line, part, count, .. } in served(dealt, edit left) {

@@ -12,7 +12,7 @@ fn trimmed(
     picks: [Pick { source: :purchase(0), part: need.listed, count: need.quantity }],
   })
 
-  trim(edit lines, edit bought, market_of(prices))
+  trim(edit lines, edit bought, market_of(prices), List.filled_by(prices.size, at => Size(at)))
   expect lines.all(line => line.missing() == 0)
   bought
 }
