@@ -34,7 +34,7 @@ fn draft(needs: [Need], shelf: Map<Code, Size>, all: Market, effort: Int) -> Pla
 
   // The order of dealing affects what's trimmed, so it follows the catalogs only when trimming has
   // nothing to save.
-  in_turn = if choice.is_cheapest { as_listed } else { as_listed.sorted() }
+  in_turn = if choice.is_cheapest { copy as_listed } else { as_listed.sorted() }
   var pieces = Map<Code, Size>(), ordered = Lots()
   for at in in_turn {
     copies = choice.bought[at]
