@@ -2,8 +2,8 @@
 import tasks
 import server/scenarios { Reply, TestClient }
 import ./helpers {
-  accept_latest, accept_proposal, answer, backorders_of, cancel_backorder, deliver_short,
-  is_refused, open_shop, with_server,
+  accept_latest, accept_proposal, answer, backorders_of, cancel_backorder, deliver_in_full,
+  deliver_short, is_refused, open_shop, propose, upload_lists, with_server,
 }
 
 const plug = `{"old_part":"SOL","new_part":"SOL-L","is_uncertain":true,"note":"Check the plug"}`
@@ -21,10 +21,7 @@ fn announce(owner: TestClient, supplier: Str, replacements: [Str], items: Str = 
 }
 
 fn upload(owner: TestClient, parts: Str, year: Str = "", model: Str = "4L60E", job: Str = "101") {
-  rows = parts.words().map(part => "{job},Left,{model},{year},{part},1\n")
-  expect owner.post("/lists", "job,bench,model,year,part,quantity\n" + rows.join(""), :text)
-      .status()
-    == 200
+  upload_lists(owner, parts.words().map(part => "{job},Left,{model},{year},{part},1"))
 }
 
 // Returns the owner of a shop whose job 101 lists these parts.
@@ -34,8 +31,6 @@ fn shop_with(replacements: [Str], parts: Str, year: Str = "") -> TestClient {
   upload(owner, parts, year)
   owner
 }
-
-fn propose(owner: TestClient) -> Reply { owner.post("/proposal", "") }
 
 // Approves each fit of a new proposal, and returns that proposal.
 fn approve_all(owner: TestClient) -> Reply {
@@ -185,7 +180,7 @@ test "there's no conflict if the years meet, or the parts are for two units" wit
 
     expect approve_all(ann).int_at("uncertain_fits.size") == 2
     expect conflicts(ann) == "120.00 []"
-    expect accept_proposal(ann, propose(ann)).status() == 201
+    expect accept_latest(ann).status() == 201
   })
 }
 
@@ -211,7 +206,7 @@ test "stale and unreviewed come before a year conflict" with scenarios {
     upload(ann, "SOL", job: "102")
     expect is_refused(accept_proposal(ann, reviewed), "stale")
     expect conflicts(ann) == `120.00 ["101"]`
-    expect is_refused(accept_proposal(ann, propose(ann)), "unreviewed")
+    expect is_refused(accept_latest(ann), "unreviewed")
   })
 }
 
@@ -310,7 +305,7 @@ test "a part that comes short is held to the years of its job's later batches" w
     first = accept_latest(ann)
     announce(ann, "acme", [late], acme_items)
     _ = approve_all(ann)
-    expect deliver_short(ann, accept_latest(ann), []).status() == 204
+    expect deliver_in_full(ann, accept_latest(ann)).status() == 204
 
     expect deliver_short(ann, first, [("PUMP-E", 1)]).status() == 204
     announce(ann, "acme", [early], acme_items)

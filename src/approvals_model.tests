@@ -5,7 +5,8 @@ import json { Json }
 import random { Rng }
 import server/scenarios { Reply, TestClient }
 import ./helpers {
-  backorders_of, cancel_backorder, deliver_short, give_year, is_refused, open_shop, with_server,
+  backorders_of, cancel_backorder, deliver_short, give_year, is_refused, open_shop, propose,
+  upload_lists, with_server,
 }
 
 // A and B get listed. Each later letter is sold for less, so a line orders the last that fits it.
@@ -176,7 +177,7 @@ fn Shop.years_that_suit(self, job: Job) -> List<Int> {
 }
 
 fn Shop.propose(edit self) -> ignorable Proposal {
-  proposal = json.decode<Proposal>(@owner.post("/proposal", "").body)
+  proposal = json.decode<Proposal>(propose(@owner).body)
   for name, job in @jobs {
     for line in job.lines { @check_line(name, line, job.unit, proposal) }
   }
@@ -363,8 +364,7 @@ fn Shop.upload(edit self, name: Str, unit: Unit, parts: Str) {
   }
 
   year = unit.year.map(it => "{it}") else ""
-  rows = lines.map(line => "{name},Left,{unit.model},{year},{line.listed},1\n").join("")
-  expect @owner.post("/lists", "job,bench,model,year,part,quantity\n{rows}", :text).status() == 200
+  upload_lists(@owner, lines.map(line => "{name},Left,{unit.model},{year},{line.listed},1"))
   @jobs[name] = Job { unit, lines }
 }
 

@@ -1,7 +1,7 @@
 import server/scenarios { TestClient }
 import ./helpers {
-  accept_latest, accept_proposal, backorders_of, cancel_backorder, hire, is_refused, kit_shop, sell,
-  upload_lists, with_server,
+  accept_latest, accept_proposal, backorders_of, cancel_backorder, hire, is_refused, kit_shop,
+  propose, sell, upload_lists, with_server,
 }
 
 test "unavailable pieces go on back order, which all the staff can read" with scenarios {
@@ -11,7 +11,7 @@ test "unavailable pieces go on back order, which all the staff can read" with sc
     upload_lists(ann, [
       "101,Left,4L60E,1999,DRUM,3", "101,Left,4L60E,1999,BAND,1", "102,Right,48RE,,HUB,1",
     ])
-    _ = ann.post("/proposal", "")
+    _ = propose(ann)
     expect backorders_of(ann) == []
 
     _ = accept_latest(ann)
@@ -58,7 +58,7 @@ test "only the owner cancels a back order, whole, which makes the proposal stale
     upload_lists(ann, ["101,Left,48RE,,DRUM,3", "101,Left,48RE,,HUB,1", "102,Left,48RE,,DRUM,1"])
     _ = accept_latest(ann)
     upload_lists(ann, ["103,Left,48RE,,BAND,1"])
-    proposal = ann.post("/proposal", "")
+    proposal = propose(ann)
 
     expect cancel_backorder(hire(ann, "bo"), "101", "DRUM").status() == 403
     expect cancel_backorder(kit_shop("cy"), "101", "DRUM").status() == 404
@@ -92,7 +92,7 @@ test "a back order is counted once, until it's ordered with the open lists" with
     expect batch.text_at("plan.needs.0.job") == "101" and batch.int_at("plan.needs.0.quantity") == 2
     expect batch.text_at("plan.needs.1.job") == "103" and batch.int_at("plan.needs.1.quantity") == 1
     expect ann.get("/batches").json_at("batches.0.jobs") == `["101","103"]`
-    expect backorders_of(ann) == [] and is_refused(ann.post("/proposal", ""), "no_lists")
+    expect backorders_of(ann) == [] and is_refused(propose(ann), "no_lists")
   })
 }
 

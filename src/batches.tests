@@ -2,8 +2,9 @@ import tasks
 import server/scenarios { kill, start, TestClient }
 import ./main
 import ./helpers {
-  accept_latest, accept_proposal, backorders_of, busy_shop, cancel_backorder, deliver_short, hire,
-  is_refused, open_shop, reviewed_proposal, week, with_server,
+  accept_latest, accept_proposal, accept_week, backorders_of, busy_shop, cancel_backorder,
+  deliver_in_full, deliver_short, hire, is_refused, open_shop, path_of, propose, reviewed_proposal,
+  upload_lists, week, with_server,
 }
 
 const one_seal = `{"bench":"Left","model":"48RE","lines":[{"part":"SEAL"}]}`
@@ -20,10 +21,10 @@ test "a batch is what was proposed, and next week can't have its pieces or lists
 
     _ = ann.put("/lists/103", one_seal)
     _ = ann.put("/suppliers/acme", `{"items":[{"sku":"SEAL","price":5}]}`)
-    next = accept_proposal(ann, ann.post("/proposal", ""))
+    next = accept_latest(ann)
     expect next.int_at("plan.needs.size") == 2 and next.text_at("plan.needs.0.listed") == "SOL-1"
     expect next.int_at("plan.needs.1.from_shelf.size") == 0 and next.json_at("plan.total") == "5.00"
-    expect ann.get("/batches/{batch.text_at("id")}").body == batch.body
+    expect ann.get(path_of(batch)).body == batch.body
     expect ann.get("/batches").json_at("batches.0.jobs") == `["102","103"]`
     expect ann.get("/batches").json_at("batches.1.jobs") == `["101","102"]`
   })
@@ -32,7 +33,7 @@ test "a batch is what was proposed, and next week can't have its pieces or lists
 test "only the owner accepts, and only a proposal that's reviewed and current" with scenarios {
   with_server(() => {
     ann = busy_shop("ann")
-    expect accept_proposal(ann, ann.post("/proposal", "")).text_at("error") == "unreviewed"
+    expect accept_latest(ann).text_at("error") == "unreviewed"
     proposal = reviewed_proposal(ann)
     expect accept_proposal(hire(ann, "bo"), proposal).status() == 403
     _ = ann.patch("/stock", `{"stock":[{"part":"SEAL","count":0}]}`)
@@ -65,7 +66,7 @@ test "a proposal that races with a recount never promises a piece that's gone" w
     _ = reviewed_proposal(ann)
     replies = simulate(only: [], () => tasks.map_index(2, i => {
       if i == 0 {
-        ann.post("/proposal", "")
+        propose(ann)
       } else {
         ann.patch("/stock", `{"stock":[{"part":"SEAL","count":0}]}`)
       }
@@ -137,9 +138,8 @@ test "a shop's batches stop at their quota, whatever makes them large" with scen
   scenarios.run(main.main, settings: ["BATCH_ENTRIES={3 * entries_in(bulk) + each(0, 49)}"], () => {
     ann = open_shop("ann")
     for job in 0..4 {
-      rows = bulk.set_up(ann).map(part => "{job},Left,48RE,2004,{part},50\n")
-      _ = ann.post("/lists", "job,bench,model,year,part,quantity\n" + rows.join(""), :text)
-      reply = accept_proposal(ann, ann.post("/proposal", ""))
+      upload_lists(ann, bulk.set_up(ann).map(part => "{job},Left,48RE,2004,{part},50"))
+      reply = accept_latest(ann)
       if job < 3 { expect reply.status() == 201 } else { expect reply.text_at("error") == "quota" }
 
       // These would make the next batch larger.
@@ -150,18 +150,18 @@ test "a shop's batches stop at their quota, whatever makes them large" with scen
 
     expect ann.get("/lists").int_at("lists.size") == 1
     cy = busy_shop("cy")
-    expect accept_proposal(cy, reviewed_proposal(cy)).status() == 201
+    expect accept_week(cy).status() == 201
   })
 }
 
 test "a shop that's over its quota still opens, and records its deliveries" with scenarios {
   with_server(() => {
     ann = busy_shop("ann")
-    batch = accept_proposal(ann, reviewed_proposal(ann))
+    batch = accept_week(ann)
     kill()
     start(["BATCH_ENTRIES=1"])
     expect deliver_short(ann, batch, [("SOL-2", 1)]).status() == 204
-    expect deliver_short(ann, batch, [], "kitco").status() == 204
+    expect deliver_in_full(ann, batch, "kitco").status() == 204
     expect backorders_of(ann) == ["101 SOL-1 1", "102 SOL-1 1"]
     expect is_refused(accept_latest(ann), "quota")
   })

@@ -1,29 +1,32 @@
 import tasks
 import server/scenarios { kill, Reply, start, TestClient }
-import ./helpers { accept_proposal, accept_week, busy_shop, hire, open_shop, with_server }
+import ./helpers {
+  accept_proposal, accept_week, busy_shop, deliver_in_full, deliveries_of, hire, open_shop, propose,
+  shelf_of, upload_lists, with_server,
+}
 
 test "a kit's spares join the stock when its own supplier delivers" with scenarios {
   with_server(() => {
     ann = busy_shop("ann")
-    path = "{accept_week(ann)}/deliveries"
-    expect ann.post(path, `{"supplier":"other"}`).status() == 404
-    expect hire(ann, "bo").post(path, `{"supplier":"kitco"}`).status() == 403
-    expect ann.post(path, `{"supplier":"acme"}`).status() == 204
-    expect ann.get("/stock").json_at("stock") == "[]"
+    batch = accept_week(ann)
+    expect deliver_in_full(ann, batch, "other").status() == 404
+    expect deliver_in_full(hire(ann, "bo"), batch, "kitco").status() == 403
+    expect deliver_in_full(ann, batch, "acme").status() == 204
+    expect shelf_of(ann) == "[]"
 
-    expect ann.post(path, `{"supplier":"kitco"}`).status() == 204
-    expect ann.get("/stock").json_at("stock") == `[{"part":"SEAL","count":1}]`
-    expect ann.get(path).json_at("suppliers") == `["ACME","KITCO"]`
+    expect deliver_in_full(ann, batch, "kitco").status() == 204
+    expect shelf_of(ann) == `[{"part":"SEAL","count":1}]`
+    expect deliveries_of(ann, batch).json_at("suppliers") == `["ACME","KITCO"]`
   })
 }
 
 test "a delivery that's recorded twice at once adds its spares once" with scenarios {
   with_server(() => {
     ann = busy_shop("ann")
-    path = "{accept_week(ann)}/deliveries"
+    batch = accept_week(ann)
     statuses = simulate(
       only: [],
-      () => tasks.map_index(2, _ => ann.post(path, `{"supplier":"kitco"}`).status()),
+      () => tasks.map_index(2, _ => deliver_in_full(ann, batch, "kitco").status()),
     )
     expect statuses.sorted() == [204, 409] and ann.get("/stock").int_at("stock.0.count") == 1
   })
@@ -34,7 +37,7 @@ type Few = Int where 1 <= it <= 7
 type Action = list(Few) | recount(Few) | propose | accept | whole_week(Few) | deliver(Few) | crash
 type Actions = List<Action> where it.size <= 16
 
-data ModelBatch { id: Text, packs: Int, spare: Int, is_delivered: Bool = false }
+data ModelBatch { reply: Reply, packs: Int, spare: Int, is_delivered: Bool = false }
 
 type Model {
   shelf: Int = 0,
@@ -74,13 +77,12 @@ fn Model.act(edit self, action: Action, owner: TestClient) {
 }
 
 fn Model.list(edit self, seals: Few, owner: TestClient) {
-  file = "job,bench,model,year,part,quantity\n{@jobs},Left,48RE,2004,SEAL,{seals}\n"
-  expect owner.post("/lists", file, :text).status() == 200
+  upload_lists(owner, ["{@jobs},Left,48RE,2004,SEAL,{seals}"])
   (@jobs, @listed, @is_current) = (@jobs + 1, @listed + seals, false)
 }
 
 fn Model.propose(edit self, owner: TestClient) {
-  reply = owner.post("/proposal", "")
+  reply = propose(owner)
   expect reply.status() == if @listed > 0 { 201 } else { 409 }
   if @listed > 0 { (@proposal, @is_current) = (reply, true) }
 }
@@ -93,13 +95,13 @@ fn Model.accept(edit self, owner: TestClient) {
   missing = max(@listed - @shelf, 0)
   packs = missing.ceil_div(4)
   expect reply.json_at("plan.total") == "{10 * packs}.00"
-  @batches.push(ModelBatch { id: reply.text_at("id"), packs, spare: 4 * packs - missing })
+  @batches.push(ModelBatch { reply, packs, spare: 4 * packs - missing })
   (@shelf, @listed, @is_current) = (max(@shelf - @listed, 0), 0, false)
 }
 
 fn Model.deliver(edit self, which: Size, owner: TestClient) {
   edit batch = @batches[which]
-  status = owner.post("/batches/{batch.id}/deliveries", `{"supplier":"acme"}`).status()
+  status = deliver_in_full(owner, batch.reply).status()
   expect status == if batch.packs == 0 { 404 } else if batch.is_delivered { 409 } else { 204 }
   if not batch.is_delivered { @shelf += batch.spare }
   batch.is_delivered = true
@@ -112,7 +114,7 @@ test "the stock agrees with a plain count, week after week" (actions: Actions) w
     var model = Model {}
     for action in actions {
       model.act(action, ann)
-      expect ann.get("/stock").json_at("stock")
+      expect shelf_of(ann)
         == if model.shelf == 0 {
           "[]"
         } else {

@@ -2,8 +2,9 @@
 import tasks
 import server/scenarios { kill, Reply, start, TestClient }
 import ./helpers {
-  accept_latest, accept_proposal, answer, backorders_of, cancel_backorder, deliver_short, give_year,
-  hire, is_refused, open_shop, upload_lists, with_server,
+  accept_latest, accept_proposal, answer, backorders_of, cancel_backorder, deliver_in_full,
+  deliver_short, give_year, hire, is_refused, open_shop, path_of, propose, upload_lists,
+  with_server,
 }
 
 const catalog = `
@@ -23,8 +24,6 @@ fn new_shop(acme: Str = catalog) -> TestClient {
   expect owner.put("/suppliers/acme", acme).status() == 204
   owner
 }
-
-fn propose(owner: TestClient) -> Reply { owner.post("/proposal", "") }
 
 // Leaves each job with SOL on back order, SOL-L rejected and a band on order. Returns the batch.
 fn leave_waiting(owner: TestClient, jobs: List<Text> = ["101"]) -> Reply {
@@ -50,7 +49,7 @@ const one_solenoid = `[{"sku":"SOL-L","count":1,"price":40.00,"cost":40.00}]`
 test "a given year settles a fit, and leaves the first batch as it was" with scenarios {
   with_server(() => {
     ann = new_shop()
-    path = "/batches/{leave_waiting(ann).text_at("id")}"
+    path = path_of(leave_waiting(ann))
     fixed: List<Text> = [path, "{path}/orders/acme", "{path}/sheet", "{path}/sheet.html", "/stock"]
     before = fixed.map(it => ann.get(it).body)
 
@@ -177,7 +176,13 @@ test "a unit with an early pump can't be given a late year, even if it didn't co
     upload_lists(ann, ["101,Left,4L60E,,PUMP,1", "101,Left,4L60E,,SOL,1"])
     _ = answer(ann, propose(ann), approve: [0], reject: [1])
     batch = accept_latest(ann)
-    expect deliver_short(ann, batch, if is_missing { [("PUMP-E", 1)] } else { [] }).status() == 204
+    delivery = if is_missing {
+      deliver_short(ann, batch, [("PUMP-E", 1)])
+    } else {
+      deliver_in_full(ann, batch)
+    }
+
+    expect delivery.status() == 204
 
     earlier = propose(ann)
     expect is_refused(give_year(ann, "101", 1997), "year_conflict")

@@ -67,6 +67,8 @@ pub fn busy_shop(name: Str) -> TestClient {
   owner
 }
 
+pub fn propose(owner: TestClient) -> Reply { owner.post("/proposal", "") }
+
 pub fn answer(
   owner: TestClient,
   proposal: Reply,
@@ -86,19 +88,17 @@ pub fn accept_proposal(owner: TestClient, proposal: Reply) -> Reply {
 
 // Rejects the busy shop's uncertain fit, and returns a proposal that's ready to accept.
 pub fn reviewed_proposal(owner: TestClient) -> Reply {
-  expect answer(owner, owner.post("/proposal", ""), reject: [0]).status() == 204
-  owner.post("/proposal", "")
+  expect answer(owner, propose(owner), reject: [0]).status() == 204
+  propose(owner)
 }
 
-// Accepts the busy shop's week, and returns the batch's path.
-pub fn accept_week(owner: TestClient) -> Text {
-  "/batches/{accept_proposal(owner, reviewed_proposal(owner)).text_at("id")}"
-}
+// Accepts the busy shop's week, and returns the batch.
+pub fn accept_week(owner: TestClient) -> Reply { accept_proposal(owner, reviewed_proposal(owner)) }
 
 // Accepts a new proposal.
-pub fn accept_latest(owner: TestClient) -> Reply {
-  accept_proposal(owner, owner.post("/proposal", ""))
-}
+pub fn accept_latest(owner: TestClient) -> Reply { accept_proposal(owner, propose(owner)) }
+
+pub fn path_of(batch: Reply) -> Text { "/batches/{batch.text_at("id")}" }
 
 pub fn is_refused(reply: Reply, code: Str) -> Bool {
   reply.status() == 409 and reply.text_at("error") == code
@@ -125,6 +125,8 @@ pub fn upload_lists(staff: TestClient, rows: List<Text>) {
   expect staff.post("/lists", file, :text).status() == 200
 }
 
+pub fn shelf_of(staff: TestClient) -> Text { staff.get("/stock").json_at("stock") }
+
 // Returns each back order's job, listed part and count.
 pub fn backorders_of(staff: TestClient) -> List<Text> {
   page = staff.get("/backorders")
@@ -142,6 +144,10 @@ pub fn give_year(owner: TestClient, job: Str, year: Int) -> Reply {
   owner.post("/backorders/years", json.object().put("job", job).put("year", year).finish())
 }
 
+pub fn deliver_in_full(owner: TestClient, batch: Reply, supplier: Str = "acme") -> Reply {
+  owner.post("{path_of(batch)}/deliveries", json.object().put("supplier", supplier).finish())
+}
+
 // Each pair is a sku, and how many of its copies didn't come.
 pub fn deliver_short(
   owner: TestClient,
@@ -151,5 +157,9 @@ pub fn deliver_short(
 ) -> Reply {
   items = missing.map(((sku, count)) => json.object().put("sku", sku).put("count", count).finish())
   body = `{"supplier":` + json.quote(supplier) + `,"missing":[` + items.join(",") + "]}"
-  owner.post("/batches/{batch.text_at("id")}/deliveries", body)
+  owner.post("{path_of(batch)}/deliveries", body)
+}
+
+pub fn deliveries_of(staff: TestClient, batch: Reply) -> Reply {
+  staff.get("{path_of(batch)}/deliveries")
 }

@@ -4,8 +4,8 @@ import json { Json }
 import random { Rng }
 import server/scenarios { kill, Reply, start, TestClient }
 import ./helpers {
-  accept_proposal, backorders_of, cancel_backorder, deliver_short, is_refused, kit_item, kit_shop,
-  upload_lists, with_server,
+  accept_proposal, backorders_of, cancel_backorder, deliver_short, deliveries_of, is_refused,
+  kit_item, kit_shop, path_of, propose, upload_lists, with_server,
 }
 
 data Portion { bench: Text, job: Text, listed: Text, count: Int }
@@ -88,7 +88,7 @@ fn Ledger.line(self, portion: Portion) -> edit Line {
 }
 
 fn Ledger.accept(edit self) {
-  proposal = @owner.post("/proposal", "")
+  proposal = propose(@owner)
   due = @lines.map((_, line) => line.open + line.owed)
   if due.sum() == 0 {
     expect is_refused(proposal, "no_lists")
@@ -96,7 +96,7 @@ fn Ledger.accept(edit self) {
   }
 
   batch = accept_proposal(@owner, proposal)
-  sheet = json.decode<Sheet>(@owner.get("/batches/{batch.text_at("id")}/sheet").body)
+  sheet = json.decode<Sheet>(@owner.get("{path_of(batch)}/sheet").body)
   for _, edit line in @lines { (line.open, line.owed) = (0, 0) }
   for portion in sheet.unavailable { @line(portion).owed += portion.count }
   for ShelfPart { part, portions } in sheet.shelf {
@@ -160,7 +160,7 @@ fn Ledger.deliver(edit self, edit rng: Rng) {
   }
 
   expect deliver_short(@owner, batch, missing, supplier).status() == 204
-  shown = json.decode<Deliveries>(@owner.get("/batches/{id}/deliveries").body).short
+  shown = json.decode<Deliveries>(deliveries_of(@owner, batch).body).short
   due = @short.get(id) else Set()
   expect shown.size == due.size and Set.of(shown) == due
 }

@@ -4,8 +4,8 @@ import server/request_search
 import server/scenarios { day, wait }
 import server/two_worlds
 import ./helpers {
-  accept_proposal, accept_week, acme_catalog, answer, busy_shop, cancel_backorder, give_year, hire,
-  open_shop, redeem, sign_up, with_server,
+  accept_latest, accept_week, acme_catalog, answer, busy_shop, cancel_backorder, deliver_in_full,
+  give_year, hire, open_shop, path_of, propose, redeem, sign_up, upload_lists, with_server,
 }
 
 const sample_catalog = `
@@ -38,18 +38,21 @@ fn set_up_customer(name: Str) -> Customer {
   _ = owner.patch("/stock", `{"stock":[{"part":"NAME-seal","count":2}]}`.replace("NAME", name))
   _ = owner.put("/suppliers/{name}-parts", sample_catalog.replace("NAME", name))
   _ = rebuilder.put("/lists/{name}-1", sample_list.replace("NAME", name))
-  spreadsheet = "job,bench,model,year,part,quantity\n{name}-2,{name},48RE,2004,{name}-seal,3\n"
-    + "{name}-2,{name},48RE,2004,{name}-drum,1\n{name}-2,{name},48RE,2004,{name}-hub,1\n"
-  _ = rebuilder.post("/lists", spreadsheet, :text)
-  _ = answer(owner, owner.post("/proposal", ""), approve: [0])
-  batch = accept_proposal(owner, owner.post("/proposal", "")).text_at("id")
-  _ = owner.get("/batches/{batch}/orders/{name}-parts")
-  _ = owner.post("/batches/{batch}/deliveries", sample_delivery.replace("NAME", name))
+  upload_lists(rebuilder, [
+    "{name}-2,{name},48RE,2004,{name}-seal,3",
+    "{name}-2,{name},48RE,2004,{name}-drum,1",
+    "{name}-2,{name},48RE,2004,{name}-hub,1",
+  ])
+
+  _ = answer(owner, propose(owner), approve: [0])
+  batch = accept_latest(owner)
+  _ = owner.get("{path_of(batch)}/orders/{name}-parts")
+  _ = owner.post("{path_of(batch)}/deliveries", sample_delivery.replace("NAME", name))
   _ = cancel_backorder(owner, "{name}-2", "{name}-hub")
   _ = give_year(owner, "{name}-1", 1999)
   _ = rebuilder.put("/lists/{name}-3", sample_list.replace("NAME", name))
-  _ = answer(owner, owner.post("/proposal", ""), reject: [0])
-  _ = owner.post("/proposal", "")
+  _ = answer(owner, propose(owner), reject: [0])
+  _ = propose(owner)
   Customer {
     people: [owner, rebuilder],
     leavers: [(spare, owner.new_request("DELETE", dismissal, ""))],
@@ -81,7 +84,7 @@ test "a rebuilder can't tell what the shop pays" with scenarios {
     )
 
     _ = bo.put("/lists/103", `{"bench":"Left","model":"48RE","lines":[{"part":"SEAL"}]}`)
-    _ = accept_week(ann)
+    expect accept_week(ann).status() == 201
     _ = give_year(bo, "102", 1995)
   })
 }
@@ -90,9 +93,9 @@ test "another shop can't tell that the same jobs and parts were ordered for" wit
   set_time_limit(5m)
   two_worlds.run(with_server, worlds => {
     (ann, cy) = (busy_shop("ann"), busy_shop("cy"))
-    _ = cy.post("/proposal", "")
+    _ = propose(cy)
     _ = worlds.secretly(owner: ann, outsiders: [cy], () => {
-      ann.post("{accept_week(ann)}/deliveries", `{"supplier":"kitco"}`)
+      deliver_in_full(ann, accept_week(ann), "kitco")
     })
 
     _ = redeem(cy, "a guess")

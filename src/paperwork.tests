@@ -1,20 +1,17 @@
 import server/scenarios
-import ./helpers {
-  accept_proposal, accept_week, busy_shop, deliver_short, hire, reviewed_proposal, week,
-  with_server,
-}
+import ./helpers { accept_week, busy_shop, deliver_short, hire, path_of, week, with_server }
 
 test "each supplier's order has only its own items, and is for the owner" with scenarios {
   with_server(() => {
     ann = busy_shop("ann")
-    batch = accept_week(ann)
+    path = path_of(accept_week(ann))
     header = "\u{feff}sku,quantity,price,cost\r\n"
-    expect ann.get("{batch}/orders/acme").body == header + "SOL-2,1,60.00,60.00\r\n"
-    expect ann.get("{batch}/orders/kitco").body == header + "KIT,1,33.00,33.00\r\n"
-    expect ann.get("{batch}/orders/other").status() == 404
+    expect ann.get("{path}/orders/acme").body == header + "SOL-2,1,60.00,60.00\r\n"
+    expect ann.get("{path}/orders/kitco").body == header + "KIT,1,33.00,33.00\r\n"
+    expect ann.get("{path}/orders/other").status() == 404
 
     bo = hire(ann, "bo")
-    expect bo.get("{batch}/orders/acme").status() == 403 and bo.get(batch).status() == 403
+    expect bo.get("{path}/orders/acme").status() == 403 and bo.get(path).status() == 403
   })
 }
 
@@ -22,9 +19,9 @@ test "an order has each item's copies, at the price that was accepted" with scen
   with_server(() => {
     ann = busy_shop("ann")
     _ = ann.delete("/suppliers/kitco")
-    batch = accept_week(ann)
+    path = path_of(accept_week(ann))
     expect ann.put("/suppliers/acme", `{"items":[{"sku":"SEAL","price":9}]}`).status() == 204
-    expect ann.get("{batch}/orders/acme").body.lines()[1..]
+    expect ann.get("{path}/orders/acme").body.lines()[1..]
       == ["BAND,1,30.00,30.00", "SEAL,2,4.50,9.00", "SOL-2,1,60.00,60.00"]
   })
 }
@@ -32,7 +29,7 @@ test "an order has each item's copies, at the price that was accepted" with scen
 test "a rebuilder's sheet divides the kit between the benches" with scenarios {
   with_server(() => {
     ann = busy_shop("ann")
-    divided = hire(ann, "bo").get("{accept_week(ann)}/sheet")
+    divided = hire(ann, "bo").get("{path_of(accept_week(ann))}/sheet")
     expect divided.json_at("shelf")
       == `[{"part":"SEAL","portions":[{"bench":"Right","job":"102","listed":"SEAL","count":1}]}]`
     expect divided.json_at("kits.0.parts.0")
@@ -48,7 +45,7 @@ test "the printed sheet has every piece, and escapes what people typed" with sce
   with_server(() => {
     ann = busy_shop("ann")
     _ = ann.post("/lists", week.replace("Left", "<Left>"), :text)
-    printed = ann.get("{accept_week(ann)}/sheet.html").body
+    printed = ann.get("{path_of(accept_week(ann))}/sheet.html").body
     expect printed.contains("<h2>1 × kit KIT, from KITCO</h2>")
     expect printed.contains(
       "<td>SOL-2</td><td>1</td><td>&lt;Left&gt;</td><td>101</td><td>SOL-1</td>"
@@ -62,12 +59,12 @@ test "the printed sheet has each supplier's losses, and what they replaced" with
   with_server(() => {
     ann = busy_shop("ann")
     _ = ann.post("/lists", week.replace("Left", "<Left>"), :text)
-    batch = accept_proposal(ann, reviewed_proposal(ann))
+    batch = accept_week(ann)
     expect deliver_short(ann, batch, [("KIT", 1)], "acme").status() == 400
     expect deliver_short(ann, batch, [("SOL-2", 1)], "acme").status() == 204
     expect deliver_short(ann, batch, [("KIT", 1)], "kitco").status() == 204
 
-    printed = ann.get("/batches/{batch.text_at("id")}/sheet.html").body
+    printed = ann.get("{path_of(batch)}/sheet.html").body
     expect printed.contains(
       "<td>SOL-2</td><td>1</td><td>&lt;Left&gt;</td><td>101</td><td>SOL-1</td><td>SOL-2, from ACME</td>"
     )

@@ -32,7 +32,7 @@ pub fn add_routes(edit router: http.Router<Text>) {
   // With the most doubts, a proposal's JSON can be 165 MB.
   limits = http.Options { max_body: 1 << 20, time_limit: 120s, cpu: 5s, memory: 768 << 20 }
   router.with(limits, group => {
-    group.write("POST /proposal", propose)
+    group.write("POST /proposal", create)
     group.read("GET /proposal", show)
     group.write("POST /proposal/answers", answer_fits)
   })
@@ -92,7 +92,7 @@ fn work_out_in_time(caller: SignedIn<Text>, request: Request) -> Proposal {
 }
 
 // Planning can take seconds, so it's done before the change, which only checks that it still holds.
-fn propose(caller: SignedIn<Text>, request: Request) -> Response {
+fn create(caller: SignedIn<Text>, request: Request) -> Response {
   proposal = work_out_in_time(caller, request)
   database.write(request, caller, (state, tx) => {
     viewer = access.writing_owner(state, tx)

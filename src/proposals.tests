@@ -1,10 +1,10 @@
 import server/scenarios { TestClient }
-import ./helpers { acme_catalog, answer, busy_shop, hire, open_shop, week, with_server }
+import ./helpers { acme_catalog, answer, busy_shop, hire, open_shop, propose, week, with_server }
 
 test "a proposal follows replacements, uses the shelf and shares a kit" with scenarios {
   with_server(() => {
     ann = busy_shop("ann")
-    proposal = ann.post("/proposal", "")
+    proposal = propose(ann)
     expect proposal.status() == 201 and ann.get("/proposal").body == proposal.body
     expect proposal.body.contains(`"total":93.00,"loose_total":99.00,"is_cheapest":true`)
     expect proposal.json_at("plan.orders.0")
@@ -26,7 +26,7 @@ test "a proposal follows replacements, uses the shelf and shares a kit" with sce
 test "a change to the lists, the stock or a catalog makes a proposal stale" with scenarios {
   with_server(() => {
     ann = busy_shop("ann")
-    _ = ann.post("/proposal", "")
+    _ = propose(ann)
     bo = hire(ann, "bo")
     _ = busy_shop("cy")
     expect ann.get("/proposal").json_at("is_current") == "true"
@@ -45,9 +45,9 @@ test "a change to the lists, the stock or a catalog makes a proposal stale" with
 test "a proposal needs the owner, and some lists" with scenarios {
   with_server(() => {
     ann = open_shop("ann")
-    expect ann.post("/proposal", "").text_at("error") == "no_lists"
+    expect propose(ann).text_at("error") == "no_lists"
     expect ann.get("/proposal").status() == 404
-    expect hire(ann, "bo").post("/proposal", "").status() == 403
+    expect propose(hire(ann, "bo")).status() == 403
   })
 }
 
@@ -59,20 +59,20 @@ test "a chain of replacements that's too long is reported with its job" with sce
       n => json.object().put("old_part", "SEAL").put("new_part", "S{n}").finish(),
     )
     _ = ann.put("/suppliers/long", `{"replacements":[LINKS]}`.replace("LINKS", links.join(",")))
-    refusal = ann.post("/proposal", "")
+    refusal = propose(ann)
     expect refusal.status() == 422 and refusal.text_at("job") == "102"
   })
 }
 
 // The solenoid that a new proposal orders for job 101.
 fn proposed_solenoid(owner: TestClient) -> Text {
-  owner.post("/proposal", "").text_at("plan.needs.0.ordered.0.part")
+  propose(owner).text_at("plan.needs.0.ordered.0.part")
 }
 
 test "an approved fit is used, until the owner changes their mind" with scenarios {
   with_server(() => {
     ann = busy_shop("ann")
-    expect answer(ann, ann.post("/proposal", ""), approve: [0]).status() == 204
+    expect answer(ann, propose(ann), approve: [0]).status() == 204
     expect proposed_solenoid(ann) == "SOL-3"
     expect ann.get("/proposal").json_at("uncertain_fits.0.is_approved") == "true"
 
@@ -84,7 +84,7 @@ test "an approved fit is used, until the owner changes their mind" with scenario
 test "an approval outlasts a new list, but not a different unit" with scenarios {
   with_server(() => {
     ann = busy_shop("ann")
-    _ = answer(ann, ann.post("/proposal", ""), approve: [0])
+    _ = answer(ann, propose(ann), approve: [0])
     _ = ann.post("/lists", week.replace("BAND,1", "BAND,2"), :text)
     expect proposed_solenoid(ann) == "SOL-3"
 
@@ -100,7 +100,7 @@ test "a unit with no year is asked about, and doesn't get the replacement meanwh
   with_server(() => {
     ann = busy_shop("ann")
     _ = ann.post("/lists", week.replace("1999", ""), :text)
-    proposal = ann.post("/proposal", "")
+    proposal = propose(ann)
     expect proposal.text_at("uncertain_fits.0.reason") == "year_unknown"
     expect proposal.int_at("plan.needs.0.unavailable") == 1
     _ = answer(ann, proposal, approve: [0], reject: [1])
@@ -111,7 +111,7 @@ test "a unit with no year is asked about, and doesn't get the replacement meanwh
 test "answers are refused whole if one is unclear, or they aren't the owner's" with scenarios {
   with_server(() => {
     ann = busy_shop("ann")
-    (replaced, proposal) = (ann.post("/proposal", ""), ann.post("/proposal", ""))
+    (replaced, proposal) = (propose(ann), propose(ann))
     expect answer(ann, replaced, approve: [0]).status() == 404
     expect answer(ann, proposal, approve: [0], reject: [0]).status() == 400
     expect answer(ann, proposal, approve: [0, 1]).status() == 400
@@ -124,8 +124,8 @@ test "answers for several jobs are each stored with their own" with scenarios {
   with_server(() => {
     ann = busy_shop("ann")
     _ = ann.post("/lists", week.replace("1999", "").replace("1995", ""), :text)
-    expect answer(ann, ann.post("/proposal", ""), approve: [3, 0, 2], reject: [1]).status() == 204
-    proposal = ann.post("/proposal", "")
+    expect answer(ann, propose(ann), approve: [3, 0, 2], reject: [1]).status() == 204
+    proposal = propose(ann)
     expect proposal.text_at("plan.needs.0.ordered.0.part") == "SOL-2"
     expect proposal.text_at("plan.needs.2.ordered.0.part") == "SOL-3"
   })
@@ -136,7 +136,7 @@ test "the owner sees a replacement's years, even if its supplier has another dou
     ann = busy_shop("ann")
     _ = ann.put("/suppliers/acme", acme_catalog.replace("1997", `1997, "is_uncertain": true`))
     _ = ann.post("/lists", week.replace("1999", ""), :text)
-    proposal = ann.post("/proposal", "")
+    proposal = propose(ann)
     expect proposal.text_at("uncertain_fits.0.reason") == "supplier_unsure"
     expect proposal.json_at("uncertain_fits.0.first_year") == "1997"
   })
@@ -152,7 +152,7 @@ test "a question shows its replacement's years and note, whatever the doubt is" 
     expect ann.put("/suppliers/acme", catalog).status() == 204
     _ = ann.post("/lists", week.replace("1999", year), :text)
 
-    proposal = ann.post("/proposal", "")
+    proposal = propose(ann)
     is_in_doubt = is_uncertain or (year == "" and (first != "null" or last != "null"))
     expect (proposal.text_at("uncertain_fits.0.new_part") == "SOL-2") == is_in_doubt
     if is_in_doubt {

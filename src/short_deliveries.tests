@@ -2,8 +2,9 @@
 import tasks
 import server/scenarios { kill, Reply, start, TestClient }
 import ./helpers {
-  accept_latest, accept_proposal, backorders_of, cancel_backorder, deliver_short, hire, is_refused,
-  kit_item, kit_shop, sell, upload_lists, with_server,
+  accept_latest, accept_proposal, backorders_of, cancel_backorder, deliver_in_full, deliver_short,
+  deliveries_of, hire, is_refused, kit_item, kit_shop, path_of, propose, sell, shelf_of,
+  upload_lists, with_server,
 }
 
 // It orders two kits, with two seals to spare.
@@ -18,12 +19,6 @@ fn accept_two_kits(owner: TestClient) -> Reply {
   batch = accept_latest(owner)
   expect batch.json_at("plan.total") == "64.00"
   batch
-}
-
-fn shelf_of(staff: TestClient) -> Text { staff.get("/stock").json_at("stock") }
-
-fn deliveries_of(staff: TestClient, batch: Reply) -> Reply {
-  staff.get("/batches/{batch.text_at("id")}/deliveries")
 }
 
 const two_seals = `[{"part":"SEAL","count":2}]`
@@ -42,8 +37,8 @@ test "a kit that doesn't come shelves no spares, and is ordered again" with scen
       == `[{"sku":"KIT","count":1,"price":32.00,"cost":32.00}]`
     expect next.json_at("plan.total") == "32.00" and next.json_at("plan.loose_total") == "35.00"
     expect ann.get("/batches").json_at("batches.0.jobs") == `["102"]` and backorders_of(ann) == []
-    expect deliver_short(ann, next, []).status() == 204
-    expect shelf_of(ann) == two_seals and is_refused(ann.post("/proposal", ""), "no_lists")
+    expect deliver_in_full(ann, next).status() == 204
+    expect shelf_of(ann) == two_seals and is_refused(propose(ann), "no_lists")
   })
 }
 
@@ -63,7 +58,7 @@ test "only what was ordered can be missing, and an order is still delivered once
     everything: List<Text> = ["101 BAND 1", "101 SEAL 2", "102 BAND 1", "102 SEAL 2"]
     expect shelf_of(ann) == "[]" and backorders_of(ann) == everything
     expect is_refused(deliver_short(ann, batch, [("KIT", 2)]), "delivered")
-    expect is_refused(deliver_short(ann, batch, []), "delivered")
+    expect is_refused(deliver_in_full(ann, batch), "delivered")
     expect shelf_of(ann) == "[]" and backorders_of(ann) == everything
   })
 }
@@ -89,7 +84,7 @@ test "one line's losses add up, and make the proposal stale" with scenarios {
     batch = accept_latest(ann)
     expect batch.json_at("plan.total") == "37.00"
     upload_lists(ann, ["103,Left,4L60E,1999,BAND,1"])
-    proposal = ann.post("/proposal", "")
+    proposal = propose(ann)
 
     expect deliver_short(ann, batch, [("KIT", 1), ("SEAL", 1)]).status() == 204
     expect is_refused(accept_proposal(ann, proposal), "stale")
@@ -99,7 +94,7 @@ test "one line's losses add up, and make the proposal stale" with scenarios {
     expect cancel_backorder(bo, "101", "SEAL").status() == 403
     expect cancel_backorder(ann, "101", "SEAL").status() == 204
     expect cancel_backorder(ann, "101", "SEAL").status() == 404
-    expect ann.post("/proposal", "").json_at("plan.orders")
+    expect propose(ann).json_at("plan.orders")
       == `[{"supplier":"ACME","total":60.00,"lines":[{"sku":"BAND","count":2,"price":30.00,"cost":60.00}]}]`
   })
 }
@@ -109,8 +104,8 @@ test "a whole delivery with no spares leaves the proposal current" with scenario
     ann = kit_shop("ann")
     upload_lists(ann, ["101,Left,48RE,,BAND,1", "102,Left,48RE,,BAND,1", "102,Left,48RE,,DRUM,1"])
     batch = accept_latest(ann)
-    proposal = ann.post("/proposal", "")
-    expect deliver_short(ann, batch, []).status() == 204
+    proposal = propose(ann)
+    expect deliver_in_full(ann, batch).status() == 204
     expect accept_proposal(ann, proposal).status() == 201
   })
 }
@@ -119,7 +114,7 @@ test "the staff see which bench goes without, and the rest of the batch stays" w
   with_server(() => {
     ann = kit_shop("ann")
     batch = accept_two_kits(ann)
-    path = "/batches/{batch.text_at("id")}"
+    path = path_of(batch)
     fixed: List<Text> = [path, "{path}/sheet", "{path}/orders/acme", "/suppliers/acme"]
     (before, printed_before) =
       (fixed.map(it => ann.get(it).body), ann.get("{path}/sheet.html").body)
@@ -148,8 +143,9 @@ test "when two accounts of one delivery race, only one counts" with scenarios {
   with_server(() => {
     ann = kit_shop("ann")
     batch = accept_two_kits(ann)
-    statuses = simulate(only: [], () => tasks.map_index(2, i => {
-      deliver_short(ann, batch, if i == 0 { [("KIT", 1)] } else { [] }).status()
+    statuses = simulate(only: [], () => tasks.map_index(2, i => match i {
+      0 => deliver_short(ann, batch, [("KIT", 1)]).status()
+      else => deliver_in_full(ann, batch).status()
     }))
 
     expect statuses.sorted() == [204, 409]
@@ -164,7 +160,7 @@ test "an acceptance that races with a loss and a cancellation drops no piece" wi
     upload_lists(ann, ["101,Left,48RE,,BAND,1", "101,Left,48RE,,DRUM,1"])
     batch = accept_latest(ann)
     sell(ann, [`{"sku":"DRUM","price":50}`], "best")
-    proposal = ann.post("/proposal", "")
+    proposal = propose(ann)
     statuses = simulate(only: [], () => tasks.map_index(3, i => match i {
       0 => accept_proposal(ann, proposal).status()
       1 => cancel_backorder(ann, "101", "DRUM").status()

@@ -1,7 +1,8 @@
 // A kit that's asked for by its own number.
 import server/scenarios { Reply, TestClient }
 import ./helpers {
-  accept_latest, backorders_of, deliver_short, open_shop, sell, upload_lists, with_server,
+  accept_latest, backorders_of, deliver_in_full, deliver_short, open_shop, path_of, sell, shelf_of,
+  upload_lists, with_server,
 }
 
 const catalog = `
@@ -43,12 +44,12 @@ test "a kit is sold under its own number, and goes whole to its job" with scenar
     expect orders_two_kits(batch)
     expect batch.json_at("plan.total") == "100.00" and batch.json_at("plan.loose_total") == "100.00"
 
-    sheet = ann.get("/batches/{batch.text_at("id")}/sheet")
+    sheet = ann.get("{path_of(batch)}/sheet")
     expect sheet.json_at("kits") == "[]" and sheet.text_at("loose.0.parts.0.part") == "SOL-KIT"
     expect sheet.json_at("loose.0.parts.0.portions")
       == `[{"bench":"Left","job":"101","listed":"SOL-KIT","count":1},{"bench":"Left","job":"102","listed":"SOL","count":1}]`
-    expect deliver_short(ann, batch, []).status() == 204
-    expect ann.get("/stock").json_at("stock") == "[]" and backorders_of(ann) == []
+    expect deliver_in_full(ann, batch).status() == 204
+    expect shelf_of(ann) == "[]" and backorders_of(ann) == []
   })
 }
 
@@ -67,7 +68,7 @@ test "whole and opened copies share a row of the order, and are apart on the she
     ann = solenoid_shop()
     list_parts(ann, ["SOL-KIT", "PLUG"])
     batch = accept_latest(ann)
-    path = "/batches/{batch.text_at("id")}"
+    path = path_of(batch)
     expect orders_two_kits(batch)
     expect ann.get("{path}/orders/acme").body.lines()[1..] == ["SOL-KIT,2,50.00,100.00"]
 
@@ -94,9 +95,13 @@ test "opened copies are lost before whole ones" with scenarios {
       (2, "[]", "101 SOL-KIT 1, 102 PLUG 1"),
     )
 
-    missing: List<(Text, Int)> = if copies == 0 { [] } else { [("SOL-KIT", copies)] }
-    expect deliver_short(ann, batch, missing).status() == 204
-    expect ann.get("/stock").json_at("stock") == shelf and backorders_of(ann).join(", ") == owed
+    delivery = match copies {
+      0 => deliver_in_full(ann, batch)
+      else => deliver_short(ann, batch, [("SOL-KIT", copies)])
+    }
+
+    expect delivery.status() == 204
+    expect shelf_of(ann) == shelf and backorders_of(ann).join(", ") == owed
   })
 }
 
@@ -131,7 +136,7 @@ test "an item that holds its own number is a pack of that part" with scenarios {
     expect batch.json_at("plan.orders.0.lines")
       == `[{"sku":"SEAL","count":2,"price":90.00,"cost":180.00}]`
     expect batch.json_at("plan.loose_total") == "null"
-    expect deliver_short(ann, batch, []).status() == 204
-    expect ann.get("/stock").json_at("stock") == `[{"part":"SEAL","count":9}]`
+    expect deliver_in_full(ann, batch).status() == 204
+    expect shelf_of(ann) == `[{"part":"SEAL","count":9}]`
   })
 }
