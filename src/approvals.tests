@@ -162,7 +162,7 @@ test "early and late parts aren't accepted for one unit, until one is rejected" 
   })
 }
 
-test "there's no conflict if the years meet, or the parts are for two units" with scenarios {
+test "early and late parts don't conflict if their years meet, or in two units" with scenarios {
   with_server(() => {
     ann = shop_with([early, late], "PUMP SOL")
     match each(0..3) {
@@ -184,7 +184,7 @@ test "there's no conflict if the years meet, or the parts are for two units" wit
   })
 }
 
-test "the steps of one chain can conflict, until the year is given" with scenarios {
+test "one chain of replacements can have a year conflict, until the year is given" with scenarios {
   with_server(() => {
     ann = shop_with([early, `{"old_part":"PUMP-E","new_part":"PUMP-F","first_year":1997}`], "PUMP")
     _ = approve_all(ann)
@@ -258,7 +258,7 @@ test "a back order has to suit the years that its job's earlier batches left" wi
   })
 }
 
-test "a back order has no conflict if it suits just one of those years" with scenarios {
+test "a back order needs to suit only one year that its job's batches left" with scenarios {
   with_server(() => {
     ann = shop_with([early], "PUMP SOL")
     _ = approve_all(ann)
@@ -269,7 +269,7 @@ test "a back order has no conflict if it suits just one of those years" with sce
   })
 }
 
-test "a later batch narrows the years too" with scenarios {
+test "a batch of back orders narrows the years that their job could be" with scenarios {
   with_server(() => {
     ann = shop_with([], "PUMP SOL")
     _ = accept_latest(ann)
@@ -283,7 +283,7 @@ test "a later batch narrows the years too" with scenarios {
   })
 }
 
-test "an approval carries over to a part that didn't come, and lapses as before" with scenarios {
+test "an approval carries over to a part that didn't come, until a new doubt" with scenarios {
   with_server(() => {
     ann = shop_with([late], "SOL")
     _ = approve_all(ann)

@@ -221,7 +221,7 @@ test "a job that was saved before approvals kept their doubts has just its rejec
   expect (try open.answers.get("A")) == Map.of_pairs([(Code("C"), decisions.Decision.rejected)])
 }
 
-test "a proposal from then is stale, and keeps its questions" {
+test "a proposal that was saved before back orders is stale, and keeps its questions" {
   answer: Bool? = each(none, true, false)
   question = Question {
     job: "1",

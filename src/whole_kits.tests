@@ -53,7 +53,7 @@ test "a kit is sold under its own number, and goes whole to its job" with scenar
   })
 }
 
-test "back orders for a kit's own number are ordered too" with scenarios {
+test "back orders for a kit's own number are ordered once it's sold" with scenarios {
   with_server(() => {
     ann = open_shop("ann")
     list_parts(ann, ["SOL-KIT", "SOL"])

@@ -119,7 +119,7 @@ test "a part that's only in kits doesn't excuse a dear kit for another part" {
   ) == (price == 8)
 }
 
-test "nor does it excuse a spare copy, or a dear kit for one piece of it" {
+test "a part that's only in kits doesn't excuse a spare copy, or a dear kit for one piece of it" {
   copies: Size = each(2, 3)
   expect passes_with([("K", 4)], [("KK", 5)], [copies], [0]) == (copies == 2)
   expect not passes_with([("K", 1)], [("KB", 6), ("KC", 5)], [1], [0])

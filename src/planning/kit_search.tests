@@ -17,7 +17,7 @@ test "the search gives up the best single kit for a better pair" {
   expect fill(edit cart, 1_000_000) and cart.counts == [0, 1, 1] and cart.cost == 26
 }
 
-test "each half of the search finds that pair without the other" {
+test "`improve` and `try_all` each find a pair that beats the best single kit" {
   var cart = trap()
   if each(true, false) {
     improve(edit cart, [0, 1, 2], [[0, 1], [0, 1], [0, 2], [2]], 1_000_000)

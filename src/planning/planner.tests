@@ -213,7 +213,7 @@ fn larger_shop(edit rng: random.Rng) -> LargerShop {
 const short_efforts = [-4, 300, 3_000, 30_000]
 
 // The audit fails a proposal with 500, so it mustn't ask for more than a hurried planner gives.
-test "larger shops pass the audit too, at any budget" (seed: u32) {
+test "a shop that's too large for the model passes the audit, at any budget" (seed: u32) {
   var rng = random.new(seed)
   LargerShop { needs, shelf, prices } = larger_shop(edit rng)
   offers = market_of(prices)

@@ -27,7 +27,7 @@ test "a pack's last copy is kept only if its pieces would cost more loose" {
   expect trimmed([("A", 25)], prices, [3, 0]) == [3, 0]
 }
 
-test "the copies that are kept go to the dearest lines" {
+test "the copies that trimming keeps go to the dearest lines" {
   expect trimmed([("AB", 2), ("A", 2)], [("AA", 9), ("A", 8), ("B", 1)], [2, 0, 0]) == [1, 0, 2]
 }
 
