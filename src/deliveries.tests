@@ -1,8 +1,8 @@
 import tasks
 import server/scenarios { kill, Reply, start, TestClient }
 import ./helpers {
-  accept_proposal, accept_week, busy_shop, deliver_in_full, deliveries_of, hire, open_shop, propose,
-  shelf_of, upload_lists, with_server,
+  accept_latest, accept_proposal, accept_week, busy_shop, deliver_in_full, deliveries_of, hire,
+  open_shop, propose, sell, shelf_of, upload_lists, with_server,
 }
 
 test "a kit's spares join the stock when its own supplier delivers" with scenarios {
@@ -29,6 +29,23 @@ test "a delivery that's recorded twice at once adds its spares once" with scenar
       () => tasks.map_index(2, _ => deliver_in_full(ann, batch, "kitco").status()),
     )
     expect statuses.sorted() == [204, 409] and ann.get("/stock").int_at("stock.0.count") == 1
+  })
+}
+
+test "spares that are still on their way are bought again" with scenarios {
+  with_server(() => {
+    ann = open_shop("ann")
+    sell(ann, [`{"sku":"TEN","price":90,"contents":[{"part":"SEAL","quantity":10}]}`])
+    accepted = ["101", "102"].map(job => {
+      upload_lists(ann, ["{job},Left,4L60E,1999,SEAL,1"])
+      accept_latest(ann)
+    })
+
+    for batch in accepted {
+      expect batch.json_at("plan.total") == "90.00" and deliver_in_full(ann, batch).status() == 204
+    }
+
+    expect shelf_of(ann) == `[{"part":"SEAL","count":18}]`
   })
 }
 

@@ -1,5 +1,9 @@
+import json
 import server/scenarios
-import ./helpers { accept_week, busy_shop, deliver_short, hire, path_of, week, with_server }
+import ./helpers {
+  accept_latest, accept_week, busy_shop, deliver_short, hire, open_shop, path_of, sell,
+  upload_lists, week, with_server,
+}
 
 test "each supplier's order has only its own items, and is for the owner" with scenarios {
   with_server(() => {
@@ -23,6 +27,20 @@ test "an order has each item's copies, at the price that was accepted" with scen
     expect ann.put("/suppliers/acme", `{"items":[{"sku":"SEAL","price":9}]}`).status() == 204
     expect ann.get("{path}/orders/acme").body.lines()[1..]
       == ["BAND,1,30.00,30.00", "SEAL,2,4.50,9.00", "SOL-2,1,60.00,60.00"]
+  })
+}
+
+test "an order's file keeps the catalog's order, and marks skus for a spreadsheet" with scenarios {
+  with_server(() => {
+    ann = open_shop("ann")
+    skus: List<Text> = ["007", "12-345", "=A1", "MAR1"]
+    items = skus.map(sku => json.object().put("sku", sku).put("price", 1).finish())
+    sell(ann, [items.join(",")])
+    upload_lists(ann, skus.reversed().map(sku => "101,Left,4L60E,1999,{sku},1"))
+    batch = accept_latest(ann)
+    rows = ann.get("{path_of(batch)}/orders/acme").body.replace(`"`, "")
+    expect rows.lines()[1..].map(row => Text(row.cut(',').0)) == ["'007", "'12-345", "'=A1", "MAR1"]
+    for at, sku in skus { expect batch.text_at("plan.orders.0.lines.{at}.sku") == sku }
   })
 }
 

@@ -3,7 +3,7 @@ import tasks
 import server/scenarios { kill, Reply, start, TestClient }
 import ./helpers {
   accept_latest, accept_proposal, backorders_of, cancel_backorder, deliver_in_full, deliver_short,
-  deliveries_of, hire, is_refused, kit_item, kit_shop, path_of, propose, sell, shelf_of,
+  deliveries_of, hire, is_refused, kit_item, kit_shop, open_shop, path_of, propose, sell, shelf_of,
   upload_lists, with_server,
 }
 
@@ -188,5 +188,40 @@ test "whatever fails, a short delivery is saved whole, and a retry adds nothing"
 
     expect deliver_short(retrying, batch, [("KIT", 1)]).status() == 204
     expect backorders_of(ann) == ["101 BAND 1"] and ann.get("/stock").int_at("stock.0.count") == 3
+  })
+}
+
+test "a tie goes to the first supplier by name, even one whose item didn't come" with scenarios {
+  with_server(() => {
+    ann = open_shop("ann")
+    for supplier in ["zenith", "acme"] { sell(ann, [`{"sku":"BAND","price":30}`], supplier) }
+    upload_lists(ann, ["101,Left,4L60E,1999,BAND,1"])
+    batch = accept_latest(ann)
+    expect batch.text_at("plan.orders.0.supplier") == "ACME"
+
+    expect deliver_short(ann, batch, [("BAND", 1)]).status() == 204
+    expect propose(ann).text_at("plan.orders.0.supplier") == "ACME"
+    expect ann.delete("/suppliers/acme").status() == 204
+    expect propose(ann).text_at("plan.orders.0.supplier") == "ZENITH"
+  })
+}
+
+test "another kit's spare doesn't make up a loss until the next batch" with scenarios {
+  with_server(() => {
+    ann = open_shop("ann")
+    sell(ann, [
+      `{"sku":"KA","price":10,"contents":[{"part":"A"},{"part":"SEAL"}]}`,
+      `{"sku":"KB","price":12,"contents":[{"part":"B"},{"part":"SEAL"}]}`,
+    ])
+
+    upload_lists(ann, ["A", "B", "SEAL"].map(part => "101,Left,4L60E,1999,{part},1"))
+    batch = accept_latest(ann)
+    expect batch.json_at("plan.total") == "22.00"
+
+    expect deliver_short(ann, batch, [("KA", 1)]).status() == 204
+    expect backorders_of(ann) == ["101 A 1", "101 SEAL 1"]
+    expect shelf_of(ann) == `[{"part":"SEAL","count":1}]`
+    expect accept_latest(ann).json_at("plan.total") == "10.00"
+    expect backorders_of(ann) == [] and shelf_of(ann) == "[]"
   })
 }

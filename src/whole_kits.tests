@@ -140,3 +140,46 @@ test "an item that holds its own number is a pack of that part" with scenarios {
     expect shelf_of(ann) == `[{"part":"SEAL","count":9}]`
   })
 }
+
+test "an item that holds one other part is loose either way, and lost opened first" with scenarios {
+  (copies, owed) = each((1, "102 Y 1"), (2, "101 X 1, 102 Y 1"))
+  with_server(() => {
+    ann = open_shop("ann")
+    sell(ann, [`{"sku":"X","price":7,"contents":[{"part":"Y"}]}`])
+    list_parts(ann, ["X", "Y"])
+    batch = accept_latest(ann)
+    expect batch.json_at("plan.orders.0.lines")
+      == `[{"sku":"X","count":2,"price":7.00,"cost":14.00}]`
+    expect batch.json_at("plan.total") == "14.00" and batch.json_at("plan.loose_total") == "14.00"
+    sheet = ann.get("{path_of(batch)}/sheet")
+    expect sheet.int_at("loose.size") == 2 and sheet.json_at("kits") == "[]"
+
+    expect deliver_short(ann, batch, [("X", copies)]).status() == 204
+    expect backorders_of(ann).join(", ") == owed and shelf_of(ann) == "[]"
+  })
+}
+
+test "a listed kit comes from inside a larger one, unless it's on the shelf" with scenarios {
+  (is_on_shelf, ordered, loose_total) = each(
+    (false, `[{"sku":"MASTER","count":1,"price":25.00,"cost":25.00}]`, "44.00"),
+    (true, `[{"sku":"BAND","count":1,"price":24.00,"cost":24.00}]`, "24.00"),
+  )
+
+  with_server(() => {
+    ann = open_shop("ann")
+    sell(ann, [
+      `{"sku":"MASTER","price":25,"contents":[{"part":"BAND"},{"part":"SEAL-KIT"}]}`,
+      `{"sku":"SEAL-KIT","price":20,"contents":[{"part":"S1"},{"part":"S2"}]}`,
+      `{"sku":"BAND","price":24}`,
+    ])
+
+    if is_on_shelf {
+      _ = ann.patch("/stock", `{"stock":[{"part":"SEAL-KIT","count":1}]}`)
+    }
+
+    upload_lists(ann, ["101,Left,4L60E,1999,BAND,1", "101,Left,4L60E,1999,SEAL-KIT,1"])
+    batch = accept_latest(ann)
+    expect batch.json_at("plan.orders.0.lines") == ordered
+    expect batch.json_at("plan.loose_total") == loose_total and shelf_of(ann) == "[]"
+  })
+}
