@@ -19,7 +19,7 @@ with server(BATCH_ENTRIES="15000000"):
     shop.call("PUT", "/suppliers/a", {"items": [{"sku": "SEAL", "price": 1}]})
     for week in range(5_000):
         shop.upload([(10**39 + 200 * week + job, "M", 2000, "SEAL", 1) for job in range(200)])
-        shop.call("POST", "/batches", {"proposal": shop.call("POST", "/proposal")["id"]})
+        shop.accept(shop.propose())
 
     shop.call("DELETE", "/me", {"password": "a long password"})
     time.sleep(20)

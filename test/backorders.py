@@ -17,15 +17,10 @@ def all_backorders(shop):
     return found
 
 
-def accept(shop, status=201):
-    return shop.call("POST", "/batches", {"proposal": shop.call("POST", "/proposal")["id"]}, status)
-
-
 def lose(shop, batch, skus, status=204):
     """Delivers the batch's one order, with no copies of these items."""
     [order] = batch["plan"]["orders"]
-    missing = [{"sku": line["sku"], "count": line["count"]} for line in order["lines"] if line["sku"] in skus]
-    return shop.call("POST", f"/batches/{batch['id']}/deliveries", {"supplier": order["supplier"], "missing": missing}, status)
+    return shop.deliver(batch, order["supplier"], [line for line in order["lines"] if line["sku"] in skus], status)
 
 
 def most_backorders():
@@ -34,15 +29,15 @@ def most_backorders():
     owed = sorted((str(job), part, count) for job, _, _, part, count in rows[:60_000])
     for week in range(2):
         shop.upload(rows[30_000 * week:][:30_000], BENCH)
-        accept(shop)
+        shop.accept(shop.propose())
     shop.call("POST", "/backorders/years", {"job": str(JOB), "year": 1999}, 204)
     assert all_backorders(shop) == owed
 
     # There's no room for one more, from a batch or from a delivery, until one is cancelled.
     shop.upload([(1, "M", 2000, "BAND", 1)])
-    assert accept(shop, 409)["error"] == "quota"
+    assert shop.accept(shop.propose(), 409)["error"] == "quota"
     shop.call("PUT", "/suppliers/a", {"items": [{"sku": "BAND", "price": 1}]})
-    batch = accept(shop)
+    batch = shop.accept(shop.propose())
     assert lose(shop, batch, {"BAND"}, 409)["error"] == "quota"
     assert shop.call("GET", f"/batches/{batch['id']}/deliveries") == {"suppliers": [], "short": []}
     shop.call("POST", "/backorders/cancellations", {"job": owed[0][0], "listed": owed[0][1]})
@@ -59,7 +54,7 @@ def most_backorders():
         for n in range(180)
     ]
     shop.call("PUT", f"/suppliers/{'B' * 40}", {"items": kits})
-    batch = accept(shop)
+    batch = shop.accept(shop.propose())
     assert len(batch["plan"]["needs"]) == 89_999 and all_backorders(shop) == []
     path = f"/batches/{batch['id']}"
     shop.call("GET", path)
@@ -79,7 +74,7 @@ def nothing_comes():
     shop, parts = Shop("let-down"), [f"{n:040}" for n in range(30_000)]
     shop.call("PUT", "/suppliers/a", {"items": [{"sku": part, "price": 1} for part in parts]})
     shop.upload([(JOB + at // 150, "M", 2000, part, 999) for at, part in enumerate(parts)])
-    lose(shop, accept(shop), set(parts))
+    lose(shop, shop.accept(shop.propose()), set(parts))
     assert {(job, part): count for job, part, count in all_backorders(shop)} == shop.listed
 
 
@@ -94,18 +89,17 @@ def waiting_jobs_keep_answers(verb, notes):
     shop.call("PUT", "/suppliers/a", {"items": items, "replacements": replacements})
 
     def answer_all(status):
-        answers = {"proposal": shop.call("POST", "/proposal")["id"], verb: list(range(10_000))}
-        return shop.call("POST", "/proposal/answers", answers, status)
+        return shop.answer_all(shop.propose(), verb, status, count=10_000)
 
     weeks = 10 // notes
     for week in range(weeks + 1):
         shop.upload([(200 * week + job, "M", 2000, "OLD", 1) for job in range(200)])
         if week < weeks:
             answer_all(204)
-            batch = accept(shop)
+            batch = shop.accept(shop.propose())
 
     assert answer_all(409)["error"] == "quota"
-    shop.call("POST", f"/batches/{batch['id']}/deliveries", {"supplier": "a"})
+    shop.deliver(batch, "a")
     answer_all(204)
 
 
@@ -113,7 +107,7 @@ def year_drops_most_answers():
     """One job has all the answers and doubts that a shop may keep, with the longest numbers and notes."""
     shop, listed = Shop("dated"), [f"{n:P>40}" for n in range(125)]
     shop.upload([(JOB, "M", "", part, 1) for part in listed])
-    accept(shop)
+    shop.accept(shop.propose())
 
     def approve_new_numbers(week, status):
         numbers = [f"{10_000 * week + n:040}" for n in range(10_000)]
@@ -123,8 +117,7 @@ def year_drops_most_answers():
         ]
         items = [{"sku": new, "price": 1} for new in numbers[:125]]
         shop.call("PUT", "/suppliers/a", {"items": items, "replacements": replacements})
-        answers = {"proposal": shop.call("POST", "/proposal")["id"], "approve": list(range(10_000))}
-        shop.call("POST", "/proposal/answers", answers, status)
+        shop.answer_all(shop.propose(), status=status, count=10_000)
 
     for week in range(10):
         approve_new_numbers(week, 204)

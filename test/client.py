@@ -61,14 +61,38 @@ class Shop:
         for at in range(0, len(parts), 10_000):
             self.call("PATCH", "/stock", {"stock": [{"part": p, "count": count} for p in parts[at:at + 10_000]]})
 
+    def propose(self, status=201):
+        return self.call("POST", "/proposal", status=status)
+
+    def answer_all(self, proposal, verb="approve", status=204, count=None):
+        """Approves or rejects each of the proposal's uncertain fits, and checks that there are `count`, if that's given."""
+        numbers = [fit["number"] for fit in proposal["uncertain_fits"]]
+        assert count is None or numbers == list(range(count)), (self.name, len(numbers))
+        return self.call("POST", "/proposal/answers", {"proposal": proposal["id"], verb: numbers}, status)
+
+    def accept(self, proposal, status=201):
+        return self.call("POST", "/batches", {"proposal": proposal["id"]}, status)
+
+    def accept_unless_full(self):
+        """Accepts a new proposal and returns the batch, or None if the quota on batches refuses it."""
+        status, reply = self.send("POST", "/batches", {"proposal": self.propose()["id"]})
+        if status == 201:
+            return reply
+        assert (status, reply["error"]) == (409, "quota") and "batches hold" in reply["message"], reply
+
+    def deliver(self, batch, supplier, missing=(), status=204):
+        """Each of `missing` has a sku and a count, as an order's lines do."""
+        copies = [{"sku": each["sku"], "count": each["count"]} for each in missing]
+        return self.call("POST", f"/batches/{batch['id']}/deliveries", {"supplier": supplier, "missing": copies}, status)
+
     def finish_week(self):
         """Approves every fit, accepts the batch, checks its sheet and returns its plan."""
-        proposal = self.call("POST", "/proposal")
-        if numbers := [fit["number"] for fit in proposal["uncertain_fits"]]:
-            self.call("POST", "/proposal/answers", {"proposal": proposal["id"], "approve": numbers})
-            proposal = self.call("POST", "/proposal")
+        proposal = self.propose()
+        if proposal["uncertain_fits"]:
+            self.answer_all(proposal)
+            proposal = self.propose()
         assert self.call("GET", "/proposal") == proposal
-        self.call("POST", "/batches", {"proposal": proposal["id"]})
+        batch = self.accept(proposal)
         path, plan = f"/batches/{proposal['id']}", proposal["plan"]
         assert self.call("GET", path)["plan"] == plan
         print(f"{self.name}: {plan['total']}, or {plan['loose_total']} loose; cheapest: {plan['is_cheapest']}")
@@ -91,7 +115,7 @@ class Shop:
         assert self.call("GET", f"{path}/sheet.html").count("☐".encode()) == rows
         for order in plan["orders"]:
             self.call("GET", f"{path}/orders/{order['supplier']}")
-            self.call("POST", f"{path}/deliveries", {"supplier": order["supplier"]})
+            self.deliver(batch, order["supplier"])
         return plan
 
 

@@ -9,13 +9,6 @@ def announce(shop, replacements):
         shop.call("PUT", f"/suppliers/{supplier}", {"replacements": replacements[supplier::20]})
 
 
-def approve_all(shop, status):
-    proposal = shop.call("POST", "/proposal")
-    numbers = [fit["number"] for fit in proposal["uncertain_fits"]]
-    shop.call("POST", "/proposal/answers", {"proposal": proposal["id"], "approve": numbers}, status)
-    return proposal
-
-
 def most_doubts(jobs, filler):
     """10,000 questions have 10 doubts each, with the longest numbers and notes."""
     shop, listed = Shop(f"doubtful-{jobs}"), [f"{n:P>40}" for n in range(125)]
@@ -30,21 +23,25 @@ def most_doubts(jobs, filler):
     shop.stock([f"{n:040}" for n in range(125)], 1)
     rows = [(at % jobs, "M", "", part, 1) for at, part in enumerate(listed)]
     shop.upload(rows)
-    assert sum(len(fit["doubts"]) for fit in approve_all(shop, 204)["uncertain_fits"]) == 100_000
+    proposal = shop.propose()
+    assert sum(len(fit["doubts"]) for fit in proposal["uncertain_fits"]) == 100_000
+    shop.answer_all(proposal)
     shop.upload(rows)
 
     # The approvals are at their limit too, so there's no room for another while their lists are open.
     extra = {"old_part": "OLD", "new_part": f"{0:040}", "is_uncertain": True}
     shop.call("PUT", "/suppliers/extra", {"replacements": [extra]})
     shop.upload([(999, "M", "", "OLD", 1)])
-    assert shop.call("POST", "/proposal", status=422)["error"] == "too_large"
+    assert shop.propose(422)["error"] == "too_large"
     shop.call("DELETE", "/suppliers/0")
-    approve_all(shop, 409)
+    shop.answer_all(shop.propose(), status=409)
 
     shop.call("DELETE", "/lists/999")
     announce(shop, replacements)
     shop.upload(rows)
-    assert all(fit["is_approved"] for fit in approve_all(shop, 204)["uncertain_fits"])
+    proposal = shop.propose()
+    assert all(fit["is_approved"] for fit in proposal["uncertain_fits"])
+    shop.answer_all(proposal)
     assert shop.finish_week()["unavailable"] == []
 
 
@@ -59,8 +56,8 @@ def most_years():
     announce(shop, web)
     shop.stock(numbers, 1)
     shop.upload([(1, "M", "", "N0", 1)])
-    approve_all(shop, 204)
-    proposal = shop.call("POST", "/proposal")
+    shop.answer_all(shop.propose())
+    proposal = shop.propose()
     assert shop.seconds < 20
 
     def reached_in(year):

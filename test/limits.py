@@ -22,12 +22,11 @@ def writes_are_quick(jobs):
         rows = [(1_000 * week + line % jobs, "M", 2000, f"P{line}", 4 + (week == 0)) for line in range(150)]
         timed("catalog", shop.call("PUT", "/suppliers/a", {"items": items, "replacements": replacements}))
         shop.upload(rows)
-        answers = {"proposal": shop.call("POST", "/proposal")["id"], "approve": list(range(9_900))}
-        timed("answer", shop.call("POST", "/proposal/answers", answers))
+        timed("answer", shop.answer_all(shop.propose(), count=9_900))
         timed("list again", shop.upload(rows))
-        batch = timed("plan", shop.call("POST", "/proposal"))["id"]
-        timed("accept", shop.call("POST", "/batches", {"proposal": batch}))
-        timed("deliver", shop.call("POST", f"/batches/{batch}/deliveries", {"supplier": "a"}))
+        proposal = timed("plan", shop.propose())
+        batch = timed("accept", shop.accept(proposal))
+        timed("deliver", shop.deliver(batch, "a"))
 
     for step, taken in seconds.items():
         assert min(taken) < 5 * max(seconds["plan"]), (jobs, step, taken, seconds["plan"])
@@ -38,7 +37,7 @@ def propose_through_hub(shop, replacements, jobs, status):
     to_hub = [{"old_part": f"P{line}", "new_part": "HUB"} for line in range(150)]
     shop.call("PUT", "/suppliers/a", {"replacements": to_hub + replacements})
     shop.upload([(job, "M", 2000, f"P{line}", 1) for job in range(jobs) for line in range(150)])
-    shop.call("POST", "/proposal", status=status)
+    shop.propose(status)
     assert shop.seconds < 20
 
 
@@ -65,11 +64,10 @@ def batches_leave_room_for_others():
     shop.call("PUT", "/suppliers/a", {"items": kits})
     for week in range(100):
         shop.upload([(week, "M", 2000, each["contents"][0]["part"], 1) for each in kits])
-        _, reply = shop.send("POST", "/batches", {"proposal": shop.call("POST", "/proposal")["id"]})
-        if "error" in reply:
+        if not (batch := shop.accept_unless_full()):
             break
 
-    assert reply.get("error") == "quota", reply.get("error")
+    assert batch is None, "the quota was never met"
     neighbor.call("PUT", "/suppliers/a", {"items": kits})
 
 
@@ -79,21 +77,20 @@ def answers_dont_pile_up():
     rows = [(job, "M", 2000, "OLD", 1) for job in range(200)]
     shop.upload(rows)
 
-    def answer_all(catalog, status):
+    def approve_new_numbers(catalog, status):
         numbers = [f"{catalog}-{n}" for n in range(50)]
         replacements = [{"old_part": "OLD", "new_part": new, "is_uncertain": True} for new in numbers]
         shop.call("PUT", "/suppliers/a", {"items": [{"sku": numbers[0], "price": 1}], "replacements": replacements})
-        answers = {"proposal": shop.call("POST", "/proposal")["id"], "approve": list(range(10_000))}
-        shop.call("POST", "/proposal/answers", answers, status)
+        shop.answer_all(shop.propose(), status=status, count=10_000)
 
     for catalog in range(10):
-        answer_all(catalog, 204)
-    answer_all(10, 409)
+        approve_new_numbers(catalog, 204)
+    approve_new_numbers(10, 409)
 
     for job in range(200):
         shop.call("DELETE", f"/lists/{job}")
     shop.upload(rows)
-    answer_all(10, 204)
+    approve_new_numbers(10, 204)
 
 
 with server():

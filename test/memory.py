@@ -10,20 +10,12 @@ from client import Shop, kit, server
 SCALE = 20
 
 
-def accept(shop):
-    """Returns the new batch, or None if the quota refuses it."""
-    status, reply = shop.send("POST", "/batches", {"proposal": shop.call("POST", "/proposal")["id"]})
-    if status == 201:
-        return reply
-    assert (status, reply["error"]) == (409, "quota") and "batches hold" in reply["message"], reply
-
-
 def back_orders_leave_room_for_others():
     """Each batch plans the same 6,000 back orders, which have the longest numbers and bench."""
     with server(STET_MEMORY="1G", DATA="shared"):
         shop, neighbor = Shop("repeater"), Shop("neighbor")
         shop.upload([(at // 150, "4L60E", 1999, f"{at:040}", 1) for at in range(6_000)], bench="B" * 79)
-        while accept(shop):
+        while shop.accept_unless_full():
             pass
         neighbor.upload([(1, "4L60E", 1999, "BAND", 1)])
 
@@ -71,11 +63,10 @@ def fill(data, source, jobs, lines, width=40, replacements=0, suppliers=1, spare
                 first_job = 10 ** (width - 1) + jobs * week
                 rows = [(first_job + at // lines, name("M"), "", part, 1 + replacements) for at, part in enumerate(parts)]
                 shop.upload(rows, bench="B" * (2 * width - 1))
-            if not (batch := accept(shop)):
+            if not (batch := shop.accept_unless_full()):
                 break
             for order in batch["plan"]["orders"] if source == "lost" else []:
-                missing = [{"sku": line["sku"], "count": line["count"]} for line in order["lines"]]
-                shop.call("POST", f"/batches/{batch['id']}/deliveries", {"supplier": order["supplier"], "missing": missing})
+                shop.deliver(batch, order["supplier"], missing=order["lines"])
 
     megabytes = (memory_at_start(data) - before) * SCALE / 1e6
     print(f"{data}: room for {week * SCALE} batches, in {megabytes:.0f} MB")

@@ -9,7 +9,7 @@ from client import Shop, kit, server
 
 
 def propose_in_time(shop, status):
-    reply = shop.call("POST", "/proposal", status=status)
+    reply = shop.propose(status)
     assert shop.seconds < 35, shop.seconds
     return reply
 
@@ -19,7 +19,7 @@ def crowded_shop():
     shop, rng, size = Shop("crowded"), random.Random(1), 49_000
     rows = [(n // 150, "4L60E", 1999, f"P{n}", rng.randint(500, 999)) for n in range(size)]
     shop.upload(rows[:30_000])
-    shop.call("POST", "/batches", {"proposal": shop.call("POST", "/proposal")["id"]})
+    shop.accept(shop.propose())
     shop.upload(rows[30_000:])
     shop.call("PUT", "/suppliers/acme", {
         "items": [{"sku": f"P{n}", "price": rng.randint(1, 9_999)} for n in range(size)]
