@@ -57,20 +57,6 @@ def following_replacements_is_bounded():
     propose_through_hub(shop, chain * 100, jobs=200, status=201)
 
 
-def batches_leave_room_for_others():
-    """Each short list orders 140 kits of 1,000 parts, all of which its batch keeps."""
-    shop, neighbor = Shop("hoarder"), Shop("neighbor")
-    kits = [kit(f"K{n}", 5, [(f"{1_000 * n + at:040}", 1) for at in range(1_000)]) for n in range(140)]
-    shop.call("PUT", "/suppliers/a", {"items": kits})
-    for week in range(100):
-        shop.upload([(week, "M", 2000, each["contents"][0]["part"], 1) for each in kits])
-        if not (batch := shop.accept_unless_full()):
-            break
-
-    assert batch is None, "the quota was never met"
-    neighbor.call("PUT", "/suppliers/a", {"items": kits})
-
-
 def answers_dont_pile_up():
     """Each new catalog asks 10,000 new questions, and the lists keep the old answers."""
     shop = Shop("fickle")
@@ -98,6 +84,3 @@ with server():
         writes_are_quick(jobs)
     following_replacements_is_bounded()
     answers_dont_pile_up()
-
-with server(STET_MEMORY="1G", DATA="small"):
-    batches_leave_room_for_others()

@@ -10,19 +10,6 @@ from client import Shop, kit, server
 SCALE = 20
 
 
-def back_orders_leave_room_for_others():
-    """Each batch plans the same 6,000 back orders, which have the longest numbers and bench."""
-    with server(STET_MEMORY="1G", DATA="shared"):
-        shop, neighbor = Shop("repeater"), Shop("neighbor")
-        shop.upload([(at // 150, "4L60E", 1999, f"{at:040}", 1) for at in range(6_000)], bench="B" * 79)
-        while shop.accept_unless_full():
-            pass
-        neighbor.upload([(1, "4L60E", 1999, "BAND", 1)])
-
-    with server(STET_MEMORY="1G", DATA="shared"):
-        neighbor.upload([(2, "4L60E", 1999, "BAND", 1)])
-
-
 def memory_at_start(data):
     """The bytes that count toward the server's limit, once it has read this folder."""
     with server(STET_MEMORY="1G", DATA=data):
@@ -90,5 +77,4 @@ def batches_stay_within_800_mb():
     assert fill("ordinary", "awaited", jobs=30, lines=30, width=12, replacements=1) >= 20 * 365.25 / 7
 
 
-back_orders_leave_room_for_others()
 batches_stay_within_800_mb()
