@@ -1,5 +1,5 @@
 #!/usr/bin/env python3
-"""Deletes the account of an owner whose shop has the most batches and jobs that it may.
+"""Deletes the account of an owner whose shop has 5,000 batches of 200 jobs.
 
 It makes 15,000 writes, so it's slow on a slow disk. Run it in an empty folder, with the built
 server's path in PROGRAM and a free port in PORT.
@@ -11,7 +11,7 @@ import time
 sys.path.insert(0, str(pathlib.Path(__file__).resolve().parent.parent / "test"))
 from client import Shop, server
 
-# The usual quota has room for about a third of these jobs.
+# This triples the usual quota, which has room for only about a third of these jobs.
 with server(BATCH_ENTRIES="15000000"):
     shop = Shop("oldest")
     rebuilder = Shop("rebuilder", invitation=shop.call("POST", "/invitations")["code"])
