@@ -79,8 +79,26 @@ def answers_dont_pile_up():
     approve_new_numbers(10, 204)
 
 
+def spares_dont_overfill_the_shelf():
+    """A delivery whose spares would go over the stock's quota waits until the owner makes room."""
+    shop = Shop("overstocked")
+    shop.stock([f"P{n}" for n in range(100_000)], 1)
+    shop.call("PUT", "/suppliers/acme", {"items": [kit("TEN", 90, [("SEAL", 10)])]})
+    shop.upload([(101, "4L60E", 1999, "SEAL", 1)])
+    batch = shop.accept(shop.propose())
+    assert shop.deliver(batch, "acme", status=409)["error"] == "conflict"
+    assert shop.call("GET", f"/batches/{batch['id']}/deliveries")["suppliers"] == []
+
+    shop.stock(["P0"], 0)
+    shop.deliver(batch, "acme")
+    shop.upload([(102, "4L60E", 1999, "SEAL", 9)])
+    plan = shop.propose()["plan"]
+    assert (plan["total"], plan["unavailable"]) == (0, [])
+
+
 with server():
     for jobs in [1, 10, 150]:
         writes_are_quick(jobs)
     following_replacements_is_bounded()
     answers_dont_pile_up()
+    spares_dont_overfill_the_shelf()
