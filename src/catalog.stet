@@ -6,7 +6,8 @@ pub data Piece is Json { part: Code, quantity: Quantity = 1 }
 
 pub type Contents = List<Piece> where 1 <= it.size <= 1_000
 
-// One thing that can be ordered. It's a loose part if it holds a single piece, and otherwise a kit.
+// One thing that can be ordered, and the pieces that it holds. Unless one of those has its sku, it
+// can also go to a job unopened, as one loose piece with that number.
 pub data Item is Json { sku: Code, price: Price, contents: Contents }
 
 pub type Note = Text where it.size <= 200

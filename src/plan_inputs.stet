@@ -30,7 +30,7 @@ pub fn read_inputs(state: State, viewer: Viewer) -> Inputs {
 
   shelf = stock.read_shelf(state, viewer)
   (offers, replacements) = (read_market(state, viewer), read_replacements(state, viewer))
-  found = read_lists(state, viewer, replacements, part => shelf.has(part) or offers.sells(part))
+  found = read_needs(state, viewer, replacements, part => shelf.has(part) or offers.sells(part))
   Inputs { shelf, market: offers, replacements, found }
 }
 
@@ -232,7 +232,8 @@ fn read_listing(state: State, viewer: Viewer, job: Label) -> Listing {
   }
 }
 
-fn read_lists(
+// Follows the replacements for each open list and each job's back orders.
+fn read_needs(
   state: State,
   viewer: Viewer,
   replacements: Replacements,

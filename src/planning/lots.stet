@@ -18,12 +18,12 @@ pub fn Lots.add(edit self, offer: Size, pieces: Map<Code, Size>) {
 // Gives the line up to `count` pieces of this part, from the earliest lots.
 pub fn Lots.deal(edit self, part: Code, count: Size, edit line: Line) {
   edit lots = @by_part.get(part) else return
-  var missing = count
-  while missing > 0 and lots.size > 0 {
-    dealt = min(missing, lots[0].count)
+  var to_deal = count
+  while to_deal > 0 and lots.size > 0 {
+    dealt = min(to_deal, lots[0].count)
     line.add(Pick { ..lots[0], count: dealt })
     lots[0].count -= dealt
-    missing -= dealt
+    to_deal -= dealt
     if lots[0].count == 0 { _ = lots.pop_front() }
   }
 }

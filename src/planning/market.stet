@@ -6,9 +6,11 @@ import ../parts { Code, Label, max_price, Price }
 // contents, and whole, as one piece with that number.
 pub data Offer { supplier: Label, sku: Code, price: Price, contents: Contents }
 
-// Anything else is a kit, even if it's just a pack of one part.
+// Whether it's a single piece. Anything else is a kit to divide, even a pack of one part.
 pub fn Offer.is_loose(self) -> Bool { @contents.size == 1 and @contents[0].quantity == 1 }
 
+// Whether each copy goes to a job as it is, under its own sku. That's true of a kit that's sold
+// whole, and also of any plain loose part, which has no other offer.
 pub fn Offer.is_whole(self) -> Bool { @is_loose() and @contents[0].part == @sku }
 
 // The pieces of each part in this many copies.

@@ -20,7 +20,8 @@ pub data Purchase { offer: Offer, count: Size }
 pub data Plan {
   lines: List<Line>,
   purchases: List<Purchase>,
-  // What the order would cost with no kits, or none if some pieces are only sold in kits.
+  // What the order would cost if each piece were bought loose. A kit that goes whole to a line is
+  // one loose piece. It's none if some piece can only be had by opening a kit.
   loose_total: Money?,
   // Whether every other way to cover the same needs was ruled out.
   is_cheapest: Bool,
@@ -51,7 +52,7 @@ pub fn Line.ordered(self) -> Int {
 }
 
 // The pieces that are neither promised nor known to be unavailable.
-pub fn Line.missing(self) -> Size {
+pub fn Line.uncovered(self) -> Size {
   @need.quantity - @unavailable - @picks.sum(pick => pick.count)
 }
 

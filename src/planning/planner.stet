@@ -1,4 +1,4 @@
-// Plans a batch: the shelf first, and then purchases for whatever is still missing.
+// Plans a batch: the shelf first, and then purchases for whatever that doesn't cover.
 import ../parts { Code, Money }
 import ./audit
 import ./lots { Lots }
@@ -58,7 +58,7 @@ fn draft(needs: [Need], shelf: Map<Code, Size>, all: Market, effort: Int) -> Pla
   Plan { lines, purchases, loose_total: loose_total(wanted, shelf, market), is_cheapest }
 }
 
-// Ranks the needs for a piece on the shelf that fits several, as a shop that bought no kits would.
+// Ranks the needs for a piece on the shelf that fits several, as a shop that opened no kits would.
 // It goes first to one that nobody sells, then to one that isn't sold loose, and then to the one
 // that costs most.
 fn claim_on_shelf(need: Need, market: Market) -> (Int, Int) {
@@ -90,7 +90,7 @@ fn list_purchases(
   purchases
 }
 
-// What the order would cost with no kits, or none if it can't do without them.
+// What the order would cost with no kit opened, or none if some piece is only sold inside one.
 fn loose_total(wanted: [Want], shelf: Map<Code, Size>, market: Market) -> Money? {
   var total: Money = 0
   for at, share in share_out(wanted, shelf) {

@@ -100,18 +100,18 @@ fn buy_rest(wanted: [Want], market: Market, edit bought: List<Size>) {
   packs = packs_by_part(market)
   var spare = Map<Code, Size>()
   for want in wanted {
-    missing = use_spares(edit spare, want.fits, want.count)
-    if missing == 0 { continue }
+    uncovered = use_spares(edit spare, want.fits, want.count)
+    if uncovered == 0 { continue }
 
     pack = market.find_loose(want.fits).map(offer => Pack { offer, quantity: 1 })
       else want.fits
         .flat_map(part => packs.get(part) else [])
-        .min_by(it => market.offers[it.offer].price * missing.ceil_div(it.quantity))
+        .min_by(it => market.offers[it.offer].price * uncovered.ceil_div(it.quantity))
       else panic("someone sells what's wanted")
-    copies = missing.ceil_div(pack.quantity)
+    copies = uncovered.ceil_div(pack.quantity)
     bought[pack.offer] += copies
     add_pieces(edit spare, market.offers[pack.offer], copies)
-    _ = use_spares(edit spare, want.fits, missing)
+    _ = use_spares(edit spare, want.fits, uncovered)
   }
 }
 
@@ -130,17 +130,17 @@ fn packs_by_part(market: Market) -> Map<Code, List<Pack>> {
   packs
 }
 
-// Returns how many of the `count` pieces are still missing.
+// Returns how many of the `count` pieces are still uncovered.
 fn use_spares(edit spare: Map<Code, Size>, fits: [Code], count: Size) -> Size {
-  var missing = count
+  var uncovered = count
   for part in fits {
     edit left = spare.get(part) else continue
-    used = min(left, missing)
+    used = min(left, uncovered)
     left -= used
-    missing -= used
+    uncovered -= used
   }
 
-  missing
+  uncovered
 }
 
 pub fn add_pieces(edit pieces: Map<Code, Size>, offer: Offer, copies: Size) {

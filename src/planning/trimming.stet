@@ -29,7 +29,7 @@ pub fn trim(edit lines: List<Line>, edit bought: List<Size>, market: Market, in_
   // What's only sold in kits comes first, since the other lines may use those kits' spares.
   for is_sold_loose in [false, true] {
     for edit line in lines {
-      if line.missing() > 0 and (market.find_loose(line.need.fits) is not none) == is_sold_loose {
+      if line.uncovered() > 0 and (market.find_loose(line.need.fits) is not none) == is_sold_loose {
         top_up(edit line, edit spares, edit bought, market)
       }
     }
@@ -88,13 +88,13 @@ fn copies_to_keep(offer: Offer, most: Size, dealt: [Use]) -> Size {
 // Gives the line any spares that fit, and buys the rest.
 fn top_up(edit line: Line, edit spares: Lots, edit bought: List<Size>, market: Market) {
   fits = copy line.need.fits
-  for part in fits { spares.deal(part, line.missing(), edit line) }
-  if line.missing() == 0 { return }
+  for part in fits { spares.deal(part, line.uncovered(), edit line) }
+  if line.uncovered() == 0 { return }
 
   at = market.find_single(fits) else panic("someone sells what was ordered")
   in_each = market.offers[at].contents.filter(it => fits.has(it.part)).sum(it => Int(it.quantity))
-  copies = line.missing().ceil_div(in_each)
+  copies = line.uncovered().ceil_div(in_each)
   bought[at] += copies
   spares.add(at, market.offers[at].pieces(copies))
-  for part in fits { spares.deal(part, line.missing(), edit line) }
+  for part in fits { spares.deal(part, line.uncovered(), edit line) }
 }

@@ -13,7 +13,7 @@ fn trimmed(
   })
 
   trim(edit lines, edit bought, market_of(prices), List.filled_by(prices.size, at => Size(at)))
-  expect lines.all(line => line.missing() == 0)
+  expect lines.all(line => line.uncovered() == 0)
   bought
 }
 
