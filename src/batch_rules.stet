@@ -125,6 +125,8 @@ fn subtract_shelf_pieces(edit due: Movements, made: Plan) {
   }
 }
 
+// An item's missing copies needn't be divided between its two purchases here. The opened one loses
+// them first, and the whole one has no spares to lose (`waste.no_whole_copy_is_spare`).
 fn add_spares(edit due: Movements, made: Plan, suppliers: [Label], missing: Map<Label, Missing>) {
   counts = promises.tally(made.lines)
   for at, Purchase { offer, count } in made.purchases {

@@ -54,6 +54,7 @@ fn add_spares(edit state: State, viewer: Viewer, made: Plan, supplier: Label, mi
       == stock.free(old state, viewer, part) + spares(made, supplier, missing, part)
   }
 
+  lost = shortfall.copies_lost(made, Map.of_pairs([(supplier, missing)]))
   for at, bought in sheet.packages_of(made) {
     invariant every part: Code {
       stock.free(state, viewer, part)
@@ -62,14 +63,30 @@ fn add_spares(edit state: State, viewer: Viewer, made: Plan, supplier: Label, mi
     }
 
     if bought.supplier != supplier { continue }
-    (contents, copies) = (made.purchases[at].offer.contents, missing.get(bought.sku) else 0)
-    came = List.filled_by(contents.size, place => {
-      piece = contents[place]
+    offer = made.purchases[at].offer
+
+    // `spares_in` agrees with `lost` only because the plan passed `waste.no_whole_copy_is_spare`.
+    if offer.is_whole() and bought.parts[0].spare > 0 and missing.has(offer.sku) {
+      panic("a batch that can come short has no whole copy to spare")
+    }
+
+    came = List.filled_by(offer.contents.size, place => {
+      piece = offer.contents[place]
       Spares {
         part: piece.part,
-        count: max(bought.parts[place].spare - piece.quantity * copies, 0),
+        count: max(bought.parts[place].spare - piece.quantity * lost[at], 0),
       }
     })
+
+    spec of_item = missing.get(offer.sku) else 0
+    prove lost[at] <= of_item and (offer.is_whole() or lost[at] == min(bought.count, of_item))
+    prove every place, piece in offer.contents {
+      came[place].count == max(
+        piece.quantity * (bought.count - of_item)
+          - promises.promised(made.lines, :purchase(at), piece.part),
+        0,
+      )
+    }
 
     prove every part: Code {
       spare_of(came, part) == spares_in(made, at, supplier, missing, part)

@@ -1,4 +1,6 @@
+import ./catalog { Item, Piece }
 import ./parts { Quantity }
+import ./planning/market { Market }
 import ./planning/plan { Need }
 import ./planning/planner
 import ./planning/samples { market_of, needs_of }
@@ -20,6 +22,20 @@ test "spares are lost first, and then portions from the last on the sheet" {
   (copies, lost) = each((1, "2:1"), (2, "0:2 2:2"), (3, "1:3 0:2 2:2"))
   expect losing(made, copies).map(it => "{it.job}:{it.count}").join(" ") == lost
   expect losing(made, copies, "OTHER") == []
+}
+
+test "an item's missing copies are divided between its opened and its whole purchase" {
+  var offers = Market()
+  offers.add_items("ACME", [
+    Item { sku: "K", price: 5, contents: [Piece { part: "A", quantity: 3 }] },
+  ])
+  made = planner.make_plan(needs_of([("A", 4), ("K", 2)]), Map(), offers)
+  expect made.purchases.map(it => it.offer.is_whole()) == [false, true]
+
+  (copies, opened, whole) = each((1, 1, 0), (2, 2, 0), (3, 2, 1), (4, 2, 2))
+  missing = Map.of_pairs([(Code("K"), Size(copies))])
+  expect copies_lost(made, Map.of_pairs([(Label("ACME"), missing)])) == [opened, whole]
+  expect copies_lost(made, Map.of_pairs([(Label("OTHER"), missing)])) == [0, 0]
 }
 
 type Few = Int where 1 <= it <= 9

@@ -44,6 +44,9 @@ pub spec fn spares(made: Plan, supplier: Label, missing: Missing, part: Code) ->
   range_list(0, made.purchases.size).sum(at => spares_in(made, at, supplier, missing, part))
 }
 
+// This charges all of an item's missing copies to both of its purchases, where the routes divide
+// them, and still gets the same spares. The opened copies are lost first, so they do bear all that
+// they can. The whole ones have no spares, however many are lost (`waste.no_whole_copy_is_spare`).
 pub spec fn spares_in(made: Plan, at: Int, supplier: Label, missing: Missing, part: Code) -> Int {
   Purchase { offer, count } = made.purchases.get(at) else return 0
   if offer.supplier != supplier { return 0 }
@@ -55,7 +58,8 @@ pub spec fn spares_in(made: Plan, at: Int, supplier: Label, missing: Missing, pa
   })
 }
 
-// The pieces of a part in the copies that came from this supplier.
+// The pieces of a part in the copies that came from this supplier. It charges missing copies as
+// `spares_in` does, so it may count too few whole ones, which only makes it a tighter bound.
 pub spec fn arrived(made: Plan, supplier: Label, missing: Missing, part: Code) -> Int {
   range_list(0, made.purchases.size).sum(at => arrived_in(made, at, supplier, missing, part))
 }
