@@ -1,5 +1,6 @@
 import random
 import ../parts { Price, Quantity }
+import ./plan { Pick }
 import ./samples { counts, market_of, needs_of }
 
 fn plan_for(wanted: [(Text, Quantity)], shelf: Str, prices: [(Text, Price)]) -> Plan {

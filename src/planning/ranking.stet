@@ -4,10 +4,11 @@ import ../parts { Code }
 import ./market { Market }
 
 pub data Ranking {
-  // By price, and then by contents.
+  // By price, and then by contents, which settles ties in choosing what to buy.
   market: Market,
-  // Those offers' positions, in the catalogs' order.
-  as_listed: List<Size>,
+  // Those offers' positions as the catalogs have them, which settles how an order's rows and the
+  // sheet's packages are listed.
+  paperwork_order: List<Size>,
 }
 
 // Leaves out the offers that hold none of the `wanted` parts.
@@ -23,6 +24,13 @@ pub fn rank(all: Market, wanted: Set<Code>) -> Ranking {
   keys.sort()
   var ranked = Market()
   for (_, _, at) in keys { ranked.add(all.offers[at]) }
-  as_listed = List.filled_by(keys.size, at => Size(at)).sorted_by(at => keys[at].2)
-  Ranking { market: ranked, as_listed }
+  paperwork_order = List.filled_by(keys.size, at => Size(at)).sorted_by(at => keys[at].2)
+  Ranking { market: ranked, paperwork_order }
+}
+
+// Returns the offers' positions in the order that settles which of two gives a line its piece, and
+// so which is left with a spare. That affects what's trimmed, so it follows the catalogs only for
+// the cheapest choice, where trimming has nothing to save.
+pub fn Ranking.dealing_order(self, is_cheapest: Bool) -> List<Size> {
+  if is_cheapest { @paperwork_order } else { List.filled_by(@market.offers.size, at => Size(at)) }
 }

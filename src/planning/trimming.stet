@@ -10,11 +10,15 @@ import ./plan { Line, Pick }
 data Use { line: Size, part: Code, count: Size, price: Int }
 
 // `bought` has the copies of each of the market's offers, and the picks name those positions.
-// `in_turn` has them all, in the order that they're dealt.
-pub fn trim(edit lines: List<Line>, edit bought: List<Size>, market: Market, in_turn: [Size]) {
+pub fn trim(
+  edit lines: List<Line>,
+  edit bought: List<Size>,
+  market: Market,
+  dealing_order: [Size],
+) {
   by_offer = take_back(edit lines, market)
   var spares = Lots()
-  for at in in_turn {
+  for at in dealing_order {
     if bought[at] == 0 { continue }
     dealt = by_offer[at]
     bought[at] = copies_to_keep(market.offers[at], bought[at], dealt)
