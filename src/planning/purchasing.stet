@@ -12,10 +12,9 @@ pub data Choice { bought: List<Size>, is_cheapest: Bool }
 
 // Buys enough to cover all that the shelf can't and someone sells.
 pub fn choose(wanted: [Want], shelf: Map<Code, Size>, market: Market, effort: Int) -> Choice {
-  // After the listed one, a want's numbers come in the catalogs' order, which mustn't settle ties.
-  numbers = wanted.map(want => want.fits[..1] + want.fits[1..].sorted_by(part => Text(part)))
-  dearest_first =
-    by_price(List.filled_by(wanted.size, at => Want { ..wanted[at], fits: numbers[at] }), market)
+  numbers = wanted.map(want => in_order_of_preference(want.fits))
+  dearest_first = buying_order(wanted, market).map(at => Want { ..wanted[at], fits: numbers[at] })
+
   var bought = List.filled(market.offers.size, Size(0))
   is_cheapest = buy_kits(dearest_first, shelf, market, effort, edit bought)
 
@@ -31,22 +30,43 @@ pub fn choose(wanted: [Want], shelf: Map<Code, Size>, market: Market, effort: In
   Choice { bought, is_cheapest }
 }
 
-// Dearest first. Of wants that are only in kits of one price, that's the one that costs most in
-// bulk, since a search that's cut short may leave it to buy a kit for each piece.
-fn by_price(wanted: [Want], market: Market) -> List<Want> {
-  var in_bulk = Map<Code, Int>()
+// Settles which of a want's numbers is tried first: the listed one, and then the rest by name. They
+// come in the catalogs' order, which mustn't settle ties.
+fn in_order_of_preference(fits: [Code]) -> List<Code> {
+  fits[..1] + fits[1..].sorted_by(part => Text(part))
+}
+
+// What one piece of a want costs, in cents. If it's sold loose, that price counts as both.
+data PieceCost { singly: Int, in_bulk: Int }
+
+// The price in bulk breaks a tie, since a search that's cut short may leave a want that's only in
+// kits to buy a kit for each piece.
+fn PieceCost.is_dearer_than(self, other: PieceCost) -> Bool {
+  if @singly != other.singly { @singly > other.singly } else { @in_bulk > other.in_bulk }
+}
+
+// Returns the wants' positions in the order that settles which are covered by the shelf and the
+// kits, and which are left to be bought. The dearest come first, and equal ones stay in order.
+fn buying_order(wanted: [Want], market: Market) -> List<Int> {
+  in_bulk = bulk_prices(market)
+  costs = wanted.map(want => {
+    singly = market.piece_price(want.fits)
+    if market.find_loose(want.fits) is not none { return PieceCost { singly, in_bulk: singly } }
+    PieceCost { singly, in_bulk: want.fits.filter_map(part => in_bulk.get(part)).min() else singly }
+  })
+
+  costs.sorted_indexes((one, other) => one.is_dearer_than(other))
+}
+
+// Returns the least that a piece of each part costs, in cents, in a kit that's bought just for it.
+fn bulk_prices(market: Market) -> Map<Code, Int> {
+  var prices = Map<Code, Int>()
   for part, packs in packs_by_part(market) {
-    in_bulk[part] = packs.map(it => market.offers[it.offer].price.units / it.quantity).min()
+    prices[part] = packs.map(it => market.offers[it.offer].price.units / it.quantity).min()
       else panic("each of these parts is in some kit")
   }
 
-  keys = wanted.map(want => {
-    price = market.piece_price(want.fits)
-    if market.find_loose(want.fits) is not none { return (-price, -price) }
-    (-price, -(want.fits.filter_map(part => in_bulk.get(part)).min() else price))
-  })
-
-  keys.sorted_indexes((one, other) => one < other).map(at => wanted[at])
+  prices
 }
 
 // Compares kits with loose parts, over all the wants together. Returns whether it finished.
