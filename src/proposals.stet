@@ -7,15 +7,13 @@ import server/http { Created, Reply, Request, Response, SignedIn }
 import server/verbs { Verbs }
 import ./access { Viewer }
 import ./backorders
-import ./parts { Code, Label, Year }
+import ./parts { Code, Label }
 import ./plan_inputs { Inputs }
-import ./plan_view { PlanView }
 import ./planning/audit
 import ./planning/decisions { Decision, Decisions }
-import ./planning/doubts { Doubt }
-import ./planning/fitting { Fit, Replacements }
 import ./planning/planner
-import ./planning/review { Findings, Question }
+import ./planning/review { Question }
+import ./proposal_view { ProposalView }
 import ./refusals { about_job }
 import ./state { database, Proposal, State }
 import ./teardown { Teardown }
@@ -103,7 +101,7 @@ fn create(caller: SignedIn<Text>, request: Request) -> Response {
     id = tx.new_id()
     _ = state.proposals.remove_range(:under(viewer.shop()))
     state.proposals.insert(viewer.key(id), viewer.seal(proposal))
-    Created(view_of(id, proposal, true)).respond()
+    Created(proposal_view.view_of(id, proposal, true)).respond()
   })
 }
 
@@ -113,7 +111,7 @@ fn show(caller: SignedIn<Text>, request: Request) -> ProposalView {
     for row in state.proposals.all().under(viewer.shop()) {
       stored = row.value()
       proposal = viewer.open(stored)
-      return view_of(row.key().1, proposal, state.is_current(viewer.shop(), proposal))
+      return proposal_view.view_of(row.key().1, proposal, state.is_current(viewer.shop(), proposal))
     }
 
     fail error.not_found()
@@ -211,73 +209,4 @@ fn check_answer_quota(state: State, viewer: Viewer) {
 
 fn list_changed(job: Label) -> error.Error {
   about_job(job, error.conflict("the job's list has changed, so propose again", code: "stale"))
-}
-
-data QuestionView {
-  number: Int,
-  job: Label,
-  model: Code,
-  year: Year?,
-  listed: Code,
-  old_part: Code,
-  new_part: Code,
-  first_year: Year?,
-  last_year: Year?,
-  reason: Fit,
-  note: Text,
-  doubts: List<Doubt>,
-  is_approved: Bool?,
-}
-
-QuestionView is Json { writes_null = true }
-
-data ProposalView is Json {
-  id: Text,
-  is_current: Bool,
-  uncertain_fits: List<QuestionView>,
-  year_conflicts: List<Label>,
-  plan: PlanView,
-}
-
-fn view_of(id: Str, proposal: Proposal, is_current: Bool) -> ProposalView {
-  uncertain_fits = List.filled_by(proposal.questions.size, number => {
-    Question {
-      job,
-      unit,
-      listed,
-      old_part,
-      new_part,
-      first_year,
-      last_year,
-      reason,
-      note,
-      doubts,
-      answer,
-    } = proposal.questions[number]
-
-    (model, year) = (unit.model, unit.year)
-    QuestionView {
-      number,
-      job,
-      model,
-      year,
-      listed,
-      old_part,
-      new_part,
-      first_year,
-      last_year,
-      reason,
-      note,
-      doubts: doubts.keys(),
-      is_approved: answer,
-    }
-  })
-
-  ProposalView {
-    id,
-    is_current,
-    uncertain_fits,
-    year_conflicts: proposal.year_conflicts,
-    plan: plan_view.view_of(proposal.plan),
-  }
 }
