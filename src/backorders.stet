@@ -9,25 +9,15 @@ import ./catalog { Piece }
 import ./paging
 import ./parts { Code, Label, Quantity, Year }
 import ./planning/plan { Line, Plan }
-import ./planning/years
 import ./shortfall { Loss }
 import ./state { Backorders, database, State, WaitingJob }
-import ./teardown { Unit }
+import ./waiting_jobs
 
 const max_backorders = 60_000  // Twice the lines that a shop's open lists can have.
 
 pub fn add_routes(edit router: http.Router<Text>) {
   router.read("GET /backorders", list)
   router.write("POST /backorders/cancellations", cancel)
-
-  // One job may have 100,000 answers to drop.
-  router.with(http.Options { cpu: 2s }, group => group.write("POST /backorders/years", give_year))
-}
-
-// Returns a copy of a job that's waiting for parts.
-pub fn waiting_job(state: State, viewer: Viewer, job: Label) -> WaitingJob {
-  state.waiting_jobs.read(viewer.key(Text(job)), row => copy viewer.open(row))
-    else panic("a job is kept while it waits for parts")
 }
 
 pub fn of_job(state: State, viewer: Viewer, job: Label) -> List<Piece> {
@@ -38,8 +28,8 @@ fn pieces_on_order(state: State, viewer: Viewer, job: Label) -> Int {
   state.on_order.read(viewer.key(Text(job)), row => Int(viewer.open(row))) else 0
 }
 
-// Saves a job's back orders, and adds `ordered` to its pieces on order. A job with neither can't
-// come into another batch, so it's forgotten, and its answers stop counting toward the quotas.
+// Saves a job's back orders, and adds `ordered` to its pieces on order. A job with neither is
+// forgotten.
 fn set_owed(edit state: State, viewer: Viewer, job: Label, owed: [Piece], ordered: Int = 0) {
   key = viewer.key(Text(job))
   if owed.is_empty() {
@@ -53,7 +43,7 @@ fn set_owed(edit state: State, viewer: Viewer, job: Label, owed: [Piece], ordere
   count = Size.of(pieces_on_order(state, viewer, job) + ordered)
     else panic("a delivery has only pieces that were on order")
   if count == 0 { state.on_order.remove(key) } else { state.on_order.put(key, viewer.seal(count)) }
-  if owed.is_empty() and count == 0 { state.waiting_jobs.remove(key) }
+  if owed.is_empty() and count == 0 { waiting_jobs.forget(edit state, viewer, job) }
 }
 
 // `lines` are all of the job's, in a batch that's being accepted. They include any back orders that
@@ -122,64 +112,6 @@ fn cancel(caller: SignedIn<Text>, request: Request, sent: Cancellation) -> Respo
   })
 }
 
-fn set_year(edit state: State, viewer: Viewer, job: Label, year: Year) {
-  // Just a job on back order that has no year can be given one, and just one that it has left.
-  claim succeeds
-    == ((old state).backorders.has(viewer.key(Text(job)))
-      and viewer.row_of((old state).waiting_jobs, Text(job)) is some(earlier)
-      and earlier.unit.year is none
-      and years.includes(earlier.years_left, year))
-
-  claim if succeeds {
-    viewer.row_of((old state).waiting_jobs, Text(job)) is some(earlier)
-      and viewer.row_of(state.waiting_jobs, Text(job)) is some(now)
-      and now.unit == Unit { model: earlier.unit.model, year }
-      and now.bench == earlier.bench
-      and now.answers.is_empty()
-  }
-
-  // No job is owed more or fewer pieces, and the batches and the stock stay.
-  claim identical(state.backorders, (old state).backorders)
-    and identical(state.on_order, (old state).on_order)
-    and identical(state.batches, (old state).batches)
-    and identical(state.stock, (old state).stock)
-
-  // Every other job keeps its year and its answers.
-  claim identical(state.open_jobs, (old state).open_jobs)
-  claim every other: (Text, Text) {
-    if other != viewer.key(Text(job)) {
-      identical(state.waiting_jobs.row(other), (old state).waiting_jobs.row(other))
-    }
-  }
-
-  key = viewer.key(Text(job))
-  if not state.backorders.has(key) { fail error.not_found("that job has no back order") }
-
-  WaitingJob { bench, unit, years_left, .. } = waiting_job(state, viewer, job)
-  if unit.year is not none {
-    fail error.conflict("that job has a year already", code: "has_year")
-  }
-
-  if not years.includes(years_left, year) {
-    fail error.conflict(
-      "the job was accepted with an approved replacement that isn't for that year",
-      code: "year_conflict",
-    )
-  }
-
-  dated = WaitingJob { bench, unit: Unit { ..unit, year }, answers: Map(), years_left }
-  state.waiting_jobs.put(key, viewer.seal(dated))
-}
-
-data GivenYear is Json { job: Label, year: Year }
-
-fn give_year(caller: SignedIn<Text>, request: Request, sent: GivenYear) -> Response {
-  database.write(request, caller, (state, tx) => {
-    set_year(edit state, access.writing_owner(state, tx), sent.job, sent.year)
-    http.empty(204)
-  })
-}
-
 data Backorder { job: Text, bench: Text, model: Code, year: Year?, listed: Code, count: Int }
 Backorder is Json { writes_null = true }
 
@@ -206,7 +138,7 @@ fn list(caller: SignedIn<Text>, request: Request, wanted: paging.Wanted) -> Back
       (job, stored) = (row.key().1, row.value())
 
       // allow(slow-guard): a key is at most 40 bytes.
-      WaitingJob { bench, unit, .. } = waiting_job(state, viewer, Label(job))
+      WaitingJob { bench, unit, .. } = waiting_jobs.find(state, viewer, Label(job))
       for Piece { part: listed, quantity: count } in viewer.open(stored).lines {
         if job == first_job and Text(listed) < first_listed { continue }
         if backorders.size == wanted.limit {

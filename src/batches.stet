@@ -12,10 +12,10 @@ import ./parts { Code, Label }
 import ./plan_view { PlanView }
 import ./planning/plan { Line, Plan }
 import ./planning/promises { promised, promised_to }
-import ./planning/years { Years }
 import ./proposals
-import ./state { Batch, database, OpenJob, Proposal, State, WaitingJob }
+import ./state { Batch, database, Proposal, State }
 import ./stock
+import ./waiting_jobs
 
 const max_batches = 5_000
 
@@ -87,32 +87,6 @@ fn take_off_shelf(edit state: State, viewer: Viewer, lines: [Line]) {
   }
 }
 
-// A job that's only in the batch for its back orders has no list to close.
-fn close_list(edit state: State, viewer: Viewer, job: Label, batch: Str) {
-  key = viewer.key(Text(job))
-  stored = state.open_jobs.get(key) else return
-  OpenJob { teardown: list, answers, .. } = viewer.open(stored)
-  waiting = WaitingJob {
-    bench: list.bench,
-    unit: list.unit,
-    answers,
-    years_left: years.all_years(),
-  }
-
-  state.waiting_jobs.insert(key, viewer.seal(waiting))
-  state.open_jobs.remove(key)
-  state.ordered_jobs.insert(key, viewer.seal(Text(batch)))
-}
-
-fn narrow_years(edit state: State, viewer: Viewer, job: Label, years_left: Years) {
-  waiting = backorders.waiting_job(state, viewer, job)
-
-  // Its answers may be large, so the row isn't written again for nothing.
-  if years_left != waiting.years_left {
-    state.waiting_jobs.put(viewer.key(Text(job)), viewer.seal(WaitingJob { ..waiting, years_left }))
-  }
-}
-
 // Promises the plan's shelf pieces, closes its lists and leaves its unavailable pieces on back
 // order, in the same change that saves it.
 fn save(edit state: State, viewer: Viewer, id: Str, take proposal: Proposal, now: Moment) -> Batch {
@@ -138,8 +112,11 @@ fn save(edit state: State, viewer: Viewer, id: Str, take proposal: Proposal, now
   take_off_shelf(edit state, viewer, proposal.plan.lines)
   by_job = proposal.plan.lines.group_by(line => line.need.job)
   for job, lines in by_job {
-    close_list(edit state, viewer, job, id)
-    if proposal.years_left.get(job) is some(left) { narrow_years(edit state, viewer, job, left) }
+    waiting_jobs.close_list(edit state, viewer, job, id)
+    if proposal.years_left.get(job) is some(left) {
+      waiting_jobs.narrow_years(edit state, viewer, job, left)
+    }
+
     backorders.carry_over(edit state, viewer, job, lines)
   }
 

@@ -23,6 +23,7 @@ import ./shops
 import ./state { database }
 import ./stock
 import ./suppliers
+import ./waiting_jobs
 
 // A shop's rows can only be read for someone who works there. That takes this claim and those on
 // the two functions that it lists. It trusts sign-in, and doesn't hide keys or counts.
@@ -42,6 +43,7 @@ fn add_routes(edit router: http.Router<Text>) {
   paperwork.add_routes(edit router)
   deliveries.add_routes(edit router)
   backorders.add_routes(edit router)
+  waiting_jobs.add_routes(edit router)
   router.health("/healthz", () => true)
 }
 

@@ -17,6 +17,7 @@ import ./refusals { about_job }
 import ./state { ShopTable, State }
 import ./stock
 import ./teardown { Teardown }
+import ./waiting_jobs
 
 pub data Inputs {
   shelf: Map<Code, Size>,
@@ -224,7 +225,7 @@ fn read_listing(state: State, viewer: Viewer, job: Label) -> Listing {
     return Listing { teardown: open.teardown, answers: open.answers, years_left: years.all_years() }
   }
 
-  waiting = backorders.waiting_job(state, viewer, job)
+  waiting = waiting_jobs.find(state, viewer, job)
   Listing {
     teardown: waiting.list_of(backorders.of_job(state, viewer, job)),
     answers: waiting.answers,

@@ -7,6 +7,7 @@ import server/http { Created, Reply, Request, Response, SignedIn }
 import server/verbs { Verbs }
 import ./access { Viewer }
 import ./backorders
+import ./catalog { Piece }
 import ./parts { Code, Label }
 import ./plan_inputs { Inputs }
 import ./planning/audit
@@ -16,7 +17,8 @@ import ./planning/review { Question }
 import ./proposal_view { ProposalView }
 import ./refusals { about_job }
 import ./state { database, Proposal, State }
-import ./teardown { Teardown }
+import ./teardown { Unit }
+import ./waiting_jobs
 
 // In all of a shop's open lists and waiting jobs, which keep answers about numbers that the
 // catalogs have dropped.
@@ -157,21 +159,25 @@ fn save_answers(edit state: State, viewer: Viewer, job: Label, answered: [Answer
   key = viewer.key(Text(job))
   if state.open_jobs.get(key) is some(stored) {
     var open = copy viewer.open(stored)
-    add_answers(edit open.answers, open.teardown, answered)
+    add_answers(edit open.answers, open.teardown.unit, open.teardown.lines, answered)
     state.open_jobs.put(key, viewer.seal(open))
   } else {
     owed = backorders.of_job(state, viewer, job)
     if owed.is_empty() { fail list_changed(job) }
-    var waiting = backorders.waiting_job(state, viewer, job)
-    list = waiting.list_of(owed)
-    add_answers(edit waiting.answers, list, answered)
-    state.waiting_jobs.put(key, viewer.seal(waiting))
+    waiting_jobs.change_answers(edit state, viewer, job, (answers, unit) => {
+      add_answers(edit answers, unit, owed, answered)
+    })
   }
 }
 
-fn add_answers(edit answers: Map<Code, Decisions>, list: Teardown, answered: [Answered]) {
+fn add_answers(
+  edit answers: Map<Code, Decisions>,
+  unit: Unit,
+  lines: [Piece],
+  answered: [Answered],
+) {
   for Answered { question, is_approved } in answered {
-    if list.unit != question.unit or not list.lists(question.listed) {
+    if unit != question.unit or not lines.any(line => line.part == question.listed) {
       fail list_changed(question.job)
     }
 
