@@ -5,6 +5,7 @@ import json { Json }
 import server/http { Request, Response, SignedIn }
 import server/verbs { Verbs }
 import ./access { Viewer }
+import ./answers
 import ./catalog { Piece }
 import ./parts { Code, Label, Quantity, Year }
 import ./refusals { about_job }
@@ -119,13 +120,7 @@ fn save(edit state: State, viewer: Viewer, job: Label, take new: Teardown) {
     earlier = viewer.open(stored)
     check_may_change(viewer, job, earlier)
     open.author = earlier.author
-
-    // What fits one model or year says nothing about another.
-    if open.teardown.unit == earlier.teardown.unit {
-      for listed, given in earlier.answers {
-        if open.teardown.lists(listed) { open.answers[listed] = given }
-      }
-    }
+    open.answers = answers.kept_for(open.teardown, earlier)
   } else if state.open_jobs.count_under(viewer.shop()) >= max_open_jobs {
     fail error.conflict("a shop has at most {max_open_jobs} open lists", code: "quota")
   }

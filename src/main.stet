@@ -12,6 +12,7 @@ import server/private_rows
 import server/saved_state
 import ./access
 import ./accounts
+import ./answers
 import ./backorders
 import ./batches
 import ./deliveries
@@ -39,6 +40,7 @@ fn add_routes(edit router: http.Router<Text>) {
   suppliers.add_routes(edit router)
   lists.add_routes(edit router)
   proposals.add_routes(edit router)
+  answers.add_routes(edit router)
   batches.add_routes(edit router)
   paperwork.add_routes(edit router)
   deliveries.add_routes(edit router)

@@ -1,40 +1,26 @@
 // The proposed order for all of a shop's open lists and back orders. A shop has one proposal at a
 // time.
 import error
-import json { Json }
 import tasks
 import server/http { Created, Reply, Request, Response, SignedIn }
 import server/verbs { Verbs }
 import ./access { Viewer }
-import ./backorders
-import ./catalog { Piece }
-import ./parts { Code, Label }
 import ./plan_inputs { Inputs }
 import ./planning/audit
-import ./planning/decisions { Decision, Decisions }
 import ./planning/planner
-import ./planning/review { Question }
 import ./proposal_view { ProposalView }
-import ./refusals { about_job }
 import ./state { database, Proposal, State }
-import ./teardown { Unit }
-import ./waiting_jobs
-
-// In all of a shop's open lists and waiting jobs, which keep answers about numbers that the
-// catalogs have dropped.
-const max_answers = 100_000
-const max_approved_doubts = 100_000  // As many as one proposal can show.
 
 // This leaves the rest of 30 seconds to save and send the largest plan.
 const max_planning_time = 25s
 
+// For a route that reads a whole proposal. With the most doubts, its JSON can be 165 MB.
+pub const limits = http.Options { max_body: 1 << 20, time_limit: 120s, cpu: 5s, memory: 768 << 20 }
+
 pub fn add_routes(edit router: http.Router<Text>) {
-  // With the most doubts, a proposal's JSON can be 165 MB.
-  limits = http.Options { max_body: 1 << 20, time_limit: 120s, cpu: 5s, memory: 768 << 20 }
   router.with(limits, group => {
     group.write("POST /proposal", create)
     group.read("GET /proposal", show)
-    group.write("POST /proposal/answers", answer_fits)
   })
 }
 
@@ -125,94 +111,4 @@ pub fn find(state: State, viewer: Viewer, id: Str) -> Proposal {
   stored = state.proposals.get(viewer.key(id))
     else fail error.not_found("that isn't the shop's latest proposal")
   copy viewer.open(stored)
-}
-
-// The numbers are those of the proposal's uncertain fits.
-data Review is Json { proposal: Text, approve: List<Size> = [], reject: List<Size> = [] }
-
-// Answers take effect in the next proposal. They may come in several requests, so this accepts them
-// for a stale one, as long as each question still applies.
-fn answer_fits(caller: SignedIn<Text>, request: Request, sent: Review) -> Response {
-  answers = sent.approve.map(number => (number, true)) + sent.reject.map(number => (number, false))
-  error.check(parts.find_repeat(answers, it => it.0) is none, "a fit is answered twice")
-  database.write(request, caller, (state, tx) => {
-    viewer = access.writing_owner(state, tx)
-    questions = find(state, viewer, sent.proposal).questions
-    answered = answers.map(((number, is_approved)) => {
-      question = questions.get(number) else fail error.bad_request("there's no fit number {number}")
-      Answered { question, is_approved }
-    })
-
-    for job, own in answered.group_by(it => it.question.job) {
-      save_answers(edit state, viewer, job, own)
-    }
-
-    check_answer_quota(state, viewer)
-    http.empty(204)
-  })
-}
-
-data Answered { question: Question, is_approved: Bool }
-
-// A job's row may be large, so it's copied and saved once for all its answers.
-fn save_answers(edit state: State, viewer: Viewer, job: Label, answered: [Answered]) {
-  key = viewer.key(Text(job))
-  if state.open_jobs.get(key) is some(stored) {
-    var open = copy viewer.open(stored)
-    add_answers(edit open.answers, open.teardown.unit, open.teardown.lines, answered)
-    state.open_jobs.put(key, viewer.seal(open))
-  } else {
-    owed = backorders.of_job(state, viewer, job)
-    if owed.is_empty() { fail list_changed(job) }
-    waiting_jobs.change_answers(edit state, viewer, job, (answers, unit) => {
-      add_answers(edit answers, unit, owed, answered)
-    })
-  }
-}
-
-fn add_answers(
-  edit answers: Map<Code, Decisions>,
-  unit: Unit,
-  lines: [Piece],
-  answered: [Answered],
-) {
-  for Answered { question, is_approved } in answered {
-    if unit != question.unit or not lines.any(line => line.part == question.listed) {
-      fail list_changed(question.job)
-    }
-
-    decision: Decision = if is_approved { :approved(Frozen.of(question.doubts)) } else { :rejected }
-    answers.get_or_insert(question.listed, Map()).put(question.new_part, decision)
-  }
-}
-
-const ways_to_drop_answers = "withdraw some lists, record deliveries or cancel back orders"
-
-fn check_answer_quota(state: State, viewer: Viewer) {
-  var count: Int = state.waiting_jobs.sum_by(it => it.answers, viewer.shop())
-  var doubt_count: Int = state.waiting_jobs.sum_by(it => it.doubts, viewer.shop())
-  for row in state.open_jobs.all().under(viewer.shop()) {
-    stored = row.value()
-    (answers, kept) = decisions.sizes_of(viewer.open(stored).answers)
-    count += answers
-    doubt_count += kept
-  }
-
-  if count > max_answers {
-    fail error.conflict(
-      "a shop's jobs keep at most {max_answers} answers, so {ways_to_drop_answers}",
-      code: "quota",
-    )
-  }
-
-  if doubt_count > max_approved_doubts {
-    fail error.conflict(
-      "approvals keep at most {max_approved_doubts} doubts, so {ways_to_drop_answers}",
-      code: "quota",
-    )
-  }
-}
-
-fn list_changed(job: Label) -> error.Error {
-  about_job(job, error.conflict("the job's list has changed, so propose again", code: "stale"))
 }
