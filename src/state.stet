@@ -1,4 +1,6 @@
 // The stored data, and the rules that every change to it has to pass.
+part old_versions
+
 import server/private_rows { Private }
 import server/saved_state { Tx }
 import server/store
@@ -7,7 +9,6 @@ import ./batch_size
 import ./catalog { Catalog, Piece }
 import ./parts { Code, Label }
 import ./planning/decisions { Decisions }
-import ./planning/fitting { Answers }
 import ./planning/plan { Plan }
 import ./planning/promises { Missing }
 import ./planning/review { Question }
@@ -23,26 +24,6 @@ pub data Invitation { shop: Text, expires: Moment }
 // `answers` are the owner's, by listed part.
 pub data OpenJob { author: Text, teardown: Teardown, answers: Map<Code, Decisions> = Map() }
 
-// Its approvals don't say which doubts the owner saw, so only its rejections are kept.
-data OpenJobV1 { author: Text, teardown: Teardown, answers: Map<Code, Answers> = Map() }
-pub OpenJobV1 is store.Row
-
-pub OpenJob is store.Row {
-  version = 2
-  fn upgrade(take old: OpenJobV1) -> OpenJob {
-    var answers = Map<Code, Decisions>()
-    for listed, given in old.answers {
-      for new_part, is_approved in given {
-        if not is_approved {
-          answers.get_or_insert(listed, Map()).put(new_part, :rejected)
-        }
-      }
-    }
-
-    OpenJob { author: old.author, teardown: old.teardown, answers }
-  }
-}
-
 // `revision` is the shop's, when the plan was made. `years_left` is what accepting it would narrow
 // each job with no year to.
 pub data Proposal {
@@ -51,39 +32,6 @@ pub data Proposal {
   questions: List<Question>,
   year_conflicts: List<Label> = [],
   years_left: Map<Label, Years> = Map(),
-}
-
-// It doesn't say which years its jobs would have left, so it's stale.
-data ProposalV2 {
-  revision: Int,
-  plan: Plan,
-  questions: List<Question>,
-  year_conflicts: List<Label> = [],
-}
-
-pub Proposal is store.Row {
-  version = 3
-  fn upgrade(take old: ProposalV2) -> Proposal {
-    _ = old.revision
-    Proposal {
-      revision: -1,
-      plan: old.plan,
-      questions: old.questions,
-      year_conflicts: old.year_conflicts,
-    }
-  }
-}
-
-// If it was planned from an OpenJobV1's approvals, it's stale. No shop is ever at revision -1.
-data ProposalV1 { revision: Int, plan: Plan, questions: List<Question> }
-pub ProposalV1 is store.Row
-
-pub ProposalV2 is store.Row {
-  version = 2
-  fn upgrade(take old: ProposalV1) -> ProposalV2 {
-    revision = if old.questions.any(it => it.answer == true) { -1 } else { old.revision }
-    ProposalV2 { revision, plan: old.plan, questions: old.questions }
-  }
 }
 
 // A batch from before back orders isn't tracked, so its jobs aren't among the waiting ones.
